@@ -1,0 +1,18 @@
+// A ship's scheduled voyage from one port to another.
+
+// A UN/LOCODE, such as NLRTM. It has one spelling, so routes can be compared exactly.
+pub type PortCode = Text where is_port_code(it), "must be a five-character UN/LOCODE, such as NLRTM"
+
+fn is_port_code(text: Str) -> Bool {
+  text.size == 5 and text.bytes.all(byte => byte is 'A'..='Z' | '2'..='9')
+}
+
+pub type Label = Text where not it.is_blank() and it.size <= 200, "must be 1 to 200 bytes of text"
+
+pub data Sailing {
+  vessel: Label,
+  origin: PortCode,
+  destination: PortCode,
+  cutoff_at: Moment,
+  departs_at: Moment,
+} where cutoff_at <= departs_at

@@ -1,0 +1,57 @@
+// The routes for the schedule of sailings.
+import error
+import json { Json }
+import server/http { Created, Reply, Request, Response, SignedIn }
+import server/verbs { Verbs }
+import ./access { Manager }
+import ./paging { Page, Wanted }
+import ./sailing { Label, PortCode, Sailing }
+import ./state { database }
+
+pub fn add_routes(edit router: http.Router<Text>) {
+  router.read("GET /sailings", list)
+  router.write("POST /sailings", create)
+}
+
+data SailingView is Json {
+  id: Text,
+  vessel: Text,
+  origin: Text,
+  destination: Text,
+  cutoff_at: Moment,
+  departs_at: Moment,
+}
+
+fn view(id: Str, sailing: Sailing) -> SailingView {
+  Sailing { vessel, origin, destination, cutoff_at, departs_at } = sailing
+  SailingView { id, vessel, origin, destination, cutoff_at, departs_at }
+}
+
+// The last to depart comes first, so that past sailings don't bury the coming ones.
+fn list(_: SignedIn<Text>, request: Request, wanted: Wanted) -> Page<SailingView> {
+  database.read(request, state => {
+    rows = state.sailings.all_by(it => it.departure).reversed()
+    paging.reply(rows.page(wanted.from, wanted.limit, (id, sailing) => view(id, sailing)))
+  })
+}
+
+data NewSailing is Json {
+  vessel: Label,
+  origin: PortCode,
+  destination: PortCode,
+  cutoff_at: Moment,
+  departs_at: Moment,
+}
+
+fn create(caller: Manager, request: Request, new: NewSailing) -> Response {
+  NewSailing { vessel, origin, destination, cutoff_at, departs_at } = new
+  error.check(origin != destination, "the origin and the destination must differ", "same_port")
+  error.check(cutoff_at <= departs_at, "the cutoff can't be after the departure", "late_cutoff")
+
+  database.write(request, caller, (state, tx) => {
+    id = tx.new_id()
+    sailing = Sailing { vessel, origin, destination, cutoff_at, departs_at }
+    state.sailings.insert(id, sailing)
+    Created(view(id, sailing)).respond()
+  })
+}

@@ -1,0 +1,21 @@
+// These tests break each rule in `State.rules` on purpose. The routes never do, so nothing else
+// would notice if a rule were weakened or removed.
+
+// Returns the name of the rule that refuses this edit by someone in that role, if any does.
+fn broken_rule(before: State, role: Role, make_edit: fn(edit State)) -> Text? {
+  var after = copy before, tx = saved_state.fake_tx("someone", Moment.epoch(), role.rank)
+  make_edit(edit after)
+  saved_state.run_rules(before, after, edit tx)
+  tx.broken_rule.map(broken => "{broken.text()}")
+}
+
+fn a_sailing() -> Sailing {
+  at = Moment.epoch() + 24h
+  Sailing { vessel: "Aurora", origin: "CNSHA", destination: "NLRTM", cutoff_at: at, departs_at: at }
+}
+
+test "only a manager schedules sailings" {
+  expect broken_rule(State {}, :manager, state => state.sailings.put("s", a_sailing())) is none
+  expect broken_rule(State {}, :agent, state => state.sailings.put("s", a_sailing()))
+    == "only a manager schedules sailings"
+}
