@@ -1,16 +1,25 @@
-// Signing up and logging in. An account can't be deleted, since its charges have to stay on record.
+// Signing up, logging in and appointing staff. Everyone joins as a customer. An account can't be
+// deleted, since its charges have to stay on record.
+import error
+import json { Json }
+import server/account { Password }
 import server/http { Anyone, NoLimit, Request, Response, SignedIn }
 import server/members
 import server/verbs { Verbs }
+import ./access { Manager, Role }
+import ./paging { Page, Wanted }
 import ./state { database }
 
 pub fn add_routes(edit router: http.Router<Text>) {
   router.write("POST /logout", log_out)
+  router.read("GET /members", list)
+  router.write("PUT /members/:id/role", set_role)
 
   // These hash a password, so they get a longer time limit.
   router.with(members.slow, group => {
     group.write("POST /join", join)
     group.write("POST /login", log_in)
+    group.write("POST /password", change_password)
   })
 }
 
@@ -25,4 +34,35 @@ fn log_in(_: Anyone<NoLimit>, request: Request) -> Response {
 
 fn log_out(caller: SignedIn<Text>, request: Request) -> Response {
   members.log_out(request, caller, database)
+}
+
+data PasswordChange is Json { old_password: Password, new_password: Password }
+
+// This ends the caller's sessions, and the reply has the token of a new one.
+fn change_password(caller: SignedIn<Text>, request: Request, change: PasswordChange) -> Response {
+  PasswordChange { old_password, new_password } = change
+  members.new_password(request, caller, old_password, new_password, database, (_, member) => {
+    member.to_response()
+  })
+}
+
+data MemberView is Json { id: Text, name: Text, role: Role }
+
+fn view(member: members.Member) -> MemberView {
+  MemberView { id: member.id, name: member.name, role: access.role_ranked(member.role) }
+}
+
+fn list(_: Manager, wanted: Wanted) -> Page<MemberView> {
+  page = database.members().list(wanted.from, wanted.limit)
+  Page { items: page.items.map(member => view(member)), next: page.next }
+}
+
+data NewRole is Json { role: Role }
+
+// The library lets staff change only those below them, and give no role above their own.
+fn set_role(caller: Manager, request: Request, id: Str, new: NewRole) -> Response {
+  database.write(request, caller, (_, tx) => {
+    members.set_role(edit tx, id, new.role.rank, members.as_staff(caller), database)
+    http.json_of(200, view(error.found(tx.members.get(id))))
+  })
 }

@@ -1,18 +1,26 @@
 // Tests that find every route by themselves, including any that's added later.
+import json
 import server/access_test { Customer }
 import server/request_search
 import server/scenarios
-import ./scene { log_in, sailing_body, sign_up, with_server }
+import ./scene { appoint, log_in, sailing_body, sign_up, with_server }
 
 with scenarios
 
+const managers_only: List<Text> = ["/members/*", "POST /sailings"]
+
 fn set_up_customer(name: Str) -> Customer {
-  (owner, spare, boss) = (sign_up(name), log_in(name), log_in("boss"))
-  _ = boss.post("/sailings", sailing_body(10))
+  password = "{name} password"
+  change = json.object().put("old_password", password).put("new_password", password).finish()
+  _ = sign_up(name).post("/password", change)
+  (owner, spare) = (log_in(name), log_in(name))
+  (manager, agent) = (appoint("{name}-manager", "manager"), appoint("{name}-agent", "agent"))
+  _ = manager.post("/sailings", sailing_body(10))
   Customer {
     people: [owner],
-    staff: [boss],
-    staff_only: ["POST /sailings"],
+    staff: [manager, agent],
+    staff_only: managers_only,
+    refused: managers_only.map(routes => (agent, routes)),
     leavers: [(spare, spare.new_request("POST", "/logout", ""))],
   }
 }

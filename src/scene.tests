@@ -17,6 +17,14 @@ pub fn log_in(name: Str) -> TestClient {
     .with_login(anonymous().post("/login", "name={name}&password={name}+password", :form))
 }
 
+// Signs someone up, and has the admin give them a role.
+pub fn appoint(name: Str, role: Str) -> TestClient {
+  joined = anonymous().post("/join", "name={name}&password={name}+password", :form)
+  body = json.object().put("role", role).finish()
+  expect log_in("boss").put("/members/{joined.text_at("id")}/role", body).status() == 200
+  as_user(name).with_login(joined)
+}
+
 // Returns the status and the error's code, as in "409 over_weight".
 pub fn refusal(reply: Reply) -> Text { "{reply.status()} {reply.text_at("error")}" }
 

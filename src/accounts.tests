@@ -1,0 +1,39 @@
+import server/scenarios { anonymous, as_user }
+import ./scene { appoint, refusal, sailing_body, sign_up, with_server }
+
+with scenarios
+
+test "a manager appoints staff, but can't make an admin or demote another manager" {
+  with_server(() => {
+    (mia, _) = (appoint("mia", "manager"), sign_up("ann"))
+    _ = appoint("max", "manager")
+    listed = mia.get("/members")
+    expect listed.text_at("items.2.name") == "ann" and listed.text_at("items.2.role") == "customer"
+    (ann_id, max_id) = (listed.text_at("items.2.id"), listed.text_at("items.3.id"))
+
+    expect mia.put("/members/{ann_id}/role", `{"role":"agent"}`).text_at("role") == "agent"
+    expect refusal(mia.put("/members/{ann_id}/role", `{"role":"admin"}`)) == "403 outranked"
+    expect refusal(mia.put("/members/{max_id}/role", `{"role":"agent"}`)) == "403 outranked"
+    expect mia.put("/members/nobody/role", `{"role":"agent"}`).status() == 404
+  })
+}
+
+test "a manager who is demoted loses their rights at once" {
+  with_server(() => {
+    (mia, boss) = (appoint("mia", "manager"), scene.log_in("boss"))
+    expect mia.post("/sailings", sailing_body(10)).status() == 201
+    id = boss.get("/members").text_at("items.1.id")
+    expect boss.put("/members/{id}/role", `{"role":"customer"}`).status() == 200
+    expect mia.post("/sailings", sailing_body(10)).status() == 403
+  })
+}
+
+test "a new password ends the old sessions" {
+  with_server(() => {
+    ann = sign_up("ann")
+    changed = ann.post("/password", `{"old_password":"ann password","new_password":"a new secret"}`)
+    expect as_user("ann").with_login(changed).get("/sailings").status() == 200
+    expect ann.get("/sailings").status() == 401
+    expect anonymous().post("/login", `{"name":"ann","password":"a new secret"}`).status() == 200
+  })
+}
