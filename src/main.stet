@@ -10,12 +10,14 @@ import server/members
 import server/saved_state
 import ./access { Role }
 import ./accounts
+import ./classes
 import ./sailings
 import ./state { database }
 
 fn add_routes(edit router: http.Router<Text>) {
   accounts.add_routes(edit router)
   sailings.add_routes(edit router)
+  classes.add_routes(edit router)
   router.health("/healthz", () => true)
 }
 

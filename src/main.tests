@@ -7,7 +7,7 @@ import ./scene { appoint, log_in, sailing_body, sign_up, with_server }
 
 with scenarios
 
-const managers_only: List<Text> = ["/members/*", "POST /sailings"]
+const managers_only: List<Text> = ["/members/*", "POST /sailings", "PUT /segregation"]
 
 fn set_up_customer(name: Str) -> Customer {
   password = "{name} password"
@@ -15,6 +15,7 @@ fn set_up_customer(name: Str) -> Customer {
   _ = sign_up(name).post("/password", change)
   (owner, spare) = (log_in(name), log_in(name))
   (manager, agent) = (appoint("{name}-manager", "manager"), appoint("{name}-agent", "agent"))
+  _ = manager.put("/segregation", scene.segregation_body)
   _ = manager.post("/sailings", sailing_body(10))
   Customer {
     people: [owner],
@@ -27,7 +28,10 @@ fn set_up_customer(name: Str) -> Customer {
 
 test "each route keeps customers apart" {
   set_time_limit(5m)
-  access_test.run(with_server, set_up_customer, [:shared("GET /sailings")])
+  access_test.run(with_server, set_up_customer, [
+    :shared("GET /sailings"),
+    :shared("GET /segregation"),
+  ])
 }
 
 // This fails if a generated request breaks a rule in state.stet, causes a panic or gets a 500.

@@ -38,3 +38,6 @@ pub fn sailing_body(day: Int, destination: Str = "NLRTM") -> Text {
     .put("departs_at", "2027-03-{day.zero_pad(2)}T12:00:00Z")
     .finish()
 }
+
+pub const segregation_body =
+  `{"classes":["general","acid","base"],"incompatible":[["acid","base"]]}`

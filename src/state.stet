@@ -3,6 +3,7 @@ import server/saved_state { Tx }
 import server/store
 import ./access { Role }
 import ./sailing { Sailing }
+import ./segregation { Segregation }
 
 pub data SailingIndexes { departure: store.Index<Moment> }
 
@@ -11,6 +12,7 @@ pub SailingIndexes is store.Indexes<Text, Sailing> {
 }
 
 pub type State {
+  pub segregation: Frozen<Segregation> = Frozen.of(Segregation {}),
   pub sailings: store.Table<Text, Sailing, store.InMemory, SailingIndexes> = store.Table(),
 }
 
@@ -24,8 +26,13 @@ pub State is saved_state.Stored {
   // This runs after every change, whichever route made it. If a rule is broken, nothing is saved.
   fn rules(before: State, after: State, edit tx: Tx) {
     // A new table won't compile until it's listed here.
-    State { sailings } = after
+    State { segregation, sailings } = after
     is_manager = tx.role >= Role.manager.rank
+
+    tx.guard_rule(
+      "only a manager changes the segregation table",
+      is_manager or segregation == before.segregation,
+    )
 
     tx.guard_rule(
       "only a manager schedules sailings",

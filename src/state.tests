@@ -19,3 +19,10 @@ test "only a manager schedules sailings" {
   expect broken_rule(State {}, :agent, state => state.sailings.put("s", a_sailing()))
     == "only a manager schedules sailings"
 }
+
+test "only a manager changes the segregation table" {
+  new_table = Frozen.of(Segregation { classes: Set.of(["general"]) })
+  expect broken_rule(State {}, :manager, state => state.segregation = new_table) is none
+  expect broken_rule(State {}, :agent, state => state.segregation = new_table)
+    == "only a manager changes the segregation table"
+}

@@ -1,0 +1,44 @@
+// The routes for the segregation table. Customers read it to learn which classes they can book.
+import error
+import json { Json }
+import server/http { Request, Response, SignedIn }
+import server/verbs { Verbs }
+import ./access { Manager }
+import ./segregation { GoodsClass, Segregation }
+import ./state { database }
+
+pub fn add_routes(edit router: http.Router<Text>) {
+  router.read("GET /segregation", show)
+
+  // This has room for every pair of the most classes, with the longest names.
+  router.with(
+    http.Options { max_body: 1 << 20 },
+    group => group.write("PUT /segregation", replace_table),
+  )
+}
+
+type Classes = List<GoodsClass> where it.size <= 100
+
+data TableBody is Json { classes: Classes, incompatible: List<(GoodsClass, GoodsClass)> }
+data TableView is Json { classes: List<GoodsClass>, incompatible: List<(GoodsClass, GoodsClass)> }
+
+fn view(segregation: Segregation) -> TableView {
+  TableView { classes: segregation.classes.keys(), incompatible: segregation.incompatible.keys() }
+}
+
+fn show(_: SignedIn<Text>, request: Request) -> TableView {
+  database.read(request, state => view(state.segregation))
+}
+
+fn replace_table(caller: Manager, request: Request, body: TableBody) -> Response {
+  classes = Set.of(body.classes)
+
+  // A misspelled pair would keep nothing apart.
+  is_known = body.incompatible.all(((a, b)) => classes.has(a) and classes.has(b))
+  error.check(is_known, "a pair names a class that isn't in the list of classes", "unknown_class")
+
+  database.write(request, caller, (state, _) => {
+    state.segregation = Frozen.of(Segregation { classes, incompatible: Set.of(body.incompatible) })
+    http.json_of(200, view(state.segregation))
+  })
+}
