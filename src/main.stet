@@ -12,12 +12,14 @@ import ./access { Role }
 import ./accounts
 import ./classes
 import ./sailings
+import ./shipments
 import ./state { database }
 
 fn add_routes(edit router: http.Router<Text>) {
   accounts.add_routes(edit router)
   sailings.add_routes(edit router)
   classes.add_routes(edit router)
+  shipments.add_routes(edit router)
   router.health("/healthz", () => true)
 }
 

@@ -3,24 +3,24 @@ import json
 import server/access_test { Customer }
 import server/request_search
 import server/scenarios
-import ./scene { appoint, log_in, sailing_body, sign_up, with_server }
+import ./scene { Desk, book, log_in, open_desk, sign_up, with_server }
 
 with scenarios
 
 const managers_only: List<Text> = ["/members/*", "POST /sailings", "PUT /segregation"]
+const for_agents: List<Text> = ["/sailings/:id/*"]
 
 fn set_up_customer(name: Str) -> Customer {
   password = "{name} password"
   change = json.object().put("old_password", password).put("new_password", password).finish()
   _ = sign_up(name).post("/password", change)
   (owner, spare) = (log_in(name), log_in(name))
-  (manager, agent) = (appoint("{name}-manager", "manager"), appoint("{name}-agent", "agent"))
-  _ = manager.put("/segregation", scene.segregation_body)
-  _ = manager.post("/sailings", sailing_body(10))
+  Desk { manager, agent, sailing, .. } = open_desk("{name}-")
+  _ = book(owner, sailing, "1000", "2")
   Customer {
     people: [owner],
     staff: [manager, agent],
-    staff_only: managers_only,
+    staff_only: managers_only + for_agents,
     refused: managers_only.map(routes => (agent, routes)),
     leavers: [(spare, spare.new_request("POST", "/logout", ""))],
   }
@@ -28,9 +28,12 @@ fn set_up_customer(name: Str) -> Customer {
 
 test "each route keeps customers apart" {
   set_time_limit(5m)
+
+  // Every customer sees the same schedule and table, and may book any sailing.
   access_test.run(with_server, set_up_customer, [
     :shared("GET /sailings"),
     :shared("GET /segregation"),
+    :shared_input("POST /shipments", "sailing"),
   ])
 }
 

@@ -16,3 +16,5 @@ pub data Sailing {
   cutoff_at: Moment,
   departs_at: Moment,
 } where cutoff_at <= departs_at
+
+pub fn Sailing.takes_bookings(self, now: Moment) -> Bool { now < @cutoff_at }

@@ -41,3 +41,27 @@ pub fn sailing_body(day: Int, destination: Str = "NLRTM") -> Text {
 
 pub const segregation_body =
   `{"classes":["general","acid","base"],"incompatible":[["acid","base"]]}`
+
+// A desk with a segregation table, and two sailings to Rotterdam, on March 10 and 17.
+pub data Desk { manager: TestClient, agent: TestClient, sailing: Text, later_sailing: Text }
+
+pub fn open_desk(prefix: Str = "") -> Desk {
+  (manager, agent) = (appoint("{prefix}manager", "manager"), appoint("{prefix}agent", "agent"))
+  expect manager.put("/segregation", segregation_body).status() == 200
+  sailing = manager.post("/sailings", sailing_body(10)).text_at("id")
+  later_sailing = manager.post("/sailings", sailing_body(17)).text_at("id")
+  Desk { manager, agent, sailing, later_sailing }
+}
+
+pub fn amount(kg: Str, m3: Str) -> Text { "\{\"weight_kg\":{kg},\"volume_m3\":{m3}}" }
+
+pub fn booking_body(sailing: Str, kg: Str, m3: Str, class: Str = "general") -> Text {
+  """
+    \{"sailing":"{sailing}","description":"tea","class":"{class}","cargo":{amount(kg, m3)}}
+    """
+}
+
+// Returns the new shipment's id.
+pub fn book(customer: TestClient, sailing: Str, kg: Str, m3: Str, class: Str = "general") -> Text {
+  customer.post("/shipments", booking_body(sailing, kg, m3, class)).text_at("id")
+}

@@ -4,6 +4,7 @@ import server/store
 import ./access { Role }
 import ./sailing { Sailing }
 import ./segregation { Segregation }
+import ./shipment { Shipment }
 
 pub data SailingIndexes { departure: store.Index<Moment> }
 
@@ -11,9 +12,19 @@ pub SailingIndexes is store.Indexes<Text, Sailing> {
   fn add_keys(edit self, _id: Text, sailing: Sailing) { @departure.add(sailing.departs_at) }
 }
 
+pub data ShipmentIndexes { customer: store.Index<Text>, waiting_for: store.Index<Text> }
+
+pub ShipmentIndexes is store.Indexes<Text, Shipment> {
+  fn add_keys(edit self, _id: Text, shipment: Shipment) {
+    @customer.add(shipment.customer)
+    if shipment.needs_packing() { @waiting_for.add(shipment.sailing) }
+  }
+}
+
 pub type State {
   pub segregation: Frozen<Segregation> = Frozen.of(Segregation {}),
   pub sailings: store.Table<Text, Sailing, store.InMemory, SailingIndexes> = store.Table(),
+  pub shipments: store.Table<Text, Shipment, store.InMemory, ShipmentIndexes> = store.Table(),
 }
 
 pub State is store.Tables
@@ -26,7 +37,8 @@ pub State is saved_state.Stored {
   // This runs after every change, whichever route made it. If a rule is broken, nothing is saved.
   fn rules(before: State, after: State, edit tx: Tx) {
     // A new table won't compile until it's listed here.
-    State { segregation, sailings } = after
+    State { segregation, sailings, shipments } = after
+    is_staff = tx.role >= Role.agent.rank
     is_manager = tx.role >= Role.manager.rank
 
     tx.guard_rule(
@@ -38,5 +50,19 @@ pub State is saved_state.Stored {
       "only a manager schedules sailings",
       sailings.all_changes(before.sailings, (_, _, _) => is_manager),
     )
+
+    only_own = shipments.all_changes(before.shipments, (_, _, now) => {
+      is_staff or now?.customer == tx.user_id
+    })
+
+    tx.guard_rule("a customer changes only their own shipments", only_own)
+
+    booking_stands = shipments.all_changes(before.shipments, (_, earlier, later) => {
+      was = earlier else return true
+      now = later else return false
+      now == Shipment { ..was, waiting: now.waiting, is_canceled: now.is_canceled }
+    })
+
+    tx.guard_rule("a booking is never rewritten or removed", booking_stands)
   }
 }

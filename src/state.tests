@@ -1,5 +1,6 @@
 // These tests break each rule in `State.rules` on purpose. The routes never do, so nothing else
 // would notice if a rule were weakened or removed.
+import ./cargo { Cargo, CubicMeters, Kilograms }
 
 // Returns the name of the rule that refuses this edit by someone in that role, if any does.
 fn broken_rule(before: State, role: Role, make_edit: fn(edit State)) -> Text? {
@@ -25,4 +26,38 @@ test "only a manager changes the segregation table" {
   expect broken_rule(State {}, :manager, state => state.segregation = new_table) is none
   expect broken_rule(State {}, :agent, state => state.segregation = new_table)
     == "only a manager changes the segregation table"
+}
+
+fn tons(count: u8) -> Cargo {
+  Cargo { weight_kg: Kilograms(1_000) * count, volume_m3: CubicMeters(1) * count }
+}
+
+fn a_shipment(customer: Str, class: Str = "general") -> Shipment {
+  Shipment {
+    customer,
+    sailing: "s",
+    description: "tea",
+    class,
+    booked: tons(2),
+    waiting: tons(2),
+    booked_at: Moment.epoch(),
+  }
+}
+
+test "a customer changes only their own shipments" {
+  expect broken_rule(State {}, :customer, state => state.shipments.put("x", a_shipment("someone")))
+    is none
+  expect broken_rule(State {}, :customer, state => state.shipments.put("x", a_shipment("ann")))
+    == "a customer changes only their own shipments"
+}
+
+test "a booking is never rewritten or removed" {
+  var booked = State {}
+  booked.shipments.put("x", a_shipment("ann"))
+  rule = "a booking is never rewritten or removed"
+  expect broken_rule(booked, :admin, state => state.shipments.remove("x")) == rule
+  expect broken_rule(booked, :admin, state => state.shipments.put("x", a_shipment("ann", "acid")))
+    == rule
+  expect broken_rule(booked, :customer, state => state.shipments.put("x", a_shipment("someone")))
+    == rule
 }

@@ -1,0 +1,18 @@
+// A customer's booking.
+import ./cargo { Cargo }
+import ./sailing { Label }
+import ./segregation { GoodsClass }
+
+// `sailing` is the one that was booked, and `waiting` is the part that's in no container.
+pub data Shipment {
+  customer: Text,
+  sailing: Text,
+  description: Label,
+  class: GoodsClass,
+  booked: Cargo,
+  waiting: Cargo,
+  booked_at: Moment,
+  is_canceled: Bool = false,
+} where not booked.is_empty() and (not is_canceled or waiting == booked)
+
+pub fn Shipment.needs_packing(self) -> Bool { not @is_canceled and not @waiting.is_empty() }

@@ -1,0 +1,132 @@
+// The routes for booking cargo and following it.
+import error
+import json { Json }
+import server/http { Created, Reply, Request, Response, SignedIn }
+import server/verbs { Verbs }
+import ./access { Agent }
+import ./cargo { Amount, Cargo }
+import ./paging { Page, Wanted }
+import ./sailing { Label }
+import ./segregation { GoodsClass }
+import ./shipment { Shipment }
+import ./state { database, State }
+
+pub fn add_routes(edit router: http.Router<Text>) {
+  router.write("POST /shipments", create)
+  router.read("GET /shipments", list)
+  router.read("GET /shipments/:id", show)
+  router.write("POST /shipments/:id/cancel", cancel)
+  router.read("GET /sailings/:id/waiting", list_waiting)
+}
+
+data ShipmentView is Json {
+  id: Text,
+  customer: Text,
+  sailing: Text,
+  description: Text,
+  class: Text,
+  booked_at: Moment,
+  is_canceled: Bool,
+  booked: Cargo,
+  waiting: Cargo,
+}
+
+fn view(id: Str, shipment: Shipment) -> ShipmentView {
+  Shipment { customer, sailing, description, class, booked, waiting, booked_at, is_canceled } =
+    shipment
+  ShipmentView {
+    id,
+    customer,
+    sailing,
+    description,
+    class,
+    booked_at,
+    is_canceled,
+    booked,
+    waiting,
+  }
+}
+
+// Another customer's shipment gets 404, as if it didn't exist.
+fn find(state: State, caller: SignedIn<Text>, id: Str) -> Shipment {
+  shipment = error.found(state.shipments.get(id))
+  if not access.may_act_for(caller, shipment.customer) { fail error.not_found() }
+  shipment
+}
+
+data Booking is Json { sailing: Text, description: Label, class: GoodsClass, cargo: Amount }
+
+// Anyone can sign up, so this keeps one customer from filling the server.
+const max_shipments_per_customer = 100_000
+
+fn create(caller: SignedIn<Text>, request: Request, booking: Booking) -> Response {
+  database.write(request, caller, (state, tx) => {
+    sailing =
+      state.sailings.get(booking.sailing) else fail error.not_found("there's no such sailing")
+    if not sailing.takes_bookings(tx.now) {
+      fail error.conflict("bookings for this sailing have closed", "past_cutoff")
+    }
+
+    if not state.segregation.classes.has(booking.class) {
+      fail error.conflict("the segregation table doesn't list this class", "unknown_class")
+    }
+
+    if state.shipments.count_by(it => it.customer, tx.user_id) >= max_shipments_per_customer {
+      fail error.conflict("you have booked too many shipments", "too_many_shipments")
+    }
+
+    shipment = Shipment {
+      customer: tx.user_id,
+      sailing: booking.sailing,
+      description: booking.description,
+      class: booking.class,
+      booked: booking.cargo.cargo(),
+      waiting: booking.cargo.cargo(),
+      booked_at: tx.now,
+    }
+
+    id = tx.new_id()
+    state.shipments.insert(id, shipment)
+    Created(view(id, shipment)).respond()
+  })
+}
+
+fn list(
+  caller: SignedIn<Text>,
+  request: Request,
+  wanted: Wanted,
+  whose: access.Whose,
+) -> Page<ShipmentView> {
+  customer = access.customer_to_list(caller, whose)
+  database.read(request, state => {
+    rows = state.shipments.all_with_key(it => it.customer, customer)
+    paging.reply(rows.page(wanted.from, wanted.limit, (id, shipment) => view(id, shipment)))
+  })
+}
+
+fn show(caller: SignedIn<Text>, request: Request, id: Str) -> ShipmentView {
+  database.read(request, state => view(id, find(state, caller, id)))
+}
+
+fn cancel(caller: SignedIn<Text>, request: Request, id: Str) -> Response {
+  database.write(request, caller, (state, _) => {
+    var shipment = find(state, caller, id)
+    if shipment.waiting != shipment.booked {
+      fail error.conflict("some of this shipment is in a container", "already_packed")
+    }
+
+    shipment.is_canceled = true
+    state.shipments.put(id, shipment)
+    http.json_of(200, view(id, shipment))
+  })
+}
+
+// The shipments that were booked on this sailing and still have cargo to pack. Once it has left,
+// those are the ones that missed it.
+fn list_waiting(_: Agent, request: Request, id: Str, wanted: Wanted) -> Page<ShipmentView> {
+  database.read(request, state => {
+    if not state.sailings.has(id) { fail error.not_found() }
+    rows = state.shipments.all_with_key(it => it.waiting_for, id)
+    paging.reply(rows.page(wanted.from, wanted.limit, (key, shipment) => view(key, shipment)))
+  })
+}

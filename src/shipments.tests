@@ -1,0 +1,57 @@
+import server/scenarios { move_clock }
+import ./scene { book, booking_body, open_desk, refusal, sign_up, with_server }
+
+with scenarios
+
+test "a customer books cargo, and only they and staff see it" {
+  with_server(() => {
+    desk = open_desk()
+    (ann, bo) = (sign_up("ann"), sign_up("bo"))
+    id = book(ann, desk.sailing, "1200.5", "2.4")
+
+    shown = ann.get("/shipments/{id}")
+    expect shown.json_at("waiting") == `{"weight_kg":1200.500,"volume_m3":2.400}`
+    expect ann.get("/shipments").text_at("items.0.id") == id
+    theirs = "/shipments?customer={shown.text_at("customer")}"
+    expect desk.agent.get(theirs).text_at("items.0.id") == id
+    expect desk.agent.get("/sailings/{desk.sailing}/waiting").text_at("items.0.id") == id
+
+    expect bo.get("/shipments/{id}").status() == 404 and bo.get(theirs).status() == 403
+    expect bo.post("/shipments/{id}/cancel", "").status() == 404
+    expect bo.get("/shipments").int_at("items.size") == 0
+  })
+}
+
+test "a booking needs a sailing, a listed class and an exact, positive amount" {
+  with_server(() => {
+    (desk, ann) = (open_desk(), sign_up("ann"))
+    expect ann.post("/shipments", booking_body("nowhere", "1", "1")).status() == 404
+    expect refusal(ann.post("/shipments", booking_body(desk.sailing, "1", "1", "Acid")))
+      == "409 unknown_class"
+    for bad in ["0", "-1", "0.0005", "1000000.001", "1e30"] {
+      expect ann.post("/shipments", booking_body(desk.sailing, bad, "1")).status() == 400
+      expect ann.post("/shipments", booking_body(desk.sailing, "1", bad)).status() == 400
+    }
+  })
+}
+
+test "bookings close at the cutoff" {
+  with_server(() => {
+    (desk, ann) = (open_desk(), sign_up("ann"))
+    body = booking_body(desk.sailing, "1", "1")
+    move_clock(24h * 8 + 2h)
+    expect ann.post("/shipments", body).status() == 201
+    move_clock(1h)
+    expect refusal(ann.post("/shipments", body)) == "409 past_cutoff"
+  })
+}
+
+test "a canceled shipment stays on record, and no longer waits to be packed" {
+  with_server(() => {
+    (desk, ann) = (open_desk(), sign_up("ann"))
+    id = book(ann, desk.sailing, "1", "1")
+    expect ann.post("/shipments/{id}/cancel", "").status() == 200
+    expect ann.get("/shipments").json_at("items.0.is_canceled") == "true"
+    expect desk.agent.get("/sailings/{desk.sailing}/waiting").int_at("items.size") == 0
+  })
+}
