@@ -11,6 +11,7 @@ import server/saved_state
 import ./access { Role }
 import ./accounts
 import ./classes
+import ./containers
 import ./sailings
 import ./shipments
 import ./state { database }
@@ -20,6 +21,7 @@ fn add_routes(edit router: http.Router<Text>) {
   sailings.add_routes(edit router)
   classes.add_routes(edit router)
   shipments.add_routes(edit router)
+  containers.add_routes(edit router)
   router.health("/healthz", () => true)
 }
 

@@ -3,25 +3,29 @@ import json
 import server/access_test { Customer }
 import server/request_search
 import server/scenarios
-import ./scene { Desk, book, log_in, open_desk, sign_up, with_server }
+import ./scene { book, log_in, open_desk, sign_up, with_server }
 
 with scenarios
 
-const managers_only: List<Text> = ["/members/*", "POST /sailings", "PUT /segregation"]
-const for_agents: List<Text> = ["/sailings/:id/*"]
+const managers_only: List<Text> = [
+  "/members/*", "POST /sailings", "PUT /segregation", "POST /containers", "PUT /containers/*",
+]
+
+const for_agents: List<Text> = ["/sailings/:id/*", "/containers/*"]
 
 fn set_up_customer(name: Str) -> Customer {
   password = "{name} password"
   change = json.object().put("old_password", password).put("new_password", password).finish()
   _ = sign_up(name).post("/password", change)
   (owner, spare) = (log_in(name), log_in(name))
-  Desk { manager, agent, sailing, .. } = open_desk("{name}-")
-  _ = book(owner, sailing, "1000", "2")
+  desk = open_desk("{name}-")
+  _ = book(owner, desk.sailing, "1000", "2")
+  _ = desk.add_container(desk.sailing, "100")
   Customer {
     people: [owner],
-    staff: [manager, agent],
+    staff: [desk.manager, desk.agent],
     staff_only: managers_only + for_agents,
-    refused: managers_only.map(routes => (agent, routes)),
+    refused: managers_only.map(routes => (desk.agent, routes)),
     leavers: [(spare, spare.new_request("POST", "/logout", ""))],
   }
 }

@@ -18,3 +18,6 @@ pub data Sailing {
 } where cutoff_at <= departs_at
 
 pub fn Sailing.takes_bookings(self, now: Moment) -> Bool { now < @cutoff_at }
+
+// Agents go on packing after the cutoff.
+pub fn Sailing.takes_cargo(self, now: Moment) -> Bool { now < @departs_at }

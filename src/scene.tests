@@ -65,3 +65,16 @@ pub fn booking_body(sailing: Str, kg: Str, m3: Str, class: Str = "general") -> T
 pub fn book(customer: TestClient, sailing: Str, kg: Str, m3: Str, class: Str = "general") -> Text {
   customer.post("/shipments", booking_body(sailing, kg, m3, class)).text_at("id")
 }
+
+// A container that takes 10,000 kg and 30 m³, where a cubic meter counts as 1,000 kg.
+pub fn container_body(sailing: Str, cost: Str) -> Text {
+  price = "\{\"cost\":{cost},\"kg_per_m3\":1000}"
+  """
+    \{"sailing":"{sailing}","label":"box","limits":{amount("10000", "30")},"price":{price}}
+    """
+}
+
+// Returns the new container's id.
+pub fn Desk.add_container(self, sailing: Str, cost: Str) -> Text {
+  @manager.post("/containers", container_body(sailing, cost)).text_at("id")
+}

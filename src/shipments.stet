@@ -61,8 +61,7 @@ const max_shipments_per_customer = 100_000
 
 fn create(caller: SignedIn<Text>, request: Request, booking: Booking) -> Response {
   database.write(request, caller, (state, tx) => {
-    sailing =
-      state.sailings.get(booking.sailing) else fail error.not_found("there's no such sailing")
+    sailing = state.sailing(booking.sailing)
     if not sailing.takes_bookings(tx.now) {
       fail error.conflict("bookings for this sailing have closed", "past_cutoff")
     }

@@ -1,7 +1,12 @@
 // The stored data, and the rules that every change has to follow.
+part packing
+
+import error
 import server/saved_state { Tx }
 import server/store
 import ./access { Role }
+import ./cargo { Amount }
+import ./container { Container, Price }
 import ./sailing { Sailing }
 import ./segregation { Segregation }
 import ./shipment { Shipment }
@@ -21,10 +26,18 @@ pub ShipmentIndexes is store.Indexes<Text, Shipment> {
   }
 }
 
+pub data ContainerIndexes { sailing: store.Index<Text> }
+
+pub ContainerIndexes is store.Indexes<Text, Container> {
+  fn add_keys(edit self, _id: Text, container: Container) { @sailing.add(container.sailing) }
+}
+
 pub type State {
   pub segregation: Frozen<Segregation> = Frozen.of(Segregation {}),
   pub sailings: store.Table<Text, Sailing, store.InMemory, SailingIndexes> = store.Table(),
   pub shipments: store.Table<Text, Shipment, store.InMemory, ShipmentIndexes> = store.Table(),
+  pub readonly containers: store.Table<Text, Container, store.InMemory, ContainerIndexes> =
+    store.Table(),
 }
 
 pub State is store.Tables
@@ -37,7 +50,7 @@ pub State is saved_state.Stored {
   // This runs after every change, whichever route made it. If a rule is broken, nothing is saved.
   fn rules(before: State, after: State, edit tx: Tx) {
     // A new table won't compile until it's listed here.
-    State { segregation, sailings, shipments } = after
+    State { segregation, sailings, shipments, containers } = after
     is_staff = tx.role >= Role.agent.rank
     is_manager = tx.role >= Role.manager.rank
 
@@ -64,5 +77,11 @@ pub State is saved_state.Stored {
     })
 
     tx.guard_rule("a booking is never rewritten or removed", booking_stands)
+
+    terms_by_managers = containers.all_changes(before.containers, (_, earlier, later) => {
+      is_manager or (earlier?.limits == later?.limits and earlier?.price == later?.price)
+    })
+
+    tx.guard_rule("only a manager sets limits and prices", terms_by_managers)
   }
 }

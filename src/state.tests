@@ -3,7 +3,7 @@
 import ./cargo { Cargo, CubicMeters, Kilograms }
 
 // Returns the name of the rule that refuses this edit by someone in that role, if any does.
-fn broken_rule(before: State, role: Role, make_edit: fn(edit State)) -> Text? {
+fn broken_rule<E>(before: State, role: Role, make_edit: fn(edit State) fails E) -> Text? {
   var after = copy before, tx = saved_state.fake_tx("someone", Moment.epoch(), role.rank)
   make_edit(edit after)
   saved_state.run_rules(before, after, edit tx)
@@ -60,4 +60,22 @@ test "a booking is never rewritten or removed" {
     == rule
   expect broken_rule(booked, :customer, state => state.shipments.put("x", a_shipment("someone")))
     == rule
+}
+
+fn a_container() -> Container {
+  Container(
+    "box",
+    "s",
+    Amount { weight_kg: 9_000, volume_m3: 9 },
+    Price { cost: 100, kg_per_m3: 1_000 },
+  )
+}
+
+test "only a manager sets limits and prices" {
+  var before = State {}
+  before.containers.put("c", a_container())
+  (free, rule) = (Price { cost: 0, kg_per_m3: 1_000 }, "only a manager sets limits and prices")
+  expect broken_rule(before, :manager, state => state.set_price("c", free)) is none
+  expect broken_rule(before, :agent, state => state.set_price("c", free)) == rule
+  expect broken_rule(before, :agent, state => state.containers.put("d", a_container())) == rule
 }

@@ -1,0 +1,80 @@
+// The routes for containers. Managers enter their limits and prices, and agents pack them.
+import error
+import json { Json }
+import server/http { Created, Reply, Request, Response }
+import server/verbs { Verbs }
+import ./access { Agent, Manager }
+import ./cargo { Amount, CubicMeters, Kilograms }
+import ./container { Container, Price }
+import ./paging { Page, Wanted }
+import ./sailing { Label }
+import ./state { database, State }
+
+pub fn add_routes(edit router: http.Router<Text>) {
+  router.write("POST /containers", create)
+  router.read("GET /containers/:id", show)
+  router.read("GET /sailings/:id/containers", list)
+  router.write("PUT /containers/:id/limits", set_limits)
+  router.write("PUT /containers/:id/price", set_price)
+}
+
+data Loaded is Json { weight_kg: Kilograms, volume_m3: CubicMeters }
+
+data ContainerView is Json {
+  id: Text,
+  label: Text,
+  sailing: Text,
+  limits: Amount,
+  loaded: Loaded,
+  price: Price,
+}
+
+fn view(id: Str, container: Container) -> ContainerView {
+  ContainerView {
+    id,
+    label: container.label,
+    sailing: container.sailing,
+    limits: container.limits,
+    loaded: Loaded { weight_kg: container.weight(), volume_m3: container.volume() },
+    price: container.price,
+  }
+}
+
+fn reply_with(state: State, id: Str) -> Response {
+  http.json_of(200, view(id, state.container(id)))
+}
+
+fn show(_: Agent, request: Request, id: Str) -> ContainerView {
+  database.read(request, state => view(id, state.container(id)))
+}
+
+fn list(_: Agent, request: Request, id: Str, wanted: Wanted) -> Page<ContainerView> {
+  database.read(request, state => {
+    if not state.sailings.has(id) { fail error.not_found() }
+    rows = state.containers.all_with_key(it => it.sailing, id)
+    paging.reply(rows.page(wanted.from, wanted.limit, (key, container) => view(key, container)))
+  })
+}
+
+data NewContainer is Json { sailing: Text, label: Label, limits: Amount, price: Price }
+
+fn create(caller: Manager, request: Request, new: NewContainer) -> Response {
+  database.write(request, caller, (state, tx) => {
+    id = state.add_container(edit tx, Container(new.label, new.sailing, new.limits, new.price))
+    Created(view(id, state.container(id))).respond()
+  })
+}
+
+fn set_limits(caller: Manager, request: Request, id: Str, limits: Amount) -> Response {
+  database.write(request, caller, (state, _) => {
+    state.set_limits(id, limits)
+    reply_with(state, id)
+  })
+}
+
+fn set_price(caller: Manager, request: Request, id: Str, price: Price) -> Response {
+  database.write(request, caller, (state, _) => {
+    state.set_price(id, price)
+    reply_with(state, id)
+  })
+}

@@ -1,0 +1,33 @@
+import server/scenarios { move_clock }
+import ./scene { amount, container_body, open_desk, refusal, with_server }
+
+with scenarios
+
+test "a manager enters a container's limits and price, and an agent sees them" {
+  with_server(() => {
+    desk = open_desk()
+    id = desk.add_container(desk.sailing, "1800")
+    expect desk.manager.put("/containers/{id}/limits", amount("21000", "33.2")).status() == 200
+    expect desk.manager.put("/containers/{id}/price", `{"cost":99.9,"kg_per_m3":333}`).status()
+      == 200
+
+    listed = desk.agent.get("/sailings/{desk.sailing}/containers")
+    expect listed.json_at("items.0.limits") == amount("21000.000", "33.200")
+    expect listed.json_at("items.0.price") == `{"cost":99.90,"kg_per_m3":333}`
+    expect desk.agent.get("/sailings/{desk.later_sailing}/containers").int_at("items.size") == 0
+  })
+}
+
+test "a cost is in whole cents, and a container needs a sailing that hasn't left" {
+  with_server(() => {
+    desk = open_desk()
+    for cost in ["-1", "0.001", "1000000000.01"] {
+      expect desk.manager.post("/containers", container_body(desk.sailing, cost)).status() == 400
+    }
+
+    expect desk.manager.post("/containers", container_body("nowhere", "1")).status() == 404
+    move_clock(24h * 10)
+    expect refusal(desk.manager.post("/containers", container_body(desk.sailing, "1")))
+      == "409 departed"
+  })
+}
