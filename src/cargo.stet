@@ -1,4 +1,5 @@
 // Amounts of cargo. They're exact to the gram and the liter, so splitting one never rounds.
+import error
 import json { Json }
 
 pub type Kilograms = Decimal(3)
@@ -13,7 +14,31 @@ pub data Cargo { weight_kg: Weight, volume_m3: Volume } where (weight_kg == 0) =
 
 pub Cargo is Json
 
+pub const nothing: Cargo = Cargo { weight_kg: 0, volume_m3: 0 }
+
 pub fn Cargo.is_empty(self) -> Bool { @weight_kg == 0 }
+
+// The caller has to know that the total is in range, as two parts of one shipment are.
+pub fn Cargo.plus(self, more: Cargo) -> Cargo {
+  Cargo { weight_kg: @weight_kg + more.weight_kg, volume_m3: @volume_m3 + more.volume_m3 }
+}
+
+// Returns what's left once a part has been split off.
+pub fn Cargo.minus(self, piece: Cargo) -> Cargo {
+  if piece.weight_kg > @weight_kg or piece.volume_m3 > @volume_m3 {
+    fail error.conflict(
+      "only {@weight_kg} kg and {@volume_m3} m3 of the shipment are there",
+      "not_enough",
+    )
+  }
+
+  (weight_kg, volume_m3) = (@weight_kg - piece.weight_kg, @volume_m3 - piece.volume_m3)
+  if (weight_kg == 0) != (volume_m3 == 0) {
+    fail error.conflict("a split has to leave both weight and volume, or neither", "uneven_split")
+  }
+
+  Cargo { weight_kg, volume_m3 }
+}
 
 // An amount as a request gives it.
 pub data Amount is Json { weight_kg: PositiveWeight, volume_m3: PositiveVolume }

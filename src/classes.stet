@@ -30,15 +30,25 @@ fn show(_: SignedIn<Text>, request: Request) -> TableView {
   database.read(request, state => view(state.segregation))
 }
 
+// An error like any other, which also says where to unload.
+data InTheWay is Json {
+  error: Text = "already_packed",
+  message: Text = "these containers hold goods that the new table doesn't allow",
+  containers: List<Text>,
+}
+
 fn replace_table(caller: Manager, request: Request, body: TableBody) -> Response {
   classes = Set.of(body.classes)
 
   // A misspelled pair would keep nothing apart.
   is_known = body.incompatible.all(((a, b)) => classes.has(a) and classes.has(b))
   error.check(is_known, "a pair names a class that isn't in the list of classes", "unknown_class")
+  segregation = Segregation { classes, incompatible: Set.of(body.incompatible) }
 
   database.write(request, caller, (state, _) => {
-    state.segregation = Frozen.of(Segregation { classes, incompatible: Set.of(body.incompatible) })
+    containers = state.containers_against(segregation)
+    if not containers.is_empty() { return http.json(409, json.encode(InTheWay { containers })) }
+    state.segregation = Frozen.of(segregation)
     http.json_of(200, view(state.segregation))
   })
 }

@@ -4,7 +4,7 @@ import json { Json }
 import server/http { Created, Reply, Request, Response }
 import server/verbs { Verbs }
 import ./access { Agent, Manager }
-import ./cargo { Amount, CubicMeters, Kilograms }
+import ./cargo { Amount, Cargo, CubicMeters, Kilograms }
 import ./container { Container, Price }
 import ./paging { Page, Wanted }
 import ./sailing { Label }
@@ -16,9 +16,12 @@ pub fn add_routes(edit router: http.Router<Text>) {
   router.read("GET /sailings/:id/containers", list)
   router.write("PUT /containers/:id/limits", set_limits)
   router.write("PUT /containers/:id/price", set_price)
+  router.write("POST /containers/:id/load", load)
+  router.write("POST /containers/:id/unload", unload)
 }
 
 data Loaded is Json { weight_kg: Kilograms, volume_m3: CubicMeters }
+data LotView is Json { shipment: Text, class: Text, cargo: Cargo }
 
 data ContainerView is Json {
   id: Text,
@@ -27,6 +30,7 @@ data ContainerView is Json {
   limits: Amount,
   loaded: Loaded,
   price: Price,
+  lots: List<LotView>,
 }
 
 fn view(id: Str, container: Container) -> ContainerView {
@@ -37,6 +41,11 @@ fn view(id: Str, container: Container) -> ContainerView {
     limits: container.limits,
     loaded: Loaded { weight_kg: container.weight(), volume_m3: container.volume() },
     price: container.price,
+    lots: container.lots.map((shipment, lot) => LotView {
+      shipment,
+      class: lot.class,
+      cargo: lot.cargo,
+    }),
   }
 }
 
@@ -75,6 +84,23 @@ fn set_limits(caller: Manager, request: Request, id: Str, limits: Amount) -> Res
 fn set_price(caller: Manager, request: Request, id: Str, price: Price) -> Response {
   database.write(request, caller, (state, _) => {
     state.set_price(id, price)
+    reply_with(state, id)
+  })
+}
+
+// Giving `cargo` splits the shipment. Without it, all that's there is meant.
+data Handling is Json { shipment: Text, cargo: Amount? }
+
+fn load(agent: Agent, request: Request, id: Str, body: Handling) -> Response {
+  database.write(request, agent.caller, (state, tx) => {
+    state.load(tx, id, body.shipment, body.cargo?.cargo())
+    reply_with(state, id)
+  })
+}
+
+fn unload(agent: Agent, request: Request, id: Str, body: Handling) -> Response {
+  database.write(request, agent.caller, (state, _) => {
+    _ = state.unload(id, body.shipment, body.cargo?.cargo())
     reply_with(state, id)
   })
 }

@@ -19,8 +19,10 @@ fn set_up_customer(name: Str) -> Customer {
   _ = sign_up(name).post("/password", change)
   (owner, spare) = (log_in(name), log_in(name))
   desk = open_desk("{name}-")
-  _ = book(owner, desk.sailing, "1000", "2")
-  _ = desk.add_container(desk.sailing, "100")
+  (shipment, _) = (book(owner, desk.sailing, "1000", "2"), book(owner, desk.sailing, "500", "1"))
+  container = desk.add_container(desk.sailing, "100")
+  _ = desk.load(container, shipment)
+  _ = desk.unload(container, shipment, scene.amount("100", "0.5"))
   Customer {
     people: [owner],
     staff: [desk.manager, desk.agent],

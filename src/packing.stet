@@ -10,6 +10,10 @@ pub fn State.container(self, id: Str) -> Container {
   @containers.get(id) else fail error.not_found("there's no such container")
 }
 
+pub fn State.shipment(self, id: Str) -> Shipment {
+  @shipments.get(id) else fail error.not_found("there's no such shipment")
+}
+
 // Returns the new container's id.
 pub fn State.add_container(edit self, edit tx: Tx, take container: Container) -> Text {
   check_open(@sailing(container.sailing), tx.now)
@@ -28,6 +32,67 @@ pub fn State.set_price(edit self, id: Str, price: Price) {
   var container = @container(id)
   container.set_price(price)
   @containers.put(id, container)
+}
+
+// Puts a part of a shipment's waiting cargo in a container, or all of it if no part is given.
+pub fn State.load(edit self, tx: Tx, container_id: Str, shipment_id: Str, wanted: Cargo?) {
+  var container = @container(container_id), shipment = @shipment(shipment_id)
+  if shipment.is_canceled {
+    fail error.conflict("that shipment was canceled", "canceled")
+  }
+
+  if shipment.waiting.is_empty() {
+    fail error.conflict("all of that shipment is already packed", "nothing_waiting")
+  }
+
+  check_may_carry(@sailing(container.sailing), @sailing(shipment.sailing), tx.now)
+  check_listed(@segregation, shipment.class)
+
+  piece = wanted else shipment.waiting
+  shipment.waiting = shipment.waiting.minus(piece)
+  container.load(shipment_id, Lot { class: shipment.class, cargo: piece }, @segregation)
+  @shipments.put(shipment_id, shipment)
+  @containers.put(container_id, container)
+}
+
+// Takes a part of a shipment out of a container to wait again, or all of it if no part is given.
+// Returns what was taken out.
+pub fn State.unload(edit self, container_id: Str, shipment_id: Str, wanted: Cargo?) -> Cargo {
+  var container = @container(container_id), shipment = @shipment(shipment_id)
+  piece = wanted else container.cargo_of(shipment_id)
+  container.unload(shipment_id, piece)
+  shipment.waiting = shipment.waiting.plus(piece)
+  @shipments.put(shipment_id, shipment)
+  @containers.put(container_id, container)
+  piece
+}
+
+// The ids of the containers whose goods this table doesn't allow.
+pub fn State.containers_against(self, segregation: Segregation) -> List<Text> {
+  var ids = List<Text>()
+  for row in @containers.all() {
+    if not row.value().obeys(segregation) { ids.push(row.key()) }
+  }
+
+  ids
+}
+
+pub fn check_listed(segregation: Segregation, class: GoodsClass) {
+  if not segregation.classes.has(class) {
+    fail error.conflict("the segregation table doesn't list this class", "unknown_class")
+  }
+}
+
+// Cargo travels on the sailing that was booked, or on a later one between the same ports.
+fn check_may_carry(sailing: Sailing, booked: Sailing, now: Moment) {
+  check_open(sailing, now)
+  if not sailing.has_route_of(booked) {
+    fail error.conflict("that sailing is between other ports", "wrong_route")
+  }
+
+  if sailing.departs_at < booked.departs_at {
+    fail error.conflict("that sailing is earlier than the one that was booked", "too_early")
+  }
 }
 
 fn check_open(sailing: Sailing, now: Moment) {

@@ -21,3 +21,7 @@ pub fn Sailing.takes_bookings(self, now: Moment) -> Bool { now < @cutoff_at }
 
 // Agents go on packing after the cutoff.
 pub fn Sailing.takes_cargo(self, now: Moment) -> Bool { now < @departs_at }
+
+pub fn Sailing.has_route_of(self, other: Sailing) -> Bool {
+  @origin == other.origin and @destination == other.destination
+}

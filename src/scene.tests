@@ -78,3 +78,16 @@ pub fn container_body(sailing: Str, cost: Str) -> Text {
 pub fn Desk.add_container(self, sailing: Str, cost: Str) -> Text {
   @manager.post("/containers", container_body(sailing, cost)).text_at("id")
 }
+
+// The body of a load or an unload. `cargo` is an `amount`, or null for all that's there.
+pub fn handling(shipment: Str, cargo: Str = "null") -> Text {
+  "\{\"shipment\":\"{shipment}\",\"cargo\":{cargo}}"
+}
+
+pub fn Desk.load(self, container: Str, shipment: Str, cargo: Str = "null") -> Reply {
+  @agent.post("/containers/{container}/load", handling(shipment, cargo))
+}
+
+pub fn Desk.unload(self, container: Str, shipment: Str, cargo: Str = "null") -> Reply {
+  @agent.post("/containers/{container}/unload", handling(shipment, cargo))
+}

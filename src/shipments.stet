@@ -9,7 +9,7 @@ import ./paging { Page, Wanted }
 import ./sailing { Label }
 import ./segregation { GoodsClass }
 import ./shipment { Shipment }
-import ./state { database, State }
+import ./state { check_listed, database, State }
 
 pub fn add_routes(edit router: http.Router<Text>) {
   router.write("POST /shipments", create)
@@ -66,10 +66,7 @@ fn create(caller: SignedIn<Text>, request: Request, booking: Booking) -> Respons
       fail error.conflict("bookings for this sailing have closed", "past_cutoff")
     }
 
-    if not state.segregation.classes.has(booking.class) {
-      fail error.conflict("the segregation table doesn't list this class", "unknown_class")
-    }
-
+    check_listed(state.segregation, booking.class)
     if state.shipments.count_by(it => it.customer, tx.user_id) >= max_shipments_per_customer {
       fail error.conflict("you have booked too many shipments", "too_many_shipments")
     }

@@ -5,10 +5,10 @@ import error
 import server/saved_state { Tx }
 import server/store
 import ./access { Role }
-import ./cargo { Amount }
-import ./container { Container, Price }
+import ./cargo { Amount, Cargo, CubicMeters, Kilograms }
+import ./container { Container, Lot, Price }
 import ./sailing { Sailing }
-import ./segregation { Segregation }
+import ./segregation { GoodsClass, Segregation }
 import ./shipment { Shipment }
 
 pub data SailingIndexes { departure: store.Index<Moment> }
@@ -26,10 +26,13 @@ pub ShipmentIndexes is store.Indexes<Text, Shipment> {
   }
 }
 
-pub data ContainerIndexes { sailing: store.Index<Text> }
+pub data ContainerIndexes { sailing: store.Index<Text>, shipment: store.Index<Text> }
 
 pub ContainerIndexes is store.Indexes<Text, Container> {
-  fn add_keys(edit self, _id: Text, container: Container) { @sailing.add(container.sailing) }
+  fn add_keys(edit self, _id: Text, container: Container) {
+    @sailing.add(container.sailing)
+    for shipment, _ in container.lots { @shipment.add(shipment) }
+  }
 }
 
 pub type State {
@@ -83,5 +86,47 @@ pub State is saved_state.Stored {
     })
 
     tx.guard_rule("only a manager sets limits and prices", terms_by_managers)
+
+    tx.guard_rule(
+      "only staff pack containers",
+      containers.all_changes(before.containers, (_, _, _) => is_staff),
+    )
+    tx.guard_rule("no container holds incompatible goods", goods_are_compatible(before, after))
+    tx.guard_rule("no cargo is lost or counted twice", cargo_is_accounted_for(before, after))
   }
+}
+
+fn goods_are_compatible(before: State, after: State) -> Bool {
+  if after.segregation != before.segregation {
+    return after.containers_against(after.segregation).is_empty()
+  }
+
+  after.containers.all_changes(before.containers, (_, _, later) => {
+    later is some(container) and container.obeys(after.segregation)
+  })
+}
+
+// Recounts each shipment whose row changed, or whose lot did in any container.
+fn cargo_is_accounted_for(before: State, after: State) -> Bool {
+  after.shipments.all_changes(before.shipments, (id, _, _) => after.adds_up(id))
+    and after.containers.all_changes(before.containers, (_, earlier, later) => {
+      (was, now) = (earlier?.lots else Map(), later?.lots else Map())
+      was.all((id, lot) => now.get(id) == lot or after.adds_up(id))
+        and now.all((id, lot) => was.get(id) == lot or after.adds_up(id))
+    })
+}
+
+fn State.adds_up(self, shipment_id: Str) -> Bool {
+  shipment = @shipments.get(shipment_id) else return false
+  var weight: Kilograms = shipment.waiting.weight_kg
+  var volume: CubicMeters = shipment.waiting.volume_m3
+  for row in @containers.all_with_key(it => it.shipment, shipment_id) {
+    lot = row.value().lots.get(shipment_id)
+      else panic("the index lists the containers that hold it")
+    if lot.class != shipment.class { return false }
+    weight += lot.cargo.weight_kg
+    volume += lot.cargo.volume_m3
+  }
+
+  weight == shipment.booked.weight_kg and volume == shipment.booked.volume_m3
 }

@@ -1,6 +1,5 @@
 // These tests break each rule in `State.rules` on purpose. The routes never do, so nothing else
 // would notice if a rule were weakened or removed.
-import ./cargo { Cargo, CubicMeters, Kilograms }
 
 // Returns the name of the rule that refuses this edit by someone in that role, if any does.
 fn broken_rule<E>(before: State, role: Role, make_edit: fn(edit State) fails E) -> Text? {
@@ -78,4 +77,55 @@ test "only a manager sets limits and prices" {
   expect broken_rule(before, :manager, state => state.set_price("c", free)) is none
   expect broken_rule(before, :agent, state => state.set_price("c", free)) == rule
   expect broken_rule(before, :agent, state => state.containers.put("d", a_container())) == rule
+}
+
+// Container "c" holds a ton of Ann's acid, "x". Another ton of it waits, and so does Bo's base,
+// "y".
+fn packed() -> State {
+  var state = State {}
+  state.segregation = a_table([])
+  state.sailings.put("s", a_sailing())
+  state.shipments.put("x", a_shipment("ann", "acid"))
+  state.shipments.put("y", a_shipment("bo", "base"))
+  state.containers.put("c", a_container())
+  load(edit state, "x", tons(1))
+  state
+}
+
+fn a_table(incompatible: [(GoodsClass, GoodsClass)]) -> Frozen<Segregation> {
+  Frozen.of(Segregation { classes: Set.of(["acid", "base"]), incompatible: Set.of(incompatible) })
+}
+
+fn load(edit state: State, shipment: Str, piece: Cargo) {
+  state.load(saved_state.fake_tx("agent", Moment.epoch()), "c", shipment, piece)
+}
+
+test "only staff pack containers" {
+  var before = packed()
+  before.shipments.put("z", a_shipment("someone", "acid"))
+  expect broken_rule(before, :agent, state => load(edit state, "z", tons(1))) is none
+  expect broken_rule(before, :customer, state => load(edit state, "z", tons(1)))
+    == "only staff pack containers"
+}
+
+test "no container holds incompatible goods" {
+  (strict, rule) = (a_table([("acid", "base")]), "no container holds incompatible goods")
+  var before = packed(), mixed = packed()
+  load(edit mixed, "y", tons(1))
+  expect broken_rule(mixed, :manager, state => state.segregation = strict) == rule
+
+  before.segregation = strict
+  expect broken_rule(before, :agent, state => {
+    state = copy mixed
+    state.segregation = strict
+  }) == rule
+}
+
+test "no cargo is lost or counted twice" {
+  rule = "no cargo is lost or counted twice"
+  expect broken_rule(packed(), :agent, state => state.containers.put("c", a_container())) == rule
+  expect broken_rule(packed(), :manager, state => state.containers.put("d", state.container("c")))
+    == rule
+  expect broken_rule(packed(), :agent, state => state.shipments.put("x", a_shipment("ann", "acid")))
+    == rule
 }
