@@ -1,18 +1,10 @@
 // A container on a sailing, and the cargo in it.
 import error
-import json { Json }
 import server/store
 import ./cargo { Amount, Cargo, CubicMeters, Kilograms }
+import ./pricing { Money, Price }
 import ./sailing { Label }
 import ./segregation { GoodsClass, Segregation }
-
-pub type Money = Decimal(2)
-pub type Cost = Money where 0 <= it <= 1_000_000_000
-
-// What a cubic meter counts as, in kilograms. Ocean freight usually takes 1,000.
-pub type VolumeFactor = Int where 1 <= it <= 10_000
-
-pub data Price is Json { cost: Cost, kg_per_m3: VolumeFactor }
 
 // All that a container holds of one shipment.
 pub data Lot { class: GoodsClass, cargo: Cargo } where not cargo.is_empty()
@@ -40,6 +32,22 @@ pub fn Container.volume(self) -> CubicMeters { @lots.values().sum(lot => lot.car
 
 pub fn Container.cargo_of(self, shipment: Str) -> Cargo {
   @lots.get(shipment)?.cargo else cargo.nothing
+}
+
+// One shipment's part of a container's cost.
+pub data Share { shipment: Text, chargeable_kg: Kilograms, amount: Money }
+
+// There's one for each lot, in the same order.
+pub fn Container.shares(self) -> List<Share> {
+  (shipments, loads) = (@lots.keys(), @lots.values().map(lot => lot.cargo))
+  amounts = @price.divide(loads)
+  List.filled_by(amounts.size, at => {
+    Share {
+      shipment: shipments[at],
+      chargeable_kg: @price.chargeable_weight(loads[at]),
+      amount: amounts[at],
+    }
+  })
 }
 
 pub fn Container.obeys(self, segregation: Segregation) -> Bool {

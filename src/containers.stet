@@ -5,8 +5,9 @@ import server/http { Created, Reply, Request, Response }
 import server/verbs { Verbs }
 import ./access { Agent, Manager }
 import ./cargo { Amount, Cargo, CubicMeters, Kilograms }
-import ./container { Container, Price }
+import ./container { Container, Lot }
 import ./paging { Page, Wanted }
+import ./pricing { Money, Price }
 import ./sailing { Label }
 import ./state { database, State }
 
@@ -21,7 +22,14 @@ pub fn add_routes(edit router: http.Router<Text>) {
 }
 
 data Loaded is Json { weight_kg: Kilograms, volume_m3: CubicMeters }
-data LotView is Json { shipment: Text, class: Text, cargo: Cargo }
+
+data LotView is Json {
+  shipment: Text,
+  class: Text,
+  cargo: Cargo,
+  chargeable_kg: Kilograms,
+  share: Money,
+}
 
 data ContainerView is Json {
   id: Text,
@@ -34,6 +42,17 @@ data ContainerView is Json {
 }
 
 fn view(id: Str, container: Container) -> ContainerView {
+  lots = container.shares().map(share => {
+    Lot { class, cargo } = container.lots[share.shipment]
+    LotView {
+      shipment: share.shipment,
+      class,
+      cargo,
+      chargeable_kg: share.chargeable_kg,
+      share: share.amount,
+    }
+  })
+
   ContainerView {
     id,
     label: container.label,
@@ -41,11 +60,7 @@ fn view(id: Str, container: Container) -> ContainerView {
     limits: container.limits,
     loaded: Loaded { weight_kg: container.weight(), volume_m3: container.volume() },
     price: container.price,
-    lots: container.lots.map((shipment, lot) => LotView {
-      shipment,
-      class: lot.class,
-      cargo: lot.cargo,
-    }),
+    lots,
   }
 }
 

@@ -31,3 +31,16 @@ test "a cost is in whole cents, and a container needs a sailing that hasn't left
       == "409 departed"
   })
 }
+
+test "a container shows each shipment's share of its cost" {
+  with_server(() => {
+    (desk, ann) = (open_desk(), scene.sign_up("ann"))
+    box = desk.add_container(desk.sailing, "1000")
+    expect desk.load(box, scene.book(ann, desk.sailing, "2000", "1")).json_at("lots.0.share")
+      == "1000.00"
+
+    shown = desk.load(box, scene.book(ann, desk.sailing, "100", "4"))
+    expect shown.json_at("lots.1.chargeable_kg") == "4000.000"
+    expect shown.json_at("lots.0.share") == "333.33" and shown.json_at("lots.1.share") == "666.67"
+  })
+}

@@ -6,7 +6,8 @@ import server/saved_state { Tx }
 import server/store
 import ./access { Role }
 import ./cargo { Amount, Cargo, CubicMeters, Kilograms }
-import ./container { Container, Lot, Price }
+import ./container { Container, Lot }
+import ./pricing { Price }
 import ./sailing { Sailing }
 import ./segregation { GoodsClass, Segregation }
 import ./shipment { Shipment }
