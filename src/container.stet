@@ -18,6 +18,7 @@ pub type Container {
   pub readonly limits: Amount,
   pub readonly price: Price,
   pub readonly lots: Map<Text, Lot> = Map(),  // by shipment, in the order that they were loaded
+  pub readonly is_issued: Bool = false,       // whether its customers have been charged
 }
 
 pub Container is store.Row
@@ -83,6 +84,10 @@ pub fn Container.unload(edit self, shipment: Str, piece: Cargo) {
   lot = @lots.get(shipment)
     else fail error.conflict("that shipment isn't in the container", "not_loaded")
   left = lot.cargo.minus(piece)
+  if left.is_empty() and @lots.size == 1 and @is_issued and @price.cost != 0 {
+    fail error.conflict("nobody would be left to share the container's cost", "last_cargo")
+  }
+
   if left.is_empty() {
     @lots.retain((id, _) => id != shipment)
   } else {
@@ -98,4 +103,16 @@ pub fn Container.set_limits(edit self, limits: Amount) {
   @limits = limits
 }
 
-pub fn Container.set_price(edit self, price: Price) { @price = price }
+pub fn Container.set_price(edit self, price: Price) {
+  if @is_issued and @lots.is_empty() and price.cost != 0 { fail nobody_to_charge() }
+  @price = price
+}
+
+pub fn Container.issue(edit self) {
+  if @lots.is_empty() { fail nobody_to_charge() }
+  @is_issued = true
+}
+
+fn nobody_to_charge() -> error.Error {
+  error.conflict("the container is empty, so there's nobody to charge", "empty")
+}

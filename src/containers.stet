@@ -19,6 +19,7 @@ pub fn add_routes(edit router: http.Router<Text>) {
   router.write("PUT /containers/:id/price", set_price)
   router.write("POST /containers/:id/load", load)
   router.write("POST /containers/:id/unload", unload)
+  router.write("POST /containers/:id/issue", issue)
 }
 
 data Loaded is Json { weight_kg: Kilograms, volume_m3: CubicMeters }
@@ -38,6 +39,7 @@ data ContainerView is Json {
   limits: Amount,
   loaded: Loaded,
   price: Price,
+  is_issued: Bool,
   lots: List<LotView>,
 }
 
@@ -60,6 +62,7 @@ fn view(id: Str, container: Container) -> ContainerView {
     limits: container.limits,
     loaded: Loaded { weight_kg: container.weight(), volume_m3: container.volume() },
     price: container.price,
+    is_issued: container.is_issued,
     lots,
   }
 }
@@ -97,8 +100,8 @@ fn set_limits(caller: Manager, request: Request, id: Str, limits: Amount) -> Res
 }
 
 fn set_price(caller: Manager, request: Request, id: Str, price: Price) -> Response {
-  database.write(request, caller, (state, _) => {
-    state.set_price(id, price)
+  database.write(request, caller, (state, tx) => {
+    state.set_price(edit tx, id, price)
     reply_with(state, id)
   })
 }
@@ -108,14 +111,21 @@ data Handling is Json { shipment: Text, cargo: Amount? }
 
 fn load(agent: Agent, request: Request, id: Str, body: Handling) -> Response {
   database.write(request, agent.caller, (state, tx) => {
-    state.load(tx, id, body.shipment, body.cargo?.cargo())
+    state.load(edit tx, id, body.shipment, body.cargo?.cargo())
     reply_with(state, id)
   })
 }
 
 fn unload(agent: Agent, request: Request, id: Str, body: Handling) -> Response {
-  database.write(request, agent.caller, (state, _) => {
-    _ = state.unload(id, body.shipment, body.cargo?.cargo())
+  database.write(request, agent.caller, (state, tx) => {
+    _ = state.unload(edit tx, id, body.shipment, body.cargo?.cargo())
+    reply_with(state, id)
+  })
+}
+
+fn issue(agent: Agent, request: Request, id: Str) -> Response {
+  database.write(request, agent.caller, (state, tx) => {
+    state.issue(edit tx, id)
     reply_with(state, id)
   })
 }

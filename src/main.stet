@@ -10,6 +10,7 @@ import server/members
 import server/saved_state
 import ./access { Role }
 import ./accounts
+import ./charges
 import ./classes
 import ./containers
 import ./sailings
@@ -22,6 +23,7 @@ fn add_routes(edit router: http.Router<Text>) {
   classes.add_routes(edit router)
   shipments.add_routes(edit router)
   containers.add_routes(edit router)
+  charges.add_routes(edit router)
   router.health("/healthz", () => true)
 }
 

@@ -22,6 +22,7 @@ fn set_up_customer(name: Str) -> Customer {
   (shipment, _) = (book(owner, desk.sailing, "1000", "2"), book(owner, desk.sailing, "500", "1"))
   container = desk.add_container(desk.sailing, "100")
   _ = desk.load(container, shipment)
+  _ = desk.issue(container)
   _ = desk.unload(container, shipment, scene.amount("100", "0.5"))
   Customer {
     people: [owner],

@@ -28,14 +28,14 @@ pub fn State.set_limits(edit self, id: Str, limits: Amount) {
   @containers.put(id, container)
 }
 
-pub fn State.set_price(edit self, id: Str, price: Price) {
+pub fn State.set_price(edit self, edit tx: Tx, id: Str, price: Price) {
   var container = @container(id)
   container.set_price(price)
-  @containers.put(id, container)
+  @save_container(edit tx, id, container, :price_changed)
 }
 
 // Puts a part of a shipment's waiting cargo in a container, or all of it if no part is given.
-pub fn State.load(edit self, tx: Tx, container_id: Str, shipment_id: Str, wanted: Cargo?) {
+pub fn State.load(edit self, edit tx: Tx, container_id: Str, shipment_id: Str, wanted: Cargo?) {
   var container = @container(container_id), shipment = @shipment(shipment_id)
   if shipment.is_canceled {
     fail error.conflict("that shipment was canceled", "canceled")
@@ -52,18 +52,24 @@ pub fn State.load(edit self, tx: Tx, container_id: Str, shipment_id: Str, wanted
   shipment.waiting = shipment.waiting.minus(piece)
   container.load(shipment_id, Lot { class: shipment.class, cargo: piece }, @segregation)
   @shipments.put(shipment_id, shipment)
-  @containers.put(container_id, container)
+  @save_container(edit tx, container_id, container, :cargo_added)
 }
 
 // Takes a part of a shipment out of a container to wait again, or all of it if no part is given.
 // Returns what was taken out.
-pub fn State.unload(edit self, container_id: Str, shipment_id: Str, wanted: Cargo?) -> Cargo {
+pub fn State.unload(
+  edit self,
+  edit tx: Tx,
+  container_id: Str,
+  shipment_id: Str,
+  wanted: Cargo?,
+) -> Cargo {
   var container = @container(container_id), shipment = @shipment(shipment_id)
   piece = wanted else container.cargo_of(shipment_id)
   container.unload(shipment_id, piece)
   shipment.waiting = shipment.waiting.plus(piece)
   @shipments.put(shipment_id, shipment)
-  @containers.put(container_id, container)
+  @save_container(edit tx, container_id, container, :cargo_removed)
   piece
 }
 

@@ -91,3 +91,16 @@ pub fn Desk.load(self, container: Str, shipment: Str, cargo: Str = "null") -> Re
 pub fn Desk.unload(self, container: Str, shipment: Str, cargo: Str = "null") -> Reply {
   @agent.post("/containers/{container}/unload", handling(shipment, cargo))
 }
+
+pub fn Desk.issue(self, container: Str) -> Reply {
+  @agent.post("/containers/{container}/issue", "")
+}
+
+// Returns a customer's charges, each as in "adjustment cargo_added -75.00 = 25.00".
+pub fn bill(customer: TestClient) -> List<Text> {
+  listed = customer.get("/charges")
+  List.filled_by(listed.int_at("items.size"), at => {
+    (kind, reason) = (listed.text_at("items.{at}.kind"), listed.text_at("items.{at}.reason"))
+    "{kind} {reason} {listed.json_at("items.{at}.amount")} = {listed.json_at("items.{at}.total")}"
+  })
+}

@@ -6,6 +6,7 @@ import server/verbs { Verbs }
 import ./access { Agent }
 import ./cargo { Amount, Cargo }
 import ./paging { Page, Wanted }
+import ./pricing { Money }
 import ./sailing { Label }
 import ./segregation { GoodsClass }
 import ./shipment { Shipment }
@@ -19,6 +20,10 @@ pub fn add_routes(edit router: http.Router<Text>) {
   router.read("GET /sailings/:id/waiting", list_waiting)
 }
 
+// What one container holds of a shipment. `charged` is null until its charges are issued.
+data PartView { container: Text, sailing: Text, cargo: Cargo, charged: Money? }
+PartView is Json { writes_null = true }
+
 data ShipmentView is Json {
   id: Text,
   customer: Text,
@@ -29,9 +34,20 @@ data ShipmentView is Json {
   is_canceled: Bool,
   booked: Cargo,
   waiting: Cargo,
+  parts: List<PartView>,
 }
 
-fn view(id: Str, shipment: Shipment) -> ShipmentView {
+fn view(state: State, id: Str, shipment: Shipment) -> ShipmentView {
+  var parts = List<PartView>()
+  for row in state.containers.all_with_key(it => it.shipment, id) {
+    parts.push(PartView {
+      container: row.key(),
+      sailing: row.value().sailing,
+      cargo: row.value().cargo_of(id),
+      charged: state.billed.get((row.key(), id)),
+    })
+  }
+
   Shipment { customer, sailing, description, class, booked, waiting, booked_at, is_canceled } =
     shipment
   ShipmentView {
@@ -44,6 +60,7 @@ fn view(id: Str, shipment: Shipment) -> ShipmentView {
     is_canceled,
     booked,
     waiting,
+    parts,
   }
 }
 
@@ -83,7 +100,7 @@ fn create(caller: SignedIn<Text>, request: Request, booking: Booking) -> Respons
 
     id = tx.new_id()
     state.shipments.insert(id, shipment)
-    Created(view(id, shipment)).respond()
+    Created(view(state, id, shipment)).respond()
   })
 }
 
@@ -96,12 +113,12 @@ fn list(
   customer = access.customer_to_list(caller, whose)
   database.read(request, state => {
     rows = state.shipments.all_with_key(it => it.customer, customer)
-    paging.reply(rows.page(wanted.from, wanted.limit, (id, shipment) => view(id, shipment)))
+    paging.reply(rows.page(wanted.from, wanted.limit, (id, shipment) => view(state, id, shipment)))
   })
 }
 
 fn show(caller: SignedIn<Text>, request: Request, id: Str) -> ShipmentView {
-  database.read(request, state => view(id, find(state, caller, id)))
+  database.read(request, state => view(state, id, find(state, caller, id)))
 }
 
 fn cancel(caller: SignedIn<Text>, request: Request, id: Str) -> Response {
@@ -113,7 +130,7 @@ fn cancel(caller: SignedIn<Text>, request: Request, id: Str) -> Response {
 
     shipment.is_canceled = true
     state.shipments.put(id, shipment)
-    http.json_of(200, view(id, shipment))
+    http.json_of(200, view(state, id, shipment))
   })
 }
 
@@ -123,6 +140,8 @@ fn list_waiting(_: Agent, request: Request, id: Str, wanted: Wanted) -> Page<Shi
   database.read(request, state => {
     if not state.sailings.has(id) { fail error.not_found() }
     rows = state.shipments.all_with_key(it => it.waiting_for, id)
-    paging.reply(rows.page(wanted.from, wanted.limit, (key, shipment) => view(key, shipment)))
+    paging.reply(
+      rows.page(wanted.from, wanted.limit, (key, shipment) => view(state, key, shipment))
+    )
   })
 }

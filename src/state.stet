@@ -1,13 +1,14 @@
 // The stored data, and the rules that every change has to follow.
-part packing
+part packing, billing
 
 import error
 import server/saved_state { Tx }
 import server/store
 import ./access { Role }
 import ./cargo { Amount, Cargo, CubicMeters, Kilograms }
-import ./container { Container, Lot }
-import ./pricing { Price }
+import ./charge { Charge, Reason }
+import ./container { Container, Lot, Share }
+import ./pricing { Money, Price }
 import ./sailing { Sailing }
 import ./segregation { GoodsClass, Segregation }
 import ./shipment { Shipment }
@@ -36,12 +37,25 @@ pub ContainerIndexes is store.Indexes<Text, Container> {
   }
 }
 
+pub data ChargeIndexes { customer: store.Index<Text>, container: store.Index<Text> }
+
+pub ChargeIndexes is store.Indexes<Text, Charge> {
+  fn add_keys(edit self, _id: Text, line: Charge) {
+    @customer.add(line.customer)
+    @container.add(line.container)
+  }
+}
+
 pub type State {
   pub segregation: Frozen<Segregation> = Frozen.of(Segregation {}),
   pub sailings: store.Table<Text, Sailing, store.InMemory, SailingIndexes> = store.Table(),
   pub shipments: store.Table<Text, Shipment, store.InMemory, ShipmentIndexes> = store.Table(),
   pub readonly containers: store.Table<Text, Container, store.InMemory, ContainerIndexes> =
     store.Table(),
+  pub readonly charges: store.Table<Text, Charge, store.InMemory, ChargeIndexes> = store.Table(),
+
+  // What the charges add up to, by container and shipment.
+  pub readonly billed: store.Table<(Text, Text), Money> = store.Table(),
 }
 
 pub State is store.Tables
@@ -54,7 +68,7 @@ pub State is saved_state.Stored {
   // This runs after every change, whichever route made it. If a rule is broken, nothing is saved.
   fn rules(before: State, after: State, edit tx: Tx) {
     // A new table won't compile until it's listed here.
-    State { segregation, sailings, shipments, containers } = after
+    State { segregation, sailings, shipments, containers, charges, billed } = after
     is_staff = tx.role >= Role.agent.rank
     is_manager = tx.role >= Role.manager.rank
 
@@ -94,6 +108,33 @@ pub State is saved_state.Stored {
     )
     tx.guard_rule("no container holds incompatible goods", goods_are_compatible(before, after))
     tx.guard_rule("no cargo is lost or counted twice", cargo_is_accounted_for(before, after))
+
+    tx.guard_rule(
+      "an issued charge never changes",
+      charges.all_old_rows(before.charges, _ => false),
+    )
+
+    goes_to_owner = charges.all_new_values(
+      before.charges,
+      line => (line.shipment, line.customer),
+      ((id, customer)) => shipments.get(id)?.customer == customer,
+    )
+    tx.guard_rule("a charge goes to the shipment's customer", goes_to_owner)
+
+    is_itemized = charges.totals_match(
+      before.charges,
+      key: line => (line.container, line.shipment),
+      amount: line => line.amount.units,
+      totals: billed,
+      totals_before: before.billed,
+      total: total => total.units,
+    )
+    tx.guard_rule("what's billed changes only by a charge or an adjustment", is_itemized)
+
+    tx.guard_rule(
+      "a container's charges are its shares, and add up to its cost",
+      bills_are_right(before, after),
+    )
   }
 }
 
@@ -130,4 +171,30 @@ fn State.adds_up(self, shipment_id: Str) -> Bool {
   }
 
   weight == shipment.booked.weight_kg and volume == shipment.booked.volume_m3
+}
+
+// Checks each container whose row changed, or any of whose charges did.
+fn bills_are_right(before: State, after: State) -> Bool {
+  var touched = Set<Text>()
+  stays_issued = after.containers.all_changes(before.containers, (id, earlier, later) => {
+    touched.add(id)
+    earlier?.is_issued != true or later?.is_issued == true
+  })
+
+  _ = after.billed.all_changes(before.billed, ((id, _), _, _) => {
+    touched.add(id)
+    true
+  })
+
+  stays_issued and touched.all(id => after.is_billed_in_full(id))
+}
+
+fn State.is_billed_in_full(self, id: Str) -> Bool {
+  container = @containers.get(id) else return false
+  totals = @billed.all().under(id).values()
+  if not container.is_issued { return totals.is_empty() }
+
+  totals.sum() == container.price.cost
+    and totals.size == container.lots.size
+    and container.shares().all(share => @billed.get((id, share.shipment)) == share.amount)
 }

@@ -1,6 +1,8 @@
 // These tests break each rule in `State.rules` on purpose. The routes never do, so nothing else
 // would notice if a rule were weakened or removed.
 
+import tasks
+
 // Returns the name of the rule that refuses this edit by someone in that role, if any does.
 fn broken_rule<E>(before: State, role: Role, make_edit: fn(edit State) fails E) -> Text? {
   var after = copy before, tx = saved_state.fake_tx("someone", Moment.epoch(), role.rank)
@@ -10,7 +12,7 @@ fn broken_rule<E>(before: State, role: Role, make_edit: fn(edit State) fails E) 
 }
 
 fn a_sailing() -> Sailing {
-  at = Moment.epoch() + 24h
+  at = Moment.epoch() + 24h * 365 * 100
   Sailing { vessel: "Aurora", origin: "CNSHA", destination: "NLRTM", cutoff_at: at, departs_at: at }
 }
 
@@ -70,12 +72,23 @@ fn a_container() -> Container {
   )
 }
 
+// Two fake changes at the same moment would make the same ids, so each is a little later.
+fn a_tx() -> Tx {
+  _ = tasks.sleep(1s)
+  saved_state.fake_tx("someone", Clock.now())
+}
+
+fn set_price(edit state: State, price: Price) {
+  var tx = a_tx()
+  state.set_price(edit tx, "c", price)
+}
+
 test "only a manager sets limits and prices" {
   var before = State {}
   before.containers.put("c", a_container())
   (free, rule) = (Price { cost: 0, kg_per_m3: 1_000 }, "only a manager sets limits and prices")
-  expect broken_rule(before, :manager, state => state.set_price("c", free)) is none
-  expect broken_rule(before, :agent, state => state.set_price("c", free)) == rule
+  expect broken_rule(before, :manager, state => set_price(edit state, free)) is none
+  expect broken_rule(before, :agent, state => set_price(edit state, free)) == rule
   expect broken_rule(before, :agent, state => state.containers.put("d", a_container())) == rule
 }
 
@@ -97,7 +110,8 @@ fn a_table(incompatible: [(GoodsClass, GoodsClass)]) -> Frozen<Segregation> {
 }
 
 fn load(edit state: State, shipment: Str, piece: Cargo) {
-  state.load(saved_state.fake_tx("agent", Moment.epoch()), "c", shipment, piece)
+  var tx = a_tx()
+  state.load(edit tx, "c", shipment, piece)
 }
 
 test "only staff pack containers" {
@@ -128,4 +142,52 @@ test "no cargo is lost or counted twice" {
     == rule
   expect broken_rule(packed(), :agent, state => state.shipments.put("x", a_shipment("ann", "acid")))
     == rule
+}
+
+// The same with a ton of each shipment in the container, and each charged 50.
+fn issued() -> State {
+  var state = packed(), tx = a_tx()
+  load(edit state, "y", tons(1))
+  state.issue(edit tx, "c")
+  state
+}
+
+test "an issued charge never changes" {
+  (before, rule) = (issued(), "an issued charge never changes")
+  (id, line) = before.charges.all().to_list()[0]
+  expect broken_rule(before, :admin, state => state.charges.remove(id)) == rule
+  expect broken_rule(before, :admin, state => state.charges.put(id, Charge { ..line, amount: 1 }))
+    == rule
+}
+
+test "a charge goes to the shipment's customer" {
+  line = Charge { ..issued().charges.all().values()[0], customer: "cy", amount: 0 }
+  expect broken_rule(issued(), :admin, state => state.charges.put("new", line))
+    == "a charge goes to the shipment's customer"
+}
+
+test "what's billed changes only by a charge or an adjustment" {
+  (line, rule) =
+    (issued().charges.all().values()[0], "what's billed changes only by a charge or an adjustment")
+  expect broken_rule(issued(), :admin, state => state.charges.put("again", line)) == rule
+  expect broken_rule(issued(), :admin, state => state.billed.put(("c", "x"), 49)) == rule
+}
+
+fn bill(edit state: State, amounts: [(Text, Money)]) {
+  var tx = a_tx()
+  for (shipment, amount) in amounts {
+    state.bill(edit tx, "c", Share { shipment, chargeable_kg: 1_000, amount }, :price_changed)
+  }
+}
+
+test "a container's charges are its shares, and add up to its cost" {
+  rule = "a container's charges are its shares, and add up to its cost"
+  expect broken_rule(issued(), :admin, state => set_price(edit state, Price {
+    cost: 7,
+    kg_per_m3: 1,
+  })) is none
+
+  expect broken_rule(issued(), :admin, state => bill(edit state, [("x", 50.01)])) == rule
+  expect broken_rule(issued(), :admin, state => bill(edit state, [("x", 51), ("y", 49)])) == rule
+  expect broken_rule(packed(), :admin, state => bill(edit state, [("x", 100)])) == rule
 }

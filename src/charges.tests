@@ -1,0 +1,68 @@
+import server/scenarios
+import ./scene { amount, bill, book, open_desk, refusal, sign_up, with_server }
+
+with scenarios
+
+test "charges are issued once, and each customer sees only their own" {
+  with_server(() => {
+    (desk, ann, bo) = (open_desk(), sign_up("ann"), sign_up("bo"))
+    box = desk.add_container(desk.sailing, "100")
+    expect refusal(desk.issue(box)) == "409 empty"
+    _ = desk.load(box, book(ann, desk.sailing, "1000", "1"))
+    _ = desk.load(box, book(bo, desk.sailing, "10", "2"))
+    expect bill(ann) == []
+
+    expect desk.issue(box).status() == 200 and desk.issue(box).status() == 200
+    expect bill(ann) == ["charge issued 33.33 = 33.33"]
+    expect bill(bo) == ["charge issued 66.67 = 66.67"]
+    expect desk.agent.get("/containers/{box}/charges").int_at("items.size") == 2
+
+    anns = "/charges?customer={ann.get("/charges").text_at("items.0.customer")}"
+    expect bo.get(anns).status() == 403 and desk.agent.get(anns).body == ann.get("/charges").body
+  })
+}
+
+test "an issued charge stays as it was, and each later change adds an adjustment" {
+  with_server(() => {
+    (desk, ann, bo) = (open_desk(), sign_up("ann"), sign_up("bo"))
+    box = desk.add_container(desk.sailing, "100")
+    (anns, bos) = (book(ann, desk.sailing, "1000", "1"), book(bo, desk.sailing, "3000", "3"))
+    _ = desk.load(box, anns)
+    _ = desk.issue(box)
+    _ = desk.load(box, bos)
+    _ = desk.manager.put("/containers/{box}/price", `{"cost":120,"kg_per_m3":1000}`)
+    _ = desk.unload(box, bos, amount("2000", "2"))
+    expect ann.get("/shipments/{anns}").json_at("parts.0.charged") == "60.00"
+    _ = desk.unload(box, bos)
+
+    expect bill(ann) == [
+      "charge issued 100.00 = 100.00",
+      "adjustment cargo_added -75.00 = 25.00",
+      "adjustment price_changed 5.00 = 30.00",
+      "adjustment cargo_removed 30.00 = 60.00",
+      "adjustment cargo_removed 60.00 = 120.00",
+    ]
+    expect bill(bo) == [
+      "charge cargo_added 75.00 = 75.00",
+      "adjustment price_changed 15.00 = 90.00",
+      "adjustment cargo_removed -30.00 = 60.00",
+      "adjustment cargo_removed -60.00 = 0.00",
+    ]
+  })
+}
+
+test "an issued container can't be left with a cost and nobody to share it" {
+  with_server(() => {
+    (desk, ann) = (open_desk(), sign_up("ann"))
+    (box, id) = (desk.add_container(desk.sailing, "100"), book(ann, desk.sailing, "1", "1"))
+    _ = desk.load(box, id)
+    _ = desk.issue(box)
+    expect refusal(desk.unload(box, id)) == "409 last_cargo"
+
+    price = "/containers/{box}/price"
+    expect desk.manager.put(price, `{"cost":0,"kg_per_m3":1000}`).status() == 200
+    expect desk.unload(box, id).status() == 200
+    expect refusal(desk.manager.put(price, `{"cost":1,"kg_per_m3":1000}`)) == "409 empty"
+    expect bill(ann) == ["charge issued 100.00 = 100.00", "adjustment price_changed -100.00 = 0.00"]
+  })
+}
