@@ -14,9 +14,24 @@ pub fn State.shipment(self, id: Str) -> Shipment {
   @shipments.get(id) else fail error.not_found("there's no such shipment")
 }
 
+// A departure issues the charges for all of a sailing's containers at once, so this bounds that
+// work.
+const max_containers_per_sailing = 100
+
+// Fails unless that sailing can take another container.
+fn State.check_berth(self, sailing_id: Str, now: Moment) {
+  check_open(@sailing(sailing_id), now)
+  if @containers.count_by(it => it.sailing, sailing_id) >= max_containers_per_sailing {
+    fail error.conflict(
+      "a sailing takes at most {max_containers_per_sailing} containers",
+      "too_many_containers",
+    )
+  }
+}
+
 // Returns the new container's id.
 pub fn State.add_container(edit self, edit tx: Tx, take container: Container) -> Text {
-  check_open(@sailing(container.sailing), tx.now)
+  @check_berth(container.sailing, tx.now)
   id = tx.new_id()
   @containers.insert(id, container)
   id
@@ -69,15 +84,31 @@ pub fn State.unload(
   container.unload(shipment_id, piece)
   shipment.waiting = shipment.waiting.plus(piece)
   @shipments.put(shipment_id, shipment)
-  @save_container(edit tx, container_id, container, :cargo_removed)
+  has_left = not @sailing(container.sailing).takes_cargo(tx.now)
+  reason: Reason = if has_left { :cargo_missed_ship } else { :cargo_removed }
+  @save_container(edit tx, container_id, container, reason)
   piece
 }
 
-// The ids of the containers whose goods this table doesn't allow.
+// Records that a ship has left, and issues the charges for the cargo on it.
+pub fn State.depart(edit self, edit tx: Tx, sailing_id: Str) {
+  sailing = @sailing(sailing_id)
+  if sailing.has_departed { return }
+
+  @sailings.put(sailing_id, Sailing { ..sailing, has_departed: true })
+  for id in @containers.all_with_key(it => it.sailing, sailing_id).keys() {
+    container = @container(id)
+    if not container.is_issued and not container.lots.is_empty() { @issue(edit tx, id) }
+  }
+}
+
+// The ids of the containers that are still to sail, and whose goods this table doesn't allow.
 pub fn State.containers_against(self, segregation: Segregation) -> List<Text> {
   var ids = List<Text>()
-  for row in @containers.all() {
-    if not row.value().obeys(segregation) { ids.push(row.key()) }
+  for sailing in @sailings.all_by(it => it.still_to_depart) {
+    for row in @containers.all_with_key(it => it.sailing, sailing.key()) {
+      if not row.value().obeys(segregation) { ids.push(row.key()) }
+    }
   }
 
   ids

@@ -15,12 +15,13 @@ pub data Sailing {
   destination: PortCode,
   cutoff_at: Moment,
   departs_at: Moment,
+  has_departed: Bool = false,  // An agent records this, and it's final.
 } where cutoff_at <= departs_at
 
-pub fn Sailing.takes_bookings(self, now: Moment) -> Bool { now < @cutoff_at }
+pub fn Sailing.takes_bookings(self, now: Moment) -> Bool { now < @cutoff_at and not @has_departed }
 
 // Agents go on packing after the cutoff.
-pub fn Sailing.takes_cargo(self, now: Moment) -> Bool { now < @departs_at }
+pub fn Sailing.takes_cargo(self, now: Moment) -> Bool { now < @departs_at and not @has_departed }
 
 pub fn Sailing.has_route_of(self, other: Sailing) -> Bool {
   @origin == other.origin and @destination == other.destination

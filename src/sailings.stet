@@ -3,7 +3,7 @@ import error
 import json { Json }
 import server/http { Created, Reply, Request, Response, SignedIn }
 import server/verbs { Verbs }
-import ./access { Manager }
+import ./access { Agent, Manager }
 import ./paging { Page, Wanted }
 import ./sailing { Label, PortCode, Sailing }
 import ./state { database }
@@ -11,6 +11,7 @@ import ./state { database }
 pub fn add_routes(edit router: http.Router<Text>) {
   router.read("GET /sailings", list)
   router.write("POST /sailings", create)
+  router.write("POST /sailings/:id/depart", depart)
 }
 
 data SailingView is Json {
@@ -20,11 +21,12 @@ data SailingView is Json {
   destination: Text,
   cutoff_at: Moment,
   departs_at: Moment,
+  has_departed: Bool,
 }
 
 fn view(id: Str, sailing: Sailing) -> SailingView {
-  Sailing { vessel, origin, destination, cutoff_at, departs_at } = sailing
-  SailingView { id, vessel, origin, destination, cutoff_at, departs_at }
+  Sailing { vessel, origin, destination, cutoff_at, departs_at, has_departed } = sailing
+  SailingView { id, vessel, origin, destination, cutoff_at, departs_at, has_departed }
 }
 
 // The last to depart comes first, so that past sailings don't bury the coming ones.
@@ -53,5 +55,12 @@ fn create(caller: Manager, request: Request, new: NewSailing) -> Response {
     sailing = Sailing { vessel, origin, destination, cutoff_at, departs_at }
     state.sailings.insert(id, sailing)
     Created(view(id, sailing)).respond()
+  })
+}
+
+fn depart(agent: Agent, request: Request, id: Str) -> Response {
+  database.write(request, agent.caller, (state, tx) => {
+    state.depart(edit tx, id)
+    http.json_of(200, view(id, state.sailing(id)))
   })
 }

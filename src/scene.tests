@@ -104,3 +104,5 @@ pub fn bill(customer: TestClient) -> List<Text> {
     "{kind} {reason} {listed.json_at("items.{at}.amount")} = {listed.json_at("items.{at}.total")}"
   })
 }
+
+pub fn Desk.depart(self, sailing: Str) -> Reply { @agent.post("/sailings/{sailing}/depart", "") }

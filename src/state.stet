@@ -13,10 +13,13 @@ import ./sailing { Sailing }
 import ./segregation { GoodsClass, Segregation }
 import ./shipment { Shipment }
 
-pub data SailingIndexes { departure: store.Index<Moment> }
+pub data SailingIndexes { departure: store.Index<Moment>, still_to_depart: store.Index<Moment> }
 
 pub SailingIndexes is store.Indexes<Text, Sailing> {
-  fn add_keys(edit self, _id: Text, sailing: Sailing) { @departure.add(sailing.departs_at) }
+  fn add_keys(edit self, _id: Text, sailing: Sailing) {
+    @departure.add(sailing.departs_at)
+    if not sailing.has_departed { @still_to_depart.add(sailing.departs_at) }
+  }
 }
 
 pub data ShipmentIndexes { customer: store.Index<Text>, waiting_for: store.Index<Text> }
@@ -77,9 +80,15 @@ pub State is saved_state.Stored {
       is_manager or segregation == before.segregation,
     )
 
+    scheduled_by_managers = sailings.all_changes(before.sailings, (_, earlier, later) => {
+      is_manager
+        or (is_staff and earlier is some(was) and later == Sailing { ..was, has_departed: true })
+    })
+
+    tx.guard_rule("only a manager schedules sailings", scheduled_by_managers)
     tx.guard_rule(
-      "only a manager schedules sailings",
-      sailings.all_changes(before.sailings, (_, _, _) => is_manager),
+      "a departure is final",
+      sailings.all_old_rows(before.sailings, was => not was.has_departed),
     )
 
     only_own = shipments.all_changes(before.shipments, (_, _, now) => {
@@ -139,12 +148,16 @@ pub State is saved_state.Stored {
 }
 
 fn goods_are_compatible(before: State, after: State) -> Bool {
-  if after.segregation != before.segregation {
-    return after.containers_against(after.segregation).is_empty()
-  }
+  is_new_table = after.segregation != before.segregation
+  if is_new_table and not after.containers_against(after.segregation).is_empty() { return false }
 
-  after.containers.all_changes(before.containers, (_, _, later) => {
-    later is some(container) and container.obeys(after.segregation)
+  // A container that has sailed may be against today's table, but it can only lose shipments.
+  after.containers.all_changes(before.containers, (_, earlier, later) => {
+    now = later else return false
+    if after.sailings.get(now.sailing)?.has_departed != true { return now.obeys(after.segregation) }
+    earlier is some(was)
+      and was.sailing == now.sailing
+      and now.lots.all((id, _) => was.lots.has(id))
   })
 }
 

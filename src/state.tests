@@ -135,6 +135,16 @@ test "no container holds incompatible goods" {
   }) == rule
 }
 
+test "a departure is final, and nothing is added to a container after it" {
+  var sailed = packed(), tx = a_tx()
+  expect broken_rule(sailed, :agent, state => state.depart(edit tx, "s")) is none
+  sailed.depart(edit tx, "s")
+  expect broken_rule(sailed, :admin, state => state.sailings.put("s", a_sailing()))
+    == "a departure is final"
+  expect broken_rule(sailed, :admin, state => state.containers.put("d", a_container()))
+    == "no container holds incompatible goods"
+}
+
 test "no cargo is lost or counted twice" {
   rule = "no cargo is lost or counted twice"
   expect broken_rule(packed(), :agent, state => state.containers.put("c", a_container())) == rule
