@@ -73,9 +73,7 @@ pub fn Container.load(edit self, shipment: Str, lot: Lot, segregation: Segregati
 
   var lots = copy @lots
   lots[shipment] = Lot { class: lot.class, cargo: @cargo_of(shipment).plus(lot.cargo) }
-  if not segregation.allows(lots.values().map(each => each.class)) {
-    fail error.conflict("the segregation table doesn't allow these goods together", "incompatible")
-  }
+  if not segregation.allows(lots.values().map(each => each.class)) { fail incompatible() }
 
   @lots = lots
 }
@@ -93,6 +91,12 @@ pub fn Container.unload(edit self, shipment: Str, piece: Cargo) {
   } else {
     @lots[shipment] = Lot { class: lot.class, cargo: left }
   }
+}
+
+// It may have been packed under an older segregation table.
+pub fn Container.roll_to(edit self, sailing: Str, segregation: Segregation) {
+  if not @obeys(segregation) { fail incompatible() }
+  @sailing = sailing
 }
 
 pub fn Container.set_limits(edit self, limits: Amount) {
@@ -115,4 +119,8 @@ pub fn Container.issue(edit self) {
 
 fn nobody_to_charge() -> error.Error {
   error.conflict("the container is empty, so there's nobody to charge", "empty")
+}
+
+fn incompatible() -> error.Error {
+  error.conflict("the segregation table doesn't allow these goods together", "incompatible")
 }

@@ -19,6 +19,8 @@ pub fn add_routes(edit router: http.Router<Text>) {
   router.write("PUT /containers/:id/price", set_price)
   router.write("POST /containers/:id/load", load)
   router.write("POST /containers/:id/unload", unload)
+  router.write("POST /containers/:id/move", move)
+  router.write("POST /containers/:id/roll", roll)
   router.write("POST /containers/:id/issue", issue)
 }
 
@@ -119,6 +121,26 @@ fn load(agent: Agent, request: Request, id: Str, body: Handling) -> Response {
 fn unload(agent: Agent, request: Request, id: Str, body: Handling) -> Response {
   database.write(request, agent.caller, (state, tx) => {
     _ = state.unload(edit tx, id, body.shipment, body.cargo?.cargo())
+    reply_with(state, id)
+  })
+}
+
+data Move is Json { shipment: Text, to: Text, cargo: Amount? }
+data Moved is Json { from: ContainerView, to: ContainerView }
+
+fn move(agent: Agent, request: Request, id: Str, body: Move) -> Response {
+  database.write(request, agent.caller, (state, tx) => {
+    state.move(edit tx, id, body.to, body.shipment, body.cargo?.cargo())
+    (from, to) = (view(id, state.container(id)), view(body.to, state.container(body.to)))
+    http.json_of(200, Moved { from, to })
+  })
+}
+
+data Roll is Json { sailing: Text }
+
+fn roll(agent: Agent, request: Request, id: Str, body: Roll) -> Response {
+  database.write(request, agent.caller, (state, tx) => {
+    state.roll(tx, id, body.sailing)
     reply_with(state, id)
   })
 }

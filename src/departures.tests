@@ -48,5 +48,64 @@ test "a container that has sailed doesn't hold up a new segregation table" {
     expect desk.manager.put("/segregation", stricter).status() == 200
     expect desk.unload(box, ids[2]).status() == 200
     expect bill(ann).has("adjustment cargo_missed_ship -30.00 = 0.00")
+    expect refusal(desk.roll(box, desk.later_sailing)) == "409 incompatible"
+  })
+}
+
+test "cargo that missed its ship moves to a later one, and is billed only there" {
+  with_server(() => {
+    (desk, ann, bo) = (open_desk(), sign_up("ann"), sign_up("bo"))
+    (first, later) =
+      (desk.add_container(desk.sailing, "100"), desk.add_container(desk.later_sailing, "80"))
+    (anns, bos) = (book(ann, desk.sailing, "1000", "1"), book(bo, desk.sailing, "2000", "2"))
+    for id in [anns, bos] { _ = desk.load(first, id) }
+    _ = desk.depart(desk.sailing)
+
+    moved = desk.move(first, later, bos)
+    expect moved.json_at("from.lots.0.share") == "100.00"
+      and moved.json_at("to.lots.0.share") == "80.00"
+    _ = desk.depart(desk.later_sailing)
+    expect bill(ann)
+      == ["charge issued 33.33 = 33.33", "adjustment cargo_missed_ship 66.67 = 100.00"]
+    expect bill(bo) == [
+      "charge issued 66.67 = 66.67",
+      "adjustment cargo_missed_ship -66.67 = 0.00",
+      "charge issued 80.00 = 80.00",
+    ]
+    expect bo.get("/shipments/{bos}").text_at("parts.0.sailing") == desk.later_sailing
+  })
+}
+
+test "a move that's refused leaves the cargo and the charges where they were" {
+  with_server(() => {
+    (desk, ann) = (open_desk(), sign_up("ann"))
+    (from, to) =
+      (desk.add_container(desk.sailing, "100"), desk.add_container(desk.later_sailing, "1"))
+    acid = book(ann, desk.sailing, "2", "2", "acid")
+    for id in [acid, book(ann, desk.sailing, "1", "1")] { _ = desk.load(from, id) }
+    _ = desk.load(to, book(ann, desk.sailing, "1", "1", "base"))
+    _ = desk.issue(from)
+
+    (shipments, charges) = (ann.get("/shipments").body, bill(ann))
+    expect refusal(desk.move(from, to, acid, amount("1", "1"))) == "409 incompatible"
+    expect refusal(desk.move(from, from, acid)) == "400 same_container"
+    expect desk.move(from, "nowhere", acid).status() == 404
+    expect ann.get("/shipments").body == shipments and bill(ann) == charges
+  })
+}
+
+test "a whole container that missed its ship is rolled over, and isn't billed again" {
+  with_server(() => {
+    (desk, ann) = (open_desk(), sign_up("ann"))
+    box = desk.add_container(desk.sailing, "100")
+    _ = desk.load(box, book(ann, desk.sailing, "1", "1"))
+    _ = desk.depart(desk.sailing)
+
+    to_hamburg = desk.manager.post("/sailings", scene.sailing_body(20, "DEHAM")).text_at("id")
+    expect refusal(desk.roll(box, to_hamburg)) == "409 wrong_route"
+    expect desk.roll(box, desk.later_sailing).text_at("sailing") == desk.later_sailing
+    expect refusal(desk.roll(box, desk.sailing)) == "409 departed"
+    _ = desk.depart(desk.later_sailing)
+    expect bill(ann) == ["charge issued 100.00 = 100.00"]
   })
 }

@@ -24,6 +24,8 @@ fn set_up_customer(name: Str) -> Customer {
   _ = desk.load(container, shipment)
   _ = desk.issue(container)
   _ = desk.unload(container, shipment, scene.amount("100", "0.5"))
+  later = desk.add_container(desk.later_sailing, "50")
+  _ = desk.move(container, later, shipment, scene.amount("100", "0.5"))
   Customer {
     people: [owner],
     staff: [desk.manager, desk.agent],

@@ -90,6 +90,35 @@ pub fn State.unload(
   piece
 }
 
+// Moves a shipment's cargo from one container to another, or a part of it.
+pub fn State.move(
+  edit self,
+  edit tx: Tx,
+  from_id: Str,
+  to_id: Str,
+  shipment_id: Str,
+  wanted: Cargo?,
+) {
+  error.check(from_id != to_id, "the cargo has to move to another container", "same_container")
+  piece = @unload(edit tx, from_id, shipment_id, wanted)
+  @load(edit tx, to_id, shipment_id, piece)
+}
+
+// Puts a whole container on another sailing. Its cargo and price are the same, so its charges are
+// too.
+pub fn State.roll(edit self, tx: Tx, id: Str, sailing_id: Str) {
+  var container = @container(id)
+  if container.sailing == sailing_id { return }
+
+  @check_berth(sailing_id, tx.now)
+  for shipment_id, _ in container.lots {
+    check_may_carry(@sailing(sailing_id), @sailing(@shipment(shipment_id).sailing), tx.now)
+  }
+
+  container.roll_to(sailing_id, @segregation)
+  @containers.put(id, container)
+}
+
 // Records that a ship has left, and issues the charges for the cargo on it.
 pub fn State.depart(edit self, edit tx: Tx, sailing_id: Str) {
   sailing = @sailing(sailing_id)

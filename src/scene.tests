@@ -106,3 +106,12 @@ pub fn bill(customer: TestClient) -> List<Text> {
 }
 
 pub fn Desk.depart(self, sailing: Str) -> Reply { @agent.post("/sailings/{sailing}/depart", "") }
+
+pub fn Desk.move(self, from: Str, to: Str, shipment: Str, cargo: Str = "null") -> Reply {
+  body = "\{\"shipment\":\"{shipment}\",\"to\":\"{to}\",\"cargo\":{cargo}}"
+  @agent.post("/containers/{from}/move", body)
+}
+
+pub fn Desk.roll(self, container: Str, sailing: Str) -> Reply {
+  @agent.post("/containers/{container}/roll", json.object().put("sailing", sailing).finish())
+}
