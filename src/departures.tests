@@ -109,3 +109,21 @@ test "a whole container that missed its ship is rolled over, and isn't billed ag
     expect bill(ann) == ["charge issued 100.00 = 100.00"]
   })
 }
+
+test "a delayed ship takes cargo for longer, and so may one that overtakes it" {
+  with_server(() => {
+    (desk, ann) = (open_desk(), sign_up("ann"))
+    (box, id) = (desk.add_container(desk.sailing, "1"), book(ann, desk.sailing, "2", "2"))
+    path = "/sailings/{desk.sailing}/schedule"
+    delayed = `{"cutoff_at":"2027-03-09T12:00:00Z","departs_at":"2027-03-20T12:00:00Z"}`
+    move_clock(24h * 10)
+    expect refusal(desk.load(box, id)) == "409 departed"
+    expect refusal(desk.manager.put(path, delayed.replace("03-09", "03-21"))) == "400 late_cutoff"
+    expect desk.manager.put(path, delayed).status() == 200
+
+    expect desk.load(box, id, amount("1", "1")).status() == 200
+    expect desk.load(desk.add_container(desk.later_sailing, "1"), id).status() == 200
+    _ = desk.depart(desk.sailing)
+    expect refusal(desk.manager.put(path, delayed)) == "409 departed"
+  })
+}

@@ -8,7 +8,8 @@ import ./scene { book, log_in, open_desk, sign_up, with_server }
 with scenarios
 
 const managers_only: List<Text> = [
-  "/members/*", "POST /sailings", "PUT /segregation", "POST /containers", "PUT /containers/*",
+  "/members/*", "POST /sailings", "PUT /sailings/*", "PUT /segregation", "POST /containers",
+  "PUT /containers/*",
 ]
 
 const for_agents: List<Text> = ["/sailings/:id/*", "/containers/*"]

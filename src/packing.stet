@@ -60,7 +60,7 @@ pub fn State.load(edit self, edit tx: Tx, container_id: Str, shipment_id: Str, w
     fail error.conflict("all of that shipment is already packed", "nothing_waiting")
   }
 
-  check_may_carry(@sailing(container.sailing), @sailing(shipment.sailing), tx.now)
+  @check_may_carry(container.sailing, shipment, tx.now)
   check_listed(@segregation, shipment.class)
 
   piece = wanted else shipment.waiting
@@ -112,7 +112,7 @@ pub fn State.roll(edit self, tx: Tx, id: Str, sailing_id: Str) {
 
   @check_berth(sailing_id, tx.now)
   for shipment_id, _ in container.lots {
-    check_may_carry(@sailing(sailing_id), @sailing(@shipment(shipment_id).sailing), tx.now)
+    @check_may_carry(sailing_id, @shipment(shipment_id), tx.now)
   }
 
   container.roll_to(sailing_id, @segregation)
@@ -150,13 +150,15 @@ pub fn check_listed(segregation: Segregation, class: GoodsClass) {
 }
 
 // Cargo travels on the sailing that was booked, or on a later one between the same ports.
-fn check_may_carry(sailing: Sailing, booked: Sailing, now: Moment) {
+fn State.check_may_carry(self, sailing_id: Str, shipment: Shipment, now: Moment) {
+  (sailing, booked) = (@sailing(sailing_id), @sailing(shipment.sailing))
   check_open(sailing, now)
   if not sailing.has_route_of(booked) {
     fail error.conflict("that sailing is between other ports", "wrong_route")
   }
 
-  if sailing.departs_at < booked.departs_at {
+  // If the booked ship is delayed, its cargo can take one that overtakes it.
+  if sailing.departs_at < min(shipment.booked_departure, booked.departs_at) {
     fail error.conflict("that sailing is earlier than the one that was booked", "too_early")
   }
 }

@@ -11,6 +11,7 @@ import ./state { database }
 pub fn add_routes(edit router: http.Router<Text>) {
   router.read("GET /sailings", list)
   router.write("POST /sailings", create)
+  router.write("PUT /sailings/:id/schedule", reschedule)
   router.write("POST /sailings/:id/depart", depart)
 }
 
@@ -48,7 +49,7 @@ data NewSailing is Json {
 fn create(caller: Manager, request: Request, new: NewSailing) -> Response {
   NewSailing { vessel, origin, destination, cutoff_at, departs_at } = new
   error.check(origin != destination, "the origin and the destination must differ", "same_port")
-  error.check(cutoff_at <= departs_at, "the cutoff can't be after the departure", "late_cutoff")
+  check_times(cutoff_at, departs_at)
 
   database.write(request, caller, (state, tx) => {
     id = tx.new_id()
@@ -56,6 +57,24 @@ fn create(caller: Manager, request: Request, new: NewSailing) -> Response {
     state.sailings.insert(id, sailing)
     Created(view(id, sailing)).respond()
   })
+}
+
+data Schedule is Json { cutoff_at: Moment, departs_at: Moment }
+
+fn reschedule(caller: Manager, request: Request, id: Str, schedule: Schedule) -> Response {
+  Schedule { cutoff_at, departs_at } = schedule
+  check_times(cutoff_at, departs_at)
+
+  database.write(request, caller, (state, _) => {
+    sailing = state.sailing(id)
+    if sailing.has_departed { fail error.conflict("that sailing has left", "departed") }
+    state.sailings.put(id, Sailing { ..sailing, cutoff_at, departs_at })
+    http.json_of(200, view(id, state.sailing(id)))
+  })
+}
+
+fn check_times(cutoff_at: Moment, departs_at: Moment) {
+  error.check(cutoff_at <= departs_at, "the cutoff can't be after the departure", "late_cutoff")
 }
 
 fn depart(agent: Agent, request: Request, id: Str) -> Response {

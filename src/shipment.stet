@@ -3,10 +3,12 @@ import ./cargo { Cargo }
 import ./sailing { Label }
 import ./segregation { GoodsClass }
 
-// `sailing` is the one that was booked, and `waiting` is the part that's in no container.
+// `sailing` is the one that was booked, and `booked_departure` is when that was then due to leave.
+// `waiting` is the part that's in no container.
 pub data Shipment {
   customer: Text,
   sailing: Text,
+  booked_departure: Moment,
   description: Label,
   class: GoodsClass,
   booked: Cargo,

@@ -48,7 +48,7 @@ fn view(state: State, id: Str, shipment: Shipment) -> ShipmentView {
     })
   }
 
-  Shipment { customer, sailing, description, class, booked, waiting, booked_at, is_canceled } =
+  Shipment { customer, sailing, description, class, booked, waiting, booked_at, is_canceled, .. } =
     shipment
   ShipmentView {
     id,
@@ -91,6 +91,7 @@ fn create(caller: SignedIn<Text>, request: Request, booking: Booking) -> Respons
     shipment = Shipment {
       customer: tx.user_id,
       sailing: booking.sailing,
+      booked_departure: sailing.departs_at,
       description: booking.description,
       class: booking.class,
       booked: booking.cargo.cargo(),

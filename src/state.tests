@@ -37,6 +37,7 @@ fn a_shipment(customer: Str, class: Str = "general") -> Shipment {
   Shipment {
     customer,
     sailing: "s",
+    booked_departure: a_sailing().departs_at,
     description: "tea",
     class,
     booked: tons(2),
