@@ -1,33 +1,181 @@
-// Tries the built server, on real sockets and files. It runs in an empty folder, with the program's
-// path in PROGRAM, a free port in PORT, and its address in URL.
+// Tries the built server, on real sockets and files, with the largest sailing that it allows. It
+// runs in an empty folder, with the program's path in PROGRAM, a free port in PORT, and its address
+// in URL.
 import exec
 import json { Json }
 import settings
+import tasks
 import web
+
+const containers_per_sailing = 100
+const shipments_per_container = 200
+const class_count = 100
+
+type Money = Decimal(2)
+
+const cost: Money = 999_999_999.99
 
 data Login is Json { name: Text, password: Text }
 data Session is Json { token: Text }
+data Row is Json { id: Text }
+data Charge is Json { amount: Money }
+data Charges is Json { items: List<Charge>, next: Text? }
+data Table is Json { classes: List<Text>, incompatible: List<(Text, Text)> }
 
 const admin = Login { name: "boss", password: "a long password" }
 
 // Starts the server, and waits until it says that it's ready.
 fn start() -> exec.Child {
   program = settings.program("PROGRAM") else panic("PROGRAM isn't set")
-  options = exec.Start { output: :pipe, error: :inherit, overrides: exec.any_environment() }
+  options = exec.Start {
+    output: :pipe,
+    error: :discard,
+    overrides: exec.any_environment(),
+    settings: [
+      exec.EnvVar { name: "ADMIN_NAME", value: "boss" },
+      exec.EnvVar { name: "ADMIN_PASSWORD", value: "a long password" },
+    ],
+  }
+
   :started(server) = exec.start(program, options) else panic("the server didn't start")
   if Exec.stream(server, :output)?.next() is none { panic("the server didn't start") }
   server
 }
 
+fn put(api: web.Client, path: Url, body: Str) {
+  _ = api.request(path, web.Request { method: "PUT", body: :bytes("application/json", body.bytes) })
+}
+
+fn post(api: web.Client, path: Url, body: Str) -> web.Response {
+  api.post(path, :bytes("application/json", body.bytes))
+}
+
+fn add(api: web.Client, path: Url, body: Str) -> Text { post(api, path, body).parse_json<Row>().id }
+
+fn class_name(number: Int) -> Text { number.zero_pad(40) }
+
+// A table with the most classes, in which the first few can travel with nothing. No shipment is of
+// the very first.
+fn segregation(loners: Size) -> Text {
+  classes = List.filled_by(class_count, number => class_name(number))
+  pairs = classes[..loners].flat_map(a => classes.map(b => (a, b)))
+  json.encode(Table { classes, incompatible: pairs })
+}
+
+fn add_sailing(api: web.Client, year: Int) -> Text {
+  at = "{year}-01-01T00:00:00Z"
+  body = json.object().put("vessel", "Aurora").put("origin", "CNSHA").put("destination", "NLRTM")
+  add(api, "/sailings", body.put("cutoff_at", at).put("departs_at", at).finish())
+}
+
+fn amount(kg: Int, m3: Int) -> Text { "\{\"weight_kg\":{kg},\"volume_m3\":{m3}}" }
+
+fn container_body(sailing: Str) -> Text {
+  price = "\{\"cost\":{cost},\"kg_per_m3\":10000}"
+  "\{\"sailing\":\"{sailing}\",\"label\":\"box\",\"limits\":{amount(1_000_000, 10_000)},\"price\":{price}}"
+}
+
+fn book(api: web.Client, sailing: Str, number: Int) -> Text {
+  cargo = amount(1_000_000 - number, 10_000)
+  add(
+    api,
+    "/shipments",
+    "\{\"sailing\":\"{sailing}\",\"description\":\"tea\",\"class\":\"{class_name(1 + number % (class_count - 1))}\",\"cargo\":{cargo}}",
+  )
+}
+
+fn load_body(shipment: Str, number: Int) -> Text {
+  "\{\"shipment\":\"{shipment}\",\"cargo\":{amount(4_000 + number, 1 + number % 49)}}"
+}
+
+fn check_refused(api: web.Client, method: Str, path: Url, body: Str, code: Str) {
+  call = web.Request { method, body: :bytes("application/json", body.bytes) }
+  :response(reply) = api.send(path, call) else panic("there was no reply")
+  if reply.status != 409 or not reply.text().contains(code) {
+    panic("a request wasn't refused as it should be")
+  }
+}
+
+fn total_charged(api: web.Client) -> Money {
+  var total: Money = 0, from = ""
+  loop {
+    page = api.get_json<Charges>("/charges?limit=200&from={from}")
+    total += page.items.sum(charge => charge.amount)
+    from = page.next else return total
+  }
+}
+
+fn timed<E>(name: Str, step: fn() fails E) {
+  began = Clock.monotonic()
+  step()
+  Console.print("{name}: {Clock.monotonic() - began}")
+}
+
 fn main() {
   url = settings.url("URL") else panic("URL isn't set")
   var api = web.Client { site: web.site(url) }, server = start()
-  _ = api.post_json<Session>("/join", json.encode(admin))
+  api.auth = web.bearer_from_secret(api.post_json<Session>("/login", json.encode(admin)).token, url)
 
-  // The account is really on the disk.
+  put(api, "/segregation", segregation(loners: class_count))
+  put(api, "/segregation", segregation(loners: 0))
+  (sailing, later) = (add_sailing(api, 2200), add_sailing(api, 2201))
+  var boxes = List<Text>(), shipments = List<Text>()
+  for _ in 0..containers_per_sailing {
+    boxes.push(add(api, "/containers", container_body(sailing)))
+  }
+
+  check_refused(api, "POST", "/containers", container_body(sailing), "too_many_containers")
+
+  // Every shipment is split across every container, by as many agents at once.
+  for number in 0..shipments_per_container { shipments.push(book(api, sailing, number)) }
+  timed("packing", () => {
+    _ = tasks.map(boxes, box => {
+      for number, shipment in shipments {
+        _ = post(api, "/containers/{box}/load", load_body(shipment, number))
+      }
+    })
+  })
+
+  check_refused(
+    api,
+    "POST",
+    "/containers/{boxes[0]}/load",
+    load_body(book(api, sailing, 0), 0),
+    "too_many_shipments",
+  )
+
+  timed(
+    "a refused table",
+    () => check_refused(
+      api,
+      "PUT",
+      "/segregation",
+      segregation(loners: class_count),
+      "already_packed",
+    ),
+  )
+  timed("a new table", () => put(api, "/segregation", segregation(loners: 1)))
+  timed("listing containers", () => _ = api.get("/sailings/{sailing}/containers?limit=200"))
+  timed("departing", () => _ = post(api, "/sailings/{sailing}/depart", ""))
+  timed("listing shipments", () => _ = api.get("/shipments?limit=200"))
+  timed(
+    "rolling",
+    () => _ =
+      post(api, "/containers/{boxes[0]}/roll", json.object().put("sailing", later).finish()),
+  )
+  timed(
+    "moving",
+    () => _ = post(
+      api,
+      "/containers/{boxes[1]}/move",
+      "\{\"shipment\":\"{shipments[7]}\",\"to\":\"{boxes[0]}\"}",
+    ),
+  )
+
+  // The charges are really on the disk, and add up to the containers' costs.
   _ = exec.stop(server, :kill, 0s)
-  server = start()
-  _ = api.post_json<Session>("/login", json.encode(admin))
+  timed("restarting", () => server = start())
+  if total_charged(api) != cost * containers_per_sailing { panic("the charges don't add up") }
 
   if exec.stop(server, :term, 10s) is not :exited(0) { panic("the server didn't stop cleanly") }
 }
