@@ -1,0 +1,89 @@
+// The desk's rules have to survive staff who act at the same time, crashes and a failing disk.
+import json { Json }
+import tasks
+import server/scenarios { TestClient }
+import ./scene { Desk, amount, book, open_desk, sign_up, with_server }
+
+with scenarios
+
+type Money = Decimal(2)
+
+data Line is Json { container: Text, amount: Money }
+data Lines is Json { items: List<Line> }
+
+// Ann has two shipments of 3,000 kg in the first container, which is issued. The second is empty.
+data Packed { desk: Desk, ann: TestClient, first: Text, second: Text, shipments: List<Text> }
+
+fn pack() -> Packed {
+  (desk, ann) = (open_desk(), sign_up("ann"))
+  first = desk.add_container(desk.sailing, "100")
+  second = desk.add_container(desk.later_sailing, "70.01")
+  shipments = List.filled_by(2, _ => book(ann, desk.sailing, "3000", "3"))
+  for id in shipments { expect desk.load(first, id).status() == 200 }
+  expect desk.issue(first).status() == 200
+  Packed { desk, ann, first, second, shipments }
+}
+
+fn Packed.charged_for(self, container: Str) -> Money {
+  lines = json.decode<Lines>(@ann.get("/charges").body).items
+  lines.filter(line => line.container == container).sum(line => line.amount)
+}
+
+test "the charges add up after moves, a new price and a departure at the same time" {
+  with_server(() => {
+    packed = pack()
+    Packed { desk, first, second, shipments, .. } = packed
+    statuses = simulate(only: [], () => tasks.map_index(4, i => {
+      reply = match i {
+        0 | 1 => desk.move(first, second, shipments[i])
+        2 => desk.manager.put("/containers/{first}/price", `{"cost":33.33,"kg_per_m3":1000}`)
+        else => desk.depart(desk.sailing)
+      }
+
+      reply.status()
+    }))
+
+    // The second move would empty the first container.
+    expect statuses.sorted() == [200, 200, 200, 409] and desk.issue(second).status() == 200
+    expect packed.charged_for(first) == 33.33 and packed.charged_for(second) == 70.01
+  })
+}
+
+test "a load and a table that forbids it can't both succeed" {
+  with_server(() => {
+    Packed { desk, ann, first, .. } = pack()
+    acid = book(ann, desk.sailing, "1", "1", "acid")
+    stricter = `{"classes":["general","acid"],"incompatible":[["general","acid"]]}`
+    statuses = simulate(only: [], () => tasks.map_index(2, i => {
+      (if i == 0 {
+        desk.load(first, acid)
+      } else {
+        desk.manager.put("/segregation", stricter)
+      }).status()
+    }))
+
+    expect statuses.sorted() == [200, 409]
+  })
+}
+
+// This runs with a crash, a power loss, a full disk or a failed sync at each write in turn.
+test "whatever fails, a move is saved whole or not at all, and a retry doesn't repeat it" {
+  set_time_limit(5m)
+  with_server(() => {
+    packed = pack()
+    Packed { desk, ann, first, second, shipments } = packed
+    keyed = Desk { ..desk, agent: desk.agent.with_header("idempotency-key", "one move") }
+    reply = simulate(() => keyed.move(first, second, shipments[0], amount("1000", "1")))
+
+    part_count = ann.get("/shipments/{shipments[0]}").int_at("parts.size")
+    if reply.end is :status(200) { expect part_count == 2 }
+    expect scene.bill(ann).size == 2 * part_count and packed.charged_for(first) == 100
+
+    expect keyed.move(first, second, shipments[0], amount("1000", "1")).status() == 200
+    shown = ann.get("/shipments/{shipments[0]}")
+    expect shown.json_at("waiting") == amount("0.000", "0.000")
+    expect shown.json_at("parts.0.cargo") == amount("2000.000", "2.000")
+    expect shown.json_at("parts.1.cargo") == amount("1000.000", "1.000")
+    expect shown.json_at("parts.0.charged") == "40.00" and scene.bill(ann).size == 4
+  })
+}
