@@ -18,6 +18,11 @@ pub const nothing: Cargo = Cargo { weight_kg: 0, volume_m3: 0 }
 
 pub fn Cargo.is_empty(self) -> Bool { @weight_kg == 0 }
 
+pub spec fn Cargo.is_sum_of(self, a: Cargo, b: Cargo) -> Bool {
+  @weight_kg.units == a.weight_kg.units + b.weight_kg.units
+    and @volume_m3.units == a.volume_m3.units + b.volume_m3.units
+}
+
 // The caller has to know that the total is in range, as two parts of one shipment are.
 pub fn Cargo.plus(self, more: Cargo) -> Cargo {
   Cargo { weight_kg: @weight_kg + more.weight_kg, volume_m3: @volume_m3 + more.volume_m3 }

@@ -28,6 +28,11 @@ pub data Charge {
 // Returns the line that takes a shipment from what it has been billed for a container, if anything,
 // to what it now owes. Returns none if the bill is already right.
 pub fn correction(billed: Money?, due: Money) -> (Kind, Money)? {
+  claim (billed else 0) + (result?.1 else 0) == due
+
+  // A shipment that has been charged is never charged afresh.
+  claim (result?.0 == :charge) == (billed is none)
+
   earlier = billed else return (:charge, due)
   if due == earlier { none } else { (:adjustment, due - earlier) }
 }

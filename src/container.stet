@@ -20,6 +20,11 @@ pub type Container {
   pub readonly lots: Map<Text, Lot> = Map(),  // by shipment, in the order that they were loaded
   pub readonly is_issued: Bool = false,       // whether its customers have been charged
 }
+  claim @lots.values().sum(lot => lot.cargo.weight_kg.units) <= @limits.weight_kg.units
+  claim @lots.values().sum(lot => lot.cargo.volume_m3.units) <= @limits.volume_m3.units
+
+  // Once there's a cost to charge, there's always somebody to share it.
+  claim not (@is_issued and @lots.size == 0) or @price.cost == 0
 
 pub Container is store.Row
 pub Container is Equal
@@ -35,12 +40,23 @@ pub fn Container.cargo_of(self, shipment: Str) -> Cargo {
   @lots.get(shipment)?.cargo else cargo.nothing
 }
 
+fn Container.loads(self) -> List<Cargo> { @lots.values().map(lot => lot.cargo) }
+
 // One shipment's part of a container's cost.
 pub data Share { shipment: Text, chargeable_kg: Kilograms, amount: Money }
 
 // There's one for each lot, in the same order.
 pub fn Container.shares(self) -> List<Share> {
-  (shipments, loads) = (@lots.keys(), @lots.values().map(lot => lot.cargo))
+  claim result.map(share => share.shipment) == @lots.keys()
+  claim if @is_issued or @lots.size > 0 {
+    result.sum(share => share.amount.units) == @price.cost.units
+  }
+
+  claim every at, share in result {
+    @price.is_fair(share.amount, @loads()[at], @loads()) and share.amount >= 0
+  }
+
+  (shipments, loads) = (@lots.keys(), @loads())
   amounts = @price.divide(loads)
   List.filled_by(amounts.size, at => {
     Share {
@@ -57,6 +73,15 @@ pub fn Container.obeys(self, segregation: Segregation) -> Bool {
 
 // Adds to whatever the container already holds of that shipment.
 pub fn Container.load(edit self, shipment: Str, lot: Lot, segregation: Segregation) {
+  claim if succeeds { segregation.is_safe(@lots.values().map(each => each.class)) }
+  claim if succeeds {
+    @cargo_of(shipment).is_sum_of((old self).cargo_of(shipment), lot.cargo)
+  }
+
+  claim every other: Text {
+    other == shipment or @lots.get(other) == (old @lots).get(other)
+  }
+
   spare_weight = @limits.weight_kg - @weight()
   if lot.cargo.weight_kg > spare_weight {
     fail error.conflict("the container can take only {spare_weight} kg more", "over_weight")
@@ -79,6 +104,14 @@ pub fn Container.load(edit self, shipment: Str, lot: Lot, segregation: Segregati
 }
 
 pub fn Container.unload(edit self, shipment: Str, piece: Cargo) {
+  claim if succeeds {
+    (old self).cargo_of(shipment).is_sum_of(@cargo_of(shipment), piece)
+  }
+
+  claim every other: Text {
+    other == shipment or @lots.get(other) == (old @lots).get(other)
+  }
+
   lot = @lots.get(shipment)
     else fail error.conflict("that shipment isn't in the container", "not_loaded")
   left = lot.cargo.minus(piece)
@@ -95,6 +128,8 @@ pub fn Container.unload(edit self, shipment: Str, piece: Cargo) {
 
 // It may have been packed under an older segregation table.
 pub fn Container.roll_to(edit self, sailing: Str, segregation: Segregation) {
+  claim if succeeds { segregation.is_safe(@lots.values().map(lot => lot.class)) }
+
   if not @obeys(segregation) { fail incompatible() }
   @sailing = sailing
 }

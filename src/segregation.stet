@@ -9,11 +9,25 @@ pub data Segregation {
   incompatible: Set<(GoodsClass, GoodsClass)> = Set(),
 }
 
+// Every shipment's class is listed, and no two shipments make an incompatible pair.
+pub spec fn Segregation.is_safe(self, shipments: [GoodsClass]) -> Bool {
+  every i in 0..shipments.size {
+    @classes.has(shipments[i]) and every j in 0..shipments.size {
+      i == j or not @incompatible.has((shipments[i], shipments[j]))
+    }
+  }
+}
+
 // Says whether shipments of these classes, one for each item, may share a container. A class that
 // the table doesn't list may not travel at all, since nothing says what it's safe with.
 pub fn Segregation.allows(self, shipments: [GoodsClass]) -> Bool {
+  claim result == @is_safe(shipments)
+
   var earlier = Set<GoodsClass>()
-  for class in shipments {
+  for done, class in shipments {
+    invariant @is_safe(shipments[..done])
+    invariant every other: GoodsClass { earlier.has(other) == shipments[..done].has(other) }
+
     if not @classes.has(class) or earlier.any(other => @keeps_apart(class, other)) { return false }
     earlier.add(class)
   }
