@@ -86,10 +86,10 @@ pub State is saved_state.Stored {
     })
 
     tx.guard_rule("only a manager schedules sailings", scheduled_by_managers)
-    tx.guard_rule(
-      "a departure is final",
-      sailings.all_old_rows(before.sailings, was => not was.has_departed),
-    )
+
+    stays_departed = sailings.all_old_rows(before.sailings, was => not was.has_departed)
+    kept_stays_departed = tx.keeps_rule("a departure is final", stays_departed)
+    proved require kept_stays_departed
 
     only_own = shipments.all_changes(before.shipments, (_, _, now) => {
       is_staff or now?.customer == tx.user_id
@@ -103,7 +103,8 @@ pub State is saved_state.Stored {
       now == Shipment { ..was, waiting: now.waiting, is_canceled: now.is_canceled }
     })
 
-    tx.guard_rule("a booking is never rewritten or removed", booking_stands)
+    kept_booking_stands = tx.keeps_rule("a booking is never rewritten or removed", booking_stands)
+    proved require kept_booking_stands
 
     terms_by_managers = containers.all_changes(before.containers, (_, earlier, later) => {
       is_manager or (earlier?.limits == later?.limits and earlier?.price == later?.price)
@@ -118,17 +119,17 @@ pub State is saved_state.Stored {
     tx.guard_rule("no container holds incompatible goods", goods_are_compatible(before, after))
     tx.guard_rule("no cargo is lost or counted twice", cargo_is_accounted_for(before, after))
 
-    tx.guard_rule(
-      "an issued charge never changes",
-      charges.all_old_rows(before.charges, _ => false),
-    )
+    charges_stand = charges.all_old_rows(before.charges, _ => false)
+    kept_charges_stand = tx.keeps_rule("an issued charge never changes", charges_stand)
+    proved require kept_charges_stand
 
     goes_to_owner = charges.all_new_values(
       before.charges,
       line => (line.shipment, line.customer),
       ((id, customer)) => shipments.get(id)?.customer == customer,
     )
-    tx.guard_rule("a charge goes to the shipment's customer", goes_to_owner)
+    kept_goes_to_owner = tx.keeps_rule("a charge goes to the shipment's customer", goes_to_owner)
+    proved require kept_goes_to_owner
 
     is_itemized = charges.totals_match(
       before.charges,
@@ -138,7 +139,9 @@ pub State is saved_state.Stored {
       totals_before: before.billed,
       total: total => total.units,
     )
-    tx.guard_rule("what's billed changes only by a charge or an adjustment", is_itemized)
+    kept_is_itemized =
+      tx.keeps_rule("what's billed changes only by a charge or an adjustment", is_itemized)
+    proved require kept_is_itemized
 
     tx.guard_rule(
       "a container's charges are its shares, and add up to its cost",
