@@ -12,7 +12,9 @@ const managers_only: List<Text> = [
   "PUT /containers/*",
 ]
 
-const for_agents: List<Text> = ["/sailings/:id/*", "/containers/*"]
+const for_agents: List<Text> = [
+  "/sailings/:id/waiting", "/sailings/:id/containers", "/sailings/:id/depart", "/containers/*",
+]
 
 fn set_up_customer(name: Str) -> Customer {
   password = "{name} password"
@@ -42,6 +44,7 @@ test "each route keeps customers apart" {
   // Every customer sees the same schedule and table, and may book any sailing.
   access_test.run(with_server, set_up_customer, [
     :shared("GET /sailings"),
+    :shared("GET /sailings/:id"),
     :shared("GET /segregation"),
     :shared_input("POST /shipments", "sailing"),
   ])

@@ -10,6 +10,7 @@ import ./state { database }
 
 pub fn add_routes(edit router: http.Router<Text>) {
   router.read("GET /sailings", list)
+  router.read("GET /sailings/:id", show)
   router.write("POST /sailings", create)
   router.write("PUT /sailings/:id/schedule", reschedule)
   router.write("POST /sailings/:id/depart", depart)
@@ -36,6 +37,10 @@ fn list(_: SignedIn<Text>, request: Request, wanted: Wanted) -> Page<SailingView
     rows = state.sailings.all_by(it => it.departure).reversed()
     paging.reply(rows.page(wanted.from, wanted.limit, (id, sailing) => view(id, sailing)))
   })
+}
+
+fn show(_: SignedIn<Text>, request: Request, id: Str) -> SailingView {
+  database.read(request, state => view(id, state.sailing(id)))
 }
 
 data NewSailing is Json {

@@ -34,3 +34,12 @@ test "customers see the schedule a page at a time, with the latest sailing first
     expect second.int_at("items.size") == 1 and second.json_at("next") == "null"
   })
 }
+
+test "a customer can look up one sailing, however far off it is" {
+  with_server(() => {
+    (boss, ann) = (log_in("boss"), sign_up("ann"))
+    created = boss.post("/sailings", sailing_body(10).replace("2027", "9999"))
+    expect ann.get("/sailings/{created.text_at("id")}").body == created.body
+    expect ann.get("/sailings/nowhere").status() == 404
+  })
+}
