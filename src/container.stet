@@ -40,7 +40,13 @@ pub fn Container.cargo_of(self, shipment: Str) -> Cargo {
   @lots.get(shipment)?.cargo else cargo.nothing
 }
 
-fn Container.loads(self) -> List<Cargo> { @lots.values().map(lot => lot.cargo) }
+fn Container.loads(self) -> List<Cargo> {
+  // The claims on `shares` rely on this, so they wouldn't notice a mistake in it.
+  claim result.size == @lots.size
+  claim every at, shipment in @lots.keys() { result[at] == @lots.get(shipment)?.cargo }
+
+  @lots.values().map(lot => lot.cargo)
+}
 
 // One shipment's part of a container's cost.
 pub data Share { shipment: Text, chargeable_kg: Kilograms, amount: Money }
@@ -68,6 +74,8 @@ pub fn Container.shares(self) -> List<Share> {
 }
 
 pub fn Container.obeys(self, segregation: Segregation) -> Bool {
+  claim result == segregation.is_safe(@lots.values().map(lot => lot.class))
+
   segregation.allows(@lots.values().map(lot => lot.class))
 }
 
@@ -116,7 +124,10 @@ pub fn Container.unload(edit self, shipment: Str, piece: Cargo) {
     else fail error.conflict("that shipment isn't in the container", "not_loaded")
   left = lot.cargo.minus(piece)
   if left.is_empty() and @lots.size == 1 and @is_issued and @price.cost != 0 {
-    fail error.conflict("nobody would be left to share the container's cost", "last_cargo")
+    fail error.conflict(
+      "nobody would be left to share the cost, so roll the container or have its cost set to 0",
+      "last_cargo",
+    )
   }
 
   if left.is_empty() {
