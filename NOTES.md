@@ -13,3 +13,16 @@
 5. Nobody is billed twice: a shipment's charges for a container come to its share of that container, and to nothing once it has left.
 6. An issued charge is never edited or removed. It changes only by an adjustment that the customer can see.
 7. A customer sees only their own shipments and charges. Only staff pack, and only managers set costs, limits and the segregation table.
+
+## Other rules
+- Cargo can go on the sailing that was booked, or on any between the same ports that leaves no sooner. If the booked one is rescheduled, "no sooner" goes by the earlier of its time now and its time at booking.
+- Unloading or moving cargo from a container whose ship has left says that the cargo missed it. The agent's word is taken for that.
+- A recorded departure is final, even if it's recorded ahead of schedule. Until then a manager can reschedule the sailing. Nothing is issued just because the time has passed.
+- Rolling a container keeps its price and its charges.
+- A split has to leave both weight and volume behind, or neither. Parts of one shipment in the same container count as one.
+- Only a class in the segregation table can be booked or loaded, spelled exactly as it is there, so nothing can be booked until there's a table. A pair counts both ways, and a class that's paired with itself keeps two shipments of it apart.
+- A booking can't be edited. It's canceled and made again, and the canceled one stays on record.
+- Customers see their own chargeable weight and amounts once those are issued. They aren't shown estimates, a container's cost or what else is in it.
+- There's one currency, and payments aren't recorded.
+- Accounts can't be deleted. Staff can change the role only of someone below them, and can't give one above their own.
+- Sizes: 200 shipments in a container, 100 containers on a sailing, 100 classes, and 100,000 bookings for a customer. A shipment or a limit is at most 1,000,000 kg and 10,000 m³, a cost at most 1,000,000,000, and the factor 1 to 10,000.

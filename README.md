@@ -1,3 +1,97 @@
 # Container Consolidation Desk
 
-An HTTP service where freight agents pack customers' shipments into shared containers, and each container's cost is divided by chargeable weight. SPEC.md has the brief, and NOTES.md the rules.
+An HTTP service for a freight consolidator. Customers book cargo and see their charges. Agents pack it into shared containers, split it, and move what missed its ship. Managers enter sailings, limits, costs and the segregation table. Each container's cost is divided by chargeable weight, to the cent.
+
+## Running it
+
+    stet build
+    ADMIN_NAME=boss ADMIN_PASSWORD='a long password' tmp/main
+
+It listens on `HOST` (127.0.0.1) and `PORT` (8080), and keeps its data in the folder `DATA` (data/). The admin is created on the first start. Everyone else joins as a customer, until a manager or the admin gives them a role.
+
+In this session, two shipments share a container, and then one turns out to have missed the ship:
+
+```sh
+call() { curl -s -X "$2" "127.0.0.1:8080$3" -H "Authorization: Bearer $1" ${4:+--json "$4"}; echo; }
+field() { python3 -c "import json, sys; print(json.load(sys.stdin)['$1'])"; }
+
+boss=$(curl -s 127.0.0.1:8080/login --json '{"name":"boss","password":"a long password"}' | field token)
+ann=$(curl -s 127.0.0.1:8080/join --json '{"name":"ann","password":"another password"}' | field token)
+
+call $boss PUT /segregation '{"classes":["general","acid","base"],"incompatible":[["acid","base"]]}'
+sailing=$(call $boss POST /sailings '{"vessel":"Aurora","origin":"CNSHA","destination":"NLRTM",
+  "cutoff_at":"2099-03-09T12:00:00Z","departs_at":"2099-03-10T12:00:00Z"}' | field id)
+box=$(call $boss POST /containers '{"sailing":"'$sailing'","label":"MSKU1234565",
+  "limits":{"weight_kg":26000,"volume_m3":67.5},"price":{"cost":1000,"kg_per_m3":1000}}' | field id)
+
+tiles=$(call $ann POST /shipments '{"sailing":"'$sailing'","description":"tiles","class":"general",
+  "cargo":{"weight_kg":2000,"volume_m3":1}}' | field id)
+lamps=$(call $ann POST /shipments '{"sailing":"'$sailing'","description":"lamps","class":"general",
+  "cargo":{"weight_kg":100,"volume_m3":4}}' | field id)
+
+call $boss POST /containers/$box/load '{"shipment":"'$tiles'"}'
+call $boss POST /containers/$box/load '{"shipment":"'$lamps'"}'
+call $boss POST /sailings/$sailing/depart                        # charges 333.33 and 666.67
+call $boss POST /containers/$box/unload '{"shipment":"'$lamps'"}'  # adjusts by -666.67 and +666.67
+call $ann GET /charges
+```
+
+## Routes
+
+Each role may also do what those above it in this table may. A `cargo` or `limits` is `{weight_kg, volume_m3}`, with up to three decimals. A `price` is `{cost, kg_per_m3}`: a cost with up to two decimals, and the whole number of kilograms that a cubic meter counts as.
+
+| Who | Route | Body | What it does |
+|-|-|-|-|
+| anyone | `POST /join`, `POST /login` | `name`, `password` | Returns a bearer `token` |
+| | `GET /healthz` | | |
+| customer | `POST /logout` | | |
+| | `POST /password` | `old_password`, `new_password` | Returns a new `token` |
+| | `GET /sailings`, `GET /sailings/:id`, `GET /segregation` | | |
+| | `POST /shipments` | `sailing`, `description`, `class`, `cargo` | Books cargo |
+| | `GET /shipments`, `GET /shipments/:id` | | Shows what's `waiting`, and the `parts` in containers |
+| | `POST /shipments/:id/cancel` | | Works while none of it is packed |
+| | `GET /charges` | | Lists charges and adjustments, oldest first |
+| agent | `GET /shipments?customer=ID`, `GET /charges?customer=ID` | | The same for any customer |
+| | `GET /sailings/:id/waiting` | | Lists its bookings that still have cargo to pack |
+| | `GET /sailings/:id/containers`, `GET /containers/:id` | | Shows each shipment's `share` |
+| | `POST /containers/:id/load`, `POST /containers/:id/unload` | `shipment`, optional `cargo` | Giving `cargo` splits off that much |
+| | `POST /containers/:id/move` | `shipment`, `to`, optional `cargo` | Unloads and loads as one step |
+| | `POST /containers/:id/roll` | `sailing` | Puts the whole container on another sailing |
+| | `POST /containers/:id/issue` | | Issues its charges ahead of departure |
+| | `POST /sailings/:id/depart` | | Records the departure, and issues the remaining charges |
+| | `GET /containers/:id/charges` | | |
+| manager | `POST /sailings` | `vessel`, `origin`, `destination`, `cutoff_at`, `departs_at` | Ports are UN/LOCODEs |
+| | `PUT /sailings/:id/schedule` | `cutoff_at`, `departs_at` | |
+| | `POST /containers` | `sailing`, `label`, `limits`, `price` | |
+| | `PUT /containers/:id/limits`, `PUT /containers/:id/price` | the `limits`, or the `price` | |
+| | `PUT /segregation` | `classes`, `incompatible` (pairs) | Replaces the table |
+| | `GET /members`, `PUT /members/:id/role` | `role` | `customer`, `agent`, `manager` or `admin` |
+
+A list is `{items, next}`. Pass `next` as `?from=` for the following page, and `?limit=` for up to 200 items. An error is `{error, message}`, such as a 409 with `over_weight`, `over_volume` or `incompatible`. Send an `idempotency-key` header with a booking, a load or a move, so that a retry within a day isn't done twice.
+
+## What the spec left to the builder
+
+- **Rounding.** Each shipment's share is rounded down to the cent. The cents left over go to the shares that lost the most, and in a tie to the one loaded first.
+- **Cutoffs.** Bookings close at the sailing's `cutoff_at`, and loading at its `departs_at`. A recorded departure closes both.
+- **Adjustments.** A shipment's first line for a container is a `charge`. Whenever its share changes after that, it gets an `adjustment`, with the `reason`, the signed `amount` and the new `total`. Cargo that leaves a container is credited in full.
+
+NOTES.md has the open questions and the smaller rules.
+
+## What's proved, checked and tested
+
+**Proved, for every input:**
+- No container holds more than its weight or volume limit.
+- The shares worked out for a container that holds cargo, or is issued, add up to its cost. None is negative, and each is less than a cent from its exact proportion by chargeable weight.
+- A load, unload, move or roll that succeeds leaves every shipment with the same total weight and volume, counting what waits and what's packed.
+- No route edits or removes an issued charge, or changes what's billed without adding a line for the difference. Each line goes to the shipment's customer.
+- No route removes a booking, changes what was booked or undoes a departure.
+
+The last three trust the library that stores the rows.
+
+**Checked at every change,** which is not saved if the check fails:
+- No container that's still to sail holds incompatible goods. The test for one container is proved to match the table exactly. Finding the containers that a new table affects is only tested.
+- What each shipment has been billed for an issued container equals its share, and those amounts add up to the cost.
+- Each shipment's parts add up to what was booked.
+- The change is one that the caller's role may make.
+
+**Only tested:** who can see what, who gets the odd cent, cutoffs and routes, that a lawful request is accepted, and what the replies say. The tests compare the server with a plain model, have staff act at the same time, crash it in the middle of a move, and run the largest sailing through the built program.
