@@ -16,7 +16,7 @@
 
 ## Other rules
 - Cargo can go on the sailing that was booked, or on any between the same ports that leaves no sooner. If the booked one is rescheduled, "no sooner" goes by the earlier of its time now and its time at booking.
-- Unloading or moving cargo from a container whose ship has left says that the cargo missed it. The agent's word is taken for that.
+- Nothing is added to a container once its departure is recorded. Unloading or moving cargo from a container whose ship has left says that the cargo missed it. The agent's word is taken for that.
 - A recorded departure is final, even if it's recorded ahead of schedule. Until then a manager can reschedule the sailing. Nothing is issued just because the time has passed.
 - Rolling a container keeps its price and its charges.
 - A split has to leave both weight and volume behind, or neither. Parts of one shipment in the same container count as one.

@@ -116,6 +116,18 @@ pub State is saved_state.Stored {
       "only staff pack containers",
       containers.all_changes(before.containers, (_, _, _) => is_staff),
     )
+
+    // Cargo that missed the ship can still be taken out, or its container rolled to another.
+    sailed_only_loses = containers.all_changes(before.containers, (_, earlier, later) => {
+      now = later else return true
+      if sailings.get(now.sailing)?.has_departed != true { return true }
+      earlier is some(was) and was.sailing == now.sailing and holds_no_more(now, was)
+    })
+
+    kept_sailed_only_loses =
+      tx.keeps_rule("nothing is added to a ship that has left", sailed_only_loses)
+    proved require kept_sailed_only_loses
+
     tx.guard_rule("no container holds incompatible goods", goods_are_compatible(before, after))
     tx.guard_rule("no cargo is lost or counted twice", cargo_is_accounted_for(before, after))
 
@@ -154,13 +166,18 @@ fn goods_are_compatible(before: State, after: State) -> Bool {
   is_new_table = after.segregation != before.segregation
   if is_new_table and not after.containers_against(after.segregation).is_empty() { return false }
 
-  // A container that has sailed may be against today's table, but it can only lose shipments.
-  after.containers.all_changes(before.containers, (_, earlier, later) => {
+  // A container that has sailed may be against today's table.
+  after.containers.all_changes(before.containers, (_, _, later) => {
     now = later else return false
-    if after.sailings.get(now.sailing)?.has_departed != true { return now.obeys(after.segregation) }
-    earlier is some(was)
-      and was.sailing == now.sailing
-      and now.lots.all((id, _) => was.lots.has(id))
+    after.sailings.get(now.sailing)?.has_departed == true or now.obeys(after.segregation)
+  })
+}
+
+fn holds_no_more(container: Container, other: Container) -> Bool {
+  container.lots.all((id, lot) => {
+    other.lots.get(id) is some(held)
+      and lot.cargo.weight_kg <= held.cargo.weight_kg
+      and lot.cargo.volume_m3 <= held.cargo.volume_m3
   })
 }
 

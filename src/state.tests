@@ -136,14 +136,44 @@ test "no container holds incompatible goods" {
   }) == rule
 }
 
-test "a departure is final, and nothing is added to a container after it" {
+test "a departure is final" {
   var sailed = packed(), tx = a_tx()
   expect broken_rule(sailed, :agent, state => state.depart(edit tx, "s")) is none
   sailed.depart(edit tx, "s")
   expect broken_rule(sailed, :admin, state => state.sailings.put("s", a_sailing()))
     == "a departure is final"
-  expect broken_rule(sailed, :admin, state => state.containers.put("d", a_container()))
-    == "no container holds incompatible goods"
+}
+
+// Loads as a route would that forgot to look at the sailing.
+fn stow(edit state: State, id: Str, piece: Cargo) {
+  var container = state.container("c"), shipment = state.shipment(id), tx = a_tx()
+  shipment.waiting = shipment.waiting.minus(piece)
+  container.load(id, Lot { class: shipment.class, cargo: piece }, state.segregation)
+  state.shipments.put(id, shipment)
+  state.save_container(edit tx, "c", container, :cargo_added)
+}
+
+test "nothing is added to a ship that has left" {
+  rule = "nothing is added to a ship that has left"
+  var sailed = packed(), tx = a_tx()
+  sailed.depart(edit tx, "s")
+  expect broken_rule(sailed, :admin, state => state.containers.put("d", a_container())) == rule
+
+  // The container already holds some of "x", and none of "y".
+  for id in ["x", "y"] {
+    expect broken_rule(packed(), :agent, state => stow(edit state, id, tons(1))) is none
+    expect broken_rule(sailed, :agent, state => stow(edit state, id, tons(1))) == rule
+  }
+
+  // Half of it missed the ship. Neither its weight nor its volume can be made up with other cargo.
+  half = Cargo { weight_kg: 500, volume_m3: 0.5 }
+  expect broken_rule(sailed, :agent, state => _ = state.unload(edit tx, "c", "x", half)) is none
+  for other in [Cargo { ..half, weight_kg: 500.001 }, Cargo { ..half, volume_m3: 0.501 }] {
+    expect broken_rule(sailed, :agent, state => {
+      _ = state.unload(edit tx, "c", "x", half)
+      stow(edit state, "x", other)
+    }) == rule
+  }
 }
 
 test "no cargo is lost or counted twice" {
