@@ -79,6 +79,15 @@ pub fn Container.obeys(self, segregation: Segregation) -> Bool {
   segregation.allows(@lots.values().map(lot => lot.class))
 }
 
+// Only the cargo differs.
+pub spec fn Container.has_terms_of(self, other: Container) -> Bool {
+  @label == other.label
+    and @sailing == other.sailing
+    and @limits == other.limits
+    and @price == other.price
+    and @is_issued == other.is_issued
+}
+
 // Adds to whatever the container already holds of that shipment.
 pub fn Container.load(edit self, shipment: Str, lot: Lot, segregation: Segregation) {
   claim if succeeds { segregation.is_safe(@lots.values().map(each => each.class)) }

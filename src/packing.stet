@@ -49,24 +49,13 @@ pub fn State.set_price(edit self, edit tx: Tx, id: Str, price: Price) {
   @save_container(edit tx, id, container, :price_changed)
 }
 
-// Every shipment has the same weight and volume as it had, counting what waits and what's packed.
-spec fn State.keeps_cargo_of(self, before: State) -> Bool {
-  every id: Text {
-    (was, now) = (before.waiting(id), @waiting(id))
-    grams_packed =
-      @containers.sum_change(before.containers, box => box.cargo_of(id).weight_kg.units)
-    liters_packed =
-      @containers.sum_change(before.containers, box => box.cargo_of(id).volume_m3.units)
-    grams_packed == was.weight_kg.units - now.weight_kg.units
-      and liters_packed == was.volume_m3.units - now.volume_m3.units
-  }
-}
-
-spec fn State.waiting(self, id: Str) -> Cargo { @shipments.row(id)?.waiting else cargo.nothing }
-
 // Puts a part of a shipment's waiting cargo in a container, or all of it if no part is given.
 pub fn State.load(edit self, edit tx: Tx, container_id: Str, shipment_id: Str, wanted: Cargo?) {
   claim if succeeds { @keeps_cargo_of(old self) }
+  claim if succeeds {
+    piece = wanted else (old self).cargo_at(none, shipment_id)
+    @has_moved(old self, shipment_id, piece, from: none, to: container_id)
+  }
 
   var container = @container(container_id), shipment = @shipment(shipment_id)
   if shipment.is_canceled {
@@ -97,6 +86,10 @@ pub fn State.unload(
   wanted: Cargo?,
 ) -> Cargo {
   claim if succeeds { @keeps_cargo_of(old self) }
+  claim if succeeds {
+    result == (wanted else (old self).cargo_at(container_id, shipment_id))
+      and @has_moved(old self, shipment_id, result, from: container_id, to: none)
+  }
 
   var container = @container(container_id), shipment = @shipment(shipment_id)
   piece = wanted else container.cargo_of(shipment_id)
@@ -119,6 +112,10 @@ pub fn State.move(
   wanted: Cargo?,
 ) {
   claim if succeeds { @keeps_cargo_of(old self) }
+  claim if succeeds {
+    piece = wanted else (old self).cargo_at(from_id, shipment_id)
+    @has_moved(old self, shipment_id, piece, from: from_id, to: to_id)
+  }
 
   error.check(from_id != to_id, "the cargo has to move to another container", "same_container")
   piece = @unload(edit tx, from_id, shipment_id, wanted)
@@ -129,6 +126,7 @@ pub fn State.move(
 // too.
 pub fn State.roll(edit self, tx: Tx, id: Str, sailing_id: Str) {
   claim if succeeds { @keeps_cargo_of(old self) }
+  claim if succeeds { @has_rolled(old self, id, sailing_id) }
 
   var container = @container(id)
   if container.sailing == sailing_id { return }

@@ -1,5 +1,5 @@
 // The stored data, and the rules that every change has to follow.
-part packing, billing
+part packing, packing_spec, billing
 
 import error
 import server/saved_state { Tx }

@@ -1,0 +1,60 @@
+// What the claims in packing.stet mean. None of this runs.
+part of state
+
+// Every shipment has the same weight and volume as it had, counting what waits and what's packed.
+spec fn State.keeps_cargo_of(self, before: State) -> Bool {
+  every id: Text {
+    (was, now) = (before.waiting(id), @waiting(id))
+    grams_packed =
+      @containers.sum_change(before.containers, box => box.cargo_of(id).weight_kg.units)
+    liters_packed =
+      @containers.sum_change(before.containers, box => box.cargo_of(id).volume_m3.units)
+    grams_packed == was.weight_kg.units - now.weight_kg.units
+      and liters_packed == was.volume_m3.units - now.volume_m3.units
+  }
+}
+
+spec fn State.waiting(self, id: Str) -> Cargo { @shipments.row(id)?.waiting else cargo.nothing }
+
+// What that container holds of a shipment, or with none, what's waiting of it.
+spec fn State.cargo_at(self, place: Str?, shipment: Str) -> Cargo {
+  id = place else return @waiting(shipment)
+  @containers.row(id)?.cargo_of(shipment) else cargo.nothing
+}
+
+// Just that piece of that shipment has gone from one place to the other. All other cargo is where
+// it was, and every container has the same sailing, limits and price.
+spec fn State.has_moved(
+  self,
+  before: State,
+  shipment: Str,
+  piece: Cargo,
+  from: Str?,
+  to: Str?,
+) -> Bool {
+  before.cargo_at(from, shipment).is_sum_of(@cargo_at(from, shipment), piece)
+    and @cargo_at(to, shipment).is_sum_of(before.cargo_at(to, shipment), piece)
+    and every place: Text?, id: Text {
+      (id == shipment and (place == from or place == to))
+        or @cargo_at(place, id) == before.cargo_at(place, id)
+    }
+    and every id: Text {
+      if before.containers.row(id) is some(was) {
+        @containers.row(id) is some(now) and now.has_terms_of(was)
+      } else {
+        @containers.row(id) is none
+      }
+    }
+}
+
+// That container is on that sailing, with the same cargo, limits and price. Nothing else has
+// changed, not even a charge.
+spec fn State.has_rolled(self, before: State, id: Str, sailing: Str) -> Bool {
+  before.containers.row(id) is some(was)
+    and @containers.row(id) is some(now)
+    and now.sailing == sailing
+    and identical(now.lots, was.lots)
+    and (now.limits, now.price, now.is_issued) == (was.limits, was.price, was.is_issued)
+    and @containers.differs_only_at(before.containers, id)
+    and identical(self, State { ..before, containers: @containers })
+}
