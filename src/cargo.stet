@@ -23,6 +23,11 @@ pub spec fn Cargo.is_sum_of(self, a: Cargo, b: Cargo) -> Bool {
     and @volume_m3.units == a.volume_m3.units + b.volume_m3.units
 }
 
+// The piece is all of it, or leaves both weight and volume behind.
+pub spec fn Cargo.can_spare(self, piece: Cargo) -> Bool {
+  piece == self or (piece.weight_kg < @weight_kg and piece.volume_m3 < @volume_m3)
+}
+
 // The caller has to know that the total is in range, as two parts of one shipment are.
 pub fn Cargo.plus(self, more: Cargo) -> Cargo {
   Cargo { weight_kg: @weight_kg + more.weight_kg, volume_m3: @volume_m3 + more.volume_m3 }

@@ -73,8 +73,44 @@ pub fn Container.shares(self) -> List<Share> {
   })
 }
 
+// The table lists the class of each shipment inside, and doesn't keep any two of them apart.
+pub spec fn Container.is_safe_under(self, segregation: Segregation) -> Bool {
+  every id: Text {
+    if @lots.get(id) is some(lot) { @could_hold(id, lot.class, segregation) }
+  }
+}
+
+// The table lists that class, and doesn't keep it apart from any other shipment inside.
+pub spec fn Container.could_hold(
+  self,
+  shipment: Str,
+  class: GoodsClass,
+  segregation: Segregation,
+) -> Bool {
+  segregation.classes.has(class) and every id: Text {
+    if id != shipment and @lots.get(id) is some(other) {
+      not segregation.incompatible.has((class, other.class))
+        and not segregation.incompatible.has((other.class, class))
+    }
+  }
+}
+
+pub spec fn Container.has_room_for(self, shipment: Str, piece: Cargo) -> Bool {
+  grams = @lots.values().sum(lot => lot.cargo.weight_kg.units)
+  liters = @lots.values().sum(lot => lot.cargo.volume_m3.units)
+  grams + piece.weight_kg.units <= @limits.weight_kg.units
+    and liters + piece.volume_m3.units <= @limits.volume_m3.units
+    and (@lots.size < 200 or @lots.has(shipment))
+}
+
+// It's issued and has a cost, and this is all that it holds.
+pub spec fn Container.is_last_to_pay(self, shipment: Str, piece: Cargo) -> Bool {
+  @is_issued and @price.cost != 0 and @lots.size == 1 and piece == @cargo_of(shipment)
+}
+
 pub fn Container.obeys(self, segregation: Segregation) -> Bool {
   claim result == segregation.is_safe(@lots.values().map(lot => lot.class))
+  claim result == @is_safe_under(segregation)
 
   segregation.allows(@lots.values().map(lot => lot.class))
 }
@@ -91,6 +127,13 @@ pub spec fn Container.has_terms_of(self, other: Container) -> Bool {
 // Adds to whatever the container already holds of that shipment.
 pub fn Container.load(edit self, shipment: Str, lot: Lot, segregation: Segregation) {
   claim if succeeds { segregation.is_safe(@lots.values().map(each => each.class)) }
+  claim if succeeds { @is_safe_under(segregation) }
+  claim if (old self).is_safe_under(segregation) {
+    succeeds
+      == ((old self).has_room_for(shipment, lot.cargo)
+        and (old self).could_hold(shipment, lot.class, segregation))
+  }
+
   claim if succeeds {
     @cargo_of(shipment).is_sum_of((old self).cargo_of(shipment), lot.cargo)
   }
@@ -121,6 +164,11 @@ pub fn Container.load(edit self, shipment: Str, lot: Lot, segregation: Segregati
 }
 
 pub fn Container.unload(edit self, shipment: Str, piece: Cargo) {
+  claim succeeds
+    == ((old @lots).has(shipment)
+      and (old self).cargo_of(shipment).can_spare(piece)
+      and not (old self).is_last_to_pay(shipment, piece))
+
   claim if succeeds {
     (old self).cargo_of(shipment).is_sum_of(@cargo_of(shipment), piece)
   }
