@@ -1,6 +1,7 @@
 // Packing containers, through the routes. Each takes 10,000 kg and 30 m³.
+import json
 import tasks
-import server/scenarios
+import server/scenarios { move_clock }
 import ./scene {
   amount, appoint, book, handling, open_desk, refusal, sailing_body, sign_up, with_server,
 }
@@ -62,6 +63,25 @@ test "incompatible goods stay apart, even when the table changes" {
     expect desk.manager.put("/segregation", stricter).status() == 200
     expect refusal(desk.load(box, acid)) == "409 incompatible"
     expect refusal(desk.load(box, base)) == "409 unknown_class"
+  })
+}
+
+test "a refused table names each container in the way, on every sailing that's still to leave" {
+  with_server(() => {
+    (desk, ann) = (open_desk(), sign_up("ann"))
+    same_day = desk.manager.post("/sailings", sailing_body(17)).text_at("id")
+    sailings = [desk.sailing, desk.later_sailing, desk.later_sailing, same_day, same_day]
+    boxes = sailings.map(sailing => desk.add_container(sailing, "1"))
+    for box in boxes[..4] {
+      _ = desk.load(box, book(ann, desk.sailing, "1", "1", "acid"))
+    }
+
+    _ = desk.depart(desk.sailing)
+
+    // Their time has passed too, but no departure is recorded.
+    move_clock(24h * 20)
+    refused = desk.manager.put("/segregation", `{"classes":["general"],"incompatible":[]}`)
+    expect refused.json_at("containers") == json.encode(boxes[1..4])
   })
 }
 

@@ -154,9 +154,34 @@ pub fn State.depart(edit self, edit tx: Tx, sailing_id: Str) {
 
 // The ids of the containers that are still to sail, and whose goods this table doesn't allow.
 pub fn State.containers_against(self, segregation: Segregation) -> List<Text> {
+  // The route for a new table and the rule that checks it both rely on this.
+  claim every id: Text { result.has(id) == @is_against(id, segregation) }
+
   var ids = List<Text>()
-  for sailing in @sailings.all_by(it => it.still_to_depart) {
-    for row in @containers.all_with_key(it => it.sailing, sailing.key()) {
+  sailing_ids = @sailings.all_by(it => it.still_to_depart).keys()
+  prove every id: Text {
+    sailing_ids.has(id) == (@sailings.row(id)?.has_departed == false)
+  }
+
+  for done, sailing_id in sailing_ids {
+    invariant every id: Text {
+      ids.has(id)
+        == (@containers.row(id) is some(container)
+          and sailing_ids[..done].has(container.sailing)
+          and not container.is_safe_under(segregation))
+    }
+
+    spec earlier = ids
+    for row in @containers.all_with_key(it => it.sailing, sailing_id) {
+      invariant every id: Text {
+        ids.has(id)
+          == (earlier.has(id)
+            or (@containers.row(id) is some(container)
+              and container.sailing == sailing_id
+              and not _rest.rows_left().has(id)
+              and not container.is_safe_under(segregation)))
+      }
+
       if not row.value().obeys(segregation) { ids.push(row.key()) }
     }
   }

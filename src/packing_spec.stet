@@ -58,3 +58,10 @@ spec fn State.has_rolled(self, before: State, id: Str, sailing: Str) -> Bool {
     and @containers.differs_only_at(before.containers, id)
     and identical(self, State { ..before, containers: @containers })
 }
+
+// That container is still to sail, and holds goods that this table doesn't allow.
+spec fn State.is_against(self, id: Str, segregation: Segregation) -> Bool {
+  @containers.row(id) is some(container)
+    and @sailings.row(container.sailing)?.has_departed == false
+    and not container.is_safe_under(segregation)
+}

@@ -35,6 +35,14 @@ pub data ContainerIndexes { sailing: store.Index<Text>, shipment: store.Index<Te
 
 pub ContainerIndexes is store.Indexes<Text, Container> {
   fn add_keys(edit self, _id: Text, container: Container) {
+    claim every id: Text {
+      @sailing.has(id) == ((old @sailing).has(id) or id == container.sailing)
+    }
+
+    claim every id: Text {
+      @shipment.has(id) == ((old @shipment).has(id) or container.lots.has(id))
+    }
+
     @sailing.add(container.sailing)
     for shipment, _ in container.lots { @shipment.add(shipment) }
   }
