@@ -37,6 +37,8 @@ fn State.bill(edit self, edit tx: Tx, container: Str, share: Share, reason: Reas
 
 // Issues a container's charges, if that hasn't been done.
 pub fn State.issue(edit self, edit tx: Tx, id: Str) {
+  claim if succeeds and (old self).is_valid() { @is_valid() }
+
   var container = @container(id)
   container.issue()
   @save_container(edit tx, id, container, :issued)

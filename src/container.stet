@@ -173,6 +173,7 @@ pub fn Container.unload(edit self, shipment: Str, piece: Cargo) {
     (old self).cargo_of(shipment).is_sum_of(@cargo_of(shipment), piece)
   }
 
+  claim if @lots.get(shipment) is some(left) { (old @lots).get(shipment)?.class == left.class }
   claim every other: Text {
     other == shipment or @lots.get(other) == (old @lots).get(other)
   }

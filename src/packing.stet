@@ -31,6 +31,10 @@ fn State.check_berth(self, sailing_id: Str, now: Moment) {
 
 // Returns the new container's id.
 pub fn State.add_container(edit self, edit tx: Tx, take container: Container) -> Text {
+  proved require container.lots.is_empty()
+
+  claim if succeeds and (old self).is_valid() { @is_valid() }
+
   @check_berth(container.sailing, tx.now)
   id = tx.new_id()
   @containers.insert(id, container)
@@ -38,12 +42,16 @@ pub fn State.add_container(edit self, edit tx: Tx, take container: Container) ->
 }
 
 pub fn State.set_limits(edit self, id: Str, limits: Amount) {
+  claim if succeeds and (old self).is_valid() { @is_valid() }
+
   var container = @container(id)
   container.set_limits(limits)
   @containers.put(id, container)
 }
 
 pub fn State.set_price(edit self, edit tx: Tx, id: Str, price: Price) {
+  claim if succeeds and (old self).is_valid() { @is_valid() }
+
   var container = @container(id)
   container.set_price(price)
   @save_container(edit tx, id, container, :price_changed)
@@ -51,6 +59,7 @@ pub fn State.set_price(edit self, edit tx: Tx, id: Str, price: Price) {
 
 // Puts a part of a shipment's waiting cargo in a container, or all of it if no part is given.
 pub fn State.load(edit self, edit tx: Tx, container_id: Str, shipment_id: Str, wanted: Cargo?) {
+  claim if succeeds and (old self).is_valid() { @is_valid() }
   claim if succeeds { @keeps_cargo_of(old self) }
   claim if succeeds {
     piece = wanted else (old self).cargo_at(none, shipment_id)
@@ -85,6 +94,7 @@ pub fn State.unload(
   shipment_id: Str,
   wanted: Cargo?,
 ) -> Cargo {
+  claim if succeeds and (old self).is_valid() { @is_valid() }
   claim if succeeds { @keeps_cargo_of(old self) }
   claim if succeeds {
     result == (wanted else (old self).cargo_at(container_id, shipment_id))
@@ -111,6 +121,7 @@ pub fn State.move(
   shipment_id: Str,
   wanted: Cargo?,
 ) {
+  claim if succeeds and (old self).is_valid() { @is_valid() }
   claim if succeeds { @keeps_cargo_of(old self) }
   claim if succeeds {
     piece = wanted else (old self).cargo_at(from_id, shipment_id)
@@ -125,6 +136,7 @@ pub fn State.move(
 // Puts a whole container on another sailing. Its cargo and price are the same, so its charges are
 // too.
 pub fn State.roll(edit self, tx: Tx, id: Str, sailing_id: Str) {
+  claim if succeeds and (old self).is_valid() { @is_valid() }
   claim if succeeds { @keeps_cargo_of(old self) }
   claim if succeeds { @has_rolled(old self, id, sailing_id) }
 
@@ -142,6 +154,8 @@ pub fn State.roll(edit self, tx: Tx, id: Str, sailing_id: Str) {
 
 // Records that a ship has left, and issues the charges for the cargo on it.
 pub fn State.depart(edit self, edit tx: Tx, sailing_id: Str) {
+  claim if succeeds and (old self).is_valid() { @is_valid() }
+
   sailing = @sailing(sailing_id)
   if sailing.has_departed { return }
 

@@ -1,5 +1,5 @@
 // The stored data, and the rules that every change has to follow.
-part packing, packing_spec, billing
+part packing, packing_spec, billing, validity
 
 import error
 import server/saved_state { Tx }
@@ -167,6 +167,11 @@ pub State is saved_state.Stored {
       "a container's charges are its shares, and add up to its cost",
       bills_are_right(before, after),
     )
+
+    // Only the tests skip this, to break the rules on purpose.
+    if not tx.skips_proof {
+      proved require if before.is_valid() { after.is_valid() }
+    }
   }
 }
 
