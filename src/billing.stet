@@ -3,6 +3,9 @@ part of state
 
 // Saves a container whose cargo or price has changed, and brings its charges up to date.
 fn State.save_container(edit self, edit tx: Tx, id: Str, container: Container, reason: Reason) {
+  claim identical(@containers.row(id), some(container))
+  claim @containers.differs_only_at(old @containers, id)
+
   @containers.put(id, container)
   if not container.is_issued { return }
 
