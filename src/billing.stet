@@ -5,20 +5,52 @@ part of state
 fn State.save_container(edit self, edit tx: Tx, id: Str, container: Container, reason: Reason) {
   claim identical(@containers.row(id), some(container))
   claim @containers.differs_only_at(old @containers, id)
+  claim if (old self).is_itemized() { @is_itemized() }
+  claim if (old self).bills_shares()
+      and (container.is_issued or (old @containers).row(id)?.is_issued != true) {
+    @bills_shares()
+  }
 
   @containers.put(id, container)
   if not container.is_issued { return }
 
-  for (_, shipment) in @billed.all().under(id).keys() {
+  keys = @billed.all().under(id).keys()
+  for done, (_, shipment) in keys {
+    invariant if (old self).is_itemized() { @is_itemized() }
+    invariant every key: (Text, Text) {
+      is_removed = keys[..done].has(key) and not container.lots.has(key.1)
+      @billed.row(key) == if is_removed { none } else { (old @billed).row(key) }
+    }
+
     if container.lots.has(shipment) { continue }
     @bill(edit tx, id, Share { shipment, chargeable_kg: 0, amount: 0 }, reason)
     @billed.remove((id, shipment))
   }
 
-  for share in container.shares() { @bill(edit tx, id, share, reason) }
+  shares = container.shares()
+  for done, share in shares {
+    invariant if (old self).is_itemized() { @is_itemized() }
+    invariant every at in 0..done { @billed.row((id, shares[at].shipment)) == shares[at].amount }
+    invariant every key: (Text, Text) {
+      if key.0 != id {
+        @billed.row(key) == (old @billed).row(key)
+      } else {
+        container.lots.has(key.1) or @billed.row(key) is none
+      }
+    }
+
+    @bill(edit tx, id, share, reason)
+  }
 }
 
 fn State.bill(edit self, edit tx: Tx, container: Str, share: Share, reason: Reason) {
+  claim @billed.row((container, share.shipment)) == share.amount
+  claim every key: (Text, Text) {
+    (key.0 == container and key.1 == share.shipment) or @billed.row(key) == (old @billed).row(key)
+  }
+
+  claim if (old self).is_itemized() { @is_itemized() }
+
   Share { shipment, chargeable_kg, amount: total } = share
   (kind, amount) = charge.correction(@billed.get((container, shipment)), total) else return
   customer = @shipments.get(shipment)?.customer else panic("a shipment is never removed")
