@@ -37,6 +37,9 @@ pub fn Container.weight(self) -> Kilograms { @lots.values().sum(lot => lot.cargo
 pub fn Container.volume(self) -> CubicMeters { @lots.values().sum(lot => lot.cargo.volume_m3) }
 
 pub fn Container.cargo_of(self, shipment: Str) -> Cargo {
+  // The claims about cargo rely on this, so they wouldn't notice a mistake in it.
+  claim if @lots.has(shipment) { result == @lots[shipment].cargo } else { result.weight_kg == 0 }
+
   @lots.get(shipment)?.cargo else cargo.nothing
 }
 
@@ -103,9 +106,11 @@ pub spec fn Container.has_room_for(self, shipment: Str, piece: Cargo) -> Bool {
     and (@lots.size < 200 or @lots.has(shipment))
 }
 
-// It's issued and has a cost, and this is all that it holds.
-pub spec fn Container.is_last_to_pay(self, shipment: Str, piece: Cargo) -> Bool {
-  @is_issued and @price.cost != 0 and @lots.size == 1 and piece == @cargo_of(shipment)
+// That piece is inside, and isn't the last cargo left to pay an issued cost.
+pub spec fn Container.can_give(self, shipment: Str, piece: Cargo) -> Bool {
+  @lots.get(shipment) is some(lot)
+    and lot.cargo.can_spare(piece)
+    and not (@is_issued and @price.cost != 0 and @lots.size == 1 and piece == lot.cargo)
 }
 
 pub fn Container.obeys(self, segregation: Segregation) -> Bool {
@@ -164,11 +169,7 @@ pub fn Container.load(edit self, shipment: Str, lot: Lot, segregation: Segregati
 }
 
 pub fn Container.unload(edit self, shipment: Str, piece: Cargo) {
-  claim succeeds
-    == ((old @lots).has(shipment)
-      and (old self).cargo_of(shipment).can_spare(piece)
-      and not (old self).is_last_to_pay(shipment, piece))
-
+  claim succeeds == (old self).can_give(shipment, piece)
   claim if succeeds {
     (old self).cargo_of(shipment).is_sum_of(@cargo_of(shipment), piece)
   }

@@ -66,6 +66,13 @@ pub fn State.load(edit self, edit tx: Tx, container_id: Str, shipment_id: Str, w
     @has_moved(old self, shipment_id, piece, from: none, to: container_id)
   }
 
+  claim if (old self).is_valid() {
+    piece = wanted else (old self).cargo_at(none, shipment_id)
+    succeeds
+      == ((old self).can_give_waiting(shipment_id, piece)
+        and (old self).can_take(container_id, shipment_id, piece, tx.now))
+  }
+
   var container = @container(container_id), shipment = @shipment(shipment_id)
   if shipment.is_canceled {
     fail error.conflict("that shipment was canceled", "canceled")
@@ -101,6 +108,11 @@ pub fn State.unload(
       and @has_moved(old self, shipment_id, result, from: container_id, to: none)
   }
 
+  claim if (old self).is_valid() {
+    piece = wanted else (old self).cargo_at(container_id, shipment_id)
+    succeeds == (old self).can_give(container_id, shipment_id, piece)
+  }
+
   var container = @container(container_id), shipment = @shipment(shipment_id)
   piece = wanted else container.cargo_of(shipment_id)
   container.unload(shipment_id, piece)
@@ -121,6 +133,8 @@ pub fn State.move(
   shipment_id: Str,
   wanted: Cargo?,
 ) {
+  proved require wanted != cargo.nothing
+
   claim if succeeds and (old self).is_valid() { @is_valid() }
   claim if succeeds { @keeps_cargo_of(old self) }
   claim if succeeds {
@@ -128,8 +142,20 @@ pub fn State.move(
     @has_moved(old self, shipment_id, piece, from: from_id, to: to_id)
   }
 
+  claim if (old self).is_valid() {
+    piece = wanted else (old self).cargo_at(from_id, shipment_id)
+    succeeds
+      == (from_id != to_id
+        and (old self).can_give(from_id, shipment_id, piece)
+        and (old self).can_take(to_id, shipment_id, piece, tx.now))
+  }
+
   error.check(from_id != to_id, "the cargo has to move to another container", "same_container")
   piece = @unload(edit tx, from_id, shipment_id, wanted)
+  prove @can_give_waiting(shipment_id, piece)
+  prove identical(@containers.row(to_id), (old @containers).row(to_id))
+  prove @can_take(to_id, shipment_id, piece, tx.now)
+    == (old self).can_take(to_id, shipment_id, piece, tx.now)
   @load(edit tx, to_id, shipment_id, piece)
 }
 
@@ -139,6 +165,7 @@ pub fn State.roll(edit self, tx: Tx, id: Str, sailing_id: Str) {
   claim if succeeds and (old self).is_valid() { @is_valid() }
   claim if succeeds { @keeps_cargo_of(old self) }
   claim if succeeds { @has_rolled(old self, id, sailing_id) }
+  claim succeeds == (old self).can_roll(id, sailing_id, tx.now)
 
   var container = @container(id)
   if container.sailing == sailing_id { return }

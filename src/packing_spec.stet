@@ -65,3 +65,55 @@ spec fn State.is_against(self, id: Str, segregation: Segregation) -> Bool {
     and @sailings.row(container.sailing)?.has_departed == false
     and not container.is_safe_under(segregation)
 }
+
+// That sailing hasn't left, goes between the ports that were booked, and leaves no sooner than the
+// booked one was or is now due to.
+spec fn State.can_carry(self, sailing_id: Str, shipment_id: Str, now: Moment) -> Bool {
+  @is_loading(sailing_id, now)
+    and @sailings.row(sailing_id) is some(sailing)
+    and @shipments.row(shipment_id) is some(shipment)
+    and @sailings.row(shipment.sailing) is some(booked)
+    and (sailing.origin, sailing.destination) == (booked.origin, booked.destination)
+    and (sailing.departs_at >= shipment.booked_departure or sailing.departs_at >= booked.departs_at)
+}
+
+spec fn State.is_loading(self, sailing_id: Str, now: Moment) -> Bool {
+  @sailings.row(sailing_id) is some(sailing)
+    and not sailing.has_departed
+    and now < sailing.departs_at
+}
+
+spec fn State.can_give_waiting(self, shipment_id: Str, piece: Cargo) -> Bool {
+  @shipments.row(shipment_id) is some(shipment)
+    and not shipment.is_canceled
+    and shipment.waiting != cargo.nothing
+    and shipment.waiting.can_spare(piece)
+}
+
+spec fn State.can_give(self, container_id: Str, shipment_id: Str, piece: Cargo) -> Bool {
+  @containers.row(container_id) is some(container) and container.can_give(shipment_id, piece)
+}
+
+spec fn State.can_take(
+  self,
+  container_id: Str,
+  shipment_id: Str,
+  piece: Cargo,
+  now: Moment,
+) -> Bool {
+  @containers.row(container_id) is some(container)
+    and @shipments.row(shipment_id) is some(shipment)
+    and @can_carry(container.sailing, shipment_id, now)
+    and container.has_room_for(shipment_id, piece)
+    and container.could_hold(shipment_id, shipment.class, @segregation)
+}
+
+// Rolling a container to the sailing that it's on changes nothing, so it's always allowed.
+spec fn State.can_roll(self, id: Str, sailing_id: Str, now: Moment) -> Bool {
+  container = @containers.row(id) else return false
+  container.sailing == sailing_id
+    or (@is_loading(sailing_id, now)
+      and @containers.rows_with(it => it.sailing, sailing_id).size() < 100
+      and container.is_safe_under(@segregation)
+      and every shipment_id, _ in container.lots { @can_carry(sailing_id, shipment_id, now) })
+}
