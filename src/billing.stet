@@ -73,6 +73,8 @@ fn State.bill(edit self, edit tx: Tx, container: Str, share: Share, reason: Reas
 // Issues a container's charges, if that hasn't been done.
 pub fn State.issue(edit self, edit tx: Tx, id: Str) {
   claim if succeeds and (old self).is_valid() { @is_valid() }
+  claim succeeds == ((old @containers).row(id) is some(was) and was.lots.size > 0)
+  claim if succeeds { @containers.row(id)?.is_issued == true }
 
   var container = @container(id)
   container.issue()

@@ -34,6 +34,7 @@ pub fn State.add_container(edit self, edit tx: Tx, take container: Container) ->
   proved require container.lots.is_empty()
 
   claim if succeeds and (old self).is_valid() { @is_valid() }
+  claim if succeeds { identical(@containers.row(result), some(old container)) }
 
   @check_berth(container.sailing, tx.now)
   id = tx.new_id()
@@ -43,6 +44,7 @@ pub fn State.add_container(edit self, edit tx: Tx, take container: Container) ->
 
 pub fn State.set_limits(edit self, id: Str, limits: Amount) {
   claim if succeeds and (old self).is_valid() { @is_valid() }
+  claim if succeeds { @containers.row(id)?.limits == limits }
 
   var container = @container(id)
   container.set_limits(limits)
@@ -51,6 +53,7 @@ pub fn State.set_limits(edit self, id: Str, limits: Amount) {
 
 pub fn State.set_price(edit self, edit tx: Tx, id: Str, price: Price) {
   claim if succeeds and (old self).is_valid() { @is_valid() }
+  claim if succeeds { @containers.row(id)?.price == price }
 
   var container = @container(id)
   container.set_price(price)
@@ -182,12 +185,33 @@ pub fn State.roll(edit self, tx: Tx, id: Str, sailing_id: Str) {
 // Records that a ship has left, and issues the charges for the cargo on it.
 pub fn State.depart(edit self, edit tx: Tx, sailing_id: Str) {
   claim if succeeds and (old self).is_valid() { @is_valid() }
+  claim succeeds == ((old @sailings).row(sailing_id) is not none)
+  claim if succeeds { @sailings.row(sailing_id)?.has_departed == true }
+
+  // No cargo sails unbilled, and no other sailing's is billed early.
+  claim if (old @sailings).row(sailing_id)?.has_departed == false {
+    every id: Text {
+      if (old @containers).row(id) is some(was) {
+        sails = was.sailing == sailing_id and was.lots.size > 0
+        @containers.row(id)?.is_issued == (was.is_issued or sails)
+      }
+    }
+  }
 
   sailing = @sailing(sailing_id)
   if sailing.has_departed { return }
 
   @sailings.put(sailing_id, Sailing { ..sailing, has_departed: true })
-  for id in @containers.all_with_key(it => it.sailing, sailing_id).keys() {
+  ids = @containers.all_with_key(it => it.sailing, sailing_id).keys()
+  for done, id in ids {
+    invariant every other: Text {
+      if (old @containers).row(other) is some(was) {
+        @containers.row(other) is some(now)
+          and now.lots.size == was.lots.size
+          and now.is_issued == (was.is_issued or (ids[..done].has(other) and was.lots.size > 0))
+      }
+    }
+
     container = @container(id)
     if not container.is_issued and not container.lots.is_empty() { @issue(edit tx, id) }
   }
