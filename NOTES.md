@@ -22,7 +22,8 @@
 - A split has to leave both weight and volume behind, or neither. Parts of one shipment in the same container count as one.
 - Only a class in the segregation table can be booked or loaded, spelled exactly as it is there, so nothing can be booked until there's a table. A pair counts both ways, and a class that's paired with itself keeps two shipments of it apart.
 - A booking can't be edited. It's canceled and made again, and the canceled one stays on record.
-- Customers see their own chargeable weight and amounts once those are issued. They aren't shown estimates, a container's cost or what else is in it.
+- Customers see their own chargeable weight and amounts once those are issued. They aren't shown estimates, a container's cost or what else is in it, and no id, cursor or refusal gives those away. An adjustment's `reason` does say that cargo came or went, but not whose.
+- A customer's lines are listed in the order that they were issued. In a container's list, the lines of one change are grouped by customer.
 - There's one currency, and payments aren't recorded.
 - Accounts can't be deleted. Staff can change the role only of someone below them, and can't give one above their own.
 - Sizes: 200 shipments in a container, 100 containers on a sailing, 100 classes, and 100,000 bookings for a customer. A shipment or a limit is at most 1,000,000 kg and 10,000 m³, a cost at most 1,000,000,000, and the factor 1 to 10,000.

@@ -1,10 +1,23 @@
 // Keeps the customers' bills in step with the containers.
 part of state
 
+// What all the lines that one change issues have in common.
+pub type Stamp { id: Text, now: Moment }
+
+pub fn Stamp.new(edit tx: Tx) -> Stamp { Stamp { id: tx.new_id(), now: tx.now } }
+
+// A customer's lines sort in the order that they were issued. This doesn't take a new id for each,
+// since those count up, and the gaps would tell a customer how many other shipments were billed.
+fn State.next_charge_id(self, stamp: Stamp, customer: Str) -> Text {
+  number = @charges.count_by(it => it.customer, customer) + 1
+  "{stamp.id}-{customer}-{number.zero_pad(10)}"
+}
+
 // Saves a container whose cargo or price has changed, and brings its charges up to date.
-fn State.save_container(edit self, edit tx: Tx, id: Str, container: Container, reason: Reason) {
+fn State.save_container(edit self, stamp: Stamp, id: Str, container: Container, reason: Reason) {
   claim identical(@containers.row(id), some(container))
   claim @containers.differs_only_at(old @containers, id)
+  claim @itemizes_changes_since(old self)
   claim if (old self).is_itemized() { @is_itemized() }
   claim if (old self).bills_shares()
       and (container.is_issued or (old @containers).row(id)?.is_issued != true) {
@@ -16,20 +29,20 @@ fn State.save_container(edit self, edit tx: Tx, id: Str, container: Container, r
 
   keys = @billed.all().under(id).keys()
   for done, (_, shipment) in keys {
-    invariant if (old self).is_itemized() { @is_itemized() }
+    invariant @itemizes_changes_since(old self)
     invariant every key: (Text, Text) {
       is_removed = keys[..done].has(key) and not container.lots.has(key.1)
       @billed.row(key) == if is_removed { none } else { (old @billed).row(key) }
     }
 
     if container.lots.has(shipment) { continue }
-    @bill(edit tx, id, Share { shipment, chargeable_kg: 0, amount: 0 }, reason)
+    @bill(stamp, id, Share { shipment, chargeable_kg: 0, amount: 0 }, reason)
     @billed.remove((id, shipment))
   }
 
   shares = container.shares()
   for done, share in shares {
-    invariant if (old self).is_itemized() { @is_itemized() }
+    invariant @itemizes_changes_since(old self)
     invariant every at in 0..done { @billed.row((id, shares[at].shipment)) == shares[at].amount }
     invariant every key: (Text, Text) {
       if key.0 != id {
@@ -39,17 +52,17 @@ fn State.save_container(edit self, edit tx: Tx, id: Str, container: Container, r
       }
     }
 
-    @bill(edit tx, id, share, reason)
+    @bill(stamp, id, share, reason)
   }
 }
 
-fn State.bill(edit self, edit tx: Tx, container: Str, share: Share, reason: Reason) {
+fn State.bill(edit self, stamp: Stamp, container: Str, share: Share, reason: Reason) {
   claim @billed.row((container, share.shipment)) == share.amount
   claim every key: (Text, Text) {
     (key.0 == container and key.1 == share.shipment) or @billed.row(key) == (old @billed).row(key)
   }
 
-  claim if (old self).is_itemized() { @is_itemized() }
+  claim @itemizes_changes_since(old self)
 
   Share { shipment, chargeable_kg, amount: total } = share
   (kind, amount) = charge.correction(@billed.get((container, shipment)), total) else return
@@ -63,20 +76,20 @@ fn State.bill(edit self, edit tx: Tx, container: Str, share: Share, reason: Reas
     amount,
     total,
     chargeable_kg,
-    issued_at: tx.now,
+    issued_at: stamp.now,
   }
 
-  @charges.insert(tx.new_id(), line)
+  @charges.insert(@next_charge_id(stamp, line.customer), line)
   @billed.put((container, shipment), total)
 }
 
 // Issues a container's charges, if that hasn't been done.
-pub fn State.issue(edit self, edit tx: Tx, id: Str) {
+pub fn State.issue(edit self, stamp: Stamp, id: Str) {
   claim if succeeds and (old self).is_valid() { @is_valid() }
   claim succeeds == ((old @containers).row(id) is some(was) and was.lots.size > 0)
   claim if succeeds { @containers.row(id)?.is_issued == true }
 
   var container = @container(id)
   container.issue()
-  @save_container(edit tx, id, container, :issued)
+  @save_container(stamp, id, container, :issued)
 }

@@ -9,7 +9,7 @@ import ./container { Container, Lot }
 import ./paging { Page, Wanted }
 import ./pricing { Money, Price }
 import ./sailing { Label }
-import ./state { database, State }
+import ./state { database, Stamp, State }
 
 pub fn add_routes(edit router: http.Router<Text>) {
   router.write("POST /containers", create)
@@ -103,7 +103,7 @@ fn set_limits(caller: Manager, request: Request, id: Str, limits: Amount) -> Res
 
 fn set_price(caller: Manager, request: Request, id: Str, price: Price) -> Response {
   database.write(request, caller, (state, tx) => {
-    state.set_price(edit tx, id, price)
+    state.set_price(Stamp(edit tx), id, price)
     reply_with(state, id)
   })
 }
@@ -113,14 +113,14 @@ data Handling is Json { shipment: Text, cargo: Amount? }
 
 fn load(agent: Agent, request: Request, id: Str, body: Handling) -> Response {
   database.write(request, agent.caller, (state, tx) => {
-    state.load(edit tx, id, body.shipment, body.cargo?.cargo())
+    state.load(Stamp(edit tx), id, body.shipment, body.cargo?.cargo())
     reply_with(state, id)
   })
 }
 
 fn unload(agent: Agent, request: Request, id: Str, body: Handling) -> Response {
   database.write(request, agent.caller, (state, tx) => {
-    _ = state.unload(edit tx, id, body.shipment, body.cargo?.cargo())
+    _ = state.unload(Stamp(edit tx), id, body.shipment, body.cargo?.cargo())
     reply_with(state, id)
   })
 }
@@ -130,7 +130,7 @@ data Moved is Json { from: ContainerView, to: ContainerView }
 
 fn move(agent: Agent, request: Request, id: Str, body: Move) -> Response {
   database.write(request, agent.caller, (state, tx) => {
-    state.move(edit tx, id, body.to, body.shipment, body.cargo?.cargo())
+    state.move(Stamp(edit tx), id, body.to, body.shipment, body.cargo?.cargo())
     (from, to) = (view(id, state.container(id)), view(body.to, state.container(body.to)))
     http.json_of(200, Moved { from, to })
   })
@@ -147,7 +147,7 @@ fn roll(agent: Agent, request: Request, id: Str, body: Roll) -> Response {
 
 fn issue(agent: Agent, request: Request, id: Str) -> Response {
   database.write(request, agent.caller, (state, tx) => {
-    state.issue(edit tx, id)
+    state.issue(Stamp(edit tx), id)
     reply_with(state, id)
   })
 }

@@ -51,18 +51,19 @@ pub fn State.set_limits(edit self, id: Str, limits: Amount) {
   @containers.put(id, container)
 }
 
-pub fn State.set_price(edit self, edit tx: Tx, id: Str, price: Price) {
+pub fn State.set_price(edit self, stamp: Stamp, id: Str, price: Price) {
   claim if succeeds and (old self).is_valid() { @is_valid() }
   claim if succeeds { @containers.row(id)?.price == price }
 
   var container = @container(id)
   container.set_price(price)
-  @save_container(edit tx, id, container, :price_changed)
+  @save_container(stamp, id, container, :price_changed)
 }
 
 // Puts a part of a shipment's waiting cargo in a container, or all of it if no part is given.
-pub fn State.load(edit self, edit tx: Tx, container_id: Str, shipment_id: Str, wanted: Cargo?) {
+pub fn State.load(edit self, stamp: Stamp, container_id: Str, shipment_id: Str, wanted: Cargo?) {
   claim if succeeds and (old self).is_valid() { @is_valid() }
+  claim if succeeds { @itemizes_changes_since(old self) }
   claim if succeeds { @keeps_cargo_of(old self) }
   claim if succeeds {
     piece = wanted else (old self).cargo_at(none, shipment_id)
@@ -73,7 +74,7 @@ pub fn State.load(edit self, edit tx: Tx, container_id: Str, shipment_id: Str, w
     piece = wanted else (old self).cargo_at(none, shipment_id)
     succeeds
       == ((old self).can_give_waiting(shipment_id, piece)
-        and (old self).can_take(container_id, shipment_id, piece, tx.now))
+        and (old self).can_take(container_id, shipment_id, piece, stamp.now))
   }
 
   var container = @container(container_id), shipment = @shipment(shipment_id)
@@ -85,26 +86,27 @@ pub fn State.load(edit self, edit tx: Tx, container_id: Str, shipment_id: Str, w
     fail error.conflict("all of that shipment is already packed", "nothing_waiting")
   }
 
-  @check_may_carry(container.sailing, shipment, tx.now)
+  @check_may_carry(container.sailing, shipment, stamp.now)
   check_listed(@segregation, shipment.class)
 
   piece = wanted else shipment.waiting
   shipment.waiting = shipment.waiting.minus(piece)
   container.load(shipment_id, Lot { class: shipment.class, cargo: piece }, @segregation)
   @shipments.put(shipment_id, shipment)
-  @save_container(edit tx, container_id, container, :cargo_added)
+  @save_container(stamp, container_id, container, :cargo_added)
 }
 
 // Takes a part of a shipment out of a container to wait again, or all of it if no part is given.
 // Returns what was taken out.
 pub fn State.unload(
   edit self,
-  edit tx: Tx,
+  stamp: Stamp,
   container_id: Str,
   shipment_id: Str,
   wanted: Cargo?,
 ) -> Cargo {
   claim if succeeds and (old self).is_valid() { @is_valid() }
+  claim if succeeds { @itemizes_changes_since(old self) }
   claim if succeeds { @keeps_cargo_of(old self) }
   claim if succeeds {
     result == (wanted else (old self).cargo_at(container_id, shipment_id))
@@ -121,16 +123,16 @@ pub fn State.unload(
   container.unload(shipment_id, piece)
   shipment.waiting = shipment.waiting.plus(piece)
   @shipments.put(shipment_id, shipment)
-  has_left = not @sailing(container.sailing).takes_cargo(tx.now)
+  has_left = not @sailing(container.sailing).takes_cargo(stamp.now)
   reason: Reason = if has_left { :cargo_missed_ship } else { :cargo_removed }
-  @save_container(edit tx, container_id, container, reason)
+  @save_container(stamp, container_id, container, reason)
   piece
 }
 
 // Moves a shipment's cargo from one container to another, or a part of it.
 pub fn State.move(
   edit self,
-  edit tx: Tx,
+  stamp: Stamp,
   from_id: Str,
   to_id: Str,
   shipment_id: Str,
@@ -139,6 +141,7 @@ pub fn State.move(
   proved require wanted != cargo.nothing
 
   claim if succeeds and (old self).is_valid() { @is_valid() }
+  claim if succeeds { changes_are_itemized(old self, self) }
   claim if succeeds { @keeps_cargo_of(old self) }
   claim if succeeds {
     piece = wanted else (old self).cargo_at(from_id, shipment_id)
@@ -150,16 +153,18 @@ pub fn State.move(
     succeeds
       == (from_id != to_id
         and (old self).can_give(from_id, shipment_id, piece)
-        and (old self).can_take(to_id, shipment_id, piece, tx.now))
+        and (old self).can_take(to_id, shipment_id, piece, stamp.now))
   }
 
   error.check(from_id != to_id, "the cargo has to move to another container", "same_container")
-  piece = @unload(edit tx, from_id, shipment_id, wanted)
+  piece = @unload(stamp, from_id, shipment_id, wanted)
   prove @can_give_waiting(shipment_id, piece)
   prove identical(@containers.row(to_id), (old @containers).row(to_id))
-  prove @can_take(to_id, shipment_id, piece, tx.now)
-    == (old self).can_take(to_id, shipment_id, piece, tx.now)
-  @load(edit tx, to_id, shipment_id, piece)
+  prove @can_take(to_id, shipment_id, piece, stamp.now)
+    == (old self).can_take(to_id, shipment_id, piece, stamp.now)
+  @load(stamp, to_id, shipment_id, piece)
+  prove @itemizes_changes_since(old self)
+  proof itemizing_meets_rule(old self, self)
 }
 
 // Puts a whole container on another sailing. Its cargo and price are the same, so its charges are
@@ -183,7 +188,7 @@ pub fn State.roll(edit self, tx: Tx, id: Str, sailing_id: Str) {
 }
 
 // Records that a ship has left, and issues the charges for the cargo on it.
-pub fn State.depart(edit self, edit tx: Tx, sailing_id: Str) {
+pub fn State.depart(edit self, stamp: Stamp, sailing_id: Str) {
   claim if succeeds and (old self).is_valid() { @is_valid() }
   claim succeeds == ((old @sailings).row(sailing_id) is not none)
   claim if succeeds { @sailings.row(sailing_id)?.has_departed == true }
@@ -213,7 +218,7 @@ pub fn State.depart(edit self, edit tx: Tx, sailing_id: Str) {
     }
 
     container = @container(id)
-    if not container.is_issued and not container.lots.is_empty() { @issue(edit tx, id) }
+    if not container.is_issued and not container.lots.is_empty() { @issue(stamp, id) }
   }
 }
 

@@ -117,3 +117,23 @@ spec fn State.can_roll(self, id: Str, sailing_id: Str, now: Moment) -> Bool {
       and container.is_safe_under(@segregation)
       and every shipment_id, _ in container.lots { @can_carry(sailing_id, shipment_id, now) })
 }
+
+// Each total that's billed has moved by just what its new lines add up to.
+spec fn State.itemizes_changes_since(self, before: State) -> Bool {
+  @billed.has_same_origin(before.billed) and every key: (Text, Text) {
+    added = @charges.sum_change(before.charges, line => if (line.container, line.shipment) == key {
+      line.amount.units
+    } else {
+      0
+    })
+
+    added == (@billed.row(key)?.units else 0) - (before.billed.row(key)?.units else 0)
+  }
+}
+
+// A proof can carry that from a move's unload through its load, which it can't do with the rule.
+proof fn itemizing_meets_rule(before: State, after: State) {
+  require after.itemizes_changes_since(before)
+
+  claim changes_are_itemized(before, after)
+}

@@ -6,7 +6,7 @@ import server/verbs { Verbs }
 import ./access { Agent, Manager }
 import ./paging { Page, Wanted }
 import ./sailing { Label, PortCode, Sailing }
-import ./state { database }
+import ./state { database, Stamp }
 
 pub fn add_routes(edit router: http.Router<Text>) {
   router.read("GET /sailings", list)
@@ -84,7 +84,7 @@ fn check_times(cutoff_at: Moment, departs_at: Moment) {
 
 fn depart(agent: Agent, request: Request, id: Str) -> Response {
   database.write(request, agent.caller, (state, tx) => {
-    state.depart(edit tx, id)
+    state.depart(Stamp(edit tx), id)
     http.json_of(200, view(id, state.sailing(id)))
   })
 }

@@ -79,7 +79,7 @@ pub State is saved_state.Stored {
   // This runs after every change, whichever route made it. If a rule is broken, nothing is saved.
   fn rules(before: State, after: State, edit tx: Tx) {
     // A new table won't compile until it's listed here.
-    State { segregation, sailings, shipments, containers, charges, billed } = after
+    State { segregation, sailings, shipments, containers, charges, billed: _ } = after
     is_staff = tx.role >= Role.agent.rank
     is_manager = tx.role >= Role.manager.rank
 
@@ -151,14 +151,7 @@ pub State is saved_state.Stored {
     kept_goes_to_owner = tx.keeps_rule("a charge goes to the shipment's customer", goes_to_owner)
     proved require kept_goes_to_owner
 
-    is_itemized = charges.totals_match(
-      before.charges,
-      key: line => (line.container, line.shipment),
-      amount: line => line.amount.units,
-      totals: billed,
-      totals_before: before.billed,
-      total: total => total.units,
-    )
+    is_itemized = changes_are_itemized(before, after)
     kept_is_itemized =
       tx.keeps_rule("what's billed changes only by a charge or an adjustment", is_itemized)
     proved require kept_is_itemized
@@ -173,6 +166,17 @@ pub State is saved_state.Stored {
       proved require if before.is_valid() { after.is_valid() }
     }
   }
+}
+
+fn changes_are_itemized(before: State, after: State) -> Bool {
+  after.charges.totals_match(
+    before.charges,
+    key: line => (line.container, line.shipment),
+    amount: line => line.amount.units,
+    totals: after.billed,
+    totals_before: before.billed,
+    total: total => total.units,
+  )
 }
 
 fn goods_are_compatible(before: State, after: State) -> Bool {

@@ -74,15 +74,13 @@ fn a_container() -> Container {
 }
 
 // Two fake changes at the same moment would make the same ids, so each is a little later.
-fn a_tx() -> Tx {
+fn a_stamp() -> Stamp {
   _ = tasks.sleep(1s)
-  saved_state.fake_tx("someone", Clock.now())
+  var tx = saved_state.fake_tx("someone", Clock.now())
+  Stamp(edit tx)
 }
 
-fn set_price(edit state: State, price: Price) {
-  var tx = a_tx()
-  state.set_price(edit tx, "c", price)
-}
+fn set_price(edit state: State, price: Price) { state.set_price(a_stamp(), "c", price) }
 
 test "only a manager sets limits and prices" {
   var before = State {}
@@ -111,8 +109,7 @@ fn a_table(incompatible: [(GoodsClass, GoodsClass)]) -> Frozen<Segregation> {
 }
 
 fn load(edit state: State, shipment: Str, piece: Cargo) {
-  var tx = a_tx()
-  state.load(edit tx, "c", shipment, piece)
+  state.load(a_stamp(), "c", shipment, piece)
 }
 
 test "only staff pack containers" {
@@ -137,26 +134,26 @@ test "no container holds incompatible goods" {
 }
 
 test "a departure is final" {
-  var sailed = packed(), tx = a_tx()
-  expect broken_rule(sailed, :agent, state => state.depart(edit tx, "s")) is none
-  sailed.depart(edit tx, "s")
+  var sailed = packed()
+  expect broken_rule(sailed, :agent, state => state.depart(a_stamp(), "s")) is none
+  sailed.depart(a_stamp(), "s")
   expect broken_rule(sailed, :admin, state => state.sailings.put("s", a_sailing()))
     == "a departure is final"
 }
 
 // Loads as a route would that forgot to look at the sailing.
 fn stow(edit state: State, id: Str, piece: Cargo) {
-  var container = state.container("c"), shipment = state.shipment(id), tx = a_tx()
+  var container = state.container("c"), shipment = state.shipment(id)
   shipment.waiting = shipment.waiting.minus(piece)
   container.load(id, Lot { class: shipment.class, cargo: piece }, state.segregation)
   state.shipments.put(id, shipment)
-  state.save_container(edit tx, "c", container, :cargo_added)
+  state.save_container(a_stamp(), "c", container, :cargo_added)
 }
 
 test "nothing is added to a ship that has left" {
   rule = "nothing is added to a ship that has left"
-  var sailed = packed(), tx = a_tx()
-  sailed.depart(edit tx, "s")
+  var sailed = packed()
+  sailed.depart(a_stamp(), "s")
   expect broken_rule(sailed, :admin, state => state.containers.put("d", a_container())) == rule
 
   // The container already holds some of "x", and none of "y".
@@ -167,10 +164,10 @@ test "nothing is added to a ship that has left" {
 
   // Half of it missed the ship. Neither its weight nor its volume can be made up with other cargo.
   half = Cargo { weight_kg: 500, volume_m3: 0.5 }
-  expect broken_rule(sailed, :agent, state => _ = state.unload(edit tx, "c", "x", half)) is none
+  expect broken_rule(sailed, :agent, state => _ = state.unload(a_stamp(), "c", "x", half)) is none
   for other in [Cargo { ..half, weight_kg: 500.001 }, Cargo { ..half, volume_m3: 0.501 }] {
     expect broken_rule(sailed, :agent, state => {
-      _ = state.unload(edit tx, "c", "x", half)
+      _ = state.unload(a_stamp(), "c", "x", half)
       stow(edit state, "x", other)
     }) == rule
   }
@@ -187,9 +184,9 @@ test "no cargo is lost or counted twice" {
 
 // The same with a ton of each shipment in the container, and each charged 50.
 fn issued() -> State {
-  var state = packed(), tx = a_tx()
+  var state = packed()
   load(edit state, "y", tons(1))
-  state.issue(edit tx, "c")
+  state.issue(a_stamp(), "c")
   state
 }
 
@@ -215,9 +212,8 @@ test "what's billed changes only by a charge or an adjustment" {
 }
 
 fn bill(edit state: State, amounts: [(Text, Money)]) {
-  var tx = a_tx()
   for (shipment, amount) in amounts {
-    state.bill(edit tx, "c", Share { shipment, chargeable_kg: 1_000, amount }, :price_changed)
+    state.bill(a_stamp(), "c", Share { shipment, chargeable_kg: 1_000, amount }, :price_changed)
   }
 }
 

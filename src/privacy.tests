@@ -1,0 +1,79 @@
+// Each of these plays a scene twice, with one thing different that Bo mustn't learn, and has him
+// try every route in both. It fails if a reply, a refusal or a page's cursor differs by a byte.
+import server/scenarios { Reply, TestClient, anonymous }
+import server/two_worlds
+import ./scene { Desk, amount, book, booking_body, open_desk, sign_up, with_server }
+
+with scenarios
+
+const short_pages: List<Text> = ["/shipments?limit=1", "/charges?limit=1"]
+
+fn set_cost(desk: Desk, container: Str, cost: Int) -> Reply {
+  desk.manager.put("/containers/{container}/price", "\{\"cost\":{cost},\"kg_per_m3\":1000}")
+}
+
+test "a customer can't tell that another has booked" {
+  set_time_limit(5m)
+  two_worlds.run(with_server, worlds => {
+    (desk, ann, bo) = (open_desk(), sign_up("ann"), sign_up("bo"))
+    _ = book(bo, desk.sailing, "1000", "1")
+    body = booking_body(desk.sailing, "1000", "1")
+    hidden =
+      worlds.secretly(owner: ann, outsiders: [bo, anonymous()], () => ann.post("/shipments", body))
+    _ = book(bo, desk.sailing, "1000", "1")
+    _ = bo.post("/shipments/{hidden.text_at("id")}/cancel", "")
+    worlds.also_get(short_pages)
+  })
+}
+
+test "a customer learns nothing of a container's cost, or their estimate, before it's issued" {
+  set_time_limit(5m)
+  two_worlds.run(with_server, worlds => {
+    (desk, ann, bo) = (open_desk(), sign_up("ann"), sign_up("bo"))
+    (box, spare) = (desk.add_container(desk.sailing, "100"), desk.add_container(desk.sailing, "1"))
+    anns = book(ann, desk.sailing, "1000", "1", "acid")
+    for _ in 0..2 { _ = desk.load(box, book(bo, desk.sailing, "1000", "1")) }
+    _ = worlds.secretly(owner: desk.agent, outsiders: [bo], () => {
+      _ = set_cost(desk, box, 7)
+      desk.load(box, anns)
+    })
+
+    _ = bo.post("/containers/{box}/move", "\{\"shipment\":\"{anns}\",\"to\":\"{spare}\"}")
+    worlds.also_get(short_pages)
+  })
+}
+
+test "a customer's charges and adjustments tell nothing but their own amounts" {
+  set_time_limit(5m)
+  two_worlds.run(with_server, worlds => {
+    (desk, ann, bo) = (open_desk(), sign_up("ann"), sign_up("bo"))
+    (other_box, box) =
+      (desk.add_container(desk.sailing, "9"), desk.add_container(desk.sailing, "50"))
+    anns = book(ann, desk.sailing, "2001", "3")
+    (first, second) = (book(bo, desk.sailing, "1000", "1"), book(bo, desk.sailing, "1000", "1"))
+    _ = desk.load(box, first)
+
+    // Bo owes 25 for each shipment, whether or not Ann's cargo is between them and in another
+    // container.
+    _ = worlds.secretly(owner: desk.agent, outsiders: [bo], () => {
+      _ = set_cost(desk, box, 100)
+      _ = desk.load(other_box, anns, amount("1", "1"))
+      desk.load(box, anns)
+    })
+
+    _ = desk.load(box, second)
+    _ = desk.depart(desk.sailing)
+    _ = set_cost(desk, box, 0)
+    expect scene.bill(bo) == [
+      "charge issued 25.00 = 25.00",
+      "charge issued 25.00 = 25.00",
+      "adjustment price_changed -25.00 = 0.00",
+      "adjustment price_changed -25.00 = 0.00",
+    ]
+
+    _ = bo.post("/containers/{box}/move", "\{\"shipment\":\"{anns}\",\"to\":\"{other_box}\"}")
+    _ = bo.post("/containers/{box}/unload", scene.handling(anns))
+    _ = bo.post("/shipments/{anns}/cancel", "")
+    worlds.also_get(short_pages)
+  })
+}
