@@ -32,6 +32,8 @@ pub fn may_act_for(caller: SignedIn<Text>, customer: Str) -> Bool {
 pub data Whose is http.Query { customer: Text? }
 
 pub fn customer_to_list(caller: SignedIn<Text>, whose: Whose) -> Text {
+  claim if succeeds and caller.role == Role.customer.rank { result == caller.id }
+
   customer = whose.customer else caller.id
   if not may_act_for(caller, customer) { fail error.forbidden() }
   customer

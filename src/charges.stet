@@ -8,7 +8,7 @@ import ./cargo { Kilograms }
 import ./charge { Charge, Kind, Reason }
 import ./paging { Page, Wanted }
 import ./pricing { Money }
-import ./state { database }
+import ./state { database, State }
 
 pub fn add_routes(edit router: http.Router<Text>) {
   router.read("GET /charges", list_for_customer)
@@ -52,10 +52,19 @@ fn list_for_customer(
   whose: Whose,
 ) -> Page<ChargeView> {
   customer = access.customer_to_list(caller, whose)
-  database.read(request, state => {
-    rows = state.charges.all_with_key(it => it.customer, customer)
-    paging.reply(rows.page(wanted.from, wanted.limit, (id, line) => view(id, line)))
-  })
+  database.read(request, state => page_for(state, customer, wanted))
+}
+
+fn page_for(state: State, customer: Str, wanted: Wanted) -> Page<ChargeView> {
+  claim every item in result.items {
+    state.charges.row(item.id) is some(line)
+      and line.customer == customer
+      and (item.container, item.shipment) == (line.container, line.shipment)
+      and (item.amount, item.total) == (line.amount, line.total)
+  }
+
+  rows = state.charges.all_with_key(it => it.customer, customer)
+  paging.reply(rows.page(wanted.from, wanted.limit, (id, line) => view(id, line)))
 }
 
 fn list_for_container(_: Agent, request: Request, id: Str, wanted: Wanted) -> Page<ChargeView> {

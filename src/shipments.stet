@@ -1,4 +1,6 @@
 // The routes for booking cargo and following it.
+part shipment_privacy
+
 import error
 import json { Json }
 import server/http { Created, Reply, Request, Response, SignedIn }
@@ -37,17 +39,31 @@ data ShipmentView is Json {
   parts: List<PartView>,
 }
 
-fn view(state: State, id: Str, shipment: Shipment) -> ShipmentView {
-  var parts = List<PartView>()
-  for row in state.containers.all_with_key(it => it.shipment, id) {
-    parts.push(PartView {
-      container: row.key(),
-      sailing: row.value().sailing,
-      cargo: row.value().cargo_of(id),
-      charged: state.billed.get((row.key(), id)),
-    })
+fn parts_of(state: State, id: Str) -> List<PartView> {
+  holders(state, id).map(container => part_in(state, container, id))
+}
+
+// The ids of the containers that hold some of that shipment, in order.
+fn holders(state: State, id: Str) -> List<Text> {
+  claim every container: Text {
+    result.has(container) == (state.containers.row(container)?.lots.has(id) == true)
   }
 
+  claim every j in 0..result.size {
+    every i in 0..j { result[i] < result[j] }
+  }
+
+  state.containers.all_with_key(it => it.shipment, id).keys()
+}
+
+fn part_in(state: State, container: Str, id: Str) -> PartView {
+  (sailing, cargo) = state.containers.read(container, box => (box.sailing, box.cargo_of(id)))
+    else panic("the index lists the containers that hold it")
+  PartView { container, sailing, cargo, charged: state.billed.get((container, id)) }
+}
+
+fn view(state: State, id: Str, shipment: Shipment) -> ShipmentView {
+  parts = parts_of(state, id)
   Shipment { customer, sailing, description, class, booked, waiting, booked_at, is_canceled, .. } =
     shipment
   ShipmentView {
@@ -66,6 +82,9 @@ fn view(state: State, id: Str, shipment: Shipment) -> ShipmentView {
 
 // Another customer's shipment gets 404, as if it didn't exist.
 fn find(state: State, caller: SignedIn<Text>, id: Str) -> Shipment {
+  claim succeeds
+    == (state.shipments.row(id) is some(row) and (row.customer == caller.id or caller.role >= 1))
+
   shipment = error.found(state.shipments.get(id))
   if not access.may_act_for(caller, shipment.customer) { fail error.not_found() }
   shipment
@@ -112,14 +131,27 @@ fn list(
   whose: access.Whose,
 ) -> Page<ShipmentView> {
   customer = access.customer_to_list(caller, whose)
-  database.read(request, state => {
-    rows = state.shipments.all_with_key(it => it.customer, customer)
-    paging.reply(rows.page(wanted.from, wanted.limit, (id, shipment) => view(state, id, shipment)))
-  })
+  database.read(request, state => page_for(state, customer, wanted))
+}
+
+fn page_for(state: State, customer: Str, wanted: Wanted) -> Page<ShipmentView> {
+  claim every item in result.items { state.shipments.row(item.id)?.customer == customer }
+
+  rows = state.shipments.all_with_key(it => it.customer, customer)
+  paging.reply(rows.page(wanted.from, wanted.limit, (id, row) => page_item(state, id, row)))
+}
+
+// This is never none. It's optional so that the proof above needn't show that `view` returns.
+fn page_item(state: State, id: Str, shipment: Shipment) -> ShipmentView? {
+  view(state, id, shipment)
 }
 
 fn show(caller: SignedIn<Text>, request: Request, id: Str) -> ShipmentView {
-  database.read(request, state => view(state, id, find(state, caller, id)))
+  database.read(request, state => look_up(state, caller, id))
+}
+
+fn look_up(state: State, caller: SignedIn<Text>, id: Str) -> ShipmentView {
+  view(state, id, find(state, caller, id))
 }
 
 fn cancel(caller: SignedIn<Text>, request: Request, id: Str) -> Response {
