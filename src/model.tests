@@ -1,114 +1,203 @@
 // Runs generated steps on the server and on a plain model of the rules, and compares the two after
-// each. The model calls none of the server's code, and counts in tons, cubic meters and cents.
+// each. The model calls none of the server's code, and counts in grams, liters, cents and days of
+// March. Its clock is always in the morning, and every cutoff and departure is at noon.
 import json { Json }
-import server/scenarios { TestClient, kill, start }
-import ./scene { Desk, amount, book, open_desk, sign_up, with_server }
+import server/scenarios { TestClient, kill, move_clock, start }
+import ./scene { Desk, open_desk, sailing_body, sign_up, with_server }
 
 with scenarios
 
-type Box = Int where 0 <= it <= 2
-type Consignment = Int where 0 <= it <= 3
+type Box = Int where 0 <= it <= 3
+type Voyage = Int where 0 <= it <= 2
+type Consignment = Int where 0 <= it <= 6  // One that's past the last booking means the last.
+type Person = Int where 0 <= it <= 1
+type Day = Int where 1 <= it <= 20
 type Small = Int where 1 <= it <= 4
 type Limit = Int where 4 <= it <= 12
-type Cents = Int where 0 <= it <= 1_000
-type Factor = Int where 1 <= it <= 3  // in tons to the cubic meter
+type Grams = Int where 1 <= it <= 4_000_000
+type Liters = Int where 1 <= it <= 4_000
+type Slack = Int where -1 <= it <= 1
+type FewCents = Int where 0 <= it <= 1_000
+type AnyCents = Int where 0 <= it <= 100_000_000_000
+type Factor = Int where 1 <= it <= 10_000
+
+// Whole tons and cubic meters often tie, or fill a container exactly. `nearly` is so many grams and
+// liters from all that's there.
+type Wanted = all | whole(Small, Small) | exact(Grams, Liters) | nearly(Slack, Slack)
+type Limits = whole(Limit, Limit) | nearly_full(Slack, Slack)
+type Price = low(FewCents, Small) | exact(AnyCents, Factor)
+
+type Class = general | acid | base
+type Table = lax | acid_from_base | acid_from_acid | without_base
 
 type Step =
-  | load(Box, Consignment, (Small, Small)?)
-  | unload(Box, Consignment, (Small, Small)?)
-  | move(Box, Box, Consignment, (Small, Small)?)
+  | load(Box, Consignment, Wanted)
+  | unload(Box, Consignment, Wanted)
+  | move(Box, Box, Consignment, Wanted)
   | issue(Box)
-  | roll(Box)
-  | reprice(Box, Cents, Factor)
-  | limit(Box, Limit, Limit)
-  | segregate(Bool)
-  | depart
+  | roll(Box, Voyage)
+  | reprice(Box, Price)
+  | limit(Box, Limits)
+  | segregate(Table)
+  | book(Person, Voyage, Class, Grams, Liters)
+  | cancel(Person, Consignment)
+  | reschedule(Voyage, Day, Day)
+  | depart(Voyage)
+  | wait(Small)
   | crash
 
 type Steps = List<Step> where it.size <= 40
 
-const bookings: List<(Int, Int, Text)> = [
-  (6, 3, "general"),
-  (3, 6, "general"),
-  (3, 3, "acid"),
-  (4, 2, "base"),
-]
+data Load { grams: Int, liters: Int }
 
-data Piece { consignment: Int, tons: Int, m3: Int }
+const no_load = Load { grams: 0, liters: 0 }
+
+fn Load.is_real(self) -> Bool { @grams > 0 and @liters > 0 }
+fn Load.negated(self) -> Load { Load { grams: -@grams, liters: -@liters } }
+
+fn Load.nudged(self, grams: Int, liters: Int) -> Load {
+  Load { grams: max(@grams + grams, 1), liters: max(@liters + liters, 1) }
+}
+
+fn whole(tons: Int, m3: Int) -> Load { Load { grams: tons * 1_000_000, liters: m3 * 1_000 } }
+
+fn total(loads: [Load]) -> Load {
+  Load { grams: loads.sum(load => load.grams), liters: loads.sum(load => load.liters) }
+}
+
+fn Wanted.of(self, there: Load) -> Load {
+  match self {
+    :all => there
+    :whole(tons, m3) => whole(tons, m3)
+    :exact(grams, liters) => Load { grams, liters }
+    :nearly(grams, liters) => there.nudged(grams, liters)
+  }
+}
+
+fn Limits.around(self, loaded: Load) -> Load {
+  match self {
+    :whole(tons, m3) => whole(tons, m3)
+    :nearly_full(grams, liters) => loaded.nudged(grams, liters)
+  }
+}
+
+fn Price.cents_and_factor(self) -> (Int, Int) {
+  match self {
+    :low(cents, tons_per_m3) => (cents, tons_per_m3 * 1_000)
+    :exact(cents, kg_per_m3) => (cents, kg_per_m3)
+  }
+}
+
+fn Table.lists(self, class: Class) -> Bool { self != :without_base or class != :base }
+
+fn Table.allows(self, classes: [Class]) -> Bool {
+  match self {
+    :lax => true
+    :acid_from_base => not (classes.has(:acid) and classes.has(:base))
+    :acid_from_acid => classes.count(class => class == :acid) <= 1
+    :without_base => not classes.has(:base)
+  }
+}
+
+data Ship { port: Text, cutoff: Int, departs: Int, has_departed: Bool = false }
+
+data Booking {
+  person: Int,
+  voyage: Int,
+  departure_when_booked: Int,
+  class: Class,
+  load: Load,
+  is_canceled: Bool = false,
+}
+
+data Piece { consignment: Int, load: Load }
 
 data ModelBox {
-  is_on_later_sailing: Bool,
-  cents: Int,
-  factor: Int = 1,
-  max_tons: Int = 10,
-  max_m3: Int = 30,
+  voyage: Int,
+  cents: Int = 101,
+  kg_per_m3: Int = 1_000,
+  limits: Load = whole(10, 30),
   is_issued: Bool = false,
   pieces: List<Piece> = [],
 }
 
-data Model { boxes: List<ModelBox>, keeps_acid_from_base: Bool = true, has_departed: Bool = false }
-
-fn ModelBox.held(self, consignment: Int) -> (Int, Int) {
-  own = @pieces.filter(piece => piece.consignment == consignment)
-  (own.sum(piece => piece.tons), own.sum(piece => piece.m3))
+data Model {
+  ships: List<Ship>,
+  boxes: List<ModelBox>,
+  bookings: List<Booking> = [],
+  table: Table = :acid_from_base,
+  today: Int = 1,
 }
 
-fn Model.waiting(self, consignment: Int) -> (Int, Int) {
-  (tons, m3, _) = bookings[consignment]
-  (
-    tons - @boxes.sum(box => box.held(consignment).0),
-    m3 - @boxes.sum(box => box.held(consignment).1),
-  )
-}
+fn ModelBox.loaded(self) -> Load { total(@pieces.map(piece => piece.load)) }
 
-fn Model.has_sailed(self, box: Int) -> Bool {
-  @has_departed and not @boxes[box].is_on_later_sailing
+fn ModelBox.held(self, consignment: Int) -> Load {
+  total(@pieces.filter(piece => piece.consignment == consignment).map(piece => piece.load))
 }
 
 // Adds to what a box holds, or takes away if the numbers are negative.
-fn ModelBox.add(edit self, consignment: Int, tons: Int, m3: Int) {
-  if @held(consignment) == (0, 0) { @pieces.push(Piece { consignment, tons: 0, m3: 0 }) }
+fn ModelBox.add(edit self, consignment: Int, load: Load) {
+  if @held(consignment) == no_load { @pieces.push(Piece { consignment, load: no_load }) }
   for edit piece in @pieces {
-    if piece.consignment == consignment {
-      piece = Piece { consignment, tons: piece.tons + tons, m3: piece.m3 + m3 }
-    }
+    if piece.consignment == consignment { piece.load = total([piece.load, load]) }
   }
 
-  @pieces.retain(piece => (piece.tons, piece.m3) != (0, 0))
+  @pieces.retain(piece => piece.load != no_load)
 }
 
-// Hands out the cents one at a time, each to whoever is furthest below their exact share.
+// Hands out the cents one at a time, each to whoever is furthest below their exact share. To save
+// time on a large cost, each starts a few cents below that.
 fn ModelBox.shares(self) -> List<Int> {
-  weights = @pieces.map(piece => max(piece.tons, piece.m3 * @factor))
-  var shares = weights.map(_ => 0)
-  if weights.is_empty() { return shares }
-
-  for _ in 0..@cents {
+  weights = @pieces.map(piece => i128(max(piece.load.grams, piece.load.liters * @kg_per_m3)))
+  var shares = weights.map(weight => max(Int(weight * @cents / weights.sum()) - 3, 0))
+  while not shares.is_empty() and shares.sum() < @cents {
     shortfalls =
-      List.filled_by(shares.size, at => @cents * weights[at] - shares[at] * weights.sum())
-    shares[
-      shortfalls.find(shortfalls.max() else panic("there's a piece")) else panic("it's there")
-    ] += 1
+      List.filled_by(shares.size, at => weights[at] * @cents - weights.sum() * shares[at])
+    most = shortfalls.max() else panic("there's a piece")
+    shares[shortfalls.find(most) else panic("it's there")] += 1
   }
 
   shares
 }
 
-fn is_real(tons: Int, m3: Int) -> Bool { tons > 0 and m3 > 0 }
+// It's none unless the box is issued and holds some of that consignment.
+fn ModelBox.due(self, consignment: Int) -> Int? {
+  at = try @pieces.find_where(piece => piece.consignment == consignment)
+  if @is_issued { @shares()[at] } else { none }
+}
+
+fn Model.booked(self, consignment: Int) -> Int { min(consignment, @bookings.size - 1) }
+
+fn Model.waiting(self, consignment: Int) -> Load {
+  packed = total(@boxes.map(box => box.held(consignment)))
+  total([@bookings[consignment].load, packed.negated()])
+}
+
+fn Model.is_loading(self, voyage: Int) -> Bool {
+  @today <= @ships[voyage].departs and not @ships[voyage].has_departed
+}
+
+fn Model.may_carry(self, voyage: Int, consignment: Int) -> Bool {
+  booking = @bookings[consignment]
+  (ship, booked) = (@ships[voyage], @ships[booking.voyage])
+  @is_loading(voyage)
+    and ship.port == booked.port
+    and (ship.departs >= booked.departs or ship.departs >= booking.departure_when_booked)
+}
 
 fn Model.is_lawful(self) -> Bool {
-  for consignment in 0..bookings.size {
-    (tons, m3) = @waiting(consignment)
-    if (tons, m3) != (0, 0) and not is_real(tons, m3) { return false }
+  for consignment, booking in @bookings {
+    waiting = @waiting(consignment)
+    if waiting != no_load and not waiting.is_real() { return false }
+    if booking.is_canceled and waiting != booking.load { return false }
   }
 
-  for at, box in @boxes {
-    classes = box.pieces.map(piece => bookings[piece.consignment].2)
-    is_mixed = @keeps_acid_from_base and classes.has("acid") and classes.has("base")
-    if (is_mixed and not @has_sailed(at))
-        or not box.pieces.all(piece => is_real(piece.tons, piece.m3))
-        or box.pieces.sum(piece => piece.tons) > box.max_tons
-        or box.pieces.sum(piece => piece.m3) > box.max_m3
+  for box in @boxes {
+    classes = box.pieces.map(piece => @bookings[piece.consignment].class)
+    if not (@table.allows(classes) or @ships[box.voyage].has_departed)
+        or not box.pieces.all(piece => piece.load.is_real())
+        or box.loaded().grams > box.limits.grams
+        or box.loaded().liters > box.limits.liters
         or (box.is_issued and box.shares().sum() != box.cents) {
       return false
     }
@@ -120,92 +209,186 @@ fn Model.is_lawful(self) -> Bool {
 // Takes the step whether or not the outcome is lawful. Returns false if it makes no sense at all.
 fn Model.attempt(edit self, step: Step) -> Bool {
   match step {
-    :load(box, consignment, wanted) => {
-      (tons, m3) = if wanted is some((t, v)) { (Int(t), Int(v)) } else { @waiting(consignment) }
-      @boxes[box].add(consignment, tons, m3)
-      return tons > 0 and not @has_sailed(box)
+    :load(box, number, wanted) => {
+      at = @booked(number)
+      load = wanted.of(@waiting(at))
+      @boxes[box].add(at, load)
+      return load.is_real() and @may_carry(@boxes[box].voyage, at)
     }
-    :unload(box, consignment, wanted) => {
-      (tons, m3) = if wanted is some((t, v)) {
-        (Int(t), Int(v))
-      } else {
-        @boxes[box].held(consignment)
-      }
-
-      @boxes[box].add(consignment, -tons, -m3)
-      return tons > 0
+    :unload(box, number, wanted) => {
+      at = @booked(number)
+      load = wanted.of(@boxes[box].held(at))
+      @boxes[box].add(at, load.negated())
+      return load.is_real()
     }
-    :move(from, to, consignment, wanted) => {
-      (tons, m3) = if wanted is some((t, v)) {
-        (Int(t), Int(v))
-      } else {
-        @boxes[from].held(consignment)
-      }
-
-      @boxes[from].add(consignment, -tons, -m3)
-      @boxes[to].add(consignment, tons, m3)
-      return tons > 0 and from != to and not @has_sailed(to)
+    :move(from, to, number, wanted) => {
+      at = @booked(number)
+      load = wanted.of(@boxes[from].held(at))
+      @boxes[from].add(at, load.negated())
+      @boxes[to].add(at, load)
+      return load.is_real() and from != to and @may_carry(@boxes[to].voyage, at)
     }
     :issue(box) => {
       @boxes[box].is_issued = true
       return not @boxes[box].pieces.is_empty()
     }
-    :roll(box) => @boxes[box].is_on_later_sailing = true
-    :reprice(box, cents, factor) => @boxes[box] = ModelBox { ..@boxes[box], cents, factor }
-    :limit(box, max_tons, max_m3) => @boxes[box] = ModelBox { ..@boxes[box], max_tons, max_m3 }
-    :segregate(is_strict) => @keeps_acid_from_base = is_strict
-    :depart => {
-      @has_departed = true
+    :roll(box, voyage) => {
+      if @boxes[box].voyage == voyage { return true }
+      @boxes[box].voyage = voyage
+      return @is_loading(voyage)
+        and @boxes[box].pieces.all(piece => @may_carry(voyage, piece.consignment))
+    }
+    :reprice(box, price) => {
+      (cents, kg_per_m3) = price.cents_and_factor()
+      @boxes[box] = ModelBox { ..@boxes[box], cents, kg_per_m3 }
+    }
+    :limit(box, limits) => @boxes[box].limits = limits.around(@boxes[box].loaded())
+    :segregate(table) => @table = table
+    :book(person, voyage, class, grams, liters) => {
+      (ship, load) = (@ships[voyage], Load { grams, liters })
+      @bookings.push(Booking { person, voyage, departure_when_booked: ship.departs, class, load })
+      return @today <= ship.cutoff and not ship.has_departed and @table.lists(class)
+    }
+    :cancel(person, number) => {
+      at = @booked(number)
+      @bookings[at].is_canceled = true
+      return @bookings[at].person == person
+    }
+    :reschedule(voyage, cutoff, departs) => {
+      @ships[voyage] = Ship { ..@ships[voyage], cutoff, departs }
+      return cutoff <= departs and not @ships[voyage].has_departed
+    }
+    :depart(voyage) => {
+      @ships[voyage].has_departed = true
       for edit box in @boxes {
-        if not box.is_on_later_sailing and not box.pieces.is_empty() { box.is_issued = true }
+        if box.voyage == voyage and not box.pieces.is_empty() { box.is_issued = true }
       }
     }
+    :wait(days) => @today = min(@today + days, 25)  // A session lasts 30 days.
     :crash => {}
   }
 
   true
 }
 
-// The server's side. Consignments belong to the two customers in turn.
-data World { desk: Desk, customers: List<TestClient>, boxes: List<Text>, shipments: List<Text> }
+fn Model.status_of(self, step: Step, is_allowed: Bool) -> Int {
+  match step {
+    :book(_, _, _, _, _) if is_allowed => 201
+    :move(from, to, _, _) if from == to => 400
+    :reschedule(_, cutoff, departs) if cutoff > departs => 400
+    :cancel(person, number) if @bookings[@booked(number)].person != person => 404
+    else => if is_allowed { 200 } else { 409 }
+  }
+}
+
+// Why that step would change a bill for that box.
+fn Model.reason(self, step: Step, box: Int) -> Text {
+  match step {
+    :load(_, _, _) => "cargo_added"
+    :move(_, to, _, _) if to == box => "cargo_added"
+    :unload(_, _, _) | :move(_, _, _, _) => if @is_loading(@boxes[box].voyage) {
+      "cargo_removed"
+    } else {
+      "cargo_missed_ship"
+    }
+    :reprice(_, _) => "price_changed"
+    else => "issued"
+  }
+}
+
+// The server's side.
+data World {
+  desk: Desk,
+  customers: List<TestClient>,
+  sailings: List<Text>,
+  boxes: List<Text>,
+  shipments: List<Text> = [],
+}
 
 type Money = Decimal(2)
 type Measure = Decimal(3)
 
 data Cargo is Json { weight_kg: Measure, volume_m3: Measure }
 data Lot is Json { shipment: Text, cargo: Cargo, share: Money }
-data Container is Json { lots: List<Lot> }
-data Line is Json { id: Text, shipment: Text, container: Text, amount: Money, total: Money }
+data Container is Json { sailing: Text, is_issued: Bool, lots: List<Lot> }
+data Part is Json { container: Text, sailing: Text, cargo: Cargo, charged: Money? }
+data Shipment is Json { id: Text, is_canceled: Bool, waiting: Cargo, parts: List<Part> }
+data Shipments is Json { items: List<Shipment> }
+
+data Line is Json {
+  id: Text,
+  container: Text,
+  shipment: Text,
+  kind: Text,
+  reason: Text,
+  amount: Money,
+  total: Money,
+}
+
 data Lines is Json { items: List<Line> }
 
-fn cargo_of(tons: Int, m3: Int) -> Cargo {
-  Cargo { weight_kg: Measure(tons * 1_000), volume_m3: Measure(m3) }
+fn Load.cargo(self) -> Cargo {
+  Cargo { weight_kg: Measure.units(@grams), volume_m3: Measure.units(@liters) }
 }
 
-fn cargo_json(wanted: (Small, Small)?) -> Text {
-  if wanted is some((tons, m3)) { json.encode(cargo_of(tons, m3)) } else { "null" }
+fn Wanted.json(self, there: Load) -> Text {
+  if self is :all { "null" } else { json.encode(@of(there).cargo()) }
 }
 
-// Returns the reply's status.
-fn World.send(self, step: Step) -> Int {
+table table_body(table: Table) -> Str {
+  :lax            => `{"classes":["general","acid","base"],"incompatible":[]}`
+  :acid_from_base => `{"classes":["general","acid","base"],"incompatible":[["base","acid"]]}`
+  :acid_from_acid => `{"classes":["general","acid","base"],"incompatible":[["acid","acid"]]}`
+  :without_base   => `{"classes":["general","acid"],"incompatible":[]}`
+}
+
+fn noon(day: Int) -> Text { "2027-03-{day.zero_pad(2)}T12:00:00Z" }
+
+// Returns the reply's status. The model is as it was before the step, and only gives the amounts.
+fn World.send(edit self, step: Step, model: Model) -> Int {
   reply = match step {
-    :load(box, at, wanted) => @desk.load(@boxes[box], @shipments[at], cargo_json(wanted))
-    :unload(box, at, wanted) => @desk.unload(@boxes[box], @shipments[at], cargo_json(wanted))
-    :move(from, to, at, wanted) =>
-      @desk.move(@boxes[from], @boxes[to], @shipments[at], cargo_json(wanted))
+    :load(box, number, wanted) => {
+      at = model.booked(number)
+      @desk.load(@boxes[box], @shipments[at], wanted.json(model.waiting(at)))
+    }
+    :unload(box, number, wanted) => {
+      at = model.booked(number)
+      @desk.unload(@boxes[box], @shipments[at], wanted.json(model.boxes[box].held(at)))
+    }
+    :move(from, to, number, wanted) => {
+      at = model.booked(number)
+      @desk.move(@boxes[from], @boxes[to], @shipments[at], wanted.json(model.boxes[from].held(at)))
+    }
     :issue(box) => @desk.issue(@boxes[box])
-    :roll(box) => @desk.roll(@boxes[box], @desk.later_sailing)
-    :reprice(box, cents, factor) => {
-      price = json.object().put("cost", Money.units(cents)).put("kg_per_m3", factor * 1_000)
-      @desk.manager.put("/containers/{@boxes[box]}/price", price.finish())
+    :roll(box, voyage) => @desk.roll(@boxes[box], @sailings[voyage])
+    :reprice(box, price) => {
+      (cents, kg_per_m3) = price.cents_and_factor()
+      body = json.object().put("cost", Money.units(cents)).put("kg_per_m3", kg_per_m3)
+      @desk.manager.put("/containers/{@boxes[box]}/price", body.finish())
     }
-    :limit(box, tons, m3) =>
-      @desk.manager.put("/containers/{@boxes[box]}/limits", json.encode(cargo_of(tons, m3)))
-    :segregate(is_strict) => {
-      pair = if is_strict { `["base","acid"]` } else { "" }
-      @desk.manager.put("/segregation", scene.segregation_body.replace(`["acid","base"]`, pair))
+    :limit(box, limits) => {
+      body = json.encode(limits.around(model.boxes[box].loaded()).cargo())
+      @desk.manager.put("/containers/{@boxes[box]}/limits", body)
     }
-    :depart => @desk.depart(@desk.sailing)
+    :segregate(table) => @desk.manager.put("/segregation", table_body(table))
+    :book(person, voyage, class, grams, liters) => {
+      (kg, m3) = (Measure.units(grams), Measure.units(liters))
+      body = scene.booking_body(@sailings[voyage], "{kg}", "{m3}", class.name)
+      booked = @customers[person].post("/shipments", body)
+      if booked.status() == 201 { @shipments.push(booked.text_at("id")) }
+      booked
+    }
+    :cancel(person, number) =>
+      @customers[person].post("/shipments/{@shipments[model.booked(number)]}/cancel", "")
+    :reschedule(voyage, cutoff, departs) => {
+      body = json.object().put("cutoff_at", noon(cutoff)).put("departs_at", noon(departs))
+      @desk.manager.put("/sailings/{@sailings[voyage]}/schedule", body.finish())
+    }
+    :depart(voyage) => @desk.depart(@sailings[voyage])
+    :wait(days) => {
+      move_clock(24h * (min(model.today + days, 25) - model.today))
+      @desk.agent.get("/sailings")
+    }
     :crash => {
       kill()
       start([])
@@ -216,84 +399,182 @@ fn World.send(self, step: Step) -> Int {
   reply.status()
 }
 
-fn World.bills(self) -> List<List<Line>> {
-  @customers.map(customer => json.decode<Lines>(customer.get("/charges?limit=200").body).items)
-}
-
-fn World.compare(self, model: Model, bills: [List<Line>]) {
-  for at, shipment in @shipments {
-    (tons, m3) = model.waiting(at)
-    expect @desk.agent.get("/shipments/{shipment}").json_at("waiting")
-      == json.encode(cargo_of(tons, m3))
-    expect bills[1 - at % 2].all(line => line.shipment != shipment)
-  }
-
+fn World.compare_cargo(self, model: Model) {
   for at, box in model.boxes {
     shares = box.shares()
     lots = List.filled_by(shares.size, i => {
-      Piece { consignment, tons, m3 } = box.pieces[i]
-      Lot {
-        shipment: @shipments[consignment],
-        cargo: cargo_of(tons, m3),
-        share: Money.units(shares[i]),
-      }
+      Piece { consignment, load } = box.pieces[i]
+      Lot { shipment: @shipments[consignment], cargo: load.cargo(), share: Money.units(shares[i]) }
     })
 
-    expect json.decode<Container>(@desk.agent.get("/containers/{@boxes[at]}").body).lots == lots
+    expect json.decode<Container>(@desk.agent.get("/containers/{@boxes[at]}").body)
+      == Container { sailing: @sailings[box.voyage], is_issued: box.is_issued, lots }
+  }
 
-    for consignment, shipment in @shipments {
-      lines = bills[consignment % 2].filter(
-        line => line.shipment == shipment and line.container == @boxes[at]
-      )
-      due: Money = if box.is_issued {
-        lots.filter(lot => lot.shipment == shipment).sum(lot => lot.share)
-      } else {
-        0
-      }
+  for person, customer in @customers {
+    var own = List<Shipment>()
+    for at, booking in model.bookings {
+      if booking.person == person { own.push(@shipment_in(model, at)) }
+    }
 
-      expect lines.sum(line => line.amount) == due and (lines.last()?.total else 0) == due
+    expect json.decode<Shipments>(customer.get("/shipments").body).items == own
+  }
+}
+
+fn World.shipment_in(self, model: Model, consignment: Int) -> Shipment {
+  var parts = List<Part>()
+  for at, box in model.boxes {
+    if box.held(consignment) == no_load { continue }
+    parts.push(Part {
+      container: @boxes[at],
+      sailing: @sailings[box.voyage],
+      cargo: box.held(consignment).cargo(),
+      charged: box.due(consignment).map(cents => Money.units(cents)),
+    })
+  }
+
+  Shipment {
+    id: @shipments[consignment],
+    is_canceled: model.bookings[consignment].is_canceled,
+    waiting: model.waiting(consignment).cargo(),
+    parts,
+  }
+}
+
+fn World.bill(self, person: Int) -> List<Line> {
+  json.decode<Lines>(@customers[person].get("/charges?limit=200").body).items
+}
+
+// The lines that a step should add to that person's bill, without their ids.
+fn World.lines_due(self, person: Int, step: Step, before: Model, after: Model) -> List<Line> {
+  var lines = List<Line>()
+  for box, container in @boxes {
+    for at, shipment in @shipments {
+      (was, now) = (before.boxes[box].due(at), after.boxes[box].due(at))
+      if after.bookings[at].person != person or was == now or was == (now else 0) { continue }
+      lines.push(Line {
+        id: "",
+        container,
+        shipment,
+        kind: if was is none { "charge" } else { "adjustment" },
+        reason: before.reason(step, box),
+        amount: Money.units((now else 0) - (was else 0)),
+        total: Money.units(now else 0),
+      })
     }
   }
+
+  lines
+}
+
+// Returns the status of each step.
+fn play(steps: [Step]) -> List<Int> {
+  desk = open_desk()
+  to_hamburg = desk.manager.post("/sailings", sailing_body(12, "DEHAM")).text_at("id")
+  sailings = [desk.sailing, desk.later_sailing, to_hamburg].map(id => id)
+  var model = Model {
+    ships: [
+      Ship { port: "NLRTM", cutoff: 9, departs: 10 },
+      Ship { port: "NLRTM", cutoff: 16, departs: 17 },
+      Ship { port: "DEHAM", cutoff: 11, departs: 12 },
+    ],
+    boxes: [0, 0, 1, 2].map(voyage => ModelBox { voyage }),
+  }
+
+  var world = World {
+    desk,
+    customers: [sign_up("ann"), sign_up("bo")],
+    sailings,
+    boxes: model.boxes.map(box => desk.add_container(sailings[box.voyage], "1.01")),
+  }
+
+  var bills: List<List<Line>> = [[], []], statuses = List<Int>()
+  for step in opening + steps {
+    var next = copy model
+    is_allowed = next.attempt(step) and next.is_lawful()
+    statuses.push(world.send(step, model))
+    expect statuses.last() == model.status_of(step, is_allowed)
+    if not is_allowed { next = model }
+
+    // A bill only ever grows at its end, and by just the lines that are due.
+    for person in 0..bills.size {
+      earlier = replace(edit bills[person], world.bill(person))
+      expect bills[person].first_items(earlier.size) == earlier
+      added = bills[person][earlier.size..].map(line => Line { ..line, id: "" })
+      expect added.sorted_by(line => (line.container[..], line.shipment[..]))
+        == world.lines_due(person, step, model, next)
+    }
+
+    model = next
+    world.compare_cargo(model)
+  }
+
+  expect statuses[..opening.size].all(status => status < 300)
+  statuses.split_off(opening.size)
 }
 
 // Random steps are mostly refused at an empty desk, so every run begins with these.
 const opening: List<Step> = [
-  :load(0, 0, (2, 1)),
-  :load(0, 2, none),
-  :load(1, 1, (1, 2)),
-  :load(1, 0, (2, 1)),
+  :book(0, 0, :general, 4_000_000, 3_000),
+  :book(1, 0, :general, 3_000_000, 4_000),
+  :book(0, 0, :acid, 3_000_000, 3_000),
+  :book(1, 0, :base, 4_000_000, 2_000),
+  :book(0, 1, :acid, 1_234_567, 2_345),
+  :book(1, 2, :general, 999_999, 1_001),
+  :load(0, 0, :whole(2, 1)),
+  :load(0, 2, :all),
+  :load(1, 1, :whole(1, 2)),
+  :load(1, 0, :whole(1, 1)),
+  :load(2, 4, :exact(333_333, 777)),
+  :load(2, 1, :exact(7, 1)),
+  :issue(2),
 ]
 
 test "the desk agrees with a plain model" (steps: Steps) {
   set_time_limit(5m)
-  with_server(() => {
-    (desk, customers) = (open_desk(), [sign_up("ann"), sign_up("bo")].map(customer => customer))
-    shipments = List.filled_by(bookings.size, at => {
-      (tons, m3, class) = bookings[at]
-      book(customers[at % 2], desk.sailing, "{tons * 1_000}", "{m3}", class)
-    })
+  with_server(() => _ = play(steps))
+}
 
-    boxes = [desk.sailing, desk.sailing, desk.later_sailing].map(
-      sailing => desk.add_container(sailing, "1.01")
-    )
-    world = World { desk, customers, boxes, shipments }
-    var model = Model {
-      boxes: [false, false, true].map(later => ModelBox { is_on_later_sailing: later, cents: 101 }),
-    }
+// Generated steps seldom line up like these.
+test "the desk and the model agree on a cancellation, a new schedule and the largest cost" {
+  script: List<(Step, Int)> = [
+    (:reprice(2, :exact(100_000_000_000, 167)), 200),
+    (:load(2, 0, :nearly(-1, 0)), 409),
+    (:load(2, 0, :nearly(-1, -1)), 200),
+    (:limit(2, :nearly_full(0, -1)), 409),
+    (:limit(2, :nearly_full(1, 1)), 200),
+    (:load(2, 0, :all), 200),
+    (:load(2, 1, :exact(1, 1)), 409),
 
-    var bills = world.bills()
+    (:load(0, 5, :all), 409),
+    (:roll(1, 2), 409),
+    (:load(3, 5, :all), 200),
+    (:cancel(1, 5), 409),
+    (:unload(3, 5, :all), 200),
+    (:cancel(0, 5), 404),
+    (:cancel(1, 5), 200),
+    (:load(3, 5, :all), 409),
 
-    for step in opening + steps {
-      var next = copy model
-      is_allowed = next.attempt(step) and next.is_lawful()
-      is_nonsense = step is :move(from, to, _, _) and from == to
-      expect world.send(step) == if is_allowed { 200 } else if is_nonsense { 400 } else { 409 }
-      if is_allowed { model = next }
+    // Consignment 4 was booked for the 17th, so the first ship can take it once it leaves no
+    // sooner.
+    (:reschedule(0, 9, 16), 200),
+    (:move(2, 1, 4, :all), 409),
+    (:reschedule(1, 9, 16), 200),
+    (:move(2, 1, 4, :exact(1, 1)), 200),
+    (:reschedule(1, 9, 20), 200),
+    (:load(1, 4, :all), 409),
+    (:reschedule(0, 3, 17), 200),
+    (:load(1, 4, :all), 200),
 
-      // A bill only ever grows at its end.
-      earlier = replace(edit bills, world.bills())
-      for at, lines in earlier { expect bills[at].first_items(lines.size) == lines }
-      world.compare(model, bills)
-    }
-  })
+    (:wait(2), 200),
+    (:book(0, 0, :general, 1, 1), 201),
+    (:wait(1), 200),
+    (:book(0, 0, :general, 1, 1), 409),
+    (:depart(0), 200),
+    (:crash, 200),
+    (:unload(1, 4, :all), 200),
+    (:roll(1, 1), 200),
+  ]
+
+  with_server(() => expect play(script.map(line => line.0)) == script.map(line => line.1))
 }
