@@ -18,6 +18,23 @@ test "a manager appoints staff, but can't make an admin or demote another manage
   })
 }
 
+test "an agent gives no role to anyone, and the admin can make another" {
+  with_server(() => {
+    (al, _, boss) = (appoint("al", "agent"), sign_up("ann"), scene.log_in("boss"))
+    members = boss.get("/members")
+    (al_id, ann_id) = (members.text_at("items.1.id"), members.text_at("items.2.id"))
+    for id in [al_id, ann_id] {
+      for role in ["customer", "agent", "manager", "admin"] {
+        expect al.put("/members/{id}/role", "\{\"role\":\"{role}\"}").status() == 403
+      }
+    }
+
+    expect boss.get("/members").body == members.body
+    expect boss.put("/members/{ann_id}/role", `{"role":"admin"}`).text_at("role") == "admin"
+    expect refusal(boss.put("/members/{ann_id}/role", `{"role":"agent"}`)) == "403 outranked"
+  })
+}
+
 test "a manager who is demoted loses their rights at once" {
   with_server(() => {
     (mia, boss) = (appoint("mia", "manager"), scene.log_in("boss"))

@@ -29,9 +29,14 @@ fn set_up_customer(name: Str) -> Customer {
   _ = desk.unload(container, shipment, scene.amount("100", "0.5"))
   later = desk.add_container(desk.later_sailing, "50")
   _ = desk.move(container, later, shipment, scene.amount("100", "0.5"))
+  two_pairs = scene.segregation_body.replace(`["acid","base"]`, `["acid","base"],["acid","acid"]`)
+  expect desk.manager.put("/segregation", two_pairs).status() == 200
+
+  // This comes last, so that the test can have the others try it first.
+  _ = scene.appoint("{name}-admin", "admin")
   Customer {
     people: [owner],
-    staff: [desk.manager, desk.agent],
+    staff: [log_in("boss"), desk.manager, desk.agent],
     staff_only: managers_only + for_agents,
     refused: managers_only.map(routes => (desk.agent, routes)),
     leavers: [(spare, spare.new_request("POST", "/logout", ""))],
