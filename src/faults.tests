@@ -66,6 +66,41 @@ test "a load and a table that forbids it can't both succeed" {
   })
 }
 
+test "a load and a cancellation, or a load and a lower limit, can't both succeed" {
+  with_server(() => {
+    Packed { desk, ann, first, .. } = pack()
+    (late, is_canceling) = (book(ann, desk.sailing, "1", "1"), each(true, false))
+    statuses = simulate(only: [], () => tasks.map_index(2, i => {
+      reply = match i {
+        0 => desk.load(first, late)
+        _ if is_canceling => ann.post("/shipments/{late}/cancel", "")
+        else => desk.manager.put("/containers/{first}/limits", amount("6000", "30"))
+      }
+
+      reply.status()
+    }))
+
+    expect statuses.sorted() == [200, 409]
+    expect ann.get("/shipments/{late}").int_at("parts.size")
+      == if statuses[0] == 200 { 1 } else { 0 }
+  })
+}
+
+test "cargo that's loaded as its ship leaves is either billed or left waiting" {
+  with_server(() => {
+    packed = pack()
+    Packed { desk, ann, second, .. } = packed
+    late = book(ann, desk.sailing, "1", "1")
+    statuses = simulate(only: [], () => tasks.map_index(2, i => {
+      (if i == 0 { desk.load(second, late) } else { desk.depart(desk.later_sailing) }).status()
+    }))
+
+    outcome =
+      (statuses, ann.get("/shipments/{late}").int_at("parts.size"), packed.charged_for(second))
+    expect outcome == ([200, 200], 1, 70.01) or outcome == ([409, 200], 0, 0)
+  })
+}
+
 // This runs with a crash, a power loss, a full disk or a failed sync at each write in turn.
 test "whatever fails, a move is saved whole or not at all, and a retry doesn't repeat it" {
   set_time_limit(5m)
