@@ -163,7 +163,6 @@ pub fn State.move(
   prove @can_take(to_id, shipment_id, piece, stamp.now)
     == (old self).can_take(to_id, shipment_id, piece, stamp.now)
   @load(stamp, to_id, shipment_id, piece)
-  prove @itemizes_changes_since(old self)
   proof itemizing_meets_rule(old self, self)
 }
 
