@@ -4,6 +4,7 @@
 - **What if all the cargo leaves a container whose charges are issued?** Nobody would be left to share its cost, so the last of it can't leave while the cost is above zero. An agent can roll the whole container to another sailing, or a manager can set the cost to 0 first. A container that's empty and not yet issued is charged to nobody.
 - **What is a split shipment's chargeable weight?** Each container weighs only the part that it holds. So a dense part and a bulky part can come to more than the whole shipment would have.
 - **What if a new limit or segregation table doesn't fit what's already packed?** It's refused until agents have unloaded the cargo in the way. A container that has sailed doesn't hold up a new table.
+- **How much may an adjustment tell?** Its `reason` says that cargo came or went, though not whose, and a customer can work out something of a container's cost and load from their own amounts. That's taken to be part of a visible adjustment.
 
 ## Rules that must always hold
 1. No container is over its weight or volume limit, even when two agents load it at once.
@@ -22,7 +23,7 @@
 - A split has to leave both weight and volume behind, or neither. Parts of one shipment in the same container count as one.
 - Only a class in the segregation table can be booked or loaded, spelled exactly as it is there, so nothing can be booked until there's a table. A pair counts both ways, and a class that's paired with itself keeps two shipments of it apart.
 - A booking can't be edited. It's canceled and made again, and the canceled one stays on record.
-- Customers see their own chargeable weight and amounts once those are issued. They aren't shown estimates, a container's cost or what else is in it, and no id, cursor or refusal gives those away. An adjustment's `reason` does say that cargo came or went, but not whose.
+- Customers see their own chargeable weight and amounts once those are issued. They aren't shown estimates, a container's cost or what else is in it, and no new id, cursor or refusal gives those away.
 - A customer's lines are listed in the order that they were issued. In a container's list, the lines of one change are grouped by customer.
 - There's one currency, and payments aren't recorded.
 - Accounts can't be deleted. Staff can change the role only of someone below them, and can't give one above their own.

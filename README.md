@@ -79,19 +79,32 @@ NOTES.md has the open questions and the smaller rules.
 
 ## What's proved, checked and tested
 
-**Proved, for every input:**
+**Proved for every route,** including any that's added later (src/state.stet, src/validity.stet):
 - No container holds more than its weight or volume limit.
-- The shares worked out for a container that holds cargo, or is issued, add up to its cost. None is negative, and each is less than a cent from its exact proportion by chargeable weight.
-- A load, unload, move or roll that succeeds leaves every shipment with the same total weight and volume, counting what waits and what's packed.
+- No container that's still to sail holds goods that the table keeps apart or doesn't list, going by the classes that were booked. Nothing is added to a ship whose departure is recorded.
+- What waits of a shipment and what the containers hold of it add up to what was booked.
+- The charges and adjustments for an issued container add up to its cost. Each shipment's come to its share, which isn't negative and is less than a cent from its exact proportion by chargeable weight. They come to nothing before the container is issued, or once the shipment has left it.
 - No route edits or removes an issued charge, or changes what's billed without adding a line for the difference. Each line goes to the shipment's customer.
 - No route removes a booking, changes what was booked or undoes a departure.
 
-The last three trust the library that stores the rows.
+**Proved of the functions that the routes call** (src/packing.stet, src/shipment_privacy.stet):
+- A load, an unload or a move takes just the piece that was asked for from one place to the other, and leaves all other cargo where it was. A roll puts the container on the sailing that was asked for, and leaves the cargo and the charges alone.
+- Each of those four is refused if it breaks a rule about limits, sizes, segregation, splits, ports, times, a canceled booking or the last cargo, or if an id is wrong, and for no other reason.
+- A departure issues each container on that sailing that holds cargo, and no other.
+- The containers that hold up a new table are just those that are still to sail and would break it.
+- Looking up a shipment gives a customer the same reply or refusal whatever the costs, the estimates and the other shipments are, apart from what that shipment has been billed. Someone else's is refused like one that doesn't exist.
+- Each item on a customer's page of shipments or charges is their own.
+
+**Where the proofs stop.** They trust the library that stores the rows and runs one change at a time. They start from an empty store, so they don't cover rows that other code saved. They don't rule out a panic, which fails its request and saves nothing. That a handler passes on the right caller and inputs, and sends what it got back, is only tested.
 
 **Checked at every change,** which is not saved if the check fails:
-- No container that's still to sail holds incompatible goods. The test for one container is proved to match the table exactly. Finding the containers that a new table affects is only tested.
-- What each shipment has been billed for an issued container equals its share, and those amounts add up to the cost.
-- Each shipment's parts add up to what was booked.
-- The change is one that the caller's role may make.
+- The change is one that the caller's role may make, and a customer changes only their own shipments. This isn't proved.
+- No container is removed, and none that's issued goes back to being unissued. This isn't proved.
+- Apart from the limits, what's proved for every route is checked too, on the rows that changed.
 
-**Only tested:** who can see what, who gets the odd cent, cutoffs and routes, that a lawful request is accepted, and what the replies say. The tests compare the server with a plain model, have staff act at the same time, crash it in the middle of a move, and run the largest sailing through the built program.
+**Only tested:**
+- Signing in, and which role may call which route.
+- That a customer's other replies, their pages' order and their cursors depend on nothing hidden. src/privacy.tests plays a scene with and without another customer's cargo or a different cost, and compares every byte. It doesn't compare how long a reply takes.
+- The booking cutoff, cancellations, new schedules, who gets the odd cent, an adjustment's reason, and that a page leaves nothing out.
+
+The tests also compare the server with a plain model, have people act at the same time, crash it in the middle of a move, and run the largest sailing through the built program.
