@@ -66,3 +66,20 @@ test "an issued container can't be left with a cost and nobody to share it" {
     expect bill(ann) == ["charge issued 100.00 = 100.00", "adjustment price_changed -100.00 = 0.00"]
   })
 }
+
+test "cargo that comes back to an issued container is adjusted, and not charged again" {
+  with_server(() => {
+    (desk, ann, bo) = (open_desk(), sign_up("ann"), sign_up("bo"))
+    (box, anns) = (desk.add_container(desk.sailing, "100"), book(ann, desk.sailing, "1000", "1"))
+    for id in [anns, book(bo, desk.sailing, "1000", "1")] { _ = desk.load(box, id) }
+    _ = desk.issue(box)
+    _ = desk.unload(box, anns)
+    _ = desk.load(box, anns)
+
+    expect bill(ann) == [
+      "charge issued 50.00 = 50.00",
+      "adjustment cargo_removed -50.00 = 0.00",
+      "adjustment cargo_added 50.00 = 50.00",
+    ]
+  })
+}
