@@ -446,17 +446,25 @@ fn World.bill(self, person: Int) -> List<Line> {
 }
 
 // The lines that a step should add to that person's bill, without their ids.
-fn World.lines_due(self, person: Int, step: Step, before: Model, after: Model) -> List<Line> {
+fn World.lines_due(
+  self,
+  person: Int,
+  bill: [Line],
+  step: Step,
+  before: Model,
+  after: Model,
+) -> List<Line> {
   var lines = List<Line>()
   for box, container in @boxes {
     for at, shipment in @shipments {
       (was, now) = (before.boxes[box].due(at), after.boxes[box].due(at))
       if after.bookings[at].person != person or was == now or was == (now else 0) { continue }
+      is_first = not bill.any(line => line.container == container and line.shipment == shipment)
       lines.push(Line {
         id: "",
         container,
         shipment,
-        kind: if was is none { "charge" } else { "adjustment" },
+        kind: if is_first { "charge" } else { "adjustment" },
         reason: before.reason(step, box),
         amount: Money.units((now else 0) - (was else 0)),
         total: Money.units(now else 0),
@@ -502,7 +510,7 @@ fn play(steps: [Step]) -> List<Int> {
       expect bills[person].first_items(earlier.size) == earlier
       added = bills[person][earlier.size..].map(line => Line { ..line, id: "" })
       expect added.sorted_by(line => (line.container[..], line.shipment[..]))
-        == world.lines_due(person, step, model, next)
+        == world.lines_due(person, earlier, step, model, next)
     }
 
     model = next
@@ -577,4 +585,15 @@ test "the desk and the model agree on a cancellation, a new schedule and the lar
   ]
 
   with_server(() => expect play(script.map(line => line.0)) == script.map(line => line.1))
+}
+
+test "the desk and the model agree on cargo that leaves an issued container and comes back" {
+  set_time_limit(5m)
+  price: Price = each(:low(0, 1), :low(1, 1), :exact(100_000_000_000, 167))
+  trip: List<Step> = each(
+    [:unload(2, 1, :all), :crash, :load(2, 1, :all)],
+    [:issue(1), :move(2, 1, 1, :all), :move(1, 2, 1, :all), :move(2, 1, 1, :all)],
+  )
+
+  with_server(() => expect play([Step.reprice(2, price)] + trip).all(status => status == 200))
 }

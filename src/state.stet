@@ -48,12 +48,17 @@ pub ContainerIndexes is store.Indexes<Text, Container> {
   }
 }
 
-pub data ChargeIndexes { customer: store.Index<Text>, container: store.Index<Text> }
+pub data ChargeIndexes {
+  customer: store.Index<Text>,
+  container: store.Index<Text>,
+  charge_for: store.Index<(Text, Text)>,  // by container and shipment, without the adjustments
+}
 
 pub ChargeIndexes is store.Indexes<Text, Charge> {
   fn add_keys(edit self, _id: Text, line: Charge) {
     @customer.add(line.customer)
     @container.add(line.container)
+    if line.kind == :charge { @charge_for.add((line.container, line.shipment)) }
   }
 }
 
@@ -151,6 +156,11 @@ pub State is saved_state.Stored {
     kept_goes_to_owner = tx.keeps_rule("a charge goes to the shipment's customer", goes_to_owner)
     proved require kept_goes_to_owner
 
+    tx.guard_rule(
+      "a shipment is charged once for a container, and then only adjusted",
+      charges_only_once(before, after),
+    )
+
     is_itemized = changes_are_itemized(before, after)
     kept_is_itemized =
       tx.keeps_rule("what's billed changes only by a charge or an adjustment", is_itemized)
@@ -166,6 +176,16 @@ pub State is saved_state.Stored {
       proved require if before.is_valid() { after.is_valid() }
     }
   }
+}
+
+fn charges_only_once(before: State, after: State) -> Bool {
+  after.charges.all_changes(before.charges, (_, _, later) => {
+    line = later else return true
+    count = after.charges.count_by(it => it.charge_for, (line.container, line.shipment))
+
+    // A bill that's older than this rule may have several charges.
+    if line.kind == :charge { count == 1 } else { count >= 1 }
+  })
 }
 
 fn changes_are_itemized(before: State, after: State) -> Bool {

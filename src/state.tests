@@ -204,9 +204,22 @@ test "a charge goes to the shipment's customer" {
     == "a charge goes to the shipment's customer"
 }
 
+test "a shipment is charged once for a container, and then only adjusted" {
+  rule = "a shipment is charged once for a container, and then only adjusted"
+  again = Charge { ..issued().charges.all().values()[0], amount: 0 }
+  adjustment = Charge { ..again, kind: :adjustment }
+  expect broken_rule(issued(), :admin, state => state.charges.put("new", again)) == rule
+  expect broken_rule(packed(), :admin, state => state.charges.put("new", adjustment)) == rule
+
+  // A bill that's older than the rule can still be adjusted.
+  var charged_twice = issued()
+  charged_twice.charges.put("old", again)
+  expect broken_rule(charged_twice, :agent, state => load(edit state, "x", tons(1))) is none
+}
+
 test "what's billed changes only by a charge or an adjustment" {
-  (line, rule) =
-    (issued().charges.all().values()[0], "what's billed changes only by a charge or an adjustment")
+  rule = "what's billed changes only by a charge or an adjustment"
+  line = Charge { ..issued().charges.all().values()[0], kind: :adjustment }
   expect broken_rule(issued(), :admin, state => state.charges.put("again", line)) == rule
   expect broken_rule(issued(), :admin, state => state.billed.put(("c", "x"), 49)) == rule
 }
