@@ -65,15 +65,19 @@ fn State.bill(edit self, stamp: Stamp, container: Str, share: Share, reason: Rea
   claim @itemizes_changes_since(old self)
 
   Share { shipment, chargeable_kg, amount: total } = share
-  (kind, amount) = charge.correction(@billed.get((container, shipment)), total) else return
+  billed = @billed.get((container, shipment))
+  if billed == total { return }
+
+  // `billed` forgets a shipment that leaves the container, so it can't tell if one has come back.
+  is_first = @charges.count_by(it => it.charge_for, (container, shipment)) == 0
   customer = @shipments.get(shipment)?.customer else panic("a shipment is never removed")
   line = Charge {
     customer,
     shipment,
     container,
-    kind,
+    kind: if is_first { :charge } else { :adjustment },
     reason,
-    amount,
+    amount: total - (billed else 0),
     total,
     chargeable_kg,
     issued_at: stamp.now,

@@ -24,19 +24,3 @@ pub data Charge {
   chargeable_kg: Kilograms,
   issued_at: Moment,
 }
-
-// Returns the line that takes a shipment from what it has been billed for a container, if anything,
-// to what it now owes. Returns none if the bill is already right.
-pub fn correction(billed: Money?, due: Money) -> (Kind, Money)? {
-  claim (billed else 0) + (result?.1 else 0) == due
-
-  // A shipment that has been charged is never charged afresh.
-  claim (result?.0 == :charge) == (billed is none)
-
-  earlier = billed else return (:charge, due)
-  if due == earlier { none } else { (:adjustment, due - earlier) }
-}
-
-expect correction(none, 0) == (:charge, 0)
-expect correction(7.50, 5) == (:adjustment, -2.50)
-expect correction(5, 5) is none
