@@ -1,6 +1,6 @@
 // Tries the built server, on real sockets and files, with the largest sailing that it allows. It
 // runs in an empty folder, with the program's path in PROGRAM, a free port in PORT, and its address
-// in URL.
+// in URL. OTHER_SAILINGS says how many more it fills first, as in slow/busy_desk.sh.
 import exec
 import json { Json }
 import settings
@@ -111,20 +111,12 @@ fn timed<E>(name: Str, step: fn() fails E) {
   Console.print("{name}: {Clock.monotonic() - began}")
 }
 
-fn main() {
-  url = settings.url("URL") else panic("URL isn't set")
-  var api = web.Client { site: web.site(url) }, server = start()
-  api.auth = web.bearer_from_secret(api.post_json<Session>("/login", json.encode(admin)).token, url)
-
-  put(api, "/segregation", segregation(loners: class_count))
-  put(api, "/segregation", segregation(loners: 0))
-  (sailing, later) = (add_sailing(api, 2200), add_sailing(api, 2201))
+// Packs a sailing with all that it can take. Returns the ids of its containers and its shipments.
+fn fill(api: web.Client, sailing: Str) -> (List<Text>, List<Text>) {
   var boxes = List<Text>(), shipments = List<Text>()
   for _ in 0..containers_per_sailing {
     boxes.push(add(api, "/containers", container_body(sailing)))
   }
-
-  check_refused(api, "POST", "/containers", container_body(sailing), "too_many_containers")
 
   // Every shipment is split across every container, by as many agents at once.
   for number in 0..shipments_per_container { shipments.push(book(api, sailing, number)) }
@@ -136,6 +128,24 @@ fn main() {
     })
   })
 
+  (boxes, shipments)
+}
+
+fn main() {
+  url = settings.url("URL") else panic("URL isn't set")
+  var api = web.Client { site: web.site(url) }, server = start()
+  api.auth = web.bearer_from_secret(api.post_json<Session>("/login", json.encode(admin)).token, url)
+
+  put(api, "/segregation", segregation(loners: class_count))
+  put(api, "/segregation", segregation(loners: 0))
+  (sailing, later) = (add_sailing(api, 2200), add_sailing(api, 2201))
+  for _ in 0..(settings.int("OTHER_SAILINGS", 0, 1_000) else 0) {
+    _ = fill(api, add_sailing(api, 2202))
+  }
+
+  (boxes, shipments) = fill(api, sailing)
+
+  check_refused(api, "POST", "/containers", container_body(sailing), "too_many_containers")
   check_refused(
     api,
     "POST",
