@@ -131,6 +131,17 @@ fn fill(api: web.Client, sailing: Str) -> (List<Text>, List<Text>) {
   (boxes, shipments)
 }
 
+// The store gives a change about a second, and then refuses it. So each kind of change to cargo,
+// containers or sailings is tried on the full desk, here or in main.
+fn change_container(api: web.Client, box: Str, shipment: Str) {
+  price = "\{\"cost\":{cost},\"kg_per_m3\":167}"
+  timed("issuing", () => _ = post(api, "/containers/{box}/issue", ""))
+  timed("a new price", () => put(api, "/containers/{box}/price", price))
+  timed("new limits", () => put(api, "/containers/{box}/limits", amount(999_999, 9_999)))
+  timed("unloading", () => _ = post(api, "/containers/{box}/unload", load_body(shipment, 0)))
+  timed("reloading", () => _ = post(api, "/containers/{box}/load", load_body(shipment, 0)))
+}
+
 fn main() {
   url = settings.url("URL") else panic("URL isn't set")
   var api = web.Client { site: web.site(url) }, server = start()
@@ -154,6 +165,11 @@ fn main() {
     "too_many_shipments",
   )
 
+  change_container(api, boxes[2], shipments[0])
+  spare = book(api, sailing, 0)
+  timed("canceling", () => _ = post(api, "/shipments/{spare}/cancel", ""))
+  delayed = `{"cutoff_at":"2200-02-01T00:00:00Z","departs_at":"2200-02-01T00:00:00Z"}`
+  timed("a new schedule", () => put(api, "/sailings/{sailing}/schedule", delayed))
   timed(
     "a refused table",
     () => check_refused(
