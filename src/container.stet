@@ -4,7 +4,7 @@ import server/store
 import ./cargo { Amount, Cargo, CubicMeters, Kilograms }
 import ./pricing { Money, Price }
 import ./sailing { Label }
-import ./segregation { GoodsClass, Segregation }
+import ./segregation { GoodsClass, Grid, Segregation }
 
 // All that a container holds of one shipment.
 pub data Lot { class: GoodsClass, cargo: Cargo } where not cargo.is_empty()
@@ -118,6 +118,12 @@ pub fn Container.obeys(self, segregation: Segregation) -> Bool {
   claim result == @is_safe_under(segregation)
 
   segregation.allows(@lots.values().map(lot => lot.class))
+}
+
+pub fn Container.obeys_grid(self, grid: Grid) -> Bool {
+  claim result == @is_safe_under(grid.segregation)
+
+  grid.allows(@lots.values().map(lot => lot.class))
 }
 
 // Only the cargo differs.

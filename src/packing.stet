@@ -226,6 +226,7 @@ pub fn State.containers_against(self, segregation: Segregation) -> List<Text> {
   // The route for a new table and the rule that checks it both rely on this.
   claim every id: Text { result.has(id) == @is_against(id, segregation) }
 
+  grid = Grid(segregation)
   var ids = List<Text>()
   sailing_ids = @sailings.all_by(it => it.still_to_depart).keys()
   prove every id: Text {
@@ -251,7 +252,7 @@ pub fn State.containers_against(self, segregation: Segregation) -> List<Text> {
               and not container.is_safe_under(segregation)))
       }
 
-      if not row.value().obeys(segregation) { ids.push(row.key()) }
+      if not row.value().obeys_grid(grid) { ids.push(row.key()) }
     }
   }
 

@@ -38,3 +38,53 @@ pub fn Segregation.allows(self, shipments: [GoodsClass]) -> Bool {
 fn Segregation.keeps_apart(self, a: GoodsClass, b: GoodsClass) -> Bool {
   @incompatible.has((a, b)) or @incompatible.has((b, a))
 }
+
+// A table with its classes numbered, so that a pair is looked up without hashing their names. It
+// takes a while to make, and is for checking many containers.
+pub type Grid {
+  pub readonly segregation: Segregation,
+  numbers: Map<GoodsClass, Size>,
+  is_apart: List<List<Bool>>,
+}
+  claim every class: GoodsClass { @numbers.has(class) == @segregation.classes.has(class) }
+  claim every a: GoodsClass, b: GoodsClass {
+    if @numbers.get(a) is some(row) and @numbers.get(b) is some(column) {
+      @is_apart.get(row)?.get(column) == @segregation.keeps_apart(a, b)
+    }
+  }
+
+pub fn Grid.new(segregation: Segregation) -> Grid {
+  claim identical(result.segregation, segregation)
+
+  classes = segregation.classes.keys()
+  var numbers = Map<GoodsClass, Size>()
+  for number, class in classes {
+    invariant every other: GoodsClass { numbers.has(other) == classes[..number].has(other) }
+    invariant every other: GoodsClass {
+      if numbers.get(other) is some(at) { classes.get(at) == other }
+    }
+
+    numbers[class] = number
+  }
+
+  is_apart = classes.map(a => classes.map(b => segregation.keeps_apart(a, b)))
+  Grid { segregation, numbers, is_apart }
+}
+
+pub fn Grid.allows(self, shipments: [GoodsClass]) -> Bool {
+  claim result == @segregation.is_safe(shipments)
+
+  var earlier = List<Size>()
+  for done, class in shipments {
+    invariant @segregation.is_safe(shipments[..done])
+    invariant earlier.size == done
+    invariant every at in 0..done { @numbers.get(shipments[at]) == earlier[at] }
+
+    number = @numbers.get(class) else return false
+    row = @is_apart[number]
+    if earlier.any(other => row[other]) { return false }
+    earlier.push(number)
+  }
+
+  true
+}

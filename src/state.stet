@@ -10,7 +10,7 @@ import ./charge { Charge, Reason }
 import ./container { Container, Lot, Share }
 import ./pricing { Money, Price }
 import ./sailing { Sailing }
-import ./segregation { GoodsClass, Segregation }
+import ./segregation { GoodsClass, Grid, Segregation }
 import ./shipment { Shipment }
 
 pub data SailingIndexes { departure: store.Index<Moment>, still_to_depart: store.Index<Moment> }
