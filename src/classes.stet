@@ -10,9 +10,10 @@ import ./state { database }
 pub fn add_routes(edit router: http.Router<Text>) {
   router.read("GET /segregation", show)
 
-  // This has room for every pair of the most classes, with the longest names.
+  // This has room for every pair of the most classes, with the longest names, and time to check
+  // every container that's still to sail.
   router.with(
-    http.Options { max_body: 1 << 20 },
+    http.Options { max_body: 1 << 20, cpu: 10s },
     group => group.write("PUT /segregation", replace_table),
   )
 }

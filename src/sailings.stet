@@ -13,7 +13,9 @@ pub fn add_routes(edit router: http.Router<Text>) {
   router.read("GET /sailings/:id", show)
   router.write("POST /sailings", create)
   router.write("PUT /sailings/:id/schedule", reschedule)
-  router.write("POST /sailings/:id/depart", depart)
+
+  // The largest departure takes over half of the second that a change usually gets.
+  router.with(http.Options { cpu: 10s }, group => group.write("POST /sailings/:id/depart", depart))
 }
 
 data SailingView is Json {
