@@ -119,6 +119,21 @@ pub State is saved_state.Stored {
     kept_booking_stands = tx.keeps_rule("a booking is never rewritten or removed", booking_stands)
     proved require kept_booking_stands
 
+    stays_canceled = shipments.all_changes(before.shipments, (_, earlier, later) => {
+      earlier?.is_canceled != true or later?.is_canceled == true
+    })
+
+    kept_stays_canceled = tx.keeps_rule("a cancellation is final", stays_canceled)
+    proved require kept_stays_canceled
+
+    container_stands = containers.all_changes(before.containers, (_, earlier, later) => {
+      later is some(now) and (now.is_issued or earlier?.is_issued != true)
+    })
+
+    kept_container_stands =
+      tx.keeps_rule("a container is never removed or unissued", container_stands)
+    proved require kept_container_stands
+
     terms_by_managers = containers.all_changes(before.containers, (_, earlier, later) => {
       is_manager or (earlier?.limits == later?.limits and earlier?.price == later?.price)
     })
@@ -171,11 +186,21 @@ pub State is saved_state.Stored {
       bills_are_right(before, after),
     )
 
+    tx.guard_rule("no cargo sails unbilled", departures_are_billed(before, after))
+
     // Only the tests skip this, to break the rules on purpose.
     if not tx.skips_proof {
       proved require if before.is_valid() { after.is_valid() }
     }
   }
+}
+
+fn departures_are_billed(before: State, after: State) -> Bool {
+  after.sailings.all_changes(before.sailings, (id, _, later) => {
+    if later?.has_departed != true { return true }
+    aboard = after.containers.all_with_key(it => it.sailing, id).values()
+    aboard.all(container => container.is_issued or container.lots.is_empty())
+  })
 }
 
 fn charges_only_once(before: State, after: State) -> Bool {
@@ -205,7 +230,7 @@ fn goods_are_compatible(before: State, after: State) -> Bool {
 
   // A container that has sailed may be against today's table.
   after.containers.all_changes(before.containers, (_, _, later) => {
-    now = later else return false
+    now = later else return true
     after.sailings.get(now.sailing)?.has_departed == true or now.obeys(after.segregation)
   })
 }
@@ -246,9 +271,9 @@ fn State.adds_up(self, shipment_id: Str) -> Bool {
 // Checks each container whose row changed, or any of whose charges did.
 fn bills_are_right(before: State, after: State) -> Bool {
   var touched = Set<Text>()
-  stays_issued = after.containers.all_changes(before.containers, (id, earlier, later) => {
+  _ = after.containers.all_changes(before.containers, (id, _, _) => {
     touched.add(id)
-    earlier?.is_issued != true or later?.is_issued == true
+    true
   })
 
   _ = after.billed.all_changes(before.billed, ((id, _), _, _) => {
@@ -256,7 +281,7 @@ fn bills_are_right(before: State, after: State) -> Bool {
     true
   })
 
-  stays_issued and touched.all(id => after.is_billed_in_full(id))
+  touched.all(id => after.is_billed_in_full(id))
 }
 
 fn State.is_billed_in_full(self, id: Str) -> Bool {

@@ -241,3 +241,31 @@ test "a container's charges are its shares, and add up to its cost" {
   expect broken_rule(issued(), :admin, state => bill(edit state, [("x", 51), ("y", 49)])) == rule
   expect broken_rule(packed(), :admin, state => bill(edit state, [("x", 100)])) == rule
 }
+
+test "no cargo sails unbilled" {
+  departed = Sailing { ..a_sailing(), has_departed: true }
+  expect broken_rule(issued(), :agent, state => state.sailings.put("s", departed)) is none
+  expect broken_rule(packed(), :agent, state => state.sailings.put("s", departed))
+    == "no cargo sails unbilled"
+}
+
+test "a cancellation is final" {
+  var before = State {}
+  before.shipments.put("x", Shipment { ..a_shipment("someone"), is_canceled: true })
+  expect broken_rule(before, :customer, state => state.shipments.put("x", a_shipment("someone")))
+    == "a cancellation is final"
+}
+
+test "a container is never removed or unissued" {
+  rule = "a container is never removed or unissued"
+  var before = issued(), unissued = packed()
+  before.containers.put("d", a_container())
+  expect broken_rule(before, :admin, state => state.containers.remove("d")) == rule
+
+  load(edit unissued, "y", tons(1))
+  expect broken_rule(before, :admin, state => {
+    bill(edit state, [("x", 0), ("y", 0)])
+    for id in ["x", "y"] { state.billed.remove(("c", id)) }
+    state.containers.put("c", unissued.container("c"))
+  }) == rule
+}
