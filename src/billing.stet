@@ -64,6 +64,13 @@ fn State.bill(edit self, stamp: Stamp, container: Str, share: Share, reason: Rea
 
   claim @itemizes_changes_since(old self)
 
+  // The claims about the store only add up amounts, and the customer reads the rest of a line too.
+  claim every id: Text {
+    if (old @charges).row(id) is none and @charges.row(id) is some(line) {
+      line.total == share.amount and line.chargeable_kg == share.chargeable_kg
+    }
+  }
+
   Share { shipment, chargeable_kg, amount: total } = share
   billed = @billed.get((container, shipment))
   if billed == total { return }

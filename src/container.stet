@@ -65,6 +65,10 @@ pub fn Container.shares(self) -> List<Share> {
     @price.is_fair(share.amount, @loads()[at], @loads()) and share.amount >= 0
   }
 
+  claim every at, share in result {
+    share.chargeable_kg == @price.chargeable_weight(@loads()[at])
+  }
+
   (shipments, loads) = (@lots.keys(), @loads())
   amounts = @price.divide(loads)
   List.filled_by(amounts.size, at => {

@@ -323,6 +323,7 @@ data Line is Json {
   reason: Text,
   amount: Money,
   total: Money,
+  chargeable_kg: Measure,
 }
 
 data Lines is Json { items: List<Line> }
@@ -460,6 +461,7 @@ fn World.lines_due(
       (was, now) = (before.boxes[box].due(at), after.boxes[box].due(at))
       if after.bookings[at].person != person or was == now or was == (now else 0) { continue }
       is_first = not bill.any(line => line.container == container and line.shipment == shipment)
+      held = after.boxes[box].held(at)
       lines.push(Line {
         id: "",
         container,
@@ -468,6 +470,7 @@ fn World.lines_due(
         reason: before.reason(step, box),
         amount: Money.units((now else 0) - (was else 0)),
         total: Money.units(now else 0),
+        chargeable_kg: Measure.units(max(held.grams, held.liters * after.boxes[box].kg_per_m3)),
       })
     }
   }
