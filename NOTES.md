@@ -5,15 +5,21 @@
 - **What is a split shipment's chargeable weight?** Each container weighs only the part that it holds. So a dense part and a bulky part can come to more than the whole shipment would have.
 - **What if a new limit or segregation table doesn't fit what's already packed?** It's refused until agents have unloaded the cargo in the way. A container that has sailed doesn't hold up a new table.
 - **How much may an adjustment tell?** Its `reason` says that cargo came or went, though not whose, and a customer can work out something of a container's cost and load from their own amounts. That's taken to be part of a visible adjustment.
+- **Should a bill get a line when its weight changes and its amount doesn't?** It gets none. So if half of a container's only shipment moves to another, the first container's line still shows the whole weight. An adjustment of 0.00 would show the new one.
+- **May anyone join and book?** They may, and bookings are never removed, so a stranger with several accounts can fill the server's memory, at about 40 MB an account. Nobody can book then until it's given more. The alternative is for staff to approve or shut out customers.
+- **May a new table drop a class that waiting cargo was booked as?** It may, and that cargo can't be loaded until the class is listed again. The alternative is to refuse the table, which would let any booking hold one up.
+- **May a sailing be rescheduled to leave before its cargo was booked to?** It may, and the cargo stays aboard, though loading it then would be refused. The alternative is to refuse the schedule.
+- **Is a container's label unique?** It isn't, so a real container that's entered twice gets two sets of limits and is billed twice. The alternative is to refuse a label that's already on that sailing.
 
 ## Rules that must always hold
 1. No container is over its weight or volume limit, even when two agents load it at once.
 2. No container that is still to sail holds goods that can't travel together.
 3. The customers' shares of a container add up to its cost, to the cent, after every split or move.
 4. No cargo is lost or counted twice: what's waiting and what's in containers add up to what was booked.
-5. Nobody is billed twice: a shipment's charges for a container come to its share of that container, and to nothing once it has left.
+5. Nobody is billed twice: a shipment's charges for a container come to its share of that container, and to nothing once it has left. Only the first of those lines is a `charge`, even if it leaves and comes back.
 6. An issued charge is never edited or removed. It changes only by an adjustment that the customer can see.
 7. A customer sees only their own shipments and charges. Only staff pack, and only managers set costs, limits and the segregation table.
+8. No cargo sails unbilled.
 
 ## Other rules
 - Cargo can go on the sailing that was booked, or on any between the same ports that leaves no sooner. If the booked one is rescheduled, "no sooner" goes by the earlier of its time now and its time at booking.
@@ -22,7 +28,7 @@
 - Rolling a container keeps its price and its charges.
 - A split has to leave both weight and volume behind, or neither. Parts of one shipment in the same container count as one.
 - Only a class in the segregation table can be booked or loaded, spelled exactly as it is there, so nothing can be booked until there's a table. A pair counts both ways, and a class that's paired with itself keeps two shipments of it apart.
-- A booking can't be edited. It's canceled and made again, and the canceled one stays on record.
+- A booking can't be edited. It's canceled and made again, and the canceled one stays on record. Its customer or any of the staff can cancel it, even after the cutoff, and that's final.
 - Customers see their own chargeable weight and amounts once those are issued. They aren't shown estimates, a container's cost or what else is in it, and no new id, cursor or refusal gives those away.
 - A customer's lines are listed in the order that they were issued. In a container's list, the lines of one change are grouped by customer.
 - There's one currency, and payments aren't recorded.

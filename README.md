@@ -73,7 +73,7 @@ A list is `{items, next}`. Pass `next` as `?from=` for the following page, and `
 
 - **Rounding.** Each shipment's share is rounded down to the cent. The cents left over go to the shares that lost the most, and in a tie to the one loaded first.
 - **Cutoffs.** Bookings close at the sailing's `cutoff_at`, and loading at its `departs_at`. A recorded departure closes both.
-- **Adjustments.** A shipment's first line for a container is a `charge`. Whenever its share changes after that, it gets an `adjustment`, with the `reason`, the signed `amount` and the new `total`. Cargo that leaves a container is credited in full.
+- **Adjustments.** A shipment's first line for a container is a `charge`. Whenever its share changes after that, it gets an `adjustment`, with the `reason`, the signed `amount` and the new `total`. Cargo that leaves a container is credited in full, and gets another adjustment if it comes back.
 
 NOTES.md has the open questions and the smaller rules.
 
@@ -85,7 +85,7 @@ NOTES.md has the open questions and the smaller rules.
 - What waits of a shipment and what the containers hold of it add up to what was booked.
 - The charges and adjustments for an issued container add up to its cost. Each shipment's come to its share, which isn't negative and is less than a cent from its exact proportion by chargeable weight. They come to nothing before the container is issued, or once the shipment has left it.
 - No route edits or removes an issued charge, or changes what's billed without adding a line for the difference. Each line goes to the shipment's customer.
-- No route removes a booking, changes what was booked or undoes a departure.
+- No route removes a booking or a container, changes what was booked, or undoes a cancellation, a departure or the issuing of a container.
 
 **Proved of the functions that the routes call** (src/packing.stet, src/shipment_privacy.stet):
 - A load, an unload or a move takes just the piece that was asked for from one place to the other, and leaves all other cargo where it was. A roll puts the container on the sailing that was asked for, and leaves the cargo and the charges alone.
@@ -95,16 +95,17 @@ NOTES.md has the open questions and the smaller rules.
 - Looking up a shipment gives a customer the same reply or refusal whatever the costs, the estimates and the other shipments are, apart from what that shipment has been billed. Someone else's is refused like one that doesn't exist.
 - Each item on a customer's page of shipments or charges is their own.
 
-**Where the proofs stop.** They trust the library that stores the rows and runs one change at a time. They start from an empty store, so they don't cover rows that other code saved. They don't rule out a panic, which fails its request and saves nothing. That a handler passes on the right caller and inputs, and sends what it got back, is only tested.
+**Where the proofs stop.** They trust the library that stores the rows and runs one change at a time. They start from an empty store, so they don't cover rows that other code saved. They don't rule out a panic or running out of CPU time, either of which fails its request and saves nothing. That a handler passes on the right caller and inputs, and sends what it got back, is only tested.
 
 **Checked at every change,** which is not saved if the check fails:
 - The change is one that the caller's role may make, and a customer changes only their own shipments. This isn't proved.
-- No container is removed, and none that's issued goes back to being unissued. This isn't proved.
+- A shipment gets one `charge` for a container, and after that only adjustments. This isn't proved.
+- No departure is recorded while cargo on that ship is unbilled. This is proved only of the function that today's route calls.
 - Apart from the limits, what's proved for every route is checked too, on the rows that changed.
 
 **Only tested:**
 - Signing in, and which role may call which route.
 - That a customer's other replies, their pages' order and their cursors depend on nothing hidden. src/privacy.tests plays a scene with and without another customer's cargo or a different cost, and compares every byte. It doesn't compare how long a reply takes.
-- The booking cutoff, cancellations, new schedules, who gets the odd cent, an adjustment's reason, and that a page leaves nothing out.
+- The booking cutoff, cancellations, new schedules, who gets the odd cent, a line's `reason`, `total` and `chargeable_kg`, and that a page leaves nothing out.
 
-The tests also compare the server with a plain model, have people act at the same time, crash it in the middle of a move, and run the largest sailing through the built program.
+The tests also compare the server with a plain model, have people act at the same time, crash it in the middle of a move, and run the largest sailing through the built program. slow/busy_desk.sh does that with a dozen such sailings, and is run by hand.
