@@ -1,14 +1,8 @@
 # Notes
 
 ## Open questions about the spec
-- **What if all the cargo leaves a container whose charges are issued?** Nobody would be left to share its cost, so the last of it can't leave while the cost is above zero. An agent can roll the whole container to another sailing, or a manager can set the cost to 0 first. A container that's empty and not yet issued is charged to nobody.
-- **What is a split shipment's chargeable weight?** Each container weighs only the part that it holds. So a dense part and a bulky part can come to more than the whole shipment would have.
-- **What if a new limit or segregation table doesn't fit what's already packed?** It's refused until agents have unloaded the cargo in the way. A container that has sailed doesn't hold up a new table.
-- **How much may an adjustment tell?** Its `reason` says that cargo came or went, though not whose, and a customer can work out something of a container's cost and load from their own amounts. That's taken to be part of a visible adjustment.
 - **Should a bill get a line when its weight changes and its amount doesn't?** It gets none. So if half of a container's only shipment moves to another, the first container's line still shows the whole weight. An adjustment of 0.00 would show the new one.
 - **May anyone join and book?** They may, and bookings are never removed, so a stranger with several accounts can fill the server's memory, at about 40 MB an account. Nobody can book then until it's given more. The alternative is for staff to approve or shut out customers.
-- **May a new table drop a class that waiting cargo was booked as?** It may, and that cargo can't be loaded until the class is listed again. The alternative is to refuse the table, which would let any booking hold one up.
-- **May a sailing be rescheduled to leave before its cargo was booked to?** It may, and the cargo stays aboard, though loading it then would be refused. The alternative is to refuse the schedule.
 - **Is a container's label unique?** It isn't, so a real container that's entered twice gets two sets of limits and is billed twice. The alternative is to refuse a label that's already on that sailing.
 
 ## Rules that must always hold
@@ -22,6 +16,12 @@
 8. No cargo sails unbilled.
 
 ## Other rules
+- The last cargo can't leave an issued container while its cost is above zero. An agent can roll the whole container, or a manager can set the cost to 0 first. An empty container that was never issued is charged to nobody.
+- A split shipment is weighed part by part, so a dense part and a bulky part can come to more than the whole would have.
+- A limit or a segregation table that conflicts with packed cargo is refused until that's unloaded. A container that has sailed doesn't hold up a new table.
+- A table may drop the class of waiting cargo, which then can't be loaded until the class is listed again.
+- An adjustment may say that other cargo came or went, but never whose. A customer may be able to work out something of a container's cost and load from their own amounts.
+- A sailing may be rescheduled to leave sooner than its cargo was booked to, and the cargo stays aboard.
 - Cargo can go on the sailing that was booked, or on any between the same ports that leaves no sooner. If the booked one is rescheduled, "no sooner" goes by the earlier of its time now and its time at booking.
 - Nothing is added to a container once its departure is recorded. Unloading or moving cargo from a container whose ship has left says that the cargo missed it. The agent's word is taken for that.
 - A recorded departure is final, even if it's recorded ahead of schedule. Until then a manager can reschedule the sailing. Nothing is issued just because the time has passed.

@@ -32,6 +32,7 @@ test "customers see the schedule a page at a time, with the latest sailing first
     expect first.text_at("items.1.departs_at").starts_with("2027-03-17")
     second = ann.get("/sailings?limit=2&from={first.text_at("next")}")
     expect second.int_at("items.size") == 1 and second.json_at("next") == "null"
+    expect ann.get("/sailings?limit=2&from=garbled").body == first.body
   })
 }
 
