@@ -7,7 +7,8 @@ with scenarios
 test "a departure issues the charges once, and ends booking and loading" {
   with_server(() => {
     (desk, ann) = (open_desk(), sign_up("ann"))
-    (box, empty) = (desk.add_container(desk.sailing, "100"), desk.add_container(desk.sailing, "70"))
+    (box, empty) =
+      (desk.add_container(desk.sailing, "100"), desk.add_container(desk.sailing, "70", "empty"))
     (packed, late) = (book(ann, desk.sailing, "1", "1"), book(ann, desk.sailing, "1", "1"))
     _ = desk.load(box, packed)
 

@@ -28,7 +28,8 @@ test "a container fills exactly to its limits, and takes no more" {
 test "a shipment is split across containers, and its parts add up" {
   with_server(() => {
     (desk, ann) = (open_desk(), sign_up("ann"))
-    (one, two) = (desk.add_container(desk.sailing, "1"), desk.add_container(desk.sailing, "1"))
+    (one, two) =
+      (desk.add_container(desk.sailing, "1", "one"), desk.add_container(desk.sailing, "1", "two"))
     id = book(ann, desk.sailing, "900", "3")
     expect desk.load(one, id, amount("300.5", "1")).status() == 200
     expect refusal(desk.load(two, id, amount("600", "1"))) == "409 not_enough"
@@ -71,7 +72,7 @@ test "a refused table names each container in the way, on every sailing that's s
     (desk, ann) = (open_desk(), sign_up("ann"))
     same_day = desk.manager.post("/sailings", sailing_body(17)).text_at("id")
     sailings = [desk.sailing, desk.later_sailing, desk.later_sailing, same_day, same_day]
-    boxes = sailings.map(sailing => desk.add_container(sailing, "1"))
+    boxes = List.filled_by(sailings.size, at => desk.add_container(sailings[at], "1", "box {at}"))
     for box in boxes[..4] {
       _ = desk.load(box, book(ann, desk.sailing, "1", "1", "acid"))
     }
@@ -125,8 +126,8 @@ test "two agents can't put the same cargo in two containers" {
     desk = open_desk()
     id = book(sign_up("ann"), desk.sailing, "1", "1")
     race(desk, [
-      (desk.add_container(desk.sailing, "1"), id),
-      (desk.add_container(desk.sailing, "1"), id),
+      (desk.add_container(desk.sailing, "1", "one"), id),
+      (desk.add_container(desk.sailing, "1", "two"), id),
     ])
   })
 }

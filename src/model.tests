@@ -114,6 +114,7 @@ data Piece { consignment: Int, load: Load }
 
 data ModelBox {
   voyage: Int,
+  label: Text,
   cents: Int = 101,
   kg_per_m3: Int = 1_000,
   limits: Load = whole(10, 30),
@@ -489,14 +490,17 @@ fn play(steps: [Step]) -> List<Int> {
       Ship { port: "NLRTM", cutoff: 16, departs: 17 },
       Ship { port: "DEHAM", cutoff: 11, departs: 12 },
     ],
-    boxes: [0, 0, 1, 2].map(voyage => ModelBox { voyage }),
+    boxes: [(0, "A"), (0, "Z"), (1, "AZ"), (2, "ZA")].map(((voyage, label)) => ModelBox {
+      voyage,
+      label,
+    }),
   }
 
   var world = World {
     desk,
     customers: [sign_up("ann"), sign_up("bo")],
     sailings,
-    boxes: model.boxes.map(box => desk.add_container(sailings[box.voyage], "1.01")),
+    boxes: model.boxes.map(box => desk.add_container(sailings[box.voyage], "1.01", box.label)),
   }
 
   var bills: List<List<Line>> = [[], []], statuses = List<Int>()

@@ -30,7 +30,8 @@ test "a customer learns nothing of a container's cost, or their estimate, before
   set_time_limit(5m)
   two_worlds.run(with_server, worlds => {
     (desk, ann, bo) = (open_desk(), sign_up("ann"), sign_up("bo"))
-    (box, spare) = (desk.add_container(desk.sailing, "100"), desk.add_container(desk.sailing, "1"))
+    (box, spare) =
+      (desk.add_container(desk.sailing, "100"), desk.add_container(desk.sailing, "1", "spare"))
     anns = book(ann, desk.sailing, "1000", "1", "acid")
     for _ in 0..2 { _ = desk.load(box, book(bo, desk.sailing, "1000", "1")) }
     _ = worlds.secretly(owner: desk.agent, outsiders: [bo], () => {
@@ -48,7 +49,7 @@ test "a customer's charges and adjustments tell nothing but their own amounts" {
   two_worlds.run(with_server, worlds => {
     (desk, ann, bo) = (open_desk(), sign_up("ann"), sign_up("bo"))
     (other_box, box) =
-      (desk.add_container(desk.sailing, "9"), desk.add_container(desk.sailing, "50"))
+      (desk.add_container(desk.sailing, "9", "other"), desk.add_container(desk.sailing, "50"))
     anns = book(ann, desk.sailing, "2001", "3")
     (first, second) = (book(bo, desk.sailing, "1000", "1"), book(bo, desk.sailing, "1000", "1"))
     _ = desk.load(box, first)

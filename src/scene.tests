@@ -67,16 +67,16 @@ pub fn book(customer: TestClient, sailing: Str, kg: Str, m3: Str, class: Str = "
 }
 
 // A container that takes 10,000 kg and 30 m³, where a cubic meter counts as 1,000 kg.
-pub fn container_body(sailing: Str, cost: Str) -> Text {
+pub fn container_body(sailing: Str, cost: Str, label: Str = "box") -> Text {
   price = "\{\"cost\":{cost},\"kg_per_m3\":1000}"
   """
-    \{"sailing":"{sailing}","label":"box","limits":{amount("10000", "30")},"price":{price}}
+    \{"sailing":"{sailing}","label":"{label}","limits":{amount("10000", "30")},"price":{price}}
     """
 }
 
 // Returns the new container's id.
-pub fn Desk.add_container(self, sailing: Str, cost: Str) -> Text {
-  @manager.post("/containers", container_body(sailing, cost)).text_at("id")
+pub fn Desk.add_container(self, sailing: Str, cost: Str, label: Str = "box") -> Text {
+  @manager.post("/containers", container_body(sailing, cost, label)).text_at("id")
 }
 
 // The body of a load or an unload. `cargo` is an `amount`, or null for all that's there.

@@ -70,9 +70,12 @@ fn add_sailing(api: web.Client, year: Int) -> Text {
 
 fn amount(kg: Int, m3: Int) -> Text { "\{\"weight_kg\":{kg},\"volume_m3\":{m3}}" }
 
-fn container_body(sailing: Str) -> Text {
+// These are as long as a label can be, and differ only at the end.
+fn label(number: Int) -> Text { number.zero_pad(200) }
+
+fn container_body(sailing: Str, number: Int) -> Text {
   price = "\{\"cost\":{cost},\"kg_per_m3\":10000}"
-  "\{\"sailing\":\"{sailing}\",\"label\":\"box\",\"limits\":{amount(1_000_000, 10_000)},\"price\":{price}}"
+  "\{\"sailing\":\"{sailing}\",\"label\":\"{label(number)}\",\"limits\":{amount(1_000_000, 10_000)},\"price\":{price}}"
 }
 
 fn book(api: web.Client, sailing: Str, number: Int) -> Text {
@@ -114,8 +117,8 @@ fn timed<E>(name: Str, step: fn() fails E) {
 // Packs a sailing with all that it can take. Returns the ids of its containers and its shipments.
 fn fill(api: web.Client, sailing: Str) -> (List<Text>, List<Text>) {
   var boxes = List<Text>(), shipments = List<Text>()
-  for _ in 0..containers_per_sailing {
-    boxes.push(add(api, "/containers", container_body(sailing)))
+  for number in 0..containers_per_sailing {
+    boxes.push(add(api, "/containers", container_body(sailing, number)))
   }
 
   // Every shipment is split across every container, by as many agents at once.
@@ -156,7 +159,8 @@ fn main() {
 
   (boxes, shipments) = fill(api, sailing)
 
-  check_refused(api, "POST", "/containers", container_body(sailing), "too_many_containers")
+  one_more = container_body(sailing, containers_per_sailing)
+  check_refused(api, "POST", "/containers", one_more, "too_many_containers")
   check_refused(
     api,
     "POST",
