@@ -44,3 +44,22 @@ test "a container shows each shipment's share of its cost" {
     expect shown.json_at("lots.0.share") == "333.33" and shown.json_at("lots.1.share") == "666.67"
   })
 }
+
+test "a container can't be entered on a sailing that has its label, or rolled to one" {
+  with_server(() => {
+    desk = open_desk()
+    first = desk.add_container(desk.sailing, "1", "MSKU1234565")
+    listed = desk.agent.get("/sailings/{desk.sailing}/containers").body
+    for label in ["MSKU1234565", "msku 123456-5"] {
+      entered = desk.manager.post("/containers", container_body(desk.sailing, "1", label))
+      expect entered.status() == 409 and entered.text_at("error") == "duplicate_label"
+    }
+
+    body = container_body(desk.later_sailing, "1", "msku 123456-5")
+    later = desk.manager.post("/containers", body)
+    expect later.status() == 201 and later.text_at("label") == "msku 123456-5"
+    expect refusal(desk.roll(first, desk.later_sailing)) == "409 duplicate_label"
+    expect desk.roll(first, desk.sailing).status() == 200
+    expect desk.agent.get("/sailings/{desk.sailing}/containers").body == listed
+  })
+}
