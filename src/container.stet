@@ -33,6 +33,14 @@ pub fn Container.new(label: Label, sailing: Str, limits: Amount, price: Price) -
   Container { label, sailing, limits, price }
 }
 
+// Two labels name the same real container if they have the same key.
+pub fn label_key(label: Str) -> Text { label.replace(" ", "").replace("-", "").upper_ascii() }
+
+expect label_key(" msku 123456--5") == label_key("MSKU1234565")
+expect label_key("-") == label_key("- -")
+expect label_key(each("A_1", "A.1", "A\t1", "1A", "A11")) != label_key("A1")
+expect label_key("é") != label_key("É")
+
 pub fn Container.weight(self) -> Kilograms { @lots.values().sum(lot => lot.cargo.weight_kg) }
 pub fn Container.volume(self) -> CubicMeters { @lots.values().sum(lot => lot.cargo.volume_m3) }
 

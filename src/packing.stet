@@ -29,6 +29,15 @@ fn State.check_berth(self, sailing_id: Str, now: Moment) {
   }
 }
 
+// Whether that sailing has no container with a matching label, apart from the one with that id.
+fn State.is_label_free(self, id: Str, sailing_id: Str, label: Str) -> Bool {
+  // The routes and the rule that checks them both rely on this.
+  claim result == @can_label(id, sailing_id, label)
+
+  ids = @containers.all_with_key(it => it.label, (sailing_id, label_key(label))).keys()
+  ids.all(other => other == id)
+}
+
 // Returns the new container's id.
 pub fn State.add_container(edit self, edit tx: Tx, take container: Container) -> Text {
   proved require container.lots.is_empty()

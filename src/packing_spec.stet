@@ -108,6 +108,15 @@ spec fn State.can_take(
     and container.could_hold(shipment_id, shipment.class, @segregation)
 }
 
+// No other container on that sailing has a label that matches.
+spec fn State.can_label(self, id: Str, sailing_id: Str, label: Str) -> Bool {
+  every other_id: Text {
+    if other_id != id and @containers.row(other_id) is some(other) {
+      other.sailing != sailing_id or label_key(other.label) != label_key(label)
+    }
+  }
+}
+
 // Rolling a container to the sailing that it's on changes nothing, so it's always allowed.
 spec fn State.can_roll(self, id: Str, sailing_id: Str, now: Moment) -> Bool {
   container = @containers.row(id) else return false

@@ -7,7 +7,7 @@ import server/store
 import ./access { Role }
 import ./cargo { Amount, Cargo, CubicMeters, Kilograms }
 import ./charge { Charge, Reason }
-import ./container { Container, Lot, Share }
+import ./container { Container, label_key, Lot, Share }
 import ./pricing { Money, Price }
 import ./sailing { Sailing }
 import ./segregation { GoodsClass, Grid, Segregation }
@@ -31,7 +31,11 @@ pub ShipmentIndexes is store.Indexes<Text, Shipment> {
   }
 }
 
-pub data ContainerIndexes { sailing: store.Index<Text>, shipment: store.Index<Text> }
+pub data ContainerIndexes {
+  sailing: store.Index<Text>,
+  shipment: store.Index<Text>,
+  label: store.Index<(Text, Text)>,  // by sailing and `label_key`, which old data may repeat
+}
 
 pub ContainerIndexes is store.Indexes<Text, Container> {
   fn add_keys(edit self, _id: Text, container: Container) {
@@ -43,7 +47,13 @@ pub ContainerIndexes is store.Indexes<Text, Container> {
       @shipment.has(id) == ((old @shipment).has(id) or container.lots.has(id))
     }
 
+    claim every key: (Text, Text) {
+      @label.has(key)
+        == ((old @label).has(key) or key == (container.sailing, label_key(container.label)))
+    }
+
     @sailing.add(container.sailing)
+    @label.add((container.sailing, label_key(container.label)))
     for shipment, _ in container.lots { @shipment.add(shipment) }
   }
 }
@@ -144,6 +154,17 @@ pub State is saved_state.Stored {
       "only staff pack containers",
       containers.all_changes(before.containers, (_, _, _) => is_staff),
     )
+
+    // Containers that are older than this rule may go on sharing a label.
+    labels_differ = containers.all_changes(before.containers, (id, earlier, later) => {
+      now = later else return true
+      (earlier?.sailing == now.sailing and earlier?.label == now.label)
+        or after.is_label_free(id, now.sailing, now.label)
+    })
+
+    kept_labels_differ =
+      tx.keeps_rule("no container is given the label of another on its sailing", labels_differ)
+    proved require kept_labels_differ
 
     // Cargo that missed the ship can still be taken out, or its container rolled to another.
     sailed_only_loses = containers.all_changes(before.containers, (_, earlier, later) => {

@@ -64,10 +64,10 @@ test "a booking is never rewritten or removed" {
     == rule
 }
 
-fn a_container() -> Container {
+fn a_container(label: Str = "box", sailing: Str = "s") -> Container {
   Container(
-    "box",
-    "s",
+    label,
+    sailing,
     Amount { weight_kg: 9_000, volume_m3: 9 },
     Price { cost: 100, kg_per_m3: 1_000 },
   )
@@ -88,7 +88,8 @@ test "only a manager sets limits and prices" {
   (free, rule) = (Price { cost: 0, kg_per_m3: 1_000 }, "only a manager sets limits and prices")
   expect broken_rule(before, :manager, state => set_price(edit state, free)) is none
   expect broken_rule(before, :agent, state => set_price(edit state, free)) == rule
-  expect broken_rule(before, :agent, state => state.containers.put("d", a_container())) == rule
+  expect broken_rule(before, :agent, state => state.containers.put("d", a_container("other")))
+    == rule
 }
 
 // Container "c" holds a ton of Ann's acid, "x". Another ton of it waits, and so does Bo's base,
@@ -118,6 +119,23 @@ test "only staff pack containers" {
   expect broken_rule(before, :agent, state => load(edit state, "z", tons(1))) is none
   expect broken_rule(before, :customer, state => load(edit state, "z", tons(1)))
     == "only staff pack containers"
+}
+
+test "no container is given the label of another on its sailing" {
+  (twin, rule) = (a_container("B-O X"), "no container is given the label of another on its sailing")
+  expect broken_rule(packed(), :manager, state => state.containers.put("d", twin)) == rule
+
+  for other in [a_container("other"), a_container("B-O X", "t")] {
+    var before = packed()
+    expect broken_rule(before, :manager, state => state.containers.put("d", other)) is none
+    before.containers.put("d", other)
+    expect broken_rule(before, :manager, state => state.containers.put("d", twin)) == rule
+  }
+
+  // A pair that's older than the rule can still be loaded.
+  var repeated = packed()
+  repeated.containers.put("d", twin)
+  expect broken_rule(repeated, :agent, state => load(edit state, "x", tons(1))) is none
 }
 
 test "no container holds incompatible goods" {
@@ -154,7 +172,8 @@ test "nothing is added to a ship that has left" {
   rule = "nothing is added to a ship that has left"
   var sailed = packed()
   sailed.depart(a_stamp(), "s")
-  expect broken_rule(sailed, :admin, state => state.containers.put("d", a_container())) == rule
+  expect broken_rule(sailed, :admin, state => state.containers.put("d", a_container("other")))
+    == rule
 
   // The container already holds some of "x", and none of "y".
   for id in ["x", "y"] {
@@ -176,8 +195,9 @@ test "nothing is added to a ship that has left" {
 test "no cargo is lost or counted twice" {
   rule = "no cargo is lost or counted twice"
   expect broken_rule(packed(), :agent, state => state.containers.put("c", a_container())) == rule
-  expect broken_rule(packed(), :manager, state => state.containers.put("d", state.container("c")))
-    == rule
+  var twin = packed().container("c")
+  twin.roll_to("t", a_table([]))
+  expect broken_rule(packed(), :manager, state => state.containers.put("d", twin)) == rule
   expect broken_rule(packed(), :agent, state => state.shipments.put("x", a_shipment("ann", "acid")))
     == rule
 }
@@ -259,7 +279,7 @@ test "a cancellation is final" {
 test "a container is never removed or unissued" {
   rule = "a container is never removed or unissued"
   var before = issued(), unissued = packed()
-  before.containers.put("d", a_container())
+  before.containers.put("d", a_container("other"))
   expect broken_rule(before, :admin, state => state.containers.remove("d")) == rule
 
   load(edit unissued, "y", tons(1))
