@@ -3,7 +3,6 @@
 ## Open questions about the spec
 - **Should a bill get a line when its weight changes and its amount doesn't?** It gets none. So if half of a container's only shipment moves to another, the first container's line still shows the whole weight. An adjustment of 0.00 would show the new one.
 - **May anyone join and book?** They may, and bookings are never removed, so a stranger with several accounts can fill the server's memory, at about 40 MB an account. Nobody can book then until it's given more. The alternative is for staff to approve or shut out customers.
-- **Is a container's label unique?** It isn't, so a real container that's entered twice gets two sets of limits and is billed twice. The alternative is to refuse a label that's already on that sailing.
 
 ## Rules that must always hold
 1. No container is over its weight or volume limit, even when two agents load it at once.
@@ -14,6 +13,7 @@
 6. An issued charge is never edited or removed. It changes only by an adjustment that the customer can see.
 7. A customer sees only their own shipments and charges. Only staff pack, and only managers set costs, limits and the segregation table.
 8. No cargo sails unbilled.
+9. No change gives a container the label of another on its sailing, even when two people act at once. Labels match if they differ only in spaces, hyphens or the case of A to Z.
 
 ## Other rules
 - The last cargo can't leave an issued container while its cost is above zero. An agent can roll the whole container, or a manager can set the cost to 0 first. An empty container that was never issued is charged to nobody.
@@ -26,6 +26,8 @@
 - Nothing is added to a container once its departure is recorded. Unloading or moving cargo from a container whose ship has left says that the cargo missed it. The agent's word is taken for that.
 - A recorded departure is final, even if it's recorded ahead of schedule. Until then a manager can reschedule the sailing. Nothing is issued just because the time has passed.
 - Rolling a container keeps its price and its charges.
+- A label is shown as it was typed, and different sailings may share one. Only the ASCII space and hyphen are ignored in matching. A request gets `duplicate_label` only if nothing else is wrong with it.
+- Old data may repeat a label on a sailing, and those containers work like any others.
 - A split has to leave both weight and volume behind, or neither. Parts of one shipment in the same container count as one.
 - Only a class in the segregation table can be booked or loaded, spelled exactly as it is there, so nothing can be booked until there's a table. A pair counts both ways, and a class that's paired with itself keeps two shipments of it apart.
 - A booking can't be edited. It's canceled and made again, and the canceled one stays on record. Its customer or any of the staff can cancel it, even after the cutoff, and that's final.

@@ -101,6 +101,20 @@ test "cargo that's loaded as its ship leaves is either billed or left waiting" {
   })
 }
 
+test "of 16 requests at once to enter one label, just one succeeds" {
+  set_time_limit(5m)
+  with_server(() => {
+    desk = open_desk()
+    body = scene.container_body(desk.later_sailing, "1", "BOX 9")
+    statuses = simulate(only: [], () => tasks.map_index(16, _ => {
+      desk.manager.post("/containers", body).status()
+    }))
+
+    expect statuses.sorted() == [201] + List.filled(15, 409)
+    expect desk.agent.get("/sailings/{desk.later_sailing}/containers").int_at("items.size") == 1
+  })
+}
+
 // This runs with a crash, a power loss, a full disk or a failed sync at each write in turn.
 test "whatever fails, a move is saved whole or not at all, and a retry doesn't repeat it" {
   set_time_limit(5m)

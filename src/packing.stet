@@ -38,6 +38,12 @@ fn State.is_label_free(self, id: Str, sailing_id: Str, label: Str) -> Bool {
   ids.all(other => other == id)
 }
 
+fn State.check_label(self, id: Str, container: Container) {
+  if not @is_label_free(id, container.sailing, container.label) {
+    fail error.conflict("another container on that sailing has this label", "duplicate_label")
+  }
+}
+
 // Returns the new container's id.
 pub fn State.add_container(edit self, edit tx: Tx, take container: Container) -> Text {
   proved require container.lots.is_empty()
@@ -47,6 +53,7 @@ pub fn State.add_container(edit self, edit tx: Tx, take container: Container) ->
 
   @check_berth(container.sailing, tx.now)
   id = tx.new_id()
+  @check_label(id, container)
   @containers.insert(id, container)
   id
 }
@@ -192,6 +199,7 @@ pub fn State.roll(edit self, tx: Tx, id: Str, sailing_id: Str) {
   }
 
   container.roll_to(sailing_id, @segregation)
+  @check_label(id, container)
   @containers.put(id, container)
 }
 

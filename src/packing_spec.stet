@@ -124,6 +124,7 @@ spec fn State.can_roll(self, id: Str, sailing_id: Str, now: Moment) -> Bool {
     or (@is_loading(sailing_id, now)
       and @containers.rows_with(it => it.sailing, sailing_id).size() < 100
       and container.is_safe_under(@segregation)
+      and @can_label(id, sailing_id, container.label)
       and every shipment_id, _ in container.lots { @can_carry(sailing_id, shipment_id, now) })
 }
 
