@@ -11,7 +11,7 @@
 4. No cargo is lost or counted twice: what's waiting and what's in containers add up to what was booked.
 5. Nobody is billed twice: a shipment's charges for a container come to its share of that container, and to nothing once it has left. Only the first of those lines is a `charge`, even if it leaves and comes back.
 6. An issued charge is never edited or removed. It changes only by an adjustment that the customer can see.
-7. A customer sees only their own shipments and charges. Only staff pack, and only managers set costs, limits and the segregation table.
+7. A customer sees only their own shipments and charges. Only staff pack, and only managers set costs, limits, labels and the segregation table.
 8. No cargo sails unbilled.
 9. No change gives a container the label of another on its sailing, even when two people act at once. Labels match if they differ only in spaces, hyphens or the case of A to Z.
 
@@ -27,7 +27,7 @@
 - A recorded departure is final, even if it's recorded ahead of schedule. Until then a manager can reschedule the sailing. Nothing is issued just because the time has passed.
 - Rolling a container keeps its price and its charges.
 - A label is shown as it was typed, and different sailings may share one. Only the ASCII space and hyphen are ignored in matching. A request gets `duplicate_label` only if nothing else is wrong with it.
-- Old data may repeat a label on a sailing, and those containers work like any others.
+- Old data may repeat a label on a sailing, and those containers work like any others. Sending one of them exactly the label that it has changes nothing and gets 200, but another spelling of it is refused while the other container has it.
 - A split has to leave both weight and volume behind, or neither. Parts of one shipment in the same container count as one.
 - Only a class in the segregation table can be booked or loaded, spelled exactly as it is there, so nothing can be booked until there's a table. A pair counts both ways, and a class that's paired with itself keeps two shipments of it apart.
 - A booking can't be edited. It's canceled and made again, and the canceled one stays on record. Its customer or any of the staff can cancel it, even after the cutoff, and that's final.

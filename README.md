@@ -62,7 +62,8 @@ Each role may also do what those above it in this table may. A `cargo` or `limit
 | | `GET /containers/:id/charges` | | |
 | manager | `POST /sailings` | `vessel`, `origin`, `destination`, `cutoff_at`, `departs_at` | Ports are UN/LOCODEs |
 | | `PUT /sailings/:id/schedule` | `cutoff_at`, `departs_at` | |
-| | `POST /containers` | `sailing`, `label`, `limits`, `price` | |
+| | `POST /containers` | `sailing`, `label`, `limits`, `price` | A label that's already on that sailing gets 409 `duplicate_label`, as it does in a roll or a correction |
+| | `PUT /containers/:id/label` | `label` | Corrects a label, even after departure |
 | | `PUT /containers/:id/limits`, `PUT /containers/:id/price` | the `limits`, or the `price` | |
 | | `PUT /segregation` | `classes`, `incompatible` (pairs) | Replaces the table |
 | | `GET /members`, `PUT /members/:id/role` | `role` | `customer`, `agent`, `manager` or `admin` |

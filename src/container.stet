@@ -222,6 +222,8 @@ pub fn Container.roll_to(edit self, sailing: Str, segregation: Segregation) {
   @sailing = sailing
 }
 
+pub fn Container.set_label(edit self, label: Label) { @label = label }
+
 pub fn Container.set_limits(edit self, limits: Amount) {
   if @weight() > limits.weight_kg or @volume() > limits.volume_m3 {
     fail error.conflict("the container already holds more than that", "already_over")

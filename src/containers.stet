@@ -15,6 +15,7 @@ pub fn add_routes(edit router: http.Router<Text>) {
   router.write("POST /containers", create)
   router.read("GET /containers/:id", show)
   router.read("GET /sailings/:id/containers", list)
+  router.write("PUT /containers/:id/label", set_label)
   router.write("PUT /containers/:id/limits", set_limits)
   router.write("PUT /containers/:id/price", set_price)
   router.write("POST /containers/:id/load", load)
@@ -91,6 +92,15 @@ fn create(caller: Manager, request: Request, new: NewContainer) -> Response {
   database.write(request, caller, (state, tx) => {
     id = state.add_container(edit tx, Container(new.label, new.sailing, new.limits, new.price))
     Created(view(id, state.container(id))).respond()
+  })
+}
+
+data NewLabel is Json { label: Label }
+
+fn set_label(caller: Manager, request: Request, id: Str, new: NewLabel) -> Response {
+  database.write(request, caller, (state, _) => {
+    state.set_label(id, new.label)
+    reply_with(state, id)
   })
 }
 

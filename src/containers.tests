@@ -63,3 +63,36 @@ test "a container can't be entered on a sailing that has its label, or rolled to
     expect desk.agent.get("/sailings/{desk.sailing}/containers").body == listed
   })
 }
+
+test "a manager corrects a label, but not to another container's" {
+  with_server(() => {
+    desk = open_desk()
+    first = desk.add_container(desk.sailing, "1", "MSKU1234565")
+    later = desk.add_container(desk.later_sailing, "1", "msku 123456-5")
+    expect desk.agent.put("/containers/{later}/label", `{"label":"TGHU7654321"}`).status() == 403
+    expect desk.relabel(later, " ").status() == 400 and desk.relabel("nowhere", "A").status() == 404
+    for label in ["MSKU1234565", "TGHU7654321"] {
+      relabeled = desk.relabel(later, label)
+      expect relabeled.status() == 200 and relabeled.text_at("label") == label
+    }
+
+    expect desk.roll(first, desk.later_sailing).status() == 200
+    expect refusal(desk.relabel(first, "tghu7654321")) == "409 duplicate_label"
+    expect desk.agent.get("/containers/{first}").text_at("label") == "MSKU1234565"
+  })
+}
+
+test "a label can be corrected after departure, and nothing else changes" {
+  with_server(() => {
+    (desk, ann) = (open_desk(), scene.sign_up("ann"))
+    box = desk.add_container(desk.sailing, "100", "TYPO")
+    _ = desk.add_container(desk.sailing, "100", "TAKEN")
+    _ = desk.load(box, scene.book(ann, desk.sailing, "1", "1"))
+    _ = desk.depart(desk.sailing)
+
+    (shown, charges) = (desk.agent.get("/containers/{box}").body, ann.get("/charges").body)
+    expect refusal(desk.relabel(box, "taken")) == "409 duplicate_label"
+    expect desk.relabel(box, "RIGHT").body == shown.replace("TYPO", "RIGHT")
+    expect ann.get("/charges").body == charges
+  })
+}

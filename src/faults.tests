@@ -115,6 +115,26 @@ test "of 16 requests at once to enter one label, just one succeeds" {
   })
 }
 
+test "of an entry, a roll and a correction at once, just one gets the label" {
+  with_server(() => {
+    desk = open_desk()
+    rolling = desk.add_container(desk.sailing, "1", "BOX 9")
+    mistyped = desk.add_container(desk.later_sailing, "1", "BOX 8")
+    statuses = simulate(only: [], () => tasks.map_index(3, i => {
+      reply = match i {
+        0 => desk.roll(rolling, desk.later_sailing)
+        1 => desk.relabel(mistyped, "box-9")
+        else =>
+          desk.manager.post("/containers", scene.container_body(desk.later_sailing, "1", "Box9"))
+      }
+
+      reply.status()
+    }))
+
+    expect statuses == [200, 409, 409] or statuses == [409, 200, 409] or statuses == [409, 409, 201]
+  })
+}
+
 // This runs with a crash, a power loss, a full disk or a failed sync at each write in turn.
 test "whatever fails, a move is saved whole or not at all, and a retry doesn't repeat it" {
   set_time_limit(5m)

@@ -29,6 +29,7 @@ fn set_up_customer(name: Str) -> Customer {
   _ = desk.unload(container, shipment, scene.amount("100", "0.5"))
   later = desk.add_container(desk.later_sailing, "50")
   _ = desk.move(container, later, shipment, scene.amount("100", "0.5"))
+  expect desk.relabel(later, "later box").status() == 200
   two_pairs = scene.segregation_body.replace(`["acid","base"]`, `["acid","base"],["acid","acid"]`)
   expect desk.manager.put("/segregation", two_pairs).status() == 200
 

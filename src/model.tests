@@ -30,12 +30,25 @@ type Price = low(FewCents, Small) | exact(AnyCents, Factor)
 type Class = general | acid | base
 type Table = lax | acid_from_base | acid_from_acid | without_base
 
+// The ways to type a label, and the real container that each one names.
+table Label | typed: Str | names: Int {
+  a         | "A"        | 0
+  padded_a  | " a-"      | 0
+  z         | "Z"        | 1
+  small_z   | "z"        | 1
+  az        | "AZ"       | 2
+  spaced_az | "a - -Z"   | 2
+  za        | "ZA"       | 3
+  dotted_az | "A.Z"      | 4
+}
+
 type Step =
   | load(Box, Consignment, Wanted)
   | unload(Box, Consignment, Wanted)
   | move(Box, Box, Consignment, Wanted)
   | issue(Box)
   | roll(Box, Voyage)
+  | relabel(Box, Label)
   | reprice(Box, Price)
   | limit(Box, Limits)
   | segregate(Table)
@@ -114,7 +127,7 @@ data Piece { consignment: Int, load: Load }
 
 data ModelBox {
   voyage: Int,
-  label: Text,
+  label: Label,
   cents: Int = 101,
   kg_per_m3: Int = 1_000,
   limits: Load = whole(10, 30),
@@ -196,6 +209,9 @@ fn Model.is_lawful(self) -> Bool {
   for box in @boxes {
     classes = box.pieces.map(piece => @bookings[piece.consignment].class)
     if not (@table.allows(classes) or @ships[box.voyage].has_departed)
+        or @boxes.count(
+          other => other.voyage == box.voyage and other.label.names == box.label.names
+        ) > 1
         or not box.pieces.all(piece => piece.load.is_real())
         or box.loaded().grams > box.limits.grams
         or box.loaded().liters > box.limits.liters
@@ -243,6 +259,7 @@ fn Model.attempt(edit self, step: Step) -> Bool {
       (cents, kg_per_m3) = price.cents_and_factor()
       @boxes[box] = ModelBox { ..@boxes[box], cents, kg_per_m3 }
     }
+    :relabel(box, label) => @boxes[box].label = label
     :limit(box, limits) => @boxes[box].limits = limits.around(@boxes[box].loaded())
     :segregate(table) => @table = table
     :book(person, voyage, class, grams, liters) => {
@@ -311,7 +328,7 @@ type Measure = Decimal(3)
 
 data Cargo is Json { weight_kg: Measure, volume_m3: Measure }
 data Lot is Json { shipment: Text, cargo: Cargo, share: Money }
-data Container is Json { sailing: Text, is_issued: Bool, lots: List<Lot> }
+data Container is Json { label: Text, sailing: Text, is_issued: Bool, lots: List<Lot> }
 data Part is Json { container: Text, sailing: Text, cargo: Cargo, charged: Money? }
 data Shipment is Json { id: Text, is_canceled: Bool, waiting: Cargo, parts: List<Part> }
 data Shipments is Json { items: List<Shipment> }
@@ -363,6 +380,7 @@ fn World.send(edit self, step: Step, model: Model) -> Int {
     }
     :issue(box) => @desk.issue(@boxes[box])
     :roll(box, voyage) => @desk.roll(@boxes[box], @sailings[voyage])
+    :relabel(box, label) => @desk.relabel(@boxes[box], label.typed)
     :reprice(box, price) => {
       (cents, kg_per_m3) = price.cents_and_factor()
       body = json.object().put("cost", Money.units(cents)).put("kg_per_m3", kg_per_m3)
@@ -409,8 +427,12 @@ fn World.compare_cargo(self, model: Model) {
       Lot { shipment: @shipments[consignment], cargo: load.cargo(), share: Money.units(shares[i]) }
     })
 
-    expect json.decode<Container>(@desk.agent.get("/containers/{@boxes[at]}").body)
-      == Container { sailing: @sailings[box.voyage], is_issued: box.is_issued, lots }
+    expect json.decode<Container>(@desk.agent.get("/containers/{@boxes[at]}").body) == Container {
+      label: box.label.typed,
+      sailing: @sailings[box.voyage],
+      is_issued: box.is_issued,
+      lots,
+    }
   }
 
   for person, customer in @customers {
@@ -490,17 +512,21 @@ fn play(steps: [Step]) -> List<Int> {
       Ship { port: "NLRTM", cutoff: 16, departs: 17 },
       Ship { port: "DEHAM", cutoff: 11, departs: 12 },
     ],
-    boxes: [(0, "A"), (0, "Z"), (1, "AZ"), (2, "ZA")].map(((voyage, label)) => ModelBox {
-      voyage,
-      label,
-    }),
+    boxes: [
+      ModelBox { voyage: 0, label: :a },
+      ModelBox { voyage: 0, label: :z },
+      ModelBox { voyage: 1, label: :az },
+      ModelBox { voyage: 2, label: :za },
+    ],
   }
 
   var world = World {
     desk,
     customers: [sign_up("ann"), sign_up("bo")],
     sailings,
-    boxes: model.boxes.map(box => desk.add_container(sailings[box.voyage], "1.01", box.label)),
+    boxes: model.boxes.map(
+      box => desk.add_container(sailings[box.voyage], "1.01", box.label.typed)
+    ),
   }
 
   var bills: List<List<Line>> = [[], []], statuses = List<Int>()
@@ -603,4 +629,10 @@ test "the desk and the model agree on cargo that leaves an issued container and 
   )
 
   with_server(() => expect play([Step.reprice(2, price)] + trip).all(status => status == 200))
+}
+
+test "the desk and the model agree on which labels match" {
+  set_time_limit(5m)
+  label = each(Label.all)
+  with_server(() => _ = play([:relabel(1, label), :roll(1, 1), :relabel(0, label), :roll(0, 1)]))
 }

@@ -58,6 +58,22 @@ pub fn State.add_container(edit self, edit tx: Tx, take container: Container) ->
   id
 }
 
+// This corrects a typo, so it works after the ship has left.
+pub fn State.set_label(edit self, id: Str, label: Label) {
+  claim if succeeds and (old self).is_valid() { @is_valid() }
+  claim if succeeds { @has_relabeled(old self, id, label) }
+  claim succeeds
+    == ((old @containers).row(id) is some(was)
+      and (was.label == label or (old self).can_label(id, was.sailing, label)))
+
+  var container = @container(id)
+  if container.label == label { return }
+
+  container.set_label(label)
+  @check_label(id, container)
+  @containers.put(id, container)
+}
+
 pub fn State.set_limits(edit self, id: Str, limits: Amount) {
   claim if succeeds and (old self).is_valid() { @is_valid() }
   claim if succeeds { @containers.row(id)?.limits == limits }

@@ -59,6 +59,13 @@ spec fn State.has_rolled(self, before: State, id: Str, sailing: Str) -> Bool {
     and identical(self, State { ..before, containers: @containers })
 }
 
+// That container has that label, and nothing else has changed.
+spec fn State.has_relabeled(self, before: State, id: Str, label: Str) -> Bool {
+  before.containers.row(id) is some(was)
+    and @containers.row(id)?.label == label
+    and @has_rolled(before, id, was.sailing)
+}
+
 // That container is still to sail, and holds goods that this table doesn't allow.
 spec fn State.is_against(self, id: Str, segregation: Segregation) -> Bool {
   @containers.row(id) is some(container)

@@ -115,3 +115,7 @@ pub fn Desk.move(self, from: Str, to: Str, shipment: Str, cargo: Str = "null") -
 pub fn Desk.roll(self, container: Str, sailing: Str) -> Reply {
   @agent.post("/containers/{container}/roll", json.object().put("sailing", sailing).finish())
 }
+
+pub fn Desk.relabel(self, container: Str, label: Str) -> Reply {
+  @manager.put("/containers/{container}/label", json.object().put("label", label).finish())
+}

@@ -9,7 +9,7 @@ import ./cargo { Amount, Cargo, CubicMeters, Kilograms }
 import ./charge { Charge, Reason }
 import ./container { Container, label_key, Lot, Share }
 import ./pricing { Money, Price }
-import ./sailing { Sailing }
+import ./sailing { Label, Sailing }
 import ./segregation { GoodsClass, Grid, Segregation }
 import ./shipment { Shipment }
 
@@ -149,6 +149,12 @@ pub State is saved_state.Stored {
     })
 
     tx.guard_rule("only a manager sets limits and prices", terms_by_managers)
+
+    labeled_by_managers = containers.all_changes(before.containers, (_, earlier, later) => {
+      is_manager or earlier?.label == later?.label
+    })
+
+    tx.guard_rule("only a manager labels containers", labeled_by_managers)
 
     tx.guard_rule(
       "only staff pack containers",

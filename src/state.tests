@@ -113,6 +113,12 @@ fn load(edit state: State, shipment: Str, piece: Cargo) {
   state.load(a_stamp(), "c", shipment, piece)
 }
 
+test "only a manager labels containers" {
+  expect broken_rule(packed(), :manager, state => state.set_label("c", "other")) is none
+  expect broken_rule(packed(), :agent, state => state.set_label("c", "other"))
+    == "only a manager labels containers"
+}
+
 test "only staff pack containers" {
   var before = packed()
   before.shipments.put("z", a_shipment("someone", "acid"))
