@@ -1,5 +1,6 @@
+import json
 import server/scenarios
-import ./scene { amount, bill, book, open_desk, refusal, sign_up, with_server }
+import ./scene { amount, bill, book, open_desk, refusal, sign_up, weighed_bill, with_server }
 
 with scenarios
 
@@ -80,6 +81,29 @@ test "cargo that comes back to an issued container is adjusted, and not charged 
       "charge issued 50.00 = 50.00",
       "adjustment cargo_removed -50.00 = 0.00",
       "adjustment cargo_added 50.00 = 50.00",
+    ]
+  })
+}
+
+test "a bill shows a new weight, even if its amount is the same" {
+  with_server(() => {
+    (desk, ann) = (open_desk(), sign_up("ann"))
+    (a, id) = (desk.add_container(desk.sailing, "1000", "A"), book(ann, desk.sailing, "1000", "1"))
+    _ = desk.load(a, id)
+    _ = desk.issue(a)
+    _ = desk.move(a, desk.add_container(desk.sailing, "1", "B"), id, amount("400", "0.4"))
+    for cost in [1_000, 1_000, 0] {
+      price = json.object().put("cost", cost).put("kg_per_m3", 2_000).finish()
+      expect desk.manager.put("/containers/{a}/price", price).status() == 200
+    }
+
+    _ = desk.unload(a, id)
+    expect weighed_bill(ann) == [
+      "charge issued 1000.00 = 1000.00 for 1000.000 kg",
+      "adjustment cargo_removed 0.00 = 1000.00 for 600.000 kg",
+      "adjustment price_changed 0.00 = 1000.00 for 1200.000 kg",
+      "adjustment price_changed -1000.00 = 0.00 for 1200.000 kg",
+      "adjustment cargo_removed 0.00 = 0.00 for 0.000 kg",
     ]
   })
 }

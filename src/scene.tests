@@ -105,6 +105,14 @@ pub fn bill(customer: TestClient) -> List<Text> {
   })
 }
 
+// The same with their chargeable weights, as in "charge issued 25.00 = 25.00 for 600.000 kg".
+pub fn weighed_bill(customer: TestClient) -> List<Text> {
+  (listed, lines) = (customer.get("/charges"), bill(customer))
+  List.filled_by(lines.size, at => {
+    "{lines[at]} for {listed.json_at("items.{at}.chargeable_kg")} kg"
+  })
+}
+
 pub fn Desk.depart(self, sailing: Str) -> Reply { @agent.post("/sailings/{sailing}/depart", "") }
 
 pub fn Desk.move(self, from: Str, to: Str, shipment: Str, cargo: Str = "null") -> Reply {
