@@ -13,6 +13,23 @@ fn State.next_charge_id(self, stamp: Stamp, customer: Str) -> Text {
   "{stamp.id}-{customer}-{number.zero_pad(10)}"
 }
 
+// The shipments that have lines for that container, including those that have left it.
+fn State.shipments_charged_for(self, container: Str) -> Set<Text> {
+  Set.of(@charges.all_by(it => it.charge_for).under(container).map(row => row.value().shipment))
+}
+
+// The chargeable weight on a shipment's latest line for that container.
+fn State.shown_weight(self, container: Str, shipment: Str) -> Kilograms? {
+  // On an old bill, a second charge may come after an adjustment.
+  ids = @charges.all_with_key(it => it.charge_for, (container, shipment)).keys()
+    + @charges
+      .all_with_key(it => it.adjustment_for, (container, shipment))
+      .reversed()
+      .limit(1)
+      .keys()
+  @charges.read(try ids.max(), line => line.chargeable_kg)
+}
+
 // Saves a container whose cargo or price has changed, and brings its charges up to date.
 fn State.save_container(edit self, stamp: Stamp, id: Str, container: Container, reason: Reason) {
   claim identical(@containers.row(id), some(container))

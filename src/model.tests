@@ -180,6 +180,10 @@ fn ModelBox.due(self, consignment: Int) -> Int? {
   if @is_issued { @shares()[at] } else { none }
 }
 
+fn ModelBox.chargeable_grams(self, consignment: Int) -> Int {
+  max(@held(consignment).grams, @held(consignment).liters * @kg_per_m3)
+}
+
 fn Model.booked(self, consignment: Int) -> Int { min(consignment, @bookings.size - 1) }
 
 fn Model.waiting(self, consignment: Int) -> Load {
@@ -482,9 +486,10 @@ fn World.lines_due(
   for box, container in @boxes {
     for at, shipment in @shipments {
       (was, now) = (before.boxes[box].due(at), after.boxes[box].due(at))
-      if after.bookings[at].person != person or was == now or was == (now else 0) { continue }
+      if after.bookings[at].person != person or (was is none and now is none) { continue }
+      grams = after.boxes[box].chargeable_grams(at)
+      if was == now and grams == before.boxes[box].chargeable_grams(at) { continue }
       is_first = not bill.any(line => line.container == container and line.shipment == shipment)
-      held = after.boxes[box].held(at)
       lines.push(Line {
         id: "",
         container,
@@ -493,7 +498,7 @@ fn World.lines_due(
         reason: before.reason(step, box),
         amount: Money.units((now else 0) - (was else 0)),
         total: Money.units(now else 0),
-        chargeable_kg: Measure.units(max(held.grams, held.liters * after.boxes[box].kg_per_m3)),
+        chargeable_kg: Measure.units(grams),
       })
     }
   }

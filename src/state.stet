@@ -61,14 +61,18 @@ pub ContainerIndexes is store.Indexes<Text, Container> {
 pub data ChargeIndexes {
   customer: store.Index<Text>,
   container: store.Index<Text>,
-  charge_for: store.Index<(Text, Text)>,  // by container and shipment, without the adjustments
+  charge_for: store.Index<(Text, Text)>,      // by container and shipment, without the adjustments
+  adjustment_for: store.Index<(Text, Text)>,  // the same, with only the adjustments
 }
 
 pub ChargeIndexes is store.Indexes<Text, Charge> {
   fn add_keys(edit self, _id: Text, line: Charge) {
     @customer.add(line.customer)
     @container.add(line.container)
-    if line.kind == :charge { @charge_for.add((line.container, line.shipment)) }
+    match line.kind {
+      :charge => @charge_for.add((line.container, line.shipment))
+      :adjustment => @adjustment_for.add((line.container, line.shipment))
+    }
   }
 }
 
@@ -213,6 +217,11 @@ pub State is saved_state.Stored {
       bills_are_right(before, after),
     )
 
+    tx.guard_rule(
+      "a shipment's latest line shows its chargeable weight",
+      weights_are_shown(before, after),
+    )
+
     tx.guard_rule("no cargo sails unbilled", departures_are_billed(before, after))
 
     // Only the tests skip this, to break the rules on purpose.
@@ -237,6 +246,18 @@ fn charges_only_once(before: State, after: State) -> Bool {
 
     // A bill that's older than this rule may have several charges.
     if line.kind == :charge { count == 1 } else { count >= 1 }
+  })
+}
+
+// Checks each issued container whose cargo or price changed. Any other's lines may be older than
+// this rule.
+fn weights_are_shown(before: State, after: State) -> Bool {
+  after.containers.all_changes(before.containers, (id, earlier, later) => {
+    (some(was), some(now)) = (earlier, later) else return true
+    if not was.is_issued or (was.lots == now.lots and was.price == now.price) { return true }
+    after.shipments_charged_for(id).all(shipment => {
+      after.shown_weight(id, shipment) == now.price.chargeable_weight(now.cargo_of(shipment))
+    })
   })
 }
 

@@ -268,6 +268,23 @@ test "a container's charges are its shares, and add up to its cost" {
   expect broken_rule(packed(), :admin, state => bill(edit state, [("x", 100)])) == rule
 }
 
+test "a shipment's latest line shows its chargeable weight" {
+  rule = "a shipment's latest line shows its chargeable weight"
+  var reweighed = issued().container("c")
+  reweighed.set_price(Price { cost: 100, kg_per_m3: 2_000 })
+  expect broken_rule(issued(), :admin, state => state.containers.put("c", reweighed)) == rule
+
+  // All or half of "y" leaves a container that costs nothing, and gets no line.
+  var free = issued()
+  set_price(edit free, Price { cost: 0, kg_per_m3: 1_000 })
+  for piece in [tons(1), Cargo { weight_kg: 500, volume_m3: 0.5 }] {
+    expect broken_rule(free, :agent, state => {
+      _ = state.unload(a_stamp(), "c", "y", piece)
+      state.charges = copy free.charges
+    }) == rule
+  }
+}
+
 test "no cargo sails unbilled" {
   departed = Sailing { ..a_sailing(), has_departed: true }
   expect broken_rule(issued(), :agent, state => state.sailings.put("s", departed)) is none
