@@ -1,7 +1,6 @@
 # Notes
 
 ## Open questions about the spec
-- **Should a bill get a line when its weight changes and its amount doesn't?** It gets none. So if half of a container's only shipment moves to another, the first container's line still shows the whole weight. An adjustment of 0.00 would show the new one.
 - **May anyone join and book?** They may, and bookings are never removed, so a stranger with several accounts can fill the server's memory, at about 40 MB an account. Nobody can book then until it's given more. The alternative is for staff to approve or shut out customers.
 
 ## Rules that must always hold
@@ -14,6 +13,7 @@
 7. A customer sees only their own shipments and charges. Only staff pack, and only managers set costs, limits, labels and the segregation table.
 8. No cargo sails unbilled.
 9. No change gives a container the label of another on its sailing, even when two people act at once. Labels match if they differ only in spaces, hyphens or the case of A to Z.
+10. After a change to an issued container's cargo or price, each shipment's latest line for it shows its chargeable weight there now, which is 0 if it has left.
 
 ## Other rules
 - The last cargo can't leave an issued container while its cost is above zero. An agent can roll the whole container, or a manager can set the cost to 0 first. An empty container that was never issued is charged to nobody.
@@ -32,6 +32,7 @@
 - Only a class in the segregation table can be booked or loaded, spelled exactly as it is there, so nothing can be booked until there's a table. A pair counts both ways, and a class that's paired with itself keeps two shipments of it apart.
 - A booking can't be edited. It's canceled and made again, and the canceled one stays on record. Its customer or any of the staff can cancel it, even after the cutoff, and that's final.
 - Customers see their own chargeable weight and amounts once those are issued. They aren't shown estimates, a container's cost or what else is in it, and no new id, cursor or refusal gives those away.
+- A weight counts as changed if it isn't the one on the shipment's latest line. So an old bill with a stale weight is put right by the container's next change of cargo or price, with that change's reason. Issuing it again, the same price, a roll, new limits or a new label add no line.
 - A customer's lines are listed in the order that they were issued. In a container's list, the lines of one change are grouped by customer.
 - There's one currency, and payments aren't recorded.
 - Accounts can't be deleted. Staff can change the role only of someone below them, and can't give one above their own.

@@ -74,7 +74,7 @@ A list is `{items, next}`. Pass `next` as `?from=` for the following page, and `
 
 - **Rounding.** Each shipment's share is rounded down to the cent. The cents left over go to the shares that lost the most, and in a tie to the one loaded first.
 - **Cutoffs.** Bookings close at the sailing's `cutoff_at`, and loading at its `departs_at`. A recorded departure closes both.
-- **Adjustments.** A shipment's first line for a container is a `charge`. Whenever its share changes after that, it gets an `adjustment`, with the `reason`, the signed `amount` and the new `total`. Cargo that leaves a container is credited in full, and gets another adjustment if it comes back.
+- **Adjustments.** A shipment's first line for a container is a `charge`. Whenever its share or its chargeable weight changes after that, it gets an `adjustment`, with the `reason`, the signed `amount`, and the new `total` and `chargeable_kg`. The amount is 0.00 if only the weight changed. Cargo that leaves a container is credited in full, with a weight of 0, and gets another adjustment if it comes back.
 
 NOTES.md has the open questions and the smaller rules.
 

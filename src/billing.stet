@@ -30,6 +30,18 @@ fn State.shown_weight(self, container: Str, shipment: Str) -> Kilograms? {
   @charges.read(try ids.max(), line => line.chargeable_kg)
 }
 
+// An old bill may still show weight for a shipment that has left that container. Returns the keys
+// that those shipments had in `billed`.
+fn State.left_without_a_line(self, container: Str) -> List<(Text, Text)> {
+  claim every key in result { key.0 == container }
+
+  left = @shipments_charged_for(container).keys().filter(shipment => {
+    not @billed.has((container, shipment)) and @shown_weight(container, shipment) != 0
+  })
+
+  left.map(shipment => (container, shipment))
+}
+
 // Saves a container whose cargo or price has changed, and brings its charges up to date.
 fn State.save_container(edit self, stamp: Stamp, id: Str, container: Container, reason: Reason) {
   claim identical(@containers.row(id), some(container))
@@ -44,7 +56,7 @@ fn State.save_container(edit self, stamp: Stamp, id: Str, container: Container, 
   @containers.put(id, container)
   if not container.is_issued { return }
 
-  keys = @billed.all().under(id).keys()
+  keys = @billed.all().under(id).keys() + @left_without_a_line(id)
   for done, (_, shipment) in keys {
     invariant @itemizes_changes_since(old self)
     invariant every key: (Text, Text) {
@@ -90,7 +102,7 @@ fn State.bill(edit self, stamp: Stamp, container: Str, share: Share, reason: Rea
 
   Share { shipment, chargeable_kg, amount: total } = share
   billed = @billed.get((container, shipment))
-  if billed == total { return }
+  if billed == total and @shown_weight(container, shipment) == chargeable_kg { return }
 
   // `billed` forgets a shipment that leaves the container, so it can't tell if one has come back.
   is_first = @charges.count_by(it => it.charge_for, (container, shipment)) == 0
@@ -118,6 +130,7 @@ pub fn State.issue(edit self, stamp: Stamp, id: Str) {
   claim if succeeds { @containers.row(id)?.is_issued == true }
 
   var container = @container(id)
+  was_issued = container.is_issued
   container.issue()
-  @save_container(stamp, id, container, :issued)
+  if not was_issued { @save_container(stamp, id, container, :issued) }
 }

@@ -64,7 +64,11 @@ test "an issued container can't be left with a cost and nobody to share it" {
     expect desk.manager.put(price, `{"cost":0,"kg_per_m3":1000}`).status() == 200
     expect desk.unload(box, id).status() == 200
     expect refusal(desk.manager.put(price, `{"cost":1,"kg_per_m3":1000}`)) == "409 empty"
-    expect bill(ann) == ["charge issued 100.00 = 100.00", "adjustment price_changed -100.00 = 0.00"]
+    expect bill(ann) == [
+      "charge issued 100.00 = 100.00",
+      "adjustment price_changed -100.00 = 0.00",
+      "adjustment cargo_removed 0.00 = 0.00",
+    ]
   })
 }
 

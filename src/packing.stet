@@ -88,6 +88,8 @@ pub fn State.set_price(edit self, stamp: Stamp, id: Str, price: Price) {
   claim if succeeds { @containers.row(id)?.price == price }
 
   var container = @container(id)
+  if container.price == price { return }
+
   container.set_price(price)
   @save_container(stamp, id, container, :price_changed)
 }

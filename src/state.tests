@@ -239,7 +239,7 @@ test "a shipment is charged once for a container, and then only adjusted" {
 
   // A bill that's older than the rule can still be adjusted.
   var charged_twice = issued()
-  charged_twice.charges.put("old", again)
+  charged_twice.charges.put(charged_twice.next_charge_id(a_stamp(), "ann"), again)
   expect broken_rule(charged_twice, :agent, state => load(edit state, "x", tons(1))) is none
 }
 
@@ -283,6 +283,14 @@ test "a shipment's latest line shows its chargeable weight" {
       state.charges = copy free.charges
     }) == rule
   }
+}
+
+test "an old bill's latest line may be a second charge" {
+  var state = issued()
+  load(edit state, "x", tons(1))
+  expect state.shown_weight("c", "x") == 2_000
+  state.charges.put(state.next_charge_id(a_stamp(), "ann"), state.charges.all().values()[0])
+  expect state.shown_weight("c", "x") == 1_000
 }
 
 test "no cargo sails unbilled" {
