@@ -1,3 +1,4 @@
+import tasks
 import server/scenarios { move_clock }
 import ./scene { book, booking_body, open_desk, refusal, sign_up, with_server }
 
@@ -53,5 +54,25 @@ test "a canceled shipment stays on record, and no longer waits to be packed" {
     expect ann.post("/shipments/{id}/cancel", "").status() == 200
     expect ann.get("/shipments").json_at("items.0.is_canceled") == "true"
     expect desk.agent.get("/sailings/{desk.sailing}/waiting").int_at("items.size") == 0
+  })
+}
+
+test "a new account gets 20 bookings, even if it sends more at once or cancels one" {
+  set_time_limit(5m)
+  with_server(() => {
+    (desk, bob) = (open_desk(), sign_up("bob"))
+    body = booking_body(desk.sailing, "1", "1")
+    outcomes = simulate(only: [], () => tasks.map_index(25, _ => {
+      reply = bob.post("/shipments", body)
+      if reply.status() == 201 { "201" } else { refusal(reply) }
+    }))
+
+    expect outcomes.count(outcome => outcome == "201") == 20
+    expect outcomes.count(outcome => outcome == "409 too_many_shipments") == 5
+
+    listed = bob.get("/shipments")
+    expect listed.int_at("items.size") == 20
+    expect bob.post("/shipments/{listed.text_at("items.0.id")}/cancel", "").status() == 200
+    expect refusal(bob.post("/shipments", body)) == "409 too_many_shipments"
   })
 }
