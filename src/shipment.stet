@@ -18,3 +18,11 @@ pub data Shipment {
 } where not booked.is_empty() and (not is_canceled or waiting == booked)
 
 pub fn Shipment.needs_packing(self) -> Bool { not @is_canceled and not @waiting.is_empty() }
+
+// How many bookings an account may ever make, counting those that it cancels.
+pub type BookingLimit = Int where 0 <= it <= max_booking_limit
+
+pub const max_booking_limit = 100_000
+
+// Anyone can join, so this keeps a stranger from filling the server.
+pub const starting_booking_limit = 20

@@ -11,7 +11,7 @@ import ./container { Container, label_key, Lot, Share }
 import ./pricing { Money, Price }
 import ./sailing { Label, Sailing }
 import ./segregation { GoodsClass, Grid, Segregation }
-import ./shipment { Shipment }
+import ./shipment { BookingLimit, max_booking_limit, Shipment, starting_booking_limit }
 
 pub data SailingIndexes { departure: store.Index<Moment>, still_to_depart: store.Index<Moment> }
 
@@ -86,9 +86,16 @@ pub type State {
 
   // What the charges add up to, by container and shipment.
   pub readonly billed: store.Table<(Text, Text), Money> = store.Table(),
+
+  // By member. The first admin starts with no row, as do accounts that are older than this table.
+  pub booking_limits: store.Table<Text, BookingLimit> = store.Table(),
 }
 
 pub State is store.Tables
+
+pub fn State.booking_limit(self, member: Str) -> BookingLimit {
+  @booking_limits.get(member) else max_booking_limit
+}
 
 pub const database = saved_state.Database<State>.new()
 
@@ -98,7 +105,8 @@ pub State is saved_state.Stored {
   // This runs after every change, whichever route made it. If a rule is broken, nothing is saved.
   fn rules(before: State, after: State, edit tx: Tx) {
     // A new table won't compile until it's listed here.
-    State { segregation, sailings, shipments, containers, charges, billed: _ } = after
+    State { segregation, sailings, shipments, containers, charges, billed: _, booking_limits } =
+      after
     is_staff = tx.role >= Role.agent.rank
     is_manager = tx.role >= Role.manager.rank
 
@@ -123,6 +131,24 @@ pub State is saved_state.Stored {
     })
 
     tx.guard_rule("a customer changes only their own shipments", only_own)
+
+    within_limit = shipments.all_new_values(
+      before.shipments,
+      row => row.customer,
+      customer => {
+        shipments.count_by(it => it.customer, customer) <= after.booking_limit(customer)
+      },
+    )
+
+    kept_within_limit = tx.keeps_rule("no booking takes an account past its limit", within_limit)
+    proved require kept_within_limit
+
+    limits_by_managers = booking_limits.all_changes(before.booking_limits, (id, earlier, later) => {
+      is_joining = id == tx.user_id and earlier is none and later == starting_booking_limit
+      is_manager or is_joining
+    })
+
+    tx.guard_rule("only a manager changes a booking limit", limits_by_managers)
 
     booking_stands = shipments.all_changes(before.shipments, (_, earlier, later) => {
       was = earlier else return true

@@ -53,6 +53,32 @@ test "a customer changes only their own shipments" {
     == "a customer changes only their own shipments"
 }
 
+test "no booking takes an account past its limit" {
+  var before = State {}
+  before.shipments.put("x", Shipment { ..a_shipment("someone"), is_canceled: true })
+  before.shipments.put("y", a_shipment("ann"))
+  before.booking_limits.put("someone", 2)
+  expect broken_rule(before, :customer, state => state.shipments.put("z", a_shipment("someone")))
+    is none
+
+  before.booking_limits.put("someone", each(0, 1))
+  expect broken_rule(before, :admin, state => state.shipments.put("z", a_shipment("someone")))
+    == "no booking takes an account past its limit"
+}
+
+test "only a manager changes a booking limit" {
+  rule = "only a manager changes a booking limit"
+  expect broken_rule(State {}, :customer, state => state.booking_limits.put("someone", 20)) is none
+  expect broken_rule(State {}, :agent, state => state.booking_limits.put("someone", 21)) == rule
+  expect broken_rule(State {}, :agent, state => state.booking_limits.put("ann", 20)) == rule
+
+  var stopped = State {}
+  stopped.booking_limits.put("someone", 0)
+  expect broken_rule(stopped, :manager, state => state.booking_limits.put("someone", 21)) is none
+  expect broken_rule(stopped, :agent, state => state.booking_limits.put("someone", 20)) == rule
+  expect broken_rule(stopped, :agent, state => state.booking_limits.remove("someone")) == rule
+}
+
 test "a booking is never rewritten or removed" {
   var booked = State {}
   booked.shipments.put("x", a_shipment("ann"))
