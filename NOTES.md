@@ -1,7 +1,7 @@
 # Notes
 
 ## Open questions about the spec
-- **May anyone join and book?** They may, and bookings are never removed, so a stranger with several accounts can fill the server's memory, at about 40 MB an account. Nobody can book then until it's given more. The alternative is for staff to approve or shut out customers.
+None.
 
 ## Rules that must always hold
 1. No container is over its weight or volume limit, even when two agents load it at once.
@@ -14,6 +14,7 @@
 8. No cargo sails unbilled.
 9. No change gives a container the label of another on its sailing, even when two people act at once. Labels match if they differ only in spaces, hyphens or the case of A to Z.
 10. After a change to an issued container's cargo or price, each shipment's latest line for it shows its chargeable weight there now, which is 0 if it has left.
+11. No booking takes an account past its `booking_limit`, even when several arrive at once. Every booking that it has ever made counts, canceled ones too.
 
 ## Other rules
 - The last cargo can't leave an issued container while its cost is above zero. An agent can roll the whole container, or a manager can set the cost to 0 first. An empty container that was never issued is charged to nobody.
@@ -36,4 +37,4 @@
 - A customer's lines are listed in the order that they were issued. In a container's list, the lines of one change are grouped by customer.
 - There's one currency, and payments aren't recorded.
 - Accounts can't be deleted. Staff can change the role only of someone below them, and can't give one above their own.
-- Sizes: 200 shipments in a container, 100 containers on a sailing, 100 classes, and 100,000 bookings for a customer. A shipment or a limit is at most 1,000,000 kg and 10,000 m³, a cost at most 1,000,000,000, and the factor 1 to 10,000.
+- Sizes: 200 shipments in a container, 100 containers on a sailing, and 100 classes. A shipment or a limit is at most 1,000,000 kg and 10,000 m³, a cost at most 1,000,000,000, and the factor 1 to 10,000.

@@ -9,6 +9,8 @@ An HTTP service for a freight consolidator. Customers book cargo and see their c
 
 It listens on `HOST` (127.0.0.1) and `PORT` (8080), and keeps its data in the folder `DATA` (data/). The admin is created on the first start. Everyone else joins as a customer, until a manager or the admin gives them a role.
 
+Each account has a `booking_limit`, which counts every booking that it has ever made, canceled ones too. One more gets 409 `too_many_shipments`. An account that joins starts at 20. The admin who is created at the start has 100,000, as do accounts from before there were limits. This doesn't stop someone who opens very many accounts from filling the server.
+
 In this session, two shipments share a container, and then one turns out to have missed the ship:
 
 ```sh

@@ -5,9 +5,11 @@ import json { Json }
 import server/account { Password }
 import server/http { Anyone, NoLimit, Request, Response, SignedIn }
 import server/members
+import server/saved_state { Draft }
 import server/verbs { Verbs }
 import ./access { Manager, Role }
 import ./paging { Page, Wanted }
+import ./shipment { starting_booking_limit }
 import ./state { database }
 
 pub fn add_routes(edit router: http.Router<Text>) {
@@ -25,7 +27,11 @@ pub fn add_routes(edit router: http.Router<Text>) {
 
 // server/members limits how often these two are called.
 fn join(_: Anyone<NoLimit>, request: Request) -> Response {
-  members.sign_up_by_name(request, database)
+  login = members.login_in(request, "name")
+  members.sign_up_and_log_in(request, login, database, (Draft { state, .. }, member) => {
+    state.booking_limits.insert(member.id, starting_booking_limit)
+    member.to_member().to_response()
+  })
 }
 
 fn log_in(_: Anyone<NoLimit>, request: Request) -> Response {

@@ -92,9 +92,6 @@ fn find(state: State, caller: SignedIn<Text>, id: Str) -> Shipment {
 
 data Booking is Json { sailing: Text, description: Label, class: GoodsClass, cargo: Amount }
 
-// Anyone can sign up, so this keeps one customer from filling the server.
-const max_shipments_per_customer = 100_000
-
 fn create(caller: SignedIn<Text>, request: Request, booking: Booking) -> Response {
   database.write(request, caller, (state, tx) => {
     sailing = state.sailing(booking.sailing)
@@ -103,7 +100,7 @@ fn create(caller: SignedIn<Text>, request: Request, booking: Booking) -> Respons
     }
 
     check_listed(state.segregation, booking.class)
-    if state.shipments.count_by(it => it.customer, tx.user_id) >= max_shipments_per_customer {
+    if state.shipments.count_by(it => it.customer, tx.user_id) >= state.booking_limit(tx.user_id) {
       fail error.conflict("you have booked too many shipments", "too_many_shipments")
     }
 
