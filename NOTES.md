@@ -37,4 +37,5 @@ None.
 - A customer's lines are listed in the order that they were issued. In a container's list, the lines of one change are grouped by customer.
 - There's one currency, and payments aren't recorded.
 - Accounts can't be deleted. Staff can change the role only of someone below them, and can't give one above their own.
+- A manager can set anyone's booking limit, even their own or an admin's. Staff have one too, and a change of role leaves it alone. An admin made from `ADMIN_NAME` hasn't joined, and so starts at 100,000.
 - Sizes: 200 shipments in a container, 100 containers on a sailing, and 100 classes. A shipment or a limit is at most 1,000,000 kg and 10,000 m³, a cost at most 1,000,000,000, and the factor 1 to 10,000.

@@ -69,6 +69,7 @@ Each role may also do what those above it in this table may. A `cargo` or `limit
 | | `PUT /containers/:id/limits`, `PUT /containers/:id/price` | the `limits`, or the `price` | |
 | | `PUT /segregation` | `classes`, `incompatible` (pairs) | Replaces the table |
 | | `GET /members`, `PUT /members/:id/role` | `role` | `customer`, `agent`, `manager` or `admin` |
+| | `PUT /members/:id/booking_limit` | `booking_limit` | Sets anyone's, from 0 to 100,000. A low one stops new bookings and nothing else |
 
 A list is `{items, next}`. Pass `next` as `?from=` for the following page, and `?limit=` for up to 200 items. A garbled `from` gives the first page, and not an error. An error is `{error, message}`, such as a 409 with `over_weight`, `over_volume` or `incompatible`. Send an `idempotency-key` header with a booking, a load or a move, so that a retry within a day isn't done twice.
 

@@ -9,13 +9,14 @@ import server/saved_state { Draft }
 import server/verbs { Verbs }
 import ./access { Manager, Role }
 import ./paging { Page, Wanted }
-import ./shipment { starting_booking_limit }
-import ./state { database }
+import ./shipment { BookingLimit, starting_booking_limit }
+import ./state { database, State }
 
 pub fn add_routes(edit router: http.Router<Text>) {
   router.write("POST /logout", log_out)
   router.read("GET /members", list)
   router.write("PUT /members/:id/role", set_role)
+  router.write("PUT /members/:id/booking_limit", set_booking_limit)
 
   // These hash a password, so they get a longer time limit.
   router.with(members.slow, group => {
@@ -52,23 +53,40 @@ fn change_password(caller: SignedIn<Text>, request: Request, change: PasswordCha
   })
 }
 
-data MemberView is Json { id: Text, name: Text, role: Role }
+data MemberView is Json { id: Text, name: Text, role: Role, booking_limit: BookingLimit }
 
-fn view(member: members.Member) -> MemberView {
-  MemberView { id: member.id, name: member.name, role: access.role_ranked(member.role) }
+fn view(state: State, member: members.Member) -> MemberView {
+  MemberView {
+    id: member.id,
+    name: member.name,
+    role: access.role_ranked(member.role),
+    booking_limit: state.booking_limit(member.id),
+  }
 }
 
 fn list(_: Manager, wanted: Wanted) -> Page<MemberView> {
   page = database.members().list(wanted.from, wanted.limit)
-  Page { items: page.items.map(member => view(member)), next: page.next }
+  state = database.state()  // This is read second, so it has the limit of anyone who just joined.
+  Page { items: page.items.map(member => view(state, member)), next: page.next }
 }
 
 data NewRole is Json { role: Role }
 
 // The library lets staff change only those below them, and give no role above their own.
 fn set_role(caller: Manager, request: Request, id: Str, new: NewRole) -> Response {
-  database.write(request, caller, (_, tx) => {
+  database.write(request, caller, (state, tx) => {
     members.set_role(edit tx, id, new.role.rank, members.as_staff(caller), database)
-    http.json_of(200, view(error.found(tx.members.get(id))))
+    http.json_of(200, view(state, error.found(tx.members.get(id))))
+  })
+}
+
+data NewLimit is Json { booking_limit: BookingLimit }
+
+// Unlike a role, this can be set for anyone, whatever their rank.
+fn set_booking_limit(caller: Manager, request: Request, id: Str, new: NewLimit) -> Response {
+  database.write(request, caller, (state, tx) => {
+    member = error.found(tx.members.get(id))
+    state.booking_limits.put(member.id, new.booking_limit)
+    http.json_of(200, view(state, member))
   })
 }

@@ -1,5 +1,5 @@
 import server/scenarios { anonymous, as_user }
-import ./scene { appoint, refusal, sailing_body, sign_up, with_server }
+import ./scene { appoint, member_id, refusal, sailing_body, limit_bookings, sign_up, with_server }
 
 with scenarios
 
@@ -52,5 +52,35 @@ test "a new password ends the old sessions" {
     expect as_user("ann").with_login(changed).get("/sailings").status() == 200
     expect ann.get("/sailings").status() == 401
     expect anonymous().post("/login", `{"name":"ann","password":"a new secret"}`).status() == 200
+  })
+}
+
+test "only a manager sets a booking limit, which is a whole number up to 100,000" {
+  with_server(() => {
+    (mia, al, bob) = (appoint("mia", "manager"), appoint("al", "agent"), sign_up("bob"))
+    (id, members) = (member_id(mia, "bob"), mia.get("/members").body)
+    for caller in [bob, al] { expect limit_bookings(caller, id, "21").status() == 403 }
+    for bad in ["-1", "1.5", "100001", "null"] {
+      expect limit_bookings(mia, id, bad).status() == 400
+    }
+
+    expect limit_bookings(mia, "nobody", "21").status() == 404
+    expect mia.get("/members").body == members
+    expect limit_bookings(mia, id, "100000").int_at("booking_limit") == 100_000
+  })
+}
+
+test "a manager sees and sets anyone's booking limit, and a new role leaves it alone" {
+  with_server(() => {
+    (mia, _) = (appoint("mia", "manager"), sign_up("bob"))
+    for at, (name, limit) in [("boss", 100_000), ("mia", 20), ("bob", 20)] {
+      expect mia.get("/members").int_at("items.{at}.booking_limit") == limit
+      changed = limit_bookings(mia, member_id(mia, name), "7")
+      expect changed.int_at("booking_limit") == 7
+      expect changed.body == mia.get("/members").json_at("items.{at}")
+    }
+
+    promoted = mia.put("/members/{member_id(mia, "bob")}/role", `{"role":"agent"}`)
+    expect promoted.int_at("booking_limit") == 7
   })
 }

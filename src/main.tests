@@ -30,6 +30,8 @@ fn set_up_customer(name: Str) -> Customer {
   later = desk.add_container(desk.later_sailing, "50")
   _ = desk.move(container, later, shipment, scene.amount("100", "0.5"))
   expect desk.relabel(later, "later box").status() == 200
+  owner_id = owner.get("/shipments/{shipment}").text_at("customer")
+  expect scene.limit_bookings(desk.manager, owner_id, "100000").status() == 200
   two_pairs = scene.segregation_body.replace(`["acid","base"]`, `["acid","base"],["acid","acid"]`)
   expect desk.manager.put("/segregation", two_pairs).status() == 200
 

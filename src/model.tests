@@ -14,6 +14,7 @@ type Person = Int where 0 <= it <= 1
 type Day = Int where 1 <= it <= 20
 type Small = Int where 1 <= it <= 4
 type Limit = Int where 4 <= it <= 12
+type Quota = Int where 0 <= it <= 8
 type Grams = Int where 1 <= it <= 4_000_000
 type Liters = Int where 1 <= it <= 4_000
 type Slack = Int where -1 <= it <= 1
@@ -54,6 +55,7 @@ type Step =
   | segregate(Table)
   | book(Person, Voyage, Class, Grams, Liters)
   | cancel(Person, Consignment)
+  | limit_bookings(Person, Quota)
   | reschedule(Voyage, Day, Day)
   | depart(Voyage)
   | wait(Small)
@@ -139,6 +141,7 @@ data Model {
   ships: List<Ship>,
   boxes: List<ModelBox>,
   bookings: List<Booking> = [],
+  booking_limits: List<Int> = [20, 20],
   table: Table = :acid_from_base,
   today: Int = 1,
 }
@@ -269,13 +272,17 @@ fn Model.attempt(edit self, step: Step) -> Bool {
     :book(person, voyage, class, grams, liters) => {
       (ship, load) = (@ships[voyage], Load { grams, liters })
       @bookings.push(Booking { person, voyage, departure_when_booked: ship.departs, class, load })
-      return @today <= ship.cutoff and not ship.has_departed and @table.lists(class)
+      return @today <= ship.cutoff
+        and not ship.has_departed
+        and @table.lists(class)
+        and @bookings.count(booking => booking.person == person) <= @booking_limits[person]
     }
     :cancel(person, number) => {
       at = @booked(number)
       @bookings[at].is_canceled = true
       return @bookings[at].person == person
     }
+    :limit_bookings(person, limit) => @booking_limits[person] = limit
     :reschedule(voyage, cutoff, departs) => {
       @ships[voyage] = Ship { ..@ships[voyage], cutoff, departs }
       return cutoff <= departs and not @ships[voyage].has_departed
@@ -317,6 +324,8 @@ fn Model.reason(self, step: Step, box: Int) -> Text {
     else => "issued"
   }
 }
+
+const customer_names: List<Text> = ["ann", "bo"]
 
 // The server's side.
 data World {
@@ -404,6 +413,10 @@ fn World.send(edit self, step: Step, model: Model) -> Int {
     }
     :cancel(person, number) =>
       @customers[person].post("/shipments/{@shipments[model.booked(number)]}/cancel", "")
+    :limit_bookings(person, limit) => {
+      member = scene.member_id(@desk.manager, customer_names[person])
+      scene.limit_bookings(@desk.manager, member, "{limit}")
+    }
     :reschedule(voyage, cutoff, departs) => {
       body = json.object().put("cutoff_at", noon(cutoff)).put("departs_at", noon(departs))
       @desk.manager.put("/sailings/{@sailings[voyage]}/schedule", body.finish())
@@ -527,7 +540,7 @@ fn play(steps: [Step]) -> List<Int> {
 
   var world = World {
     desk,
-    customers: [sign_up("ann"), sign_up("bo")],
+    customers: customer_names.map(name => sign_up(name)),
     sailings,
     boxes: model.boxes.map(
       box => desk.add_container(sailings[box.voyage], "1.01", box.label.typed)
@@ -640,4 +653,16 @@ test "the desk and the model agree on which labels match" {
   set_time_limit(5m)
   label = each(Label.all)
   with_server(() => _ = play([:relabel(1, label), :roll(1, 1), :relabel(0, label), :roll(0, 1)]))
+}
+
+test "the desk and the model agree that a booking limit is one customer's own" {
+  script: List<Step> = [
+    :limit_bookings(0, 4),
+    :book(0, 0, :general, 1, 1),
+    :book(0, 1, :general, 1, 1),
+    :book(1, 0, :general, 1, 1),
+    :book(1, 1, :general, 1, 1),
+  ]
+
+  with_server(() => expect play(script) == [200, 201, 409, 201, 201])
 }

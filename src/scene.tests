@@ -127,3 +127,17 @@ pub fn Desk.roll(self, container: Str, sailing: Str) -> Reply {
 pub fn Desk.relabel(self, container: Str, label: Str) -> Reply {
   @manager.put("/containers/{container}/label", json.object().put("label", label).finish())
 }
+
+// Only a manager can look this up.
+pub fn member_id(manager: TestClient, name: Str) -> Text {
+  listed = manager.get("/members")
+  for at in 0..listed.int_at("items.size") {
+    if listed.text_at("items.{at}.name") == name { return listed.text_at("items.{at}.id") }
+  }
+
+  panic("nobody has that name")
+}
+
+pub fn limit_bookings(caller: TestClient, member: Str, limit: Str) -> Reply {
+  caller.put("/members/{member}/booking_limit", "\{\"booking_limit\":{limit}}")
+}

@@ -1,6 +1,8 @@
 import tasks
-import server/scenarios { move_clock }
-import ./scene { book, booking_body, open_desk, refusal, sign_up, with_server }
+import server/scenarios { kill, move_clock, start }
+import ./scene {
+  book, booking_body, member_id, open_desk, refusal, limit_bookings, sign_up, with_server,
+}
 
 with scenarios
 
@@ -74,5 +76,29 @@ test "a new account gets 20 bookings, even if it sends more at once or cancels o
     expect listed.int_at("items.size") == 20
     expect bob.post("/shipments/{listed.text_at("items.0.id")}/cancel", "").status() == 200
     expect refusal(bob.post("/shipments", body)) == "409 too_many_shipments"
+
+    expect limit_bookings(desk.manager, member_id(desk.manager, "bob"), "21").status() == 200
+    expect bob.post("/shipments", body).status() == 201
+    expect refusal(bob.post("/shipments", body)) == "409 too_many_shipments"
+  })
+}
+
+test "a limit of 0 stops new bookings and nothing else, and outlasts a restart" {
+  with_server(() => {
+    (desk, joined) = (open_desk(), sign_up("bob"))
+    (kept, spare) = (book(joined, desk.sailing, "1", "1"), book(joined, desk.sailing, "1", "1"))
+    expect limit_bookings(desk.manager, member_id(desk.manager, "bob"), "0").status() == 200
+    kill()
+    start([])
+
+    bob = scene.log_in("bob")
+    expect desk.manager.get("/members").int_at("items.3.booking_limit") == 0
+    expect refusal(bob.post("/shipments", booking_body(desk.sailing, "1", "1")))
+      == "409 too_many_shipments"
+    expect bob.post("/shipments/{spare}/cancel", "").status() == 200
+    expect bob.get("/shipments").int_at("items.size") == 2
+    expect desk.load(desk.add_container(desk.sailing, "100"), kept).status() == 200
+    _ = desk.depart(desk.sailing)
+    expect scene.bill(bob) == ["charge issued 100.00 = 100.00"]
   })
 }
