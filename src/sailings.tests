@@ -44,3 +44,26 @@ test "a customer can look up one sailing, however far off it is" {
     expect ann.get("/sailings/nowhere").status() == 404
   })
 }
+
+// Returns the statuses of a new sailing and of a new schedule with these times.
+fn try_times(cutoff_at: Str, departs_at: Str) -> (Int, Int) {
+  boss = log_in("boss")
+  id = boss.post("/sailings", sailing_body(10)).text_at("id")
+  sailing = sailing_body(10)
+    .replace("2027-03-09T12:00:00Z", cutoff_at)
+    .replace("2027-03-10T12:00:00Z", departs_at)
+  schedule = json.object().put("cutoff_at", cutoff_at).put("departs_at", departs_at).finish()
+  (boss.post("/sailings", sailing).status(), boss.put("/sailings/{id}/schedule", schedule).status())
+}
+
+test "a sailing's times are in the years 0000 to 9999 in UTC" {
+  with_server(() => {
+    (first, last) = ("0000-01-01T00:00:00Z", "9999-12-31T23:59:59Z")
+    expect try_times(first, last) == (201, 200)
+    expect try_times(first, "9999-12-31T23:59:59.999999999Z") == (201, 200)
+    expect try_times(first, "9999-12-31T23:59:59-23:59") == (400, 400)
+    expect try_times(first, "9999-12-31T23:59:60Z") == (400, 400)
+    expect try_times("0000-01-01T00:00:00+23:59", last) == (400, 400)
+    expect try_times("0000-01-01T00:00:59.999999+00:01", last) == (400, 400)
+  })
+}
