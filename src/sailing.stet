@@ -1,4 +1,5 @@
 // A ship's scheduled voyage from one port to another.
+import time
 
 // A UN/LOCODE, such as NLRTM. It has one spelling, so routes can be compared exactly.
 pub type PortCode = Text where is_port_code(it), "must be a five-character UN/LOCODE, such as NLRTM"
@@ -8,6 +9,11 @@ fn is_port_code(text: Str) -> Bool {
 }
 
 pub type Label = Text where not it.is_blank() and it.size <= 200, "must be 1 to 200 bytes of text"
+
+// Replies give times in UTC, and RFC 3339 can't write any other year.
+pub fn has_four_digit_year(at: Moment) -> Bool {
+  Moment.from_ms(time.min_millis) <= at < Moment.from_ms(time.max_millis + 1)
+}
 
 pub data Sailing {
   vessel: Label,

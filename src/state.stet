@@ -9,7 +9,7 @@ import ./cargo { Amount, Cargo, CubicMeters, Kilograms }
 import ./charge { Charge, Reason }
 import ./container { Container, label_key, Lot, Share }
 import ./pricing { Money, Price }
-import ./sailing { Label, Sailing }
+import ./sailing { has_four_digit_year, Label, Sailing }
 import ./segregation { GoodsClass, Grid, Segregation }
 import ./shipment { BookingLimit, max_booking_limit, Shipment, starting_booking_limit }
 
@@ -121,6 +121,16 @@ pub State is saved_state.Stored {
     })
 
     tx.guard_rule("only a manager schedules sailings", scheduled_by_managers)
+
+    // A sailing that's older than this rule may keep its times.
+    times_are_readable = sailings.all_new_values(
+      before.sailings,
+      sailing => (sailing.cutoff_at, sailing.departs_at),
+      ((cutoff_at, departs_at)) => has_four_digit_year(cutoff_at)
+        and has_four_digit_year(departs_at),
+    )
+    kept_times_are_readable = tx.keeps_rule("a new time has a four-digit year", times_are_readable)
+    proved require kept_times_are_readable
 
     stays_departed = sailings.all_old_rows(before.sailings, was => not was.has_departed)
     kept_stays_departed = tx.keeps_rule("a departure is final", stays_departed)

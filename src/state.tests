@@ -22,6 +22,19 @@ test "only a manager schedules sailings" {
     == "only a manager schedules sailings"
 }
 
+test "a new time has a four-digit year" {
+  ages = 24h * 365 * 9_000
+  odd = each(
+    Sailing { ..a_sailing(), cutoff_at: Moment.epoch() - ages },
+    Sailing { ..a_sailing(), departs_at: Moment.epoch() + ages },
+  )
+
+  for id in ["s", "new"] {
+    expect broken_rule(packed(), :manager, state => state.sailings.put(id, odd))
+      == "a new time has a four-digit year"
+  }
+}
+
 test "only a manager changes the segregation table" {
   new_table = Frozen.of(Segregation { classes: Set.of(["general"]) })
   expect broken_rule(State {}, :manager, state => state.segregation = new_table) is none
