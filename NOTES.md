@@ -15,6 +15,7 @@ None.
 9. No change gives a container the label of another on its sailing, even when two people act at once. Labels match if they differ only in spaces, hyphens or the case of A to Z.
 10. After a change to an issued container's cargo or price, each shipment's latest line for it shows its chargeable weight there now, which is 0 if it has left.
 11. No booking takes an account past its `booking_limit`, even when several arrive at once. Every booking that it has ever made counts, canceled ones too.
+12. A new sailing or schedule has its times in the years 0000 to 9999 in UTC.
 
 ## Other rules
 - The last cargo can't leave an issued container while its cost is above zero. An agent can roll the whole container, or a manager can set the cost to 0 first. An empty container that was never issued is charged to nobody.
@@ -26,6 +27,7 @@ None.
 - Cargo can go on the sailing that was booked, or on any between the same ports that leaves no sooner. If the booked one is rescheduled, "no sooner" goes by the earlier of its time now and its time at booking.
 - Nothing is added to a container once its departure is recorded. Unloading or moving cargo from a container whose ship has left says that the cargo missed it. The agent's word is taken for that.
 - A recorded departure is final, even if it's recorded ahead of schedule. Until then a manager can reschedule the sailing. Nothing is issued just because the time has passed.
+- An old sailing with a time outside the years 0000 to 9999 goes on showing it until it's rescheduled.
 - Rolling a container keeps its price and its charges.
 - A label is shown as it was typed, and different sailings may share one. Only the ASCII space and hyphen are ignored in matching. A request gets `duplicate_label` only if nothing else is wrong with it.
 - Old data may repeat a label on a sailing, and those containers work like any others. Sending one of them exactly the label that it has changes nothing and gets 200, but another spelling of it is refused while the other container has it.

@@ -62,7 +62,7 @@ Each role may also do what those above it in this table may. A `cargo` or `limit
 | | `POST /containers/:id/issue` | | Issues its charges ahead of departure |
 | | `POST /sailings/:id/depart` | | Records the departure, and issues the remaining charges |
 | | `GET /containers/:id/charges` | | |
-| manager | `POST /sailings` | `vessel`, `origin`, `destination`, `cutoff_at`, `departs_at` | Ports are UN/LOCODEs |
+| manager | `POST /sailings` | `vessel`, `origin`, `destination`, `cutoff_at`, `departs_at` | Ports are UN/LOCODEs. Times, here and in a schedule, are in the years 0000 to 9999 in UTC |
 | | `PUT /sailings/:id/schedule` | `cutoff_at`, `departs_at` | |
 | | `POST /containers` | `sailing`, `label`, `limits`, `price` | A label that's already on that sailing gets 409 `duplicate_label`, as it does in a roll or a correction |
 | | `PUT /containers/:id/label` | `label` | Corrects a label, even after departure |

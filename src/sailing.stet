@@ -15,6 +15,9 @@ pub fn has_four_digit_year(at: Moment) -> Bool {
   Moment.from_ms(time.min_millis) <= at < Moment.from_ms(time.max_millis + 1)
 }
 
+// A time as a request gives it. An old sailing may have any.
+pub type Time = Moment where has_four_digit_year(it), "must be in the years 0000 to 9999 in UTC"
+
 pub data Sailing {
   vessel: Label,
   origin: PortCode,

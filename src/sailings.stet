@@ -5,7 +5,7 @@ import server/http { Created, Reply, Request, Response, SignedIn }
 import server/verbs { Verbs }
 import ./access { Agent, Manager }
 import ./paging { Page, Wanted }
-import ./sailing { Label, PortCode, Sailing }
+import ./sailing { Label, PortCode, Sailing, Time }
 import ./state { database, Stamp }
 
 pub fn add_routes(edit router: http.Router<Text>) {
@@ -49,8 +49,8 @@ data NewSailing is Json {
   vessel: Label,
   origin: PortCode,
   destination: PortCode,
-  cutoff_at: Moment,
-  departs_at: Moment,
+  cutoff_at: Time,
+  departs_at: Time,
 }
 
 fn create(caller: Manager, request: Request, new: NewSailing) -> Response {
@@ -66,7 +66,7 @@ fn create(caller: Manager, request: Request, new: NewSailing) -> Response {
   })
 }
 
-data Schedule is Json { cutoff_at: Moment, departs_at: Moment }
+data Schedule is Json { cutoff_at: Time, departs_at: Time }
 
 fn reschedule(caller: Manager, request: Request, id: Str, schedule: Schedule) -> Response {
   Schedule { cutoff_at, departs_at } = schedule
