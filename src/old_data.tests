@@ -1,0 +1,109 @@
+// These start the server on test/old_data, which the build of commit c3b0d5f wrote. It has:
+// - the accounts "chief" and "ann"
+// - a sailing in the year 10000, and another in 2099
+// - on the second, two empty containers that are both MSKU1234565 and cost 100, and an issued one
+//   that costs nothing
+// - three shipments of Ann's, each billed for 1,000 kg in the free container. All of the first and
+//   400 kg of the second were then unloaded, and got no line.
+import server/scenarios
+import ./main
+import ./scene { Desk, amount, log_in, refusal }
+
+with scenarios
+
+const saved = embed "../test/old_data/"
+
+data OldDesk { desk: Desk, twins: List<Text>, free: Text, shipments: List<Text> }
+
+fn with_old_desk(steps: fn(OldDesk)) {
+  paths = saved.map(((name, _)) => "data/{name}")
+  files = List.filled_by(saved.size, at => (paths[at][..], saved[at].1))
+  settings = ["ADMIN_NAME=boss", "ADMIN_PASSWORD=boss password"]
+  scenarios.run(main.main, settings: settings, files: files, () => {
+    boss = log_in("boss")
+    sailings = boss.get("/sailings")
+    (later_sailing, sailing) = (sailings.text_at("items.0.id"), sailings.text_at("items.1.id"))
+    containers = boss.get("/sailings/{sailing}/containers")
+    free = containers.text_at("items.2.id")
+    charges = boss.get("/containers/{free}/charges")
+    steps(OldDesk {
+      desk: Desk { manager: boss, agent: boss, sailing, later_sailing },
+      twins: List.filled_by(2, at => containers.text_at("items.{at}.id")),
+      free,
+      shipments: List.filled_by(3, at => charges.text_at("items.{at}.shipment")),
+    })
+  })
+}
+
+test "old accounts keep a booking limit of 100,000" {
+  with_old_desk((OldDesk { desk, .. }) => {
+    _ = scene.sign_up("bob")
+    listed = desk.manager.get("/members")
+    for at, (name, limit) in [
+      ("chief", 100_000),
+      ("ann", 100_000),
+      ("boss", 100_000),
+      ("bob", 20),
+    ] {
+      expect listed.text_at("items.{at}.name") == name
+      expect listed.int_at("items.{at}.booking_limit") == limit
+    }
+  })
+}
+
+test "old containers with one label can be loaded, repriced, sent off and relabeled" {
+  with_old_desk((OldDesk { desk, twins, shipments, .. }) => {
+    for box in twins {
+      expect desk.load(box, shipments[0], amount("500", "0.5")).status() == 200
+      expect desk.manager.put("/containers/{box}/price", `{"cost":7,"kg_per_m3":1}`).status() == 200
+      expect desk.roll(box, desk.sailing).status() == 200
+      expect desk.relabel(box, "MSKU1234565").status() == 200
+      expect refusal(desk.relabel(box, "msku1234565")) == "409 duplicate_label"
+    }
+
+    third = scene.container_body(desk.sailing, "1", "MSKU1234565")
+    expect refusal(desk.manager.post("/containers", third)) == "409 duplicate_label"
+    expect desk.depart(desk.sailing).status() == 200
+    for at, box in twins {
+      expect desk.agent.get("/containers/{box}/charges").json_at("items.0.amount") == "7.00"
+      expect desk.relabel(box, "BOX {at}").status() == 200
+    }
+  })
+}
+
+test "an old bill's stale weights are put right by the next change of cargo or price" {
+  with_old_desk((OldDesk { desk, free, shipments, .. }) => {
+    (charges, price) = ("/containers/{free}/charges", "/containers/{free}/price")
+    before = desk.agent.get(charges)
+    expect desk.issue(free).status() == 200 and desk.relabel(free, "OTHER").status() == 200
+    expect desk.manager.put(price, `{"cost":0,"kg_per_m3":1000}`).status() == 200
+    expect desk.manager.put("/containers/{free}/limits", amount("9000", "9")).status() == 200
+    expect desk.roll(free, desk.later_sailing).status() == 200
+    expect desk.agent.get(charges).body == before.body
+
+    // Neither of these factors changes a weight.
+    expect desk.manager.put(price, `{"cost":0,"kg_per_m3":999}`).status() == 200
+    expect desk.manager.put(price, `{"cost":0,"kg_per_m3":998}`).status() == 200
+    after = desk.agent.get(charges)
+    expect after.int_at("items.size") == 5
+    for at in 0..3 {
+      expect after.json_at("items.{at}") == before.json_at("items.{at}")
+    }
+
+    for at, kg in ["0.000", "600.000"] {
+      expect after.text_at("items.{3 + at}.shipment") == shipments[at]
+      expect after.json_at("items.{3 + at}.chargeable_kg") == kg
+    }
+  })
+}
+
+test "an old sailing in the year 10000 can be rescheduled or sent off" {
+  with_old_desk((OldDesk { desk, .. }) => {
+    schedule = `{"cutoff_at":"2099-01-01T00:00:00Z","departs_at":"2099-01-02T00:00:00Z"}`
+    if each(true, false) {
+      expect desk.manager.put("/sailings/{desk.later_sailing}/schedule", schedule).status() == 200
+    }
+
+    expect desk.depart(desk.later_sailing).status() == 200
+  })
+}
