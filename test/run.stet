@@ -140,6 +140,8 @@ fn change_container(api: web.Client, box: Str, shipment: Str) {
   price = "\{\"cost\":{cost},\"kg_per_m3\":167}"
   timed("issuing", () => _ = post(api, "/containers/{box}/issue", ""))
   timed("a new price", () => put(api, "/containers/{box}/price", price))
+  relabeling = json.object().put("label", label(containers_per_sailing)).finish()
+  timed("a new label", () => put(api, "/containers/{box}/label", relabeling))
   timed("new limits", () => put(api, "/containers/{box}/limits", amount(999_999, 9_999)))
   timed("unloading", () => _ = post(api, "/containers/{box}/unload", load_body(shipment, 0)))
   timed("reloading", () => _ = post(api, "/containers/{box}/load", load_body(shipment, 0)))
