@@ -46,6 +46,7 @@ fn State.left_without_a_line(self, container: Str) -> List<(Text, Text)> {
 fn State.save_container(edit self, stamp: Stamp, id: Str, container: Container, reason: Reason) {
   claim identical(@containers.row(id), some(container))
   claim @containers.differs_only_at(old @containers, id)
+  claim @only_adds_lines_to(old self)
   claim @itemizes_changes_since(old self)
   claim if (old self).is_itemized() { @is_itemized() }
   claim if (old self).bills_shares()
@@ -58,7 +59,9 @@ fn State.save_container(edit self, stamp: Stamp, id: Str, container: Container, 
 
   keys = @billed.all().under(id).keys() + @left_without_a_line(id)
   for done, (_, shipment) in keys {
+    invariant @only_adds_lines_to(old self)
     invariant @itemizes_changes_since(old self)
+    invariant if (old self).is_itemized() { @is_itemized() }
     invariant every key: (Text, Text) {
       is_removed = keys[..done].has(key) and not container.lots.has(key.1)
       @billed.row(key) == if is_removed { none } else { (old @billed).row(key) }
@@ -71,7 +74,9 @@ fn State.save_container(edit self, stamp: Stamp, id: Str, container: Container, 
 
   shares = container.shares()
   for done, share in shares {
+    invariant @only_adds_lines_to(old self)
     invariant @itemizes_changes_since(old self)
+    invariant if (old self).is_itemized() { @is_itemized() }
     invariant every at in 0..done { @billed.row((id, shares[at].shipment)) == shares[at].amount }
     invariant every key: (Text, Text) {
       if key.0 != id {
@@ -91,7 +96,9 @@ fn State.bill(edit self, stamp: Stamp, container: Str, share: Share, reason: Rea
     (key.0 == container and key.1 == share.shipment) or @billed.row(key) == (old @billed).row(key)
   }
 
+  claim @only_adds_lines_to(old self)
   claim @itemizes_changes_since(old self)
+  claim if (old self).is_itemized() { @is_itemized() }
 
   // The claims about the store only add up amounts, and the customer reads the rest of a line too.
   claim every id: Text {

@@ -97,7 +97,9 @@ pub fn State.set_price(edit self, stamp: Stamp, id: Str, price: Price) {
 // Puts a part of a shipment's waiting cargo in a container, or all of it if no part is given.
 pub fn State.load(edit self, stamp: Stamp, container_id: Str, shipment_id: Str, wanted: Cargo?) {
   claim if succeeds and (old self).is_valid() { @is_valid() }
+  claim if succeeds { @only_adds_lines_to(old self) }
   claim if succeeds { @itemizes_changes_since(old self) }
+  claim if succeeds { changes_are_itemized(old self, self) }
   claim if succeeds { @keeps_cargo_of(old self) }
   claim if succeeds {
     piece = wanted else (old self).cargo_at(none, shipment_id)
@@ -128,6 +130,7 @@ pub fn State.load(edit self, stamp: Stamp, container_id: Str, shipment_id: Str, 
   container.load(shipment_id, Lot { class: shipment.class, cargo: piece }, @segregation)
   @shipments.put(shipment_id, shipment)
   @save_container(stamp, container_id, container, :cargo_added)
+  proof itemizing_meets_rule(old self, self)
 }
 
 // Takes a part of a shipment out of a container to wait again, or all of it if no part is given.
@@ -140,7 +143,9 @@ pub fn State.unload(
   wanted: Cargo?,
 ) -> Cargo {
   claim if succeeds and (old self).is_valid() { @is_valid() }
+  claim if succeeds { @only_adds_lines_to(old self) }
   claim if succeeds { @itemizes_changes_since(old self) }
+  claim if succeeds { changes_are_itemized(old self, self) }
   claim if succeeds { @keeps_cargo_of(old self) }
   claim if succeeds {
     result == (wanted else (old self).cargo_at(container_id, shipment_id))
@@ -160,6 +165,7 @@ pub fn State.unload(
   has_left = not @sailing(container.sailing).takes_cargo(stamp.now)
   reason: Reason = if has_left { :cargo_missed_ship } else { :cargo_removed }
   @save_container(stamp, container_id, container, reason)
+  proof itemizing_meets_rule(old self, self)
   piece
 }
 
@@ -175,6 +181,7 @@ pub fn State.move(
   proved require wanted != cargo.nothing
 
   claim if succeeds and (old self).is_valid() { @is_valid() }
+  claim if succeeds { @only_adds_lines_to(old self) }
   claim if succeeds { changes_are_itemized(old self, self) }
   claim if succeeds { @keeps_cargo_of(old self) }
   claim if succeeds {

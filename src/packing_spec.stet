@@ -154,3 +154,14 @@ proof fn itemizing_meets_rule(before: State, after: State) {
 
   claim changes_are_itemized(before, after)
 }
+
+// The lines that were issued still stand, and each new one goes to its shipment's customer.
+spec fn State.only_adds_lines_to(self, before: State) -> Bool {
+  every id: Text {
+    if before.charges.row(id) is some(line) {
+      @charges.row(id) == line
+    } else if @charges.row(id) is some(added) {
+      before.shipments.row(added.shipment)?.customer == added.customer
+    }
+  }
+}
