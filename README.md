@@ -90,10 +90,14 @@ NOTES.md has the open questions and the smaller rules.
 - The charges and adjustments for an issued container add up to its cost. Each shipment's come to its share, which isn't negative and is less than a cent from its exact proportion by chargeable weight. They come to nothing before the container is issued, or once the shipment has left it.
 - No route edits or removes an issued charge, or changes what's billed without adding a line for the difference. Each line goes to the shipment's customer.
 - No route removes a booking or a container, changes what was booked, or undoes a cancellation, a departure or the issuing of a container.
+- No route gives a container a label that matches another's on its sailing. Which spellings match is only tested.
+- No booking takes an account past its booking limit. Which limit an account has is only tested.
+- No route gives a sailing a time outside the years 0000 to 9999 in UTC. Just where those years begin and end is only tested.
 
 **Proved of the functions that the routes call** (src/packing.stet, src/shipment_privacy.stet):
 - A load, an unload or a move takes just the piece that was asked for from one place to the other, and leaves all other cargo where it was. A roll puts the container on the sailing that was asked for, and leaves the cargo and the charges alone.
-- Each of those four is refused if it breaks a rule about limits, sizes, segregation, splits, ports, times, a canceled booking or the last cargo, or if an id is wrong, and for no other reason.
+- Each of those four is refused if it breaks a rule about limits, sizes, segregation, splits, ports, times, labels, a canceled booking or the last cargo, or if an id is wrong, and for no other reason.
+- Correcting a label changes nothing else. It's refused just when the id is wrong, or when it would change the label to one that matches another's on that sailing.
 - A departure issues each container on that sailing that holds cargo, and no other.
 - The containers that hold up a new table are just those that are still to sail and would break it.
 - Looking up a shipment gives a customer the same reply or refusal whatever the costs, the estimates and the other shipments are, apart from what that shipment has been billed. Someone else's is refused like one that doesn't exist.
@@ -104,12 +108,13 @@ NOTES.md has the open questions and the smaller rules.
 **Checked at every change,** which is not saved if the check fails:
 - The change is one that the caller's role may make, and a customer changes only their own shipments. This isn't proved.
 - A shipment gets one `charge` for a container, and after that only adjustments. This isn't proved.
+- After an issued container's cargo or price changes, each shipment's latest line for it shows its chargeable weight there now. This isn't proved.
 - No departure is recorded while cargo on that ship is unbilled. This is proved only of the function that today's route calls.
-- Apart from the limits, what's proved for every route is checked too, on the rows that changed.
+- Apart from the limits on weight and volume, what's proved for every route is checked too, on the rows that changed.
 
 **Only tested:**
 - Signing in, and which role may call which route.
 - That a customer's other replies, their pages' order and their cursors depend on nothing hidden. src/privacy.tests plays a scene with and without another customer's cargo or a different cost, and compares every byte. It doesn't compare how long a reply takes.
-- The booking cutoff, cancellations, new schedules, who gets the odd cent, a line's `reason`, `total` and `chargeable_kg`, and that a page leaves nothing out.
+- The booking cutoff, cancellations, new schedules, who gets the odd cent, a line's `reason`, `total` and `chargeable_kg`, that a shipment gets no line when its weight and amount both stay, and that a page leaves nothing out.
 
-The tests also compare the server with a plain model, have people act at the same time, crash it in the middle of a move, and run the largest sailing through the built program. slow/busy_desk.sh does that with a dozen such sailings, and is run by hand.
+The tests also compare the server with a plain model, have people act at the same time, crash it in the middle of a move, start it on data that an older build wrote, and run the largest sailing through the built program. slow/busy_desk.sh does that with a dozen such sailings, and is run by hand.
