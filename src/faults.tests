@@ -135,6 +135,18 @@ test "of an entry, a roll and a correction at once, just one gets the label" {
   })
 }
 
+test "two bookings at once can't both be an account's last" {
+  with_server(() => {
+    (desk, bob) = (open_desk(), sign_up("bob"))
+    _ = scene.limit_bookings(desk.manager, scene.member_id(desk.manager, "bob"), "1")
+    body = scene.booking_body(desk.sailing, "1", "1")
+    statuses =
+      simulate(only: [], () => tasks.map_index(2, _ => { bob.post("/shipments", body).status() }))
+
+    expect statuses.sorted() == [201, 409]
+  })
+}
+
 // This runs with a crash, a power loss, a full disk or a failed sync at each write in turn.
 test "whatever fails, a move is saved whole or not at all, and a retry doesn't repeat it" {
   set_time_limit(5m)
