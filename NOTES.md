@@ -4,38 +4,43 @@
 None.
 
 ## Rules that must always hold
-1. No container is over its weight or volume limit, even when two agents load it at once.
+1. No container is over its weight or volume limit, even when two agents load it at once, or one loads it while another corrects its cargo.
 2. No container that is still to sail holds goods that can't travel together.
 3. The customers' shares of a container add up to its cost, to the cent, after every split or move.
-4. No cargo is lost or counted twice: what's waiting and what's in containers add up to what was booked.
+4. No cargo is lost or counted twice: what's waiting and what's in containers add up to the shipment's `actual`, which is `booked` plus the differences in its corrections.
 5. Nobody is billed twice: a shipment's charges for a container come to its share of that container, and to nothing once it has left. Only the first of those lines is a `charge`, even if it leaves and comes back.
 6. An issued charge is never edited or removed. It changes only by an adjustment that the customer can see.
-7. A customer sees only their own shipments and charges. Only staff pack, and only managers set costs, limits, labels and the segregation table.
+7. A customer sees only their own shipments, corrections and charges. Only staff pack and correct, and only managers set costs, limits, labels and the segregation table.
 8. No cargo sails unbilled.
 9. No change gives a container the label of another on its sailing, even when two people act at once. Labels match if they differ only in spaces, hyphens or the case of A to Z.
 10. After a change to an issued container's cargo or price, each shipment's latest line for it shows its chargeable weight there now, which is 0 if it has left.
 11. No booking takes an account past its `booking_limit`, even when several arrive at once. Every booking that it has ever made counts, canceled ones too.
 12. A new sailing or schedule has its times in the years 0000 to 9999 in UTC.
+13. A shipment's `booked` and `booked_class` never change. Its `actual` and `class` change only by a correction, which is never edited or removed.
+14. Only measuring can raise what a container holds once its departure is recorded.
 
 ## Other rules
 - The last cargo can't leave an issued container while its cost is above zero. An agent can roll the whole container, or a manager can set the cost to 0 first. An empty container that was never issued is charged to nobody.
 - A split shipment is weighed part by part, so a dense part and a bulky part can come to more than the whole would have.
 - A limit or a segregation table that conflicts with packed cargo is refused until that's unloaded. A container that has sailed doesn't hold up a new table.
-- A table may drop the class of waiting cargo, which then can't be loaded until the class is listed again.
-- An adjustment may say that other cargo came or went, but never whose. A customer may be able to work out something of a container's cost and load from their own amounts.
+- A table may drop the class of waiting cargo, which then can't be loaded until the class is listed again or the cargo is reclassified. It can still be measured, but confirming the dropped class gets `unknown_class`.
+- An adjustment may say that other cargo came, went or was measured, but never whose. A customer may be able to work out something of a container's cost and load from their own amounts.
 - A sailing may be rescheduled to leave sooner than its cargo was booked to, and the cargo stays aboard.
 - Cargo can go on the sailing that was booked, or on any between the same ports that leaves no sooner. If the booked one is rescheduled, "no sooner" goes by the earlier of its time now and its time at booking.
-- Nothing is added to a container once its departure is recorded. Unloading or moving cargo from a container whose ship has left says that the cargo missed it. The agent's word is taken for that.
+- Unloading or moving cargo from a container whose ship has left says that the cargo missed it. The agent's word is taken for that.
 - A recorded departure is final, even if it's recorded ahead of schedule. Until then a manager can reschedule the sailing. Nothing is issued just because the time has passed.
 - An old sailing with a time outside the years 0000 to 9999 goes on showing it until it's rescheduled.
+- A corrected part keeps its place in the loading order. If it would break its container's limits or segregation, all of it is unloaded to wait, as corrected, and the bills get just the lines of an ordinary unload. No other shipment's cargo moves.
+- Once a container's `departs_at` has come, or its departure is recorded, a correction never unloads it. Figures over its limits are refused, and so is a clashing class until the departure is recorded. If one container refuses a class, no part of the shipment changes.
+- A correction is recorded even if it only confirms what we had. Its customer sees all of it, with the note as the agent typed it.
 - Rolling a container keeps its price and its charges.
 - A label is shown as it was typed, and different sailings may share one. Only the ASCII space and hyphen are ignored in matching. A request gets `duplicate_label` only if nothing else is wrong with it.
 - Old data may repeat a label on a sailing, and those containers work like any others. Sending one of them exactly the label that it has changes nothing and gets 200, but another spelling of it is refused while the other container has it.
 - A split has to leave both weight and volume behind, or neither. Parts of one shipment in the same container count as one.
 - Only a class in the segregation table can be booked or loaded, spelled exactly as it is there, so nothing can be booked until there's a table. A pair counts both ways, and a class that's paired with itself keeps two shipments of it apart.
-- A booking can't be edited. It's canceled and made again, and the canceled one stays on record. Its customer or any of the staff can cancel it, even after the cutoff, and that's final.
+- A customer can't edit a booking. It's canceled and made again, and the canceled one stays on record. Its customer or any of the staff can cancel it, even after the cutoff, and that's final.
 - Customers see their own chargeable weight and amounts once those are issued. They aren't shown estimates, a container's cost or what else is in it, and no new id, cursor or refusal gives those away.
-- A weight counts as changed if it isn't the one on the shipment's latest line. So an old bill with a stale weight is put right by the container's next change of cargo or price, with that change's reason. Issuing it again, the same price, a roll, new limits or a new label add no line.
+- A weight counts as changed if it isn't the one on the shipment's latest line. So an old bill with a stale weight is put right by the container's next change of cargo or price, with that change's reason. Issuing it again, the same price, a roll, new limits, a new label, a new class for cargo that stays or a measurement that only confirms add no line.
 - A customer's lines are listed in the order that they were issued. In a container's list, the lines of one change are grouped by customer.
 - There's one currency, and payments aren't recorded.
 - Accounts can't be deleted. Staff can change the role only of someone below them, and can't give one above their own.
