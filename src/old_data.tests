@@ -107,3 +107,15 @@ test "an old sailing in the year 10000 can be rescheduled or sent off" {
     expect desk.depart(desk.later_sailing).status() == 200
   })
 }
+
+test "an old shipment stands as it was booked" {
+  with_old_desk((OldDesk { desk, shipments, .. }) => {
+    for at, waiting_kg in ["1000.000", "400.000", "0.000"] {
+      shown = desk.agent.get("/shipments/{shipments[at]}")
+      expect shown.json_at("booked") == amount("1000.000", "1.000")
+      expect shown.json_at("actual") == shown.json_at("booked")
+      expect shown.json_at("waiting.weight_kg") == waiting_kg
+      expect shown.text_at("class") == "general" and shown.text_at("booked_class") == "general"
+    }
+  })
+}

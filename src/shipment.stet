@@ -1,11 +1,48 @@
 // A customer's booking.
+import server/store
 import ./cargo { Cargo }
 import ./sailing { Label }
 import ./segregation { GoodsClass }
 
 // `sailing` is the one that was booked, and `booked_departure` is when that was then due to leave.
-// `waiting` is the part that's in no container.
+// `booked_class` and `booked` are what the customer declared, and packing goes by `class` and
+// `actual`. `waiting` is the part that's in no container.
 pub data Shipment {
+  customer: Text,
+  sailing: Text,
+  booked_departure: Moment,
+  description: Label,
+  booked_class: GoodsClass,
+  class: GoodsClass,
+  booked: Cargo,
+  actual: Cargo,
+  waiting: Cargo,
+  booked_at: Moment,
+  is_canceled: Bool = false,
+} where not booked.is_empty() and not actual.is_empty() and (not is_canceled or waiting == actual)
+
+pub Shipment is store.Row {
+  version = 2
+
+  fn upgrade(take old: ShipmentV1) -> Shipment {
+    Shipment {
+      customer: old.customer,
+      sailing: old.sailing,
+      booked_departure: old.booked_departure,
+      description: old.description,
+      booked_class: old.class,
+      class: old.class,
+      booked: old.booked,
+      actual: old.booked,
+      waiting: old.waiting,
+      booked_at: old.booked_at,
+      is_canceled: old.is_canceled,
+    }
+  }
+}
+
+// A shipment as it was saved before there were corrections.
+data ShipmentV1 {
   customer: Text,
   sailing: Text,
   booked_departure: Moment,
@@ -16,6 +53,8 @@ pub data Shipment {
   booked_at: Moment,
   is_canceled: Bool = false,
 } where not booked.is_empty() and (not is_canceled or waiting == booked)
+
+pub ShipmentV1 is store.Row
 
 pub fn Shipment.needs_packing(self) -> Bool { not @is_canceled and not @waiting.is_empty() }
 

@@ -32,9 +32,11 @@ data ShipmentView is Json {
   sailing: Text,
   description: Text,
   class: Text,
+  booked_class: Text,
   booked_at: Moment,
   is_canceled: Bool,
   booked: Cargo,
+  actual: Cargo,
   waiting: Cargo,
   parts: List<PartView>,
 }
@@ -63,20 +65,19 @@ fn part_in(state: State, container: Str, id: Str) -> PartView {
 }
 
 fn view(state: State, id: Str, shipment: Shipment) -> ShipmentView {
-  parts = parts_of(state, id)
-  Shipment { customer, sailing, description, class, booked, waiting, booked_at, is_canceled, .. } =
-    shipment
   ShipmentView {
     id,
-    customer,
-    sailing,
-    description,
-    class,
-    booked_at,
-    is_canceled,
-    booked,
-    waiting,
-    parts,
+    customer: shipment.customer,
+    sailing: shipment.sailing,
+    description: shipment.description,
+    class: shipment.class,
+    booked_class: shipment.booked_class,
+    booked_at: shipment.booked_at,
+    is_canceled: shipment.is_canceled,
+    booked: shipment.booked,
+    actual: shipment.actual,
+    waiting: shipment.waiting,
+    parts: parts_of(state, id),
   }
 }
 
@@ -109,8 +110,10 @@ fn create(caller: SignedIn<Text>, request: Request, booking: Booking) -> Respons
       sailing: booking.sailing,
       booked_departure: sailing.departs_at,
       description: booking.description,
+      booked_class: booking.class,
       class: booking.class,
       booked: booking.cargo.cargo(),
+      actual: booking.cargo.cargo(),
       waiting: booking.cargo.cargo(),
       booked_at: tx.now,
     }
@@ -154,7 +157,7 @@ fn look_up(state: State, caller: SignedIn<Text>, id: Str) -> ShipmentView {
 fn cancel(caller: SignedIn<Text>, request: Request, id: Str) -> Response {
   database.write(request, caller, (state, _) => {
     var shipment = find(state, caller, id)
-    if shipment.waiting != shipment.booked {
+    if shipment.waiting != shipment.actual {
       fail error.conflict("some of this shipment is in a container", "already_packed")
     }
 

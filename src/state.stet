@@ -349,7 +349,7 @@ fn State.adds_up(self, shipment_id: Str) -> Bool {
     volume += lot.cargo.volume_m3
   }
 
-  weight == shipment.booked.weight_kg and volume == shipment.booked.volume_m3
+  weight == shipment.actual.weight_kg and volume == shipment.actual.volume_m3
 }
 
 // Checks each container whose row changed, or any of whose charges did.

@@ -52,8 +52,10 @@ fn a_shipment(customer: Str, class: Str = "general") -> Shipment {
     sailing: "s",
     booked_departure: a_sailing().departs_at,
     description: "tea",
+    booked_class: class,
     class,
     booked: tons(2),
+    actual: tons(2),
     waiting: tons(2),
     booked_at: Moment.epoch(),
   }

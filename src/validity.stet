@@ -33,15 +33,15 @@ spec fn State.has_booked_classes(self) -> Bool {
   }
 }
 
-// What waits of a shipment and what all the containers hold of it add up to what was booked.
+// What waits of a shipment and what all the containers hold of it add up to its `actual`.
 spec fn State.has_all_cargo(self) -> Bool {
   opaque
   every id: Text {
-    (booked, waiting) = (@shipments.row(id)?.booked else cargo.nothing, @waiting(id))
+    (actual, waiting) = (@shipments.row(id)?.actual else cargo.nothing, @waiting(id))
     grams_packed = @containers.sum(box => box.cargo_of(id).weight_kg.units)
     liters_packed = @containers.sum(box => box.cargo_of(id).volume_m3.units)
-    waiting.weight_kg.units + grams_packed == booked.weight_kg.units
-      and waiting.volume_m3.units + liters_packed == booked.volume_m3.units
+    waiting.weight_kg.units + grams_packed == actual.weight_kg.units
+      and waiting.volume_m3.units + liters_packed == actual.volume_m3.units
   }
 }
 
