@@ -50,6 +50,17 @@ pub fn Cargo.minus(self, piece: Cargo) -> Cargo {
   Cargo { weight_kg, volume_m3 }
 }
 
+// Returns what a shipment comes to once one of its parts has been measured.
+pub fn Cargo.replacing(self, part: Cargo, measured: Cargo) -> Cargo {
+  weight_kg: Kilograms = @weight_kg - part.weight_kg + measured.weight_kg
+  volume_m3: CubicMeters = @volume_m3 - part.volume_m3 + measured.volume_m3
+  if weight_kg > 1_000_000 or volume_m3 > 10_000 {
+    fail error.conflict("a shipment is at most 1,000,000 kg and 10,000 m3", "too_large")
+  }
+
+  Cargo { weight_kg, volume_m3 }
+}
+
 // An amount as a request gives it.
 pub data Amount is Json { weight_kg: PositiveWeight, volume_m3: PositiveVolume }
 pub type PositiveWeight = Kilograms where 0 < it <= 1_000_000

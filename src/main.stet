@@ -13,6 +13,7 @@ import ./accounts
 import ./charges
 import ./classes
 import ./containers
+import ./corrections
 import ./sailings
 import ./shipments
 import ./state { database }
@@ -22,6 +23,7 @@ fn add_routes(edit router: http.Router<Text>) {
   sailings.add_routes(edit router)
   classes.add_routes(edit router)
   shipments.add_routes(edit router)
+  corrections.add_routes(edit router)
   containers.add_routes(edit router)
   charges.add_routes(edit router)
   router.health("/healthz", () => true)

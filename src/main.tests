@@ -14,6 +14,7 @@ const managers_only: List<Text> = [
 
 const for_agents: List<Text> = [
   "/sailings/:id/waiting", "/sailings/:id/containers", "/sailings/:id/depart", "/containers/*",
+  "/shipments/:id/measure",
 ]
 
 fn set_up_customer(name: Str) -> Customer {
@@ -27,6 +28,7 @@ fn set_up_customer(name: Str) -> Customer {
   _ = desk.load(container, shipment)
   _ = desk.issue(container)
   _ = desk.unload(container, shipment, scene.amount("100", "0.5"))
+  expect desk.measure(shipment, "100/0.5", "200/0.5").status() == 201
   later = desk.add_container(desk.later_sailing, "50")
   _ = desk.move(container, later, shipment, scene.amount("100", "0.5"))
   expect desk.relabel(later, "later box").status() == 200

@@ -114,13 +114,8 @@ pub fn State.load(edit self, stamp: Stamp, container_id: Str, shipment_id: Str, 
   }
 
   var container = @container(container_id), shipment = @shipment(shipment_id)
-  if shipment.is_canceled {
-    fail error.conflict("that shipment was canceled", "canceled")
-  }
-
-  if shipment.waiting.is_empty() {
-    fail error.conflict("all of that shipment is already packed", "nothing_waiting")
-  }
+  check_not_canceled(shipment)
+  if shipment.waiting.is_empty() { fail nothing_waiting() }
 
   @check_may_carry(container.sailing, shipment, stamp.now)
   check_listed(@segregation, shipment.class)
@@ -305,6 +300,16 @@ pub fn check_listed(segregation: Segregation, class: GoodsClass) {
   if not segregation.classes.has(class) {
     fail error.conflict("the segregation table doesn't list this class", "unknown_class")
   }
+}
+
+fn check_not_canceled(shipment: Shipment) {
+  if shipment.is_canceled {
+    fail error.conflict("that shipment was canceled", "canceled")
+  }
+}
+
+fn nothing_waiting() -> error.Error {
+  error.conflict("all of that shipment is already packed", "nothing_waiting")
 }
 
 // Cargo travels on the sailing that was booked, or on a later one between the same ports.

@@ -12,6 +12,10 @@ fn set_cost(desk: Desk, container: Str, cost: Int) -> Reply {
   desk.manager.put("/containers/{container}/price", "\{\"cost\":{cost},\"kg_per_m3\":1000}")
 }
 
+fn try_correcting(customer: TestClient, shipment: Str) {
+  _ = customer.post("/shipments/{shipment}/measure", scene.measurement("1000/1", "1/1"))
+}
+
 test "a customer can't tell that another has booked" {
   set_time_limit(5m)
   two_worlds.run(with_server, worlds => {
@@ -40,6 +44,7 @@ test "a customer learns nothing of a container's cost, or their estimate, before
     })
 
     _ = bo.post("/containers/{box}/move", "\{\"shipment\":\"{anns}\",\"to\":\"{spare}\"}")
+    try_correcting(bo, anns)
     worlds.also_get(short_pages)
   })
 }
@@ -75,6 +80,7 @@ test "a customer's charges and adjustments tell nothing but their own amounts" {
     _ = bo.post("/containers/{box}/move", "\{\"shipment\":\"{anns}\",\"to\":\"{other_box}\"}")
     _ = bo.post("/containers/{box}/unload", scene.handling(anns))
     _ = bo.post("/shipments/{anns}/cancel", "")
+    try_correcting(bo, anns)
     worlds.also_get(short_pages)
   })
 }

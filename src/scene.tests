@@ -141,3 +141,17 @@ pub fn member_id(manager: TestClient, name: Str) -> Text {
 pub fn limit_bookings(caller: TestClient, member: Str, limit: Str) -> Reply {
   caller.put("/members/{member}/booking_limit", "\{\"booking_limit\":{limit}}")
 }
+
+// The body of a measurement, whose figures are given as in "1000/1" for 1,000 kg and 1 m³.
+pub fn measurement(was: Str, now: Str) -> Text {
+  "\{\"was\":{amount_of(was)},\"cargo\":{amount_of(now)},\"note\":\"on the scale\"}"
+}
+
+fn amount_of(figures: Str) -> Text {
+  (kg, m3) = figures.cut('/')
+  amount(kg, m3 else panic("figures have a slash"))
+}
+
+pub fn Desk.measure(self, shipment: Str, was: Str, now: Str) -> Reply {
+  @agent.post("/shipments/{shipment}/measure", measurement(was, now))
+}

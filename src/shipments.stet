@@ -82,7 +82,7 @@ fn view(state: State, id: Str, shipment: Shipment) -> ShipmentView {
 }
 
 // Another customer's shipment gets 404, as if it didn't exist.
-fn find(state: State, caller: SignedIn<Text>, id: Str) -> Shipment {
+pub fn find(state: State, caller: SignedIn<Text>, id: Str) -> Shipment {
   claim succeeds
     == (state.shipments.row(id) is some(row) and (row.customer == caller.id or caller.role >= 1))
 

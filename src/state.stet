@@ -1,5 +1,5 @@
 // The stored data, and the rules that every change has to follow.
-part packing, packing_spec, billing, validity
+part packing, packing_spec, correcting, billing, validity
 
 import error
 import server/saved_state { Tx }
@@ -8,6 +8,7 @@ import ./access { Role }
 import ./cargo { Amount, Cargo, CubicMeters, Kilograms }
 import ./charge { Charge, Reason }
 import ./container { Container, label_key, Lot, Share }
+import ./correction { Correction, Goods }
 import ./pricing { Money, Price }
 import ./sailing { has_four_digit_year, Label, Sailing }
 import ./segregation { GoodsClass, Grid, Segregation }
@@ -76,6 +77,12 @@ pub ChargeIndexes is store.Indexes<Text, Charge> {
   }
 }
 
+pub data CorrectionIndexes { shipment: store.Index<Text> }
+
+pub CorrectionIndexes is store.Indexes<Text, Correction> {
+  fn add_keys(edit self, _id: Text, correction: Correction) { @shipment.add(correction.shipment) }
+}
+
 pub type State {
   pub segregation: Frozen<Segregation> = Frozen.of(Segregation {}),
   pub sailings: store.Table<Text, Sailing, store.InMemory, SailingIndexes> = store.Table(),
@@ -89,6 +96,9 @@ pub type State {
 
   // By member. The first admin starts with no row, as do accounts that are older than this table.
   pub booking_limits: store.Table<Text, BookingLimit> = store.Table(),
+
+  pub readonly corrections: store.Table<Text, Correction, store.InMemory, CorrectionIndexes> =
+    store.Table(),
 }
 
 pub State is store.Tables
@@ -105,8 +115,17 @@ pub State is saved_state.Stored {
   // This runs after every change, whichever route made it. If a rule is broken, nothing is saved.
   fn rules(before: State, after: State, edit tx: Tx) {
     // A new table won't compile until it's listed here.
-    State { segregation, sailings, shipments, containers, charges, billed: _, booking_limits } =
-      after
+    State {
+      segregation,
+      sailings,
+      shipments,
+      containers,
+      charges,
+      billed: _,
+      booking_limits,
+      corrections,
+    } = after
+
     is_staff = tx.role >= Role.agent.rank
     is_manager = tx.role >= Role.manager.rank
 
@@ -163,11 +182,32 @@ pub State is saved_state.Stored {
     booking_stands = shipments.all_changes(before.shipments, (_, earlier, later) => {
       was = earlier else return true
       now = later else return false
-      now == Shipment { ..was, waiting: now.waiting, is_canceled: now.is_canceled }
+      Shipment { actual, waiting, is_canceled, .. } = now
+      now == Shipment { ..was, actual, waiting, is_canceled }
     })
 
     kept_booking_stands = tx.keeps_rule("a booking is never rewritten or removed", booking_stands)
     proved require kept_booking_stands
+
+    sizes_are_recorded = size_changes_are_recorded(before, after)
+    kept_sizes_are_recorded = tx.keeps_rule(
+      "a shipment's weight and volume change only by a correction",
+      sizes_are_recorded,
+    )
+    proved require kept_sizes_are_recorded
+
+    corrections_stand = corrections.all_old_rows(before.corrections, _ => false)
+    kept_corrections_stand = tx.keeps_rule("a correction never changes", corrections_stand)
+    proved require kept_corrections_stand
+
+    tx.guard_rule(
+      "only staff correct a shipment, and in their own name",
+      corrections.all_new_values(
+        before.corrections,
+        row => row.by,
+        by => is_staff and by == tx.user_id,
+      ),
+    )
 
     stays_canceled = shipments.all_changes(before.shipments, (_, earlier, later) => {
       earlier?.is_canceled != true or later?.is_canceled == true
@@ -265,6 +305,29 @@ pub State is saved_state.Stored {
       proved require if before.is_valid() { after.is_valid() }
     }
   }
+}
+
+// How far each shipment is from its booking has moved by the differences in its new corrections.
+fn size_changes_are_recorded(before: State, after: State) -> Bool {
+  weights_match = after.corrections.totals_match(
+    before.corrections,
+    key: row => row.shipment,
+    amount: row => row.grams_added(),
+    totals: after.shipments,
+    totals_before: before.shipments,
+    total: row => row.actual.weight_kg.units - row.booked.weight_kg.units,
+  )
+
+  volumes_match = after.corrections.totals_match(
+    before.corrections,
+    key: row => row.shipment,
+    amount: row => row.liters_added(),
+    totals: after.shipments,
+    totals_before: before.shipments,
+    total: row => row.actual.volume_m3.units - row.booked.volume_m3.units,
+  )
+
+  weights_match and volumes_match
 }
 
 fn departures_are_billed(before: State, after: State) -> Bool {

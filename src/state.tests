@@ -115,9 +115,13 @@ fn a_container(label: Str = "box", sailing: Str = "s") -> Container {
 }
 
 // Two fake changes at the same moment would make the same ids, so each is a little later.
-fn a_stamp() -> Stamp {
+fn a_tx(user: Str = "someone") -> Tx {
   _ = tasks.sleep(1s)
-  var tx = saved_state.fake_tx("someone", Clock.now())
+  saved_state.fake_tx(user, Clock.now())
+}
+
+fn a_stamp() -> Stamp {
+  var tx = a_tx()
   Stamp(edit tx)
 }
 
@@ -360,4 +364,50 @@ test "a container is never removed or unissued" {
     for id in ["x", "y"] { state.billed.remove(("c", id)) }
     state.containers.put("c", unissued.container("c"))
   }) == rule
+}
+
+// Finds that a ton of "x" is two.
+fn measure(edit state: State, by: Str = "someone") {
+  var tx = a_tx(by)
+  (was, now) =
+    (Amount { weight_kg: 1_000, volume_m3: 1 }, Amount { weight_kg: 2_000, volume_m3: 2 })
+  _ = state.measure(edit tx, "x", was, now, "heavy")
+}
+
+fn measured() -> State {
+  var state = packed()
+  measure(edit state)
+  state
+}
+
+test "a shipment's weight and volume change only by a correction" {
+  rule = "a shipment's weight and volume change only by a correction"
+  expect broken_rule(packed(), :agent, state => measure(edit state)) is none
+  again = measured().corrections.all().values()[0]
+  expect broken_rule(measured(), :agent, state => state.corrections.put("new", again)) == rule
+
+  actual = each(Cargo { ..tons(2), weight_kg: 2_000.001 }, Cargo { ..tons(2), volume_m3: 1.999 })
+  changed = Shipment { ..a_shipment("bo", "base"), actual, waiting: actual }
+  for id in ["y", "new"] {
+    expect broken_rule(packed(), :agent, state => state.shipments.put(id, changed)) == rule
+  }
+}
+
+test "a correction never changes" {
+  var before = packed()
+  found = measured().corrections.all().values()[0]
+  confirmed = Correction { ..found, now: found.was }
+  before.corrections.put("k", confirmed)
+  (reworded, rule) = (Correction { ..confirmed, note: "other" }, "a correction never changes")
+  expect broken_rule(before, :admin, state => state.corrections.remove("k")) == rule
+  expect broken_rule(before, :admin, state => state.corrections.put("k", reworded)) == rule
+}
+
+test "only staff correct a shipment, and in their own name" {
+  rule = "only staff correct a shipment, and in their own name"
+  expect broken_rule(packed(), :admin, state => measure(edit state, by: "another")) == rule
+
+  var own = packed()
+  own.shipments.put("x", Shipment { ..own.shipment("x"), customer: "someone" })
+  expect broken_rule(own, :customer, state => measure(edit state)) == rule
 }
