@@ -6,7 +6,13 @@ import ./pricing { Money }
 pub type Kind = charge | adjustment
 
 // What happened to the container. The cargo may have been another customer's.
-pub type Reason = issued | cargo_added | cargo_removed | cargo_missed_ship | price_changed
+pub type Reason =
+  | issued
+  | cargo_added
+  | cargo_removed
+  | cargo_missed_ship
+  | price_changed
+  | cargo_remeasured
 
 pub Kind is Json
 pub Reason is Json

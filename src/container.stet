@@ -197,8 +197,7 @@ pub fn Container.unload(edit self, shipment: Str, piece: Cargo) {
     other == shipment or @lots.get(other) == (old @lots).get(other)
   }
 
-  lot = @lots.get(shipment)
-    else fail error.conflict("that shipment isn't in the container", "not_loaded")
+  lot = @lots.get(shipment) else fail not_loaded()
   left = lot.cargo.minus(piece)
   if left.is_empty() and @lots.size == 1 and @is_issued and @price.cost != 0 {
     fail error.conflict(
@@ -212,6 +211,30 @@ pub fn Container.unload(edit self, shipment: Str, piece: Cargo) {
   } else {
     @lots[shipment] = Lot { class: lot.class, cargo: left }
   }
+}
+
+// Returns the refusal for the limit that would be broken if that shipment's lot were this size.
+pub fn Container.overload_from(self, shipment: Str, measured: Cargo) -> error.Error? {
+  held = @cargo_of(shipment)
+  most_weight = @limits.weight_kg - @weight() + held.weight_kg
+  if measured.weight_kg > most_weight {
+    return error.conflict("the container can take only {most_weight} kg of it", "over_weight")
+  }
+
+  most_volume = @limits.volume_m3 - @volume() + held.volume_m3
+  if measured.volume_m3 > most_volume {
+    return error.conflict("the container can take only {most_volume} m3 of it", "over_volume")
+  }
+
+  none
+}
+
+// The lot keeps its place in the loading order.
+pub fn Container.remeasure(edit self, shipment: Str, measured: Cargo) {
+  require @lots.has(shipment)
+
+  if @overload_from(shipment, measured) is some(refusal) { fail refusal }
+  @lots[shipment] = Lot { ..@lots[shipment], cargo: measured }
 }
 
 // It may have been packed under an older segregation table.
@@ -240,6 +263,10 @@ pub fn Container.set_price(edit self, price: Price) {
 pub fn Container.issue(edit self) {
   if @lots.is_empty() { fail nobody_to_charge() }
   @is_issued = true
+}
+
+pub fn not_loaded() -> error.Error {
+  error.conflict("that shipment isn't in the container", "not_loaded")
 }
 
 fn nobody_to_charge() -> error.Error {

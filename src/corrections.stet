@@ -39,11 +39,11 @@ fn reply_with(state: State, id: Str) -> Response {
   Created(view(id, state.corrections.get(id) else panic("it has just been recorded"))).respond()
 }
 
-data Measurement is Json { was: Amount, cargo: Amount, note: Label }
+data Measurement is Json { container: Text?, was: Amount, cargo: Amount, note: Label }
 
 fn measure(agent: Agent, request: Request, id: Str, body: Measurement) -> Response {
   database.write(request, agent.caller, (state, tx) => {
-    recorded = state.measure(edit tx, id, body.was, body.cargo, body.note)
+    recorded = state.measure(edit tx, id, body.container, body.was, body.cargo, body.note)
     reply_with(state, recorded)
   })
 }

@@ -1,5 +1,7 @@
 import server/scenarios { TestClient, anonymous, move_clock }
-import ./scene { Desk, amount, book, measurement, open_desk, refusal, sign_up, with_server }
+import ./scene {
+  Desk, amount, book, measurement, open_desk, refusal, sign_up, weighed_bill, with_server,
+}
 
 with scenarios
 
@@ -83,5 +85,118 @@ test "a shipment's corrections are paged, oldest first" {
     second = ann.get("/shipments/{anns}/corrections?limit=2&from={first.text_at("next")}")
     expect figures(second, "items.0.now.cargo") == "4/1"
     expect second.int_at("items.size") == 1 and second.json_at("next") == "null"
+  })
+}
+
+// A container that costs 1,000, and holds Ann's 1,000/1 and then Bob's 3,000/1.
+data Shared { desk: Desk, ann: TestClient, bob: TestClient, box: Text, anns: Text, bobs: Text }
+
+fn share_container(bobs_class: Str = "general") -> Shared {
+  (desk, ann, bob) = (open_desk(), sign_up("ann"), sign_up("bob"))
+  box = desk.add_container(desk.sailing, "1000")
+  anns = book(ann, desk.sailing, "1000", "1")
+  bobs = book(bob, desk.sailing, "3000", "1", bobs_class)
+  for id in [anns, bobs] { expect desk.load(box, id).status() == 200 }
+  Shared { desk, ann, bob, box, anns, bobs }
+}
+
+test "a measured part keeps its place and is billed again, until it no longer fits" {
+  with_server(() => {
+    Shared { desk, ann, bob, box, anns, bobs } = share_container()
+    expect desk.issue(box).status() == 200
+    measured = desk.measure(anns, "1000/1", "1000/6", box)
+    expect measured.text_at("container") == box and measured.json_at("unloaded") == "[]"
+    expect desk.agent.get("/containers/{box}").text_at("lots.0.shipment") == anns
+    expect desk.measure(anns, "1000/6", "1000/6", box).status() == 201
+    expect correction_count(ann, anns) == 2
+
+    expect desk.measure(anns, "1000/6", "7000/6", box).json_at("unloaded") == "[]"
+    expect desk.measure(anns, "7000/6", "7000.001/6", box).json_at("unloaded") == "[\"{box}\"]"
+    waiting = desk.agent.get("/sailings/{desk.sailing}/waiting")
+    expect figures(waiting, "items.0.waiting") == "7000.001/6"
+    expect refusal(desk.measure(bobs, "3000/1", "10001/1", box)) == "409 last_cargo"
+    expect correction_count(bob, bobs) == 0
+
+    expect weighed_bill(ann) == [
+      "charge issued 250.00 = 250.00 for 1000.000 kg",
+      "adjustment cargo_remeasured 416.67 = 666.67 for 6000.000 kg",
+      "adjustment cargo_remeasured 33.33 = 700.00 for 7000.000 kg",
+      "adjustment cargo_removed -700.00 = 0.00 for 0.000 kg",
+    ]
+
+    expect weighed_bill(bob) == [
+      "charge issued 750.00 = 750.00 for 3000.000 kg",
+      "adjustment cargo_remeasured -416.67 = 333.33 for 3000.000 kg",
+      "adjustment cargo_remeasured -33.33 = 300.00 for 3000.000 kg",
+      "adjustment cargo_removed 700.00 = 1000.00 for 3000.000 kg",
+    ]
+
+    // Once there's no cost to share, the last cargo can leave.
+    _ = desk.manager.put("/containers/{box}/price", `{"cost":0,"kg_per_m3":1000}`)
+    expect desk.measure(bobs, "3000/1", "3000/30.001", box).text_at("unloaded.0") == box
+  })
+}
+
+test "measuring one part of a split shipment leaves the others alone" {
+  with_server(() => {
+    (desk, ann) = (open_desk(), sign_up("ann"))
+    [a, b, empty] = ["A", "B", "C"].map(label => desk.add_container(desk.sailing, "1000", label))
+      else panic("there are three")
+    anns = book(ann, desk.sailing, "6000", "6")
+    _ = desk.load(a, anns, amount("2000", "2"))
+    _ = desk.load(b, anns, amount("3000", "3"))
+    expect figures(desk.measure(anns, "3000/3", "2500/4", b), "was.cargo") == "3000/3"
+    shown = ann.get("/shipments/{anns}")
+    expect ["actual", "parts.0.cargo", "parts.1.cargo", "waiting"].map(path => figures(shown, path))
+      == ["5500/7", "2000/2", "2500/4", "1000/1"]
+
+    expect refusal(desk.measure(anns, "1000/1", "1/1", empty)) == "409 not_loaded"
+    expect refusal(desk.measure(anns, "6000/6", "995501/1")) == "409 stale"
+    expect refusal(desk.measure(anns, "1000/1", "995501/1")) == "409 too_large"
+    expect refusal(desk.measure(anns, "1000/1", "1/9994.001")) == "409 too_large"
+    expect desk.measure(anns, "1000/1", "995500/1").status() == 201
+
+    // A part that's unloaded joins what was already waiting.
+    expect desk.measure(anns, "2000/2", "2000/9995", a).text_at("unloaded.0") == a
+    expect figures(ann.get("/shipments/{anns}"), "waiting") == "997500/9996"
+    expect figures(ann.get("/shipments/{anns}"), "actual") == "1000000/10000"
+  })
+}
+
+test "a measurement gets the first refusal that applies" {
+  with_server(() => {
+    (desk, ann) = (open_desk(), sign_up("ann"))
+    box = desk.add_container(desk.sailing, "1000")
+    (anns, canceled) = (book(ann, desk.sailing, "2000", "2"), book(ann, desk.sailing, "1", "1"))
+    _ = ann.post("/shipments/{canceled}/cancel", "")
+    expect desk.measure(canceled, "9/9", "1/1", "unknown").status() == 404
+    expect refusal(desk.measure(canceled, "9/9", "1/1", box)) == "409 canceled"
+
+    _ = desk.load(box, anns)
+    expect refusal(desk.measure(anns, "2000/2", "1/1")) == "409 nothing_waiting"
+
+    _ = desk.issue(box)
+    _ = desk.unload(box, anns, amount("1000", "1"))
+    expect refusal(desk.measure(anns, "1000/2", "1000000/1", box)) == "409 stale"
+    expect refusal(desk.measure(anns, "1000/1", "1000000/1", box)) == "409 too_large"
+    expect refusal(desk.measure(anns, "1000/1", "999000/1", box)) == "409 last_cargo"
+
+    _ = desk.depart(desk.sailing)
+    expect refusal(desk.measure(anns, "1000/1", "1000000/1", box)) == "409 too_large"
+    expect refusal(desk.measure(anns, "1000/1", "999000/1", box)) == "409 over_weight"
+    expect correction_count(ann, anns) == 0
+  })
+}
+
+test "measuring never unloads a ship that has left, or is past its time" {
+  with_server(() => {
+    Shared { desk, ann, box, anns, .. } = share_container()
+    is_recorded = each(true, false)
+    if is_recorded { _ = desk.depart(desk.sailing) } else { move_clock(24h * 10) }
+    expect refusal(desk.measure(anns, "1000/1", "7000.001/30", box)) == "409 over_weight"
+    expect refusal(desk.measure(anns, "1000/1", "7000/29.001", box)) == "409 over_volume"
+    expect desk.measure(anns, "1000/1", "7000/29", box).json_at("unloaded") == "[]"
+    expect desk.measure(anns, "7000/29", "1/0.001", box).json_at("unloaded") == "[]"
+    expect weighed_bill(ann).size == if is_recorded { 3 } else { 0 }
   })
 }

@@ -29,6 +29,7 @@ fn set_up_customer(name: Str) -> Customer {
   _ = desk.issue(container)
   _ = desk.unload(container, shipment, scene.amount("100", "0.5"))
   expect desk.measure(shipment, "100/0.5", "200/0.5").status() == 201
+  expect desk.measure(shipment, "900/1.5", "950/1.5", container).status() == 201
   later = desk.add_container(desk.later_sailing, "50")
   _ = desk.move(container, later, shipment, scene.amount("100", "0.5"))
   expect desk.relabel(later, "later box").status() == 200

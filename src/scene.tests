@@ -143,8 +143,9 @@ pub fn limit_bookings(caller: TestClient, member: Str, limit: Str) -> Reply {
 }
 
 // The body of a measurement, whose figures are given as in "1000/1" for 1,000 kg and 1 m³.
-pub fn measurement(was: Str, now: Str) -> Text {
-  "\{\"was\":{amount_of(was)},\"cargo\":{amount_of(now)},\"note\":\"on the scale\"}"
+pub fn measurement(was: Str, now: Str, container: Str? = none) -> Text {
+  place: Text = if container is some(id) { "\"container\":\"{id}\"," } else { "" }
+  "\{{place}\"was\":{amount_of(was)},\"cargo\":{amount_of(now)},\"note\":\"on the scale\"}"
 }
 
 fn amount_of(figures: Str) -> Text {
@@ -152,6 +153,6 @@ fn amount_of(figures: Str) -> Text {
   amount(kg, m3 else panic("figures have a slash"))
 }
 
-pub fn Desk.measure(self, shipment: Str, was: Str, now: Str) -> Reply {
-  @agent.post("/shipments/{shipment}/measure", measurement(was, now))
+pub fn Desk.measure(self, shipment: Str, was: Str, now: Str, container: Str? = none) -> Reply {
+  @agent.post("/shipments/{shipment}/measure", measurement(was, now, container))
 }

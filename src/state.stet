@@ -7,7 +7,7 @@ import server/store
 import ./access { Role }
 import ./cargo { Amount, Cargo, CubicMeters, Kilograms }
 import ./charge { Charge, Reason }
-import ./container { Container, label_key, Lot, Share }
+import ./container { Container, label_key, Lot, not_loaded, Share }
 import ./correction { Correction, Goods }
 import ./pricing { Money, Price }
 import ./sailing { has_four_digit_year, Label, Sailing }
@@ -252,11 +252,18 @@ pub State is saved_state.Stored {
       tx.keeps_rule("no container is given the label of another on its sailing", labels_differ)
     proved require kept_labels_differ
 
-    // Cargo that missed the ship can still be taken out, or its container rolled to another.
-    sailed_only_loses = containers.all_changes(before.containers, (_, earlier, later) => {
+    // Cargo that missed the ship can still be taken out, or its container rolled to another. What
+    // did sail may turn out to be larger.
+    sailed_only_loses = containers.all_changes(before.containers, (id, earlier, later) => {
       now = later else return true
       if sailings.get(now.sailing)?.has_departed != true { return true }
-      earlier is some(was) and was.sailing == now.sailing and holds_no_more(now, was)
+      was = earlier else return false
+      was.sailing == now.sailing and now.lots.all((shipment, lot) => {
+        held = was.lots.get(shipment) else return false
+        (lot.cargo.weight_kg <= held.cargo.weight_kg
+            and lot.cargo.volume_m3 <= held.cargo.volume_m3)
+          or records_measurement(before, after, id, shipment, lot.cargo)
+      })
     })
 
     kept_sailed_only_loses =
@@ -382,11 +389,17 @@ fn goods_are_compatible(before: State, after: State) -> Bool {
   })
 }
 
-fn holds_no_more(container: Container, other: Container) -> Bool {
-  container.lots.all((id, lot) => {
-    other.lots.get(id) is some(held)
-      and lot.cargo.weight_kg <= held.cargo.weight_kg
-      and lot.cargo.volume_m3 <= held.cargo.volume_m3
+// Whether the change adds a correction which found that shipment's part there to be this size.
+fn records_measurement(
+  before: State,
+  after: State,
+  container: Str,
+  shipment: Str,
+  size: Cargo,
+) -> Bool {
+  not after.corrections.all_changes(before.corrections, (_, _, later) => {
+    row = later else return true
+    not (row.container == container and row.shipment == shipment and row.now.cargo == size)
   })
 }
 

@@ -367,11 +367,11 @@ test "a container is never removed or unissued" {
 }
 
 // Finds that a ton of "x" is two.
-fn measure(edit state: State, by: Str = "someone") {
+fn measure(edit state: State, container: Str? = none, by: Str = "someone") {
   var tx = a_tx(by)
   (was, now) =
     (Amount { weight_kg: 1_000, volume_m3: 1 }, Amount { weight_kg: 2_000, volume_m3: 2 })
-  _ = state.measure(edit tx, "x", was, now, "heavy")
+  _ = state.measure(edit tx, "x", container, was, now, "heavy")
 }
 
 fn measured() -> State {
@@ -410,4 +410,17 @@ test "only staff correct a shipment, and in their own name" {
   var own = packed()
   own.shipments.put("x", Shipment { ..own.shipment("x"), customer: "someone" })
   expect broken_rule(own, :customer, state => measure(edit state)) == rule
+}
+
+test "only measuring raises what a departed container holds" {
+  var sailed = packed()
+  sailed.depart(a_stamp(), "s")
+  expect broken_rule(sailed, :agent, state => measure(edit state, "c")) is none
+
+  // Neither measuring the waiting part nor measuring the packed one excuses a load.
+  place: Str? = each(none, "c")
+  expect broken_rule(sailed, :agent, state => {
+    measure(edit state, place)
+    stow(edit state, "x", tons(1))
+  }) == "nothing is added to a ship that has left"
 }
