@@ -237,6 +237,23 @@ pub fn Container.remeasure(edit self, shipment: Str, measured: Cargo) {
   @lots[shipment] = Lot { ..@lots[shipment], cargo: measured }
 }
 
+// Whether the table keeps that class apart from any other shipment inside.
+pub fn Container.clashes_with(
+  self,
+  shipment: Str,
+  class: GoodsClass,
+  segregation: Segregation,
+) -> Bool {
+  @lots.any((id, lot) => id != shipment and segregation.keeps_apart(class, lot.class))
+}
+
+// This doesn't look at the table, since goods that have sailed may turn out to be against it.
+pub fn Container.reclassify(edit self, shipment: Str, class: GoodsClass) {
+  require @lots.has(shipment)
+
+  @lots[shipment] = Lot { ..@lots[shipment], class }
+}
+
 // It may have been packed under an older segregation table.
 pub fn Container.roll_to(edit self, sailing: Str, segregation: Segregation) {
   claim if succeeds { segregation.is_safe(@lots.values().map(lot => lot.class)) }
@@ -273,6 +290,6 @@ fn nobody_to_charge() -> error.Error {
   error.conflict("the container is empty, so there's nobody to charge", "empty")
 }
 
-fn incompatible() -> error.Error {
+pub fn incompatible() -> error.Error {
   error.conflict("the segregation table doesn't allow these goods together", "incompatible")
 }

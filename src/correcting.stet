@@ -83,3 +83,69 @@ fn State.measure_packed(
   @save_container(stamp, id, container, :cargo_remeasured)
   true
 }
+
+// Changes the class of every part of a shipment.
+pub fn State.reclassify(
+  edit self,
+  edit tx: Tx,
+  shipment_id: Str,
+  class: GoodsClass,
+  note: Label,
+) -> Text {
+  shipment = @shipment(shipment_id)
+  check_not_canceled(shipment)
+  check_listed(@segregation, class)
+
+  unloaded = @unload_clashes(Stamp(edit tx), shipment_id, class)
+  @set_class(shipment_id, class)
+
+  id = tx.new_id()
+  @corrections.insert(id, Correction {
+    shipment: shipment_id,
+    kind: :reclassified,
+    container: none,
+    was: Goods { class: shipment.class, cargo: shipment.actual },
+    now: Goods { class, cargo: shipment.actual },
+    unloaded,
+    note,
+    by: tx.user_id,
+    at: tx.now,
+  })
+
+  id
+}
+
+// Takes a shipment out of each container that couldn't sail with it as that class, and returns
+// their ids. A clash needs another shipment, so this never empties one.
+fn State.unload_clashes(
+  edit self,
+  stamp: Stamp,
+  shipment_id: Str,
+  class: GoodsClass,
+) -> List<Text> {
+  var unloaded = List<Text>()
+  for id in @containers.all_with_key(it => it.shipment, shipment_id).keys() {
+    container = @container(id)
+    sailing = @sailing(container.sailing)
+    if sailing.has_departed or not container.clashes_with(shipment_id, class, @segregation) {
+      continue
+    }
+
+    if not sailing.takes_cargo(stamp.now) { fail incompatible() }
+    _ = @unload(stamp, id, shipment_id, none)
+    unloaded.push(id)
+  }
+
+  unloaded
+}
+
+// No share depends on a class, so the bills stay as they are.
+fn State.set_class(edit self, shipment_id: Str, class: GoodsClass) {
+  for id in @containers.all_with_key(it => it.shipment, shipment_id).keys() {
+    var container = @container(id)
+    container.reclassify(shipment_id, class)
+    @containers.put(id, container)
+  }
+
+  @shipments.put(shipment_id, Shipment { ..@shipment(shipment_id), class })
+}

@@ -7,11 +7,13 @@ import ./cargo { Amount }
 import ./correction { Correction, Goods, Kind }
 import ./paging { Page, Wanted }
 import ./sailing { Label }
+import ./segregation { GoodsClass }
 import ./shipments
 import ./state { database, State }
 
 pub fn add_routes(edit router: http.Router<Text>) {
   router.write("POST /shipments/:id/measure", measure)
+  router.write("POST /shipments/:id/reclassify", reclassify)
   router.read("GET /shipments/:id/corrections", list)
 }
 
@@ -44,6 +46,15 @@ data Measurement is Json { container: Text?, was: Amount, cargo: Amount, note: L
 fn measure(agent: Agent, request: Request, id: Str, body: Measurement) -> Response {
   database.write(request, agent.caller, (state, tx) => {
     recorded = state.measure(edit tx, id, body.container, body.was, body.cargo, body.note)
+    reply_with(state, recorded)
+  })
+}
+
+data NewClass is Json { class: GoodsClass, note: Label }
+
+fn reclassify(agent: Agent, request: Request, id: Str, body: NewClass) -> Response {
+  database.write(request, agent.caller, (state, tx) => {
+    recorded = state.reclassify(edit tx, id, body.class, body.note)
     reply_with(state, recorded)
   })
 }

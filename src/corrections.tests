@@ -1,3 +1,4 @@
+import json
 import server/scenarios { TestClient, anonymous, move_clock }
 import ./scene {
   Desk, amount, book, measurement, open_desk, refusal, sign_up, weighed_bill, with_server,
@@ -43,6 +44,7 @@ test "waiting cargo is measured after the cutoff, and can still be canceled" {
 
     expect ann.post("/shipments/{anns}/cancel", "").status() == 200
     expect refusal(desk.measure(anns, "1000/1", "1/1")) == "409 canceled"
+    expect refusal(desk.reclassify(anns, "Acid")) == "409 canceled"
     expect correction_count(desk.agent, anns) == 1
   })
 }
@@ -198,5 +200,121 @@ test "measuring never unloads a ship that has left, or is past its time" {
     expect desk.measure(anns, "1000/1", "7000/29", box).json_at("unloaded") == "[]"
     expect desk.measure(anns, "7000/29", "1/0.001", box).json_at("unloaded") == "[]"
     expect weighed_bill(ann).size == if is_recorded { 3 } else { 0 }
+  })
+}
+
+test "a new class unloads just the parts that clash" {
+  with_server(() => {
+    (desk, ann, bob) = (open_desk(), sign_up("ann"), sign_up("bob"))
+    a = desk.add_container(desk.sailing, "1000", "A")
+    b = desk.add_container(desk.sailing, "1000", "B")
+    anns = book(ann, desk.sailing, "2000", "2")
+    for (box, class) in [(a, "base"), (b, "general")] {
+      _ = desk.load(box, anns, amount("1000", "1"))
+      _ = desk.load(box, book(bob, desk.sailing, "1000", "1", class))
+      expect desk.issue(box).status() == 200
+    }
+
+    expect refusal(desk.reclassify(anns, "Acid")) == "409 unknown_class"
+    done = desk.reclassify(anns, "acid")
+    expect done.status() == 201 and done.text_at("kind") == "reclassified"
+    expect done.json_at("unloaded") == "[\"{a}\"]" and done.json_at("container") == "null"
+    expect done.text_at("was.class") == "general" and figures(done, "was.cargo") == "2000/2"
+    expect done.text_at("now.class") == "acid" and figures(done, "now.cargo") == "2000/2"
+    expect ann.get("/shipments/{anns}/corrections").json_at("items") == "[{done.body}]"
+
+    expect scene.bill(ann)[2..] == ["adjustment cargo_removed -500.00 = 0.00"]
+    expect scene.bill(bob)[2..] == ["adjustment cargo_removed 500.00 = 1000.00"]
+    expect desk.agent.get("/containers/{b}/charges").int_at("items.size") == 2
+    expect desk.agent.get("/containers/{b}").text_at("lots.0.class") == "acid"
+    expect refusal(desk.load(b, book(bob, desk.sailing, "1", "1", "base"))) == "409 incompatible"
+    expect refusal(desk.load(a, anns)) == "409 incompatible"
+
+    shown = ann.get("/shipments/{anns}")
+    expect shown.text_at("class") == "acid" and shown.text_at("booked_class") == "general"
+    expect figures(shown, "waiting") == "1000/1"
+  })
+}
+
+test "a clashing class is refused once its ship is due out, until the departure is recorded" {
+  with_server(() => {
+    Shared { desk, ann, bob, box, anns, .. } = share_container("base")
+    other = book(ann, desk.sailing, "1", "1")
+    move_clock(24h * 10)
+    expect refusal(desk.reclassify(anns, "acid")) == "409 incompatible"
+    expect desk.depart(desk.sailing).status() == 200
+    expect desk.reclassify(anns, "acid").json_at("unloaded") == "[]"
+
+    expect desk.measure(anns, "1000/1", "2000/1", box).text_at("now.class") == "acid"
+    expect scene.bill(ann)[1..] == ["adjustment cargo_remeasured 150.00 = 400.00"]
+    expect scene.bill(bob)[1..] == ["adjustment cargo_remeasured -150.00 = 600.00"]
+    expect refusal(desk.measure(anns, "2000/1", "7001/30", box)) == "409 over_weight"
+    expect refusal(desk.measure(anns, "2000/1", "2000/29.001", box)) == "409 over_volume"
+    expect refusal(desk.load(box, other)) == "409 departed"
+    expect refusal(desk.roll(box, desk.later_sailing)) == "409 incompatible"
+  })
+}
+
+test "if one container refuses a class, none is unloaded" {
+  with_server(() => {
+    (desk, ann) = (open_desk(), sign_up("ann"))
+    boxes = [desk.later_sailing, desk.sailing].map(sailing => desk.add_container(sailing, "1"))
+    (anns, base) = (book(ann, desk.sailing, "2", "2"), book(ann, desk.sailing, "2", "2", "base"))
+    for box in reverse boxes {
+      for id in [anns, base] { _ = desk.load(box, id, amount("1", "1")) }
+      expect desk.issue(box).status() == 200
+    }
+
+    move_clock(24h * 10)
+    paths: List<Text> = ["/shipments", "/charges", "/shipments/{anns}/corrections"]
+    before = paths.map(path => ann.get(path).body)
+    expect refusal(desk.reclassify(anns, "acid")) == "409 incompatible"
+    expect paths.map(path => ann.get(path).body) == before
+
+    // The ship turns out to be delayed.
+    delayed = `{"cutoff_at":"2027-03-20T12:00:00Z","departs_at":"2027-03-20T12:00:00Z"}`
+    _ = desk.manager.put("/sailings/{desk.sailing}/schedule", delayed)
+    expect desk.reclassify(anns, "acid").json_at("unloaded") == json.encode(boxes)
+  })
+}
+
+test "a class that's paired with itself clashes only with another shipment" {
+  with_server(() => {
+    Shared { desk, box, anns, bobs, .. } = share_container()
+    table = scene.segregation_body.replace(`[["acid","base"]]`, `[["acid","acid"]]`)
+    expect desk.manager.put("/segregation", table).status() == 200
+    for _ in 0..2 {
+      expect desk.reclassify(anns, "acid").json_at("unloaded") == "[]"
+    }
+
+    expect desk.reclassify(bobs, "acid").text_at("unloaded.0") == box
+  })
+}
+
+test "cargo whose class was dropped can be measured, and given a listed class" {
+  with_server(() => {
+    (desk, ann) = (open_desk(), sign_up("ann"))
+    anns = book(ann, desk.sailing, "1000", "1", "base")
+    _ = desk.manager.put("/segregation", `{"classes":["general"],"incompatible":[]}`)
+    expect desk.measure(anns, "1000/1", "5/5").status() == 201
+    expect refusal(desk.reclassify(anns, "base")) == "409 unknown_class"
+    expect figures(desk.reclassify(anns, "general"), "was.cargo") == "5/5"
+    loaded = desk.load(desk.add_container(desk.sailing, "1"), anns)
+    expect figures(loaded, "loaded") == "5/5"
+  })
+}
+
+test "a new class needs an agent, a note and a shipment" {
+  with_server(() => {
+    (desk, ann) = (open_desk(), sign_up("ann"))
+    anns = book(ann, desk.sailing, "1000", "1")
+    path = "/shipments/{anns}/reclassify"
+    expect ann.post(path, scene.new_class("acid")).status() == 403
+    for body in [`{"class":"acid"}`, `{"class":"acid","note":" "}`, `{"class":"","note":"a"}`] {
+      expect desk.agent.post(path, body).status() == 400
+    }
+
+    expect desk.reclassify("unknown", "Acid").status() == 404
+    expect correction_count(ann, anns) == 0
   })
 }

@@ -14,7 +14,7 @@ const managers_only: List<Text> = [
 
 const for_agents: List<Text> = [
   "/sailings/:id/waiting", "/sailings/:id/containers", "/sailings/:id/depart", "/containers/*",
-  "/shipments/:id/measure",
+  "/shipments/:id/measure", "/shipments/:id/reclassify",
 ]
 
 fn set_up_customer(name: Str) -> Customer {
@@ -32,6 +32,7 @@ fn set_up_customer(name: Str) -> Customer {
   expect desk.measure(shipment, "900/1.5", "950/1.5", container).status() == 201
   later = desk.add_container(desk.later_sailing, "50")
   _ = desk.move(container, later, shipment, scene.amount("100", "0.5"))
+  expect desk.reclassify(shipment, "acid").status() == 201
   expect desk.relabel(later, "later box").status() == 200
   owner_id = owner.get("/shipments/{shipment}").text_at("customer")
   expect scene.limit_bookings(desk.manager, owner_id, "100000").status() == 200

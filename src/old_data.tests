@@ -5,7 +5,7 @@
 //   that costs nothing
 // - three shipments of Ann's, each billed for 1,000 kg in the free container. All of the first and
 //   400 kg of the second were then unloaded, and got no line.
-import server/scenarios
+import server/scenarios { kill, start }
 import ./main
 import ./scene { Desk, amount, log_in, refusal }
 
@@ -116,6 +116,32 @@ test "an old shipment stands as it was booked" {
       expect shown.json_at("actual") == shown.json_at("booked")
       expect shown.json_at("waiting.weight_kg") == waiting_kg
       expect shown.text_at("class") == "general" and shown.text_at("booked_class") == "general"
+      expect desk.agent.get("/shipments/{shipments[at]}/corrections").json_at("items") == "[]"
     }
+  })
+}
+
+test "an old shipment in an issued container can be corrected, and stays so after a restart" {
+  with_old_desk((OldDesk { desk, free, shipments, .. }) => {
+    (id, charges) = (shipments[2], "/containers/{free}/charges")
+    expect desk.manager.put("/segregation", scene.segregation_body).status() == 200
+
+    // These two change no weight, so they leave the stale ones too.
+    expect desk.reclassify(id, "acid").status() == 201
+    expect desk.measure(id, "1000/1", "1000/1", free).status() == 201
+    expect desk.agent.get(charges).int_at("items.size") == 3
+
+    expect desk.measure(id, "1000/1", "1500/1", free).status() == 201
+    billed = desk.agent.get(charges)
+    for at, kg in ["0.000", "600.000", "1500.000"] {
+      expect billed.json_at("items.{3 + at}.chargeable_kg") == kg
+      expect billed.text_at("items.{3 + at}.reason") == "cargo_remeasured"
+    }
+
+    paths: List<Text> = [charges, "/shipments/{id}", "/shipments/{id}/corrections"]
+    before = paths.map(path => desk.agent.get(path).body)
+    kill()
+    start([])
+    expect paths.map(path => desk.agent.get(path).body) == before
   })
 }

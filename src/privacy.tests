@@ -14,6 +14,7 @@ fn set_cost(desk: Desk, container: Str, cost: Int) -> Reply {
 
 fn try_correcting(customer: TestClient, shipment: Str) {
   _ = customer.post("/shipments/{shipment}/measure", scene.measurement("1000/1", "1/1"))
+  _ = customer.post("/shipments/{shipment}/reclassify", scene.new_class("base"))
 }
 
 test "a customer can't tell that another has booked" {

@@ -156,3 +156,11 @@ fn amount_of(figures: Str) -> Text {
 pub fn Desk.measure(self, shipment: Str, was: Str, now: Str, container: Str? = none) -> Reply {
   @agent.post("/shipments/{shipment}/measure", measurement(was, now, container))
 }
+
+pub fn new_class(class: Str) -> Text {
+  json.object().put("class", class).put("note", "on the drums").finish()
+}
+
+pub fn Desk.reclassify(self, shipment: Str, class: Str) -> Reply {
+  @agent.post("/shipments/{shipment}/reclassify", new_class(class))
+}

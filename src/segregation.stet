@@ -35,7 +35,7 @@ pub fn Segregation.allows(self, shipments: [GoodsClass]) -> Bool {
   true
 }
 
-fn Segregation.keeps_apart(self, a: GoodsClass, b: GoodsClass) -> Bool {
+pub fn Segregation.keeps_apart(self, a: GoodsClass, b: GoodsClass) -> Bool {
   @incompatible.has((a, b)) or @incompatible.has((b, a))
 }
 

@@ -7,7 +7,7 @@ import server/store
 import ./access { Role }
 import ./cargo { Amount, Cargo, CubicMeters, Kilograms }
 import ./charge { Charge, Reason }
-import ./container { Container, label_key, Lot, not_loaded, Share }
+import ./container { Container, incompatible, label_key, Lot, not_loaded, Share }
 import ./correction { Correction, Goods }
 import ./pricing { Money, Price }
 import ./sailing { has_four_digit_year, Label, Sailing }
@@ -182,8 +182,8 @@ pub State is saved_state.Stored {
     booking_stands = shipments.all_changes(before.shipments, (_, earlier, later) => {
       was = earlier else return true
       now = later else return false
-      Shipment { actual, waiting, is_canceled, .. } = now
-      now == Shipment { ..was, actual, waiting, is_canceled }
+      Shipment { class, actual, waiting, is_canceled, .. } = now
+      now == Shipment { ..was, class, actual, waiting, is_canceled }
     })
 
     kept_booking_stands = tx.keeps_rule("a booking is never rewritten or removed", booking_stands)
@@ -195,6 +195,18 @@ pub State is saved_state.Stored {
       sizes_are_recorded,
     )
     proved require kept_sizes_are_recorded
+
+    classes_are_recorded = shipments.all_changes(before.shipments, (id, earlier, later) => {
+      now = later else return true
+      was = earlier?.class else now.booked_class
+      now.class == was or adds_correction(before, after, row => {
+        row.shipment == id and row.was.class == was and row.now.class == now.class
+      })
+    })
+
+    kept_classes_are_recorded =
+      tx.keeps_rule("a shipment's class changes only by a correction", classes_are_recorded)
+    proved require kept_classes_are_recorded
 
     corrections_stand = corrections.all_old_rows(before.corrections, _ => false)
     kept_corrections_stand = tx.keeps_rule("a correction never changes", corrections_stand)
@@ -262,7 +274,9 @@ pub State is saved_state.Stored {
         held = was.lots.get(shipment) else return false
         (lot.cargo.weight_kg <= held.cargo.weight_kg
             and lot.cargo.volume_m3 <= held.cargo.volume_m3)
-          or records_measurement(before, after, id, shipment, lot.cargo)
+          or adds_correction(before, after, row => {
+            row.container == id and row.shipment == shipment and row.now.cargo == lot.cargo
+          })
       })
     })
 
@@ -356,15 +370,19 @@ fn charges_only_once(before: State, after: State) -> Bool {
 }
 
 // Checks each issued container whose cargo or price changed. Any other's lines may be older than
-// this rule.
+// this rule, and a new class changes no weight.
 fn weights_are_shown(before: State, after: State) -> Bool {
   after.containers.all_changes(before.containers, (id, earlier, later) => {
     (some(was), some(now)) = (earlier, later) else return true
-    if not was.is_issued or (was.lots == now.lots and was.price == now.price) { return true }
+    if not was.is_issued or (has_same_cargo(was, now) and was.price == now.price) { return true }
     after.shipments_charged_for(id).all(shipment => {
       after.shown_weight(id, shipment) == now.price.chargeable_weight(now.cargo_of(shipment))
     })
   })
+}
+
+fn has_same_cargo(one: Container, other: Container) -> Bool {
+  one.lots.size == other.lots.size and one.lots.all((id, lot) => lot.cargo == other.cargo_of(id))
 }
 
 fn changes_are_itemized(before: State, after: State) -> Bool {
@@ -389,17 +407,9 @@ fn goods_are_compatible(before: State, after: State) -> Bool {
   })
 }
 
-// Whether the change adds a correction which found that shipment's part there to be this size.
-fn records_measurement(
-  before: State,
-  after: State,
-  container: Str,
-  shipment: Str,
-  size: Cargo,
-) -> Bool {
+fn adds_correction(before: State, after: State, matches: fn(Correction) -> Bool) -> Bool {
   not after.corrections.all_changes(before.corrections, (_, _, later) => {
-    row = later else return true
-    not (row.container == container and row.shipment == shipment and row.now.cargo == size)
+    not (later is some(row) and matches(row))
   })
 }
 

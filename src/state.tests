@@ -424,3 +424,21 @@ test "only measuring raises what a departed container holds" {
     stow(edit state, "x", tons(1))
   }) == "nothing is added to a ship that has left"
 }
+
+fn reclassify(edit state: State, shipment: Str, class: Str) {
+  var tx = a_tx()
+  _ = state.reclassify(edit tx, shipment, class, "mislabeled")
+}
+
+test "a shipment's class changes only by a correction" {
+  rule = "a shipment's class changes only by a correction"
+  expect broken_rule(packed(), :agent, state => reclassify(edit state, "y", "acid")) is none
+
+  changed = Shipment { ..a_shipment("bo", "base"), class: "acid" }
+  for id in ["y", "new"] {
+    expect broken_rule(packed(), :agent, state => {
+      reclassify(edit state, "y", "base")
+      state.shipments.put(id, changed)
+    }) == rule
+  }
+}

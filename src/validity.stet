@@ -4,7 +4,7 @@ part of state
 
 spec fn State.is_valid(self) -> Bool {
   @is_segregated()
-    and @has_booked_classes()
+    and @has_right_classes()
     and @has_all_cargo()
     and @bills_shares()
     and @is_itemized()
@@ -23,8 +23,8 @@ spec fn State.is_segregated(self) -> Bool {
   }
 }
 
-// Whatever is in a container was booked, and as that class of goods.
-spec fn State.has_booked_classes(self) -> Bool {
+// Whatever is in a container was booked, and has its shipment's present class.
+spec fn State.has_right_classes(self) -> Bool {
   opaque
   every container: Text, id: Text {
     if @containers.row(container)?.lots.get(id) is some(lot) {
