@@ -26,6 +26,7 @@ type Factor = Int where 1 <= it <= 10_000
 // liters from all that's there.
 type Wanted = all | whole(Small, Small) | exact(Grams, Liters) | nearly(Slack, Slack)
 type Limits = whole(Limit, Limit) | nearly_full(Slack, Slack)
+type Found = about(Wanted) | filling(Slack, Slack) | largest(Slack, Slack)
 type Price = low(FewCents, Small) | exact(AnyCents, Factor)
 
 type Class = general | acid | base
@@ -47,6 +48,9 @@ type Step =
   | load(Box, Consignment, Wanted)
   | unload(Box, Consignment, Wanted)
   | move(Box, Box, Consignment, Wanted)
+  | measure(Box?, Consignment, Found)
+  | measure_stale(Box?, Consignment)
+  | reclassify(Consignment, Class)
   | issue(Box)
   | roll(Box, Voyage)
   | relabel(Box, Label)
@@ -67,11 +71,18 @@ data Load { grams: Int, liters: Int }
 
 const no_load = Load { grams: 0, liters: 0 }
 
+const largest_load = Load { grams: 1_000_000_000, liters: 10_000_000 }
+
+fn Load.fits(self, limits: Load) -> Bool { @grams <= limits.grams and @liters <= limits.liters }
 fn Load.is_real(self) -> Bool { @grams > 0 and @liters > 0 }
 fn Load.negated(self) -> Load { Load { grams: -@grams, liters: -@liters } }
 
+// The result is always an amount that a request may give.
 fn Load.nudged(self, grams: Int, liters: Int) -> Load {
-  Load { grams: max(@grams + grams, 1), liters: max(@liters + liters, 1) }
+  Load {
+    grams: (@grams + grams).clamp(1, largest_load.grams),
+    liters: (@liters + liters).clamp(1, largest_load.liters),
+  }
 }
 
 fn whole(tons: Int, m3: Int) -> Load { Load { grams: tons * 1_000_000, liters: m3 * 1_000 } }
@@ -116,6 +127,8 @@ fn Table.allows(self, classes: [Class]) -> Bool {
 
 data Ship { port: Text, cutoff: Int, departs: Int, has_departed: Bool = false }
 
+data Finding { was: (Class, Load), now: (Class, Load), unloaded: List<Int> }
+
 data Booking {
   person: Int,
   voyage: Int,
@@ -123,6 +136,7 @@ data Booking {
   class: Class,
   load: Load,
   is_canceled: Bool = false,
+  findings: List<Finding> = [],
 }
 
 data Piece { consignment: Int, load: Load }
@@ -194,6 +208,39 @@ fn Model.waiting(self, consignment: Int) -> Load {
   total([@bookings[consignment].load, packed.negated()])
 }
 
+fn Model.part(self, place: Box?, consignment: Int) -> Load {
+  if place is some(box) { @boxes[box].held(consignment) } else { @waiting(consignment) }
+}
+
+// `filling` is about what would fill the box, and `largest` about the most that the part could be.
+fn Model.found(self, place: Box?, consignment: Int, found: Found) -> Load {
+  (part, box) = (@part(place, consignment), @boxes[place else 0])
+  match found {
+    :about(wanted) => wanted.of(part).nudged(0, 0)
+    :filling(grams, liters) =>
+      total([box.limits, box.loaded().negated(), part]).nudged(grams, liters)
+    :largest(grams, liters) =>
+      total([largest_load, @bookings[consignment].load.negated(), part]).nudged(grams, liters)
+  }
+}
+
+fn Model.is_segregated(self, box: ModelBox) -> Bool {
+  @table.allows(box.pieces.map(piece => @bookings[piece.consignment].class))
+}
+
+// Finishes a correction. The consignment leaves each box that it now breaks, if that's loading.
+fn Model.record(edit self, consignment: Int, was: (Class, Load), now: (Class, Load)) {
+  var unloaded = List<Int>()
+  for at, box in copy @boxes {
+    if @is_loading(box.voyage) and not (box.loaded().fits(box.limits) and @is_segregated(box)) {
+      @boxes[at].add(consignment, box.held(consignment).negated())
+      unloaded.push(at)
+    }
+  }
+
+  @bookings[consignment].findings.push(Finding { was, now, unloaded })
+}
+
 fn Model.is_loading(self, voyage: Int) -> Bool {
   @today <= @ships[voyage].departs and not @ships[voyage].has_departed
 }
@@ -210,12 +257,12 @@ fn Model.is_lawful(self) -> Bool {
   for consignment, booking in @bookings {
     waiting = @waiting(consignment)
     if waiting != no_load and not waiting.is_real() { return false }
+    if not booking.load.fits(largest_load) { return false }
     if booking.is_canceled and waiting != booking.load { return false }
   }
 
   for box in @boxes {
-    classes = box.pieces.map(piece => @bookings[piece.consignment].class)
-    if not (@table.allows(classes) or @ships[box.voyage].has_departed)
+    if not (@is_segregated(box) or @ships[box.voyage].has_departed)
         or @boxes.count(
           other => other.voyage == box.voyage and other.label.names == box.label.names
         ) > 1
@@ -251,6 +298,23 @@ fn Model.attempt(edit self, step: Step) -> Bool {
       @boxes[from].add(at, load.negated())
       @boxes[to].add(at, load)
       return load.is_real() and from != to and @may_carry(@boxes[to].voyage, at)
+    }
+    :measure(place, number, found) => {
+      at = @booked(number)
+      (class, was, now) = (@bookings[at].class, @part(place, at), @found(place, at, found))
+      gain = total([now, was.negated()])
+      @bookings[at].load = total([@bookings[at].load, gain])
+      if place is some(box) { @boxes[box].add(at, gain) }
+      @record(at, (class, was), (class, now))
+      return was.is_real() and not @bookings[at].is_canceled
+    }
+    :measure_stale(_, _) => return false
+    :reclassify(number, class) => {
+      at = @booked(number)
+      was = @bookings[at]
+      @bookings[at].class = class
+      @record(at, (was.class, was.load), (class, was.load))
+      return @table.lists(class) and not was.is_canceled
     }
     :issue(box) => {
       @boxes[box].is_issued = true
@@ -302,7 +366,7 @@ fn Model.attempt(edit self, step: Step) -> Bool {
 
 fn Model.status_of(self, step: Step, is_allowed: Bool) -> Int {
   match step {
-    :book(_, _, _, _, _) if is_allowed => 201
+    :book(_, _, _, _, _) | :measure(_, _, _) | :reclassify(_, _) if is_allowed => 201
     :move(from, to, _, _) if from == to => 400
     :reschedule(_, cutoff, departs) if cutoff > departs => 400
     :cancel(person, number) if @bookings[@booked(number)].person != person => 404
@@ -311,7 +375,7 @@ fn Model.status_of(self, step: Step, is_allowed: Bool) -> Int {
 }
 
 // Why that step would change a bill for that box.
-fn Model.reason(self, step: Step, box: Int) -> Text {
+fn Model.reason(self, step: Step, box: Int, after: Model) -> Text {
   match step {
     :load(_, _, _) => "cargo_added"
     :move(_, to, _, _) if to == box => "cargo_added"
@@ -320,6 +384,9 @@ fn Model.reason(self, step: Step, box: Int) -> Text {
     } else {
       "cargo_missed_ship"
     }
+    :measure(_, _, _) if after.boxes[box].pieces.size == @boxes[box].pieces.size =>
+      "cargo_remeasured"
+    :measure(_, _, _) | :reclassify(_, _) => "cargo_removed"
     :reprice(_, _) => "price_changed"
     else => "issued"
   }
@@ -340,11 +407,23 @@ type Money = Decimal(2)
 type Measure = Decimal(3)
 
 data Cargo is Json { weight_kg: Measure, volume_m3: Measure }
-data Lot is Json { shipment: Text, cargo: Cargo, share: Money }
+data Lot is Json { shipment: Text, class: Text, cargo: Cargo, share: Money }
 data Container is Json { label: Text, sailing: Text, is_issued: Bool, lots: List<Lot> }
 data Part is Json { container: Text, sailing: Text, cargo: Cargo, charged: Money? }
-data Shipment is Json { id: Text, is_canceled: Bool, waiting: Cargo, parts: List<Part> }
+
+data Shipment is Json {
+  id: Text,
+  class: Text,
+  is_canceled: Bool,
+  actual: Cargo,
+  waiting: Cargo,
+  parts: List<Part>,
+}
+
 data Shipments is Json { items: List<Shipment> }
+data Goods is Json { class: Text, cargo: Cargo }
+data Correction is Json { was: Goods, now: Goods, unloaded: List<Text> }
+data Corrections is Json { items: List<Correction> }
 
 data Line is Json {
   id: Text,
@@ -363,6 +442,8 @@ fn Load.cargo(self) -> Cargo {
   Cargo { weight_kg: Measure.units(@grams), volume_m3: Measure.units(@liters) }
 }
 
+fn Load.figures(self) -> Text { "{@cargo().weight_kg}/{@cargo().volume_m3}" }
+
 fn Wanted.json(self, there: Load) -> Text {
   if self is :all { "null" } else { json.encode(@of(there).cargo()) }
 }
@@ -375,6 +456,11 @@ table table_body(table: Table) -> Str {
 }
 
 fn noon(day: Int) -> Text { "2027-03-{day.zero_pad(2)}T12:00:00Z" }
+
+fn World.measure(self, place: Box?, consignment: Int, was: Load, now: Load) -> scenarios.Reply {
+  container: Str? = if place is some(box) { @boxes[box] } else { none }
+  @desk.measure(@shipments[consignment], was.figures(), now.figures(), container)
+}
 
 // Returns the reply's status. The model is as it was before the step, and only gives the amounts.
 fn World.send(edit self, step: Step, model: Model) -> Int {
@@ -391,6 +477,16 @@ fn World.send(edit self, step: Step, model: Model) -> Int {
       at = model.booked(number)
       @desk.move(@boxes[from], @boxes[to], @shipments[at], wanted.json(model.boxes[from].held(at)))
     }
+    :measure(place, number, found) => {
+      at = model.booked(number)
+      @measure(place, at, model.part(place, at).nudged(0, 0), model.found(place, at, found))
+    }
+    :measure_stale(place, number) => {
+      at = model.booked(number)
+      part = model.part(place, at).nudged(0, 0)
+      @measure(place, at, part.nudged(0, if part.liters > 1 { -1 } else { 1 }), part)
+    }
+    :reclassify(number, class) => @desk.reclassify(@shipments[model.booked(number)], class.name)
     :issue(box) => @desk.issue(@boxes[box])
     :roll(box, voyage) => @desk.roll(@boxes[box], @sailings[voyage])
     :relabel(box, label) => @desk.relabel(@boxes[box], label.typed)
@@ -441,7 +537,13 @@ fn World.compare_cargo(self, model: Model) {
     shares = box.shares()
     lots = List.filled_by(shares.size, i => {
       Piece { consignment, load } = box.pieces[i]
-      Lot { shipment: @shipments[consignment], cargo: load.cargo(), share: Money.units(shares[i]) }
+      class = model.bookings[consignment].class.name
+      Lot {
+        shipment: @shipments[consignment],
+        class,
+        cargo: load.cargo(),
+        share: Money.units(shares[i]),
+      }
     })
 
     expect json.decode<Container>(@desk.agent.get("/containers/{@boxes[at]}").body) == Container {
@@ -476,9 +578,23 @@ fn World.shipment_in(self, model: Model, consignment: Int) -> Shipment {
 
   Shipment {
     id: @shipments[consignment],
+    class: model.bookings[consignment].class.name,
     is_canceled: model.bookings[consignment].is_canceled,
+    actual: model.bookings[consignment].load.cargo(),
     waiting: model.waiting(consignment).cargo(),
     parts,
+  }
+}
+
+fn World.compare_corrections(self, model: Model) {
+  for at, booking in model.bookings {
+    listed = @customers[booking.person].get("/shipments/{@shipments[at]}/corrections")
+    expect json.decode<Corrections>(listed.body).items
+      == booking.findings.map((Finding { was, now, unloaded }) => Correction {
+        was: Goods { class: was.0.name, cargo: was.1.cargo() },
+        now: Goods { class: now.0.name, cargo: now.1.cargo() },
+        unloaded: unloaded.map(box => @boxes[box]),
+      })
   }
 }
 
@@ -508,7 +624,7 @@ fn World.lines_due(
         container,
         shipment,
         kind: if is_first { "charge" } else { "adjustment" },
-        reason: before.reason(step, box),
+        reason: before.reason(step, box, after),
         amount: Money.units((now else 0) - (was else 0)),
         total: Money.units(now else 0),
         chargeable_kg: Measure.units(grams),
@@ -568,6 +684,7 @@ fn play(steps: [Step]) -> List<Int> {
     world.compare_cargo(model)
   }
 
+  world.compare_corrections(model)
   expect statuses[..opening.size].all(status => status < 300)
   statuses.split_off(opening.size)
 }
@@ -665,4 +782,23 @@ test "the desk and the model agree that a booking limit is one customer's own" {
   ]
 
   with_server(() => expect play(script) == [200, 201, 409, 201, 201])
+}
+
+test "the desk and the model agree on corrections before and after a ship leaves" {
+  set_time_limit(5m)
+  stage: Step = each(:crash, :issue(0), :reschedule(0, 1, 1), :depart(0))
+  too_much: Found = each(:filling(1, 0), :filling(0, 1), :largest(0, 0), :largest(0, 1))
+  with_server(() => _ = play([
+    stage,
+    :wait(1),
+    :measure(0, 0, :filling(0, 0)),
+    :measure(0, 0, :about(:whole(1, 2))),
+    :reclassify(1, :acid),
+    :measure(1, 1, too_much),
+    :reclassify(0, :base),
+    :measure(0, 2, too_much),
+    :measure(none, 0, too_much),
+    :roll(0, 1),
+    :move(0, 1, 0, :all),
+  ]))
 }
