@@ -168,3 +168,84 @@ test "whatever fails, a move is saved whole or not at all, and a retry doesn't r
     expect shown.json_at("parts.0.charged") == "40.00" and scene.bill(ann).size == 4
   })
 }
+
+test "a measurement and a load at once can't overfill a container" {
+  with_server(() => {
+    (desk, ann, bob) = (open_desk(), sign_up("ann"), sign_up("bob"))
+    box = desk.add_container(desk.sailing, "1000")
+    (anns, bobs) = (book(ann, desk.sailing, "4000", "1"), book(bob, desk.sailing, "5000", "1"))
+    _ = desk.load(box, anns)
+    other = Desk { ..desk, agent: scene.appoint("other", "agent") }
+    replies = simulate(only: [], () => tasks.map_index(2, i => {
+      if i == 0 { desk.measure(anns, "4000/1", "7000/1", box) } else { other.load(box, bobs) }
+    }))
+
+    loaded_kg = desk.agent.get("/containers/{box}").json_at("loaded.weight_kg")
+    waiting_kg = ann.get("/shipments/{anns}").json_at("waiting.weight_kg")
+    if replies[0].json_at("unloaded") == "[]" {
+      expect scene.refusal(replies[1]) == "409 over_weight"
+      expect loaded_kg == "7000.000" and waiting_kg == "0.000"
+    } else {
+      expect replies[1].status() == 200
+      expect loaded_kg == "5000.000" and waiting_kg == "7000.000"
+    }
+  })
+}
+
+test "a new class and a load at once can't put acid with base" {
+  with_server(() => {
+    Packed { desk, ann, first, shipments, .. } = pack()
+    base = book(ann, desk.sailing, "1", "1", "base")
+    replies = simulate(only: [], () => tasks.map_index(2, i => {
+      if i == 0 { desk.reclassify(shipments[0], "acid") } else { desk.load(first, base) }
+    }))
+
+    outcome = (replies[0].int_at("unloaded.size"), replies[1].status())
+    expect outcome == (0, 409) or outcome == (1, 200)
+    expect desk.agent.get("/containers/{first}").int_at("lots.size") == 2
+  })
+}
+
+// Returns how each request ended, in order.
+fn measure_at_once(count: Size) -> List<Text> {
+  (desk, ann) = (open_desk(), sign_up("ann"))
+  anns = book(ann, desk.sailing, "1000", "1")
+  replies =
+    simulate(only: [], () => tasks.map_index(count, _ => desk.measure(anns, "1000/1", "1200/1")))
+
+  expect ann.get("/shipments/{anns}/corrections").int_at("items.size") == 1
+  expect ann.get("/shipments/{anns}").json_at("actual.weight_kg") == "1200.000"
+  replies.map(reply => if reply.status() != 201 { scene.refusal(reply) } else { "201" }).sorted()
+}
+
+test "two agents can't both measure the same figures" {
+  with_server(() => expect measure_at_once(2) == ["201", "409 stale"])
+}
+
+test "of 16 requests at once to measure one part, just one succeeds" {
+  set_time_limit(5m)
+  with_server(() => {
+    endings = measure_at_once(16)
+    expect endings[0] == "201" and endings[1..].all(ending => ending == "409 stale")
+  })
+}
+
+test "whatever fails, a correction is saved whole or not at all, and a retry doesn't repeat it" {
+  set_time_limit(5m)
+  with_server(() => {
+    packed = pack()
+    Packed { desk, ann, first, shipments, .. } = packed
+    keyed = Desk { ..desk, agent: desk.agent.with_header("idempotency-key", "one correction") }
+    reply = simulate(() => keyed.measure(shipments[0], "3000/3", "8000/3", first))
+
+    path = "/shipments/{shipments[0]}"
+    count = ann.get("{path}/corrections").int_at("items.size")
+    if reply.end is :status(201) { expect count == 1 }
+    expect ann.get(path).int_at("parts.size") == 1 - count
+    expect scene.bill(ann).size == 2 + 2 * count and packed.charged_for(first) == 100
+
+    expect keyed.measure(shipments[0], "3000/3", "8000/3", first).status() == 201
+    expect ann.get(path).json_at("waiting") == amount("8000.000", "3.000")
+    expect ann.get("{path}/corrections").int_at("items.size") == 1 and scene.bill(ann).size == 4
+  })
+}

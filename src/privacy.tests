@@ -85,3 +85,25 @@ test "a customer's charges and adjustments tell nothing but their own amounts" {
     worlds.also_get(short_pages)
   })
 }
+
+test "a customer can't tell that another's cargo was corrected, unless their own share changes" {
+  set_time_limit(5m)
+  two_worlds.run(with_server, worlds => {
+    (desk, ann, bo) = (open_desk(), sign_up("ann"), sign_up("bo"))
+    (box, spare) =
+      (desk.add_container(desk.sailing, "100"), desk.add_container(desk.sailing, "1", "spare"))
+    (anns, bos) = (book(ann, desk.sailing, "1000", "1"), book(bo, desk.sailing, "1000", "1"))
+    for id in [anns, bos] { _ = desk.load(box, id) }
+    _ = desk.issue(box)
+    _ = desk.reclassify(bos, "general")
+    _ = worlds.secretly(owner: desk.agent, outsiders: [bo], () => {
+      _ = desk.reclassify(anns, "acid")
+      desk.measure(anns, "1000/1", "900/1", box)
+    })
+
+    _ = desk.measure(bos, "1000/1", "3000/1", box)
+    _ = bo.post("/containers/{box}/move", "\{\"shipment\":\"{anns}\",\"to\":\"{spare}\"}")
+    try_correcting(bo, anns)
+    worlds.also_get(short_pages + [anns, bos].map(id => "/shipments/{id}/corrections?limit=1"))
+  })
+}
