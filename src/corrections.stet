@@ -13,8 +13,14 @@ import ./state { database, State }
 
 pub fn add_routes(edit router: http.Router<Text>) {
   router.write("POST /shipments/:id/measure", measure)
-  router.write("POST /shipments/:id/reclassify", reclassify)
   router.read("GET /shipments/:id/corrections", list)
+
+  // This takes about a second for each 100 full containers that it unloads, and nothing limits how
+  // many a shipment is split across.
+  router.with(
+    http.Options { cpu: 60s },
+    group => group.write("POST /shipments/:id/reclassify", reclassify),
+  )
 }
 
 data CorrectionView {

@@ -20,6 +20,8 @@ data Session is Json { token: Text }
 data Row is Json { id: Text }
 data Charge is Json { amount: Money }
 data Charges is Json { items: List<Charge>, next: Text? }
+data Correction is Json { unloaded: List<Text> }
+data Corrections is Json { items: List<Correction> }
 data Table is Json { classes: List<Text>, incompatible: List<(Text, Text)> }
 
 const admin = Login { name: "boss", password: "a long password" }
@@ -147,6 +149,31 @@ fn change_container(api: web.Client, box: Str, shipment: Str) {
   timed("reloading", () => _ = post(api, "/containers/{box}/load", load_body(shipment, 0)))
 }
 
+// The shipment is in every container, and they're all issued and still to sail.
+fn correct(api: web.Client, box: Str, shipment: Str) {
+  note = label(0)
+  measurements: List<(Text, Text, Text)> = [
+    ("null", amount(600_000, 9_900), amount(1, 1)),
+    (json.quote(box), amount(4_000, 1), amount(100_000, 1)),
+    (json.quote(box), amount(100_000, 1), amount(603_999, 9_900)),
+  ]
+
+  for (place, was, now) in measurements {
+    body = "\{\"container\":{place},\"was\":{was},\"cargo\":{now},\"note\":\"{note}\"}"
+    timed("measuring", () => _ = post(api, "/shipments/{shipment}/measure", body))
+  }
+
+  for class in [2, 0] {
+    body = json.object().put("class", class_name(class)).put("note", note).finish()
+    timed("reclassifying", () => _ = post(api, "/shipments/{shipment}/reclassify", body))
+  }
+
+  listed = api.get_json<Corrections>("/shipments/{shipment}/corrections")
+  if listed.items.map(item => item.unloaded.size) != [0, 0, 1, 0, containers_per_sailing - 1] {
+    panic("the corrections didn't unload what they should have")
+  }
+}
+
 fn main() {
   url = settings.url("URL") else panic("URL isn't set")
   var api = web.Client { site: web.site(url) }, server = start()
@@ -203,6 +230,12 @@ fn main() {
       "\{\"shipment\":\"{shipments[7]}\",\"to\":\"{boxes[0]}\"}",
     ),
   )
+
+  for box in boxes {
+    _ = post(api, "/containers/{box}/roll", json.object().put("sailing", later).finish())
+  }
+
+  correct(api, boxes[2], shipments[0])
 
   // The charges are really on the disk, and add up to the containers' costs.
   _ = exec.stop(server, :kill, 0s)
