@@ -118,6 +118,15 @@ pub spec fn Container.has_room_for(self, shipment: Str, piece: Cargo) -> Bool {
     and (@lots.size < 200 or @lots.has(shipment))
 }
 
+// It would be within its limits if that shipment's lot were this size.
+pub spec fn Container.would_fit(self, shipment: Str, measured: Cargo) -> Bool {
+  held = @cargo_of(shipment)
+  other_grams = @lots.values().sum(lot => lot.cargo.weight_kg.units) - held.weight_kg.units
+  other_liters = @lots.values().sum(lot => lot.cargo.volume_m3.units) - held.volume_m3.units
+  other_grams + measured.weight_kg.units <= @limits.weight_kg.units
+    and other_liters + measured.volume_m3.units <= @limits.volume_m3.units
+}
+
 // That piece is inside, and isn't the last cargo left to pay an issued cost.
 pub spec fn Container.can_give(self, shipment: Str, piece: Cargo) -> Bool {
   @lots.get(shipment) is some(lot)
@@ -215,6 +224,8 @@ pub fn Container.unload(edit self, shipment: Str, piece: Cargo) {
 
 // Returns the refusal for the limit that would be broken if that shipment's lot were this size.
 pub fn Container.overload_from(self, shipment: Str, measured: Cargo) -> error.Error? {
+  claim (result is none) == @would_fit(shipment, measured)
+
   held = @cargo_of(shipment)
   most_weight = @limits.weight_kg - @weight() + held.weight_kg
   if measured.weight_kg > most_weight {
@@ -233,6 +244,9 @@ pub fn Container.overload_from(self, shipment: Str, measured: Cargo) -> error.Er
 pub fn Container.remeasure(edit self, shipment: Str, measured: Cargo) {
   require @lots.has(shipment)
 
+  claim succeeds == (old self).would_fit(shipment, measured)
+  claim @lots.keys() == (old @lots).keys()
+
   if @overload_from(shipment, measured) is some(refusal) { fail refusal }
   @lots[shipment] = Lot { ..@lots[shipment], cargo: measured }
 }
@@ -244,12 +258,19 @@ pub fn Container.clashes_with(
   class: GoodsClass,
   segregation: Segregation,
 ) -> Bool {
+  claim if segregation.classes.has(class) {
+    result == not @could_hold(shipment, class, segregation)
+  }
+
   @lots.any((id, lot) => id != shipment and segregation.keeps_apart(class, lot.class))
 }
 
 // This doesn't look at the table, since goods that have sailed may turn out to be against it.
 pub fn Container.reclassify(edit self, shipment: Str, class: GoodsClass) {
   require @lots.has(shipment)
+
+  claim @lots.keys() == (old @lots).keys()
+  claim @shares() == (old self).shares()
 
   @lots[shipment] = Lot { ..@lots[shipment], class }
 }

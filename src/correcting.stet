@@ -13,6 +13,16 @@ pub fn State.measure(
   now: Amount,
   note: Label,
 ) -> Text {
+  claim if succeeds and (old self).is_valid() { @is_valid() }
+  claim if succeeds { changes_are_itemized(old self, self) }
+  claim if succeeds {
+    @has_measured(old self, shipment_id, container_id, now.cargo())
+  }
+
+  claim if (old self).is_valid() {
+    succeeds == (old self).can_measure(shipment_id, container_id, was.cargo(), now.cargo(), tx.now)
+  }
+
   var shipment = @shipment(shipment_id)
   part = if container_id is some(id) {
     @container(id).cargo_of(shipment_id)
@@ -57,6 +67,7 @@ pub fn State.measure(
     at: tx.now,
   })
 
+  proof itemizing_meets_rule(old self, self)
   id
 }
 
@@ -68,6 +79,20 @@ fn State.measure_packed(
   shipment_id: Str,
   measured: Cargo,
 ) -> Bool {
+  claim if succeeds and (old self).is_segregated() { @is_segregated() }
+  claim if succeeds and (old self).has_right_classes() { @has_right_classes() }
+  claim if succeeds and (old self).bills_shares() { @bills_shares() }
+  claim if succeeds and (old self).is_itemized() { @is_itemized() }
+  claim if succeeds { @only_adds_lines_to(old self) }
+  claim if succeeds { @itemizes_changes_since(old self) }
+  claim if succeeds { @containers.differs_only_at(old @containers, id) }
+  claim if succeeds { result == (old self).would_fit(id, shipment_id, measured) }
+  claim if succeeds {
+    @cargo_at(id, shipment_id) == if result { measured } else { cargo.nothing }
+  }
+
+  claim if succeeds { @differs_only_in_lot(old self, id, shipment_id) }
+
   var container = @container(id)
   part = container.cargo_of(shipment_id)
   if part == measured { return true }
@@ -92,12 +117,30 @@ pub fn State.reclassify(
   class: GoodsClass,
   note: Label,
 ) -> Text {
+  claim if succeeds and (old self).is_valid() { @is_valid() }
+  claim if succeeds { changes_are_itemized(old self, self) }
+  claim if succeeds { @shipments.row(shipment_id)?.class == class }
+  claim if succeeds {
+    @corrections.row(result) is some(recorded)
+      and @has_left(old self, shipment_id, recorded.unloaded)
+      and every id: Text {
+        recorded.unloaded.has(id) == (old self).would_clash(id, shipment_id, class)
+      }
+  }
+
+  claim if (old self).is_valid() {
+    succeeds == (old self).can_reclassify(shipment_id, class, tx.now)
+  }
+
   shipment = @shipment(shipment_id)
   check_not_canceled(shipment)
   check_listed(@segregation, class)
 
-  unloaded = @unload_clashes(Stamp(edit tx), shipment_id, class)
-  @set_class(shipment_id, class)
+  // A clash takes another shipment, so this never unloads a container's last cargo.
+  unloaded = @clashes(shipment_id, class, tx.now)
+  @unload_from(Stamp(edit tx), unloaded, shipment_id)
+  @reclassify_packed(shipment_id, class)
+  @shipments.put(shipment_id, Shipment { ..@shipment(shipment_id), class })
 
   id = tx.new_id()
   @corrections.insert(id, Correction {
@@ -112,40 +155,90 @@ pub fn State.reclassify(
     at: tx.now,
   })
 
+  proof itemizing_meets_rule(old self, self)
   id
 }
 
-// Takes a shipment out of each container that couldn't sail with it as that class, and returns
-// their ids. A clash needs another shipment, so this never empties one.
-fn State.unload_clashes(
-  edit self,
-  stamp: Stamp,
-  shipment_id: Str,
-  class: GoodsClass,
-) -> List<Text> {
-  var unloaded = List<Text>()
-  for id in @containers.all_with_key(it => it.shipment, shipment_id).keys() {
-    container = @container(id)
-    sailing = @sailing(container.sailing)
-    if sailing.has_departed or not container.clashes_with(shipment_id, class, @segregation) {
-      continue
-    }
+// The ids of the containers that couldn't sail with that shipment as that class, in order. Fails if
+// it's too late to unload one.
+fn State.clashes(self, shipment_id: Str, class: GoodsClass, now: Moment) -> List<Text> {
+  proved require @segregation.classes.has(class)
 
-    if not sailing.takes_cargo(stamp.now) { fail incompatible() }
-    _ = @unload(stamp, id, shipment_id, none)
-    unloaded.push(id)
+  claim if succeeds {
+    every id: Text { result.has(id) == @would_clash(id, shipment_id, class) }
   }
 
-  unloaded
+  claim if succeeds {
+    every at, id in result { not result[..at].has(id) }
+  }
+
+  claim if @is_segregated() { succeeds == @can_unload_clashes(shipment_id, class, now) }
+
+  var clashing = List<Text>()
+  ids = @containers.all_with_key(it => it.shipment, shipment_id).keys()
+  for done, id in ids {
+    invariant every other: Text {
+      clashing.has(other) == (ids[..done].has(other) and @would_clash(other, shipment_id, class))
+    }
+
+    invariant every at, other in clashing {
+      @can_still_unload(other, now) and not clashing[..at].has(other)
+    }
+
+    container = @container(id)
+    sailing = @sailing(container.sailing)
+    if not sailing.has_departed and container.clashes_with(shipment_id, class, @segregation) {
+      if not sailing.takes_cargo(now) { fail incompatible() }
+      clashing.push(id)
+    }
+  }
+
+  clashing
+}
+
+// Takes all of a shipment out of each of those containers.
+fn State.unload_from(edit self, stamp: Stamp, ids: [Text], shipment_id: Str) {
+  proved require every at, id in ids { not ids[..at].has(id) }
+
+  claim if succeeds and (old self).is_valid() { @is_valid() }
+  claim if succeeds { @only_adds_lines_to(old self) }
+  claim if succeeds { @itemizes_changes_since(old self) }
+  claim if succeeds { @keeps_bookings_of(old self) }
+  claim if succeeds { @has_unloaded(old self, shipment_id, ids) }
+  claim if (old self).is_valid() and (old self).is_never_alone(shipment_id, ids) { succeeds }
+
+  for done, id in ids {
+    invariant if (old self).is_valid() { @is_valid() }
+    invariant @only_adds_lines_to(old self)
+    invariant @itemizes_changes_since(old self)
+    invariant @keeps_bookings_of(old self)
+    invariant @has_unloaded(old self, shipment_id, ids[..done])
+
+    _ = @unload(stamp, id, shipment_id, none)
+  }
 }
 
 // No share depends on a class, so the bills stay as they are.
-fn State.set_class(edit self, shipment_id: Str, class: GoodsClass) {
-  for id in @containers.all_with_key(it => it.shipment, shipment_id).keys() {
+fn State.reclassify_packed(edit self, shipment_id: Str, class: GoodsClass) {
+  claim succeeds
+  claim if (old self).has_all_cargo() { @has_all_cargo() }
+  claim if (old self).bills_shares() { @bills_shares() }
+  claim every id: Text { @has_reclassified(old self, id, shipment_id, class) }
+
+  ids = @containers.all_with_key(it => it.shipment, shipment_id).keys()
+  for done, id in ids {
+    invariant if (old self).has_all_cargo() { @has_all_cargo() }
+    invariant if (old self).bills_shares() { @bills_shares() }
+    invariant every other: Text {
+      if ids[..done].has(other) {
+        @has_reclassified(old self, other, shipment_id, class)
+      } else {
+        identical(@containers.row(other), (old @containers).row(other))
+      }
+    }
+
     var container = @container(id)
     container.reclassify(shipment_id, class)
     @containers.put(id, container)
   }
-
-  @shipments.put(shipment_id, Shipment { ..@shipment(shipment_id), class })
 }

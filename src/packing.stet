@@ -179,6 +179,7 @@ pub fn State.move(
   claim if succeeds { @only_adds_lines_to(old self) }
   claim if succeeds { changes_are_itemized(old self, self) }
   claim if succeeds { @keeps_cargo_of(old self) }
+  claim if succeeds { @adds_nothing_to_departed(old self) }
   claim if succeeds {
     piece = wanted else (old self).cargo_at(from_id, shipment_id)
     @has_moved(old self, shipment_id, piece, from: from_id, to: to_id)
@@ -228,6 +229,8 @@ pub fn State.depart(edit self, stamp: Stamp, sailing_id: Str) {
   claim if succeeds and (old self).is_valid() { @is_valid() }
   claim succeeds == ((old @sailings).row(sailing_id) is not none)
   claim if succeeds { @sailings.row(sailing_id)?.has_departed == true }
+  claim if succeeds { changes_are_itemized(old self, self) }
+  claim if succeeds { @adds_nothing_to_departed(old self) }
 
   // No cargo sails unbilled, and no other sailing's is billed early.
   claim if (old @sailings).row(sailing_id)?.has_departed == false {
@@ -245,6 +248,8 @@ pub fn State.depart(edit self, stamp: Stamp, sailing_id: Str) {
   @sailings.put(sailing_id, Sailing { ..sailing, has_departed: true })
   ids = @containers.all_with_key(it => it.sailing, sailing_id).keys()
   for done, id in ids {
+    invariant @itemizes_changes_since(old self)
+    invariant @adds_nothing_to_departed(old self)
     invariant every other: Text {
       if (old @containers).row(other) is some(was) {
         @containers.row(other) is some(now)
@@ -256,6 +261,8 @@ pub fn State.depart(edit self, stamp: Stamp, sailing_id: Str) {
     container = @container(id)
     if not container.is_issued and not container.lots.is_empty() { @issue(stamp, id) }
   }
+
+  proof itemizing_meets_rule(old self, self)
 }
 
 // The ids of the containers that are still to sail, and whose goods this table doesn't allow.

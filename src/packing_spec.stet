@@ -66,6 +66,22 @@ spec fn State.has_relabeled(self, before: State, id: Str, label: Str) -> Bool {
     and @has_rolled(before, id, was.sailing)
 }
 
+// Each container whose departure is recorded was already on that ship, and holds no more than it
+// did.
+spec fn State.adds_nothing_to_departed(self, before: State) -> Bool {
+  every id: Text {
+    if @containers.row(id) is some(now) and @sailings.row(now.sailing)?.has_departed == true {
+      before.containers.row(id) is some(was)
+        and was.sailing == now.sailing
+        and every shipment, lot in now.lots {
+          was.lots.get(shipment) is some(held)
+            and lot.cargo.weight_kg <= held.cargo.weight_kg
+            and lot.cargo.volume_m3 <= held.cargo.volume_m3
+        }
+    }
+  }
+}
+
 // That container is still to sail, and holds goods that this table doesn't allow.
 spec fn State.is_against(self, id: Str, segregation: Segregation) -> Bool {
   @containers.row(id) is some(container)

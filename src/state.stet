@@ -1,5 +1,5 @@
 // The stored data, and the rules that every change has to follow.
-part packing, packing_spec, correcting, billing, validity
+part packing, packing_spec, correcting, correcting_spec, billing, validity
 
 import error
 import server/saved_state { Tx }
@@ -264,22 +264,7 @@ pub State is saved_state.Stored {
       tx.keeps_rule("no container is given the label of another on its sailing", labels_differ)
     proved require kept_labels_differ
 
-    // Cargo that missed the ship can still be taken out, or its container rolled to another. What
-    // did sail may turn out to be larger.
-    sailed_only_loses = containers.all_changes(before.containers, (id, earlier, later) => {
-      now = later else return true
-      if sailings.get(now.sailing)?.has_departed != true { return true }
-      was = earlier else return false
-      was.sailing == now.sailing and now.lots.all((shipment, lot) => {
-        held = was.lots.get(shipment) else return false
-        (lot.cargo.weight_kg <= held.cargo.weight_kg
-            and lot.cargo.volume_m3 <= held.cargo.volume_m3)
-          or adds_correction(before, after, row => {
-            row.container == id and row.shipment == shipment and row.now.cargo == lot.cargo
-          })
-      })
-    })
-
+    sailed_only_loses = nothing_is_added_to_departed(before, after)
     kept_sailed_only_loses =
       tx.keeps_rule("nothing is added to a ship that has left", sailed_only_loses)
     proved require kept_sailed_only_loses
@@ -404,6 +389,25 @@ fn goods_are_compatible(before: State, after: State) -> Bool {
   after.containers.all_changes(before.containers, (_, _, later) => {
     now = later else return true
     after.sailings.get(now.sailing)?.has_departed == true or now.obeys(after.segregation)
+  })
+}
+
+// Cargo that missed the ship can still be taken out, or its container rolled to another. What did
+// sail may be measured and found larger.
+fn nothing_is_added_to_departed(before: State, after: State) -> Bool {
+  claim if after.adds_nothing_to_departed(before) { result }
+
+  after.containers.all_changes(before.containers, (id, earlier, later) => {
+    now = later else return true
+    if after.sailings.get(now.sailing)?.has_departed != true { return true }
+    was = earlier else return false
+    was.sailing == now.sailing and now.lots.all((shipment, lot) => {
+      held = was.lots.get(shipment)?.cargo else return false
+      (lot.cargo.weight_kg <= held.weight_kg and lot.cargo.volume_m3 <= held.volume_m3)
+        or adds_correction(before, after, row => {
+          row.container == id and row.shipment == shipment and row.now.cargo == lot.cargo
+        })
+    })
   })
 }
 

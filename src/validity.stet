@@ -6,6 +6,7 @@ spec fn State.is_valid(self) -> Bool {
   @is_segregated()
     and @has_right_classes()
     and @has_all_cargo()
+    and @has_all_corrections()
     and @bills_shares()
     and @is_itemized()
 }
@@ -42,6 +43,19 @@ spec fn State.has_all_cargo(self) -> Bool {
     liters_packed = @containers.sum(box => box.cargo_of(id).volume_m3.units)
     waiting.weight_kg.units + grams_packed == actual.weight_kg.units
       and waiting.volume_m3.units + liters_packed == actual.volume_m3.units
+  }
+}
+
+// A shipment's `actual` is what was booked plus the differences in its corrections.
+spec fn State.has_all_corrections(self) -> Bool {
+  opaque
+  every id: Text {
+    booked = @shipments.row(id)?.booked else cargo.nothing
+    actual = @shipments.row(id)?.actual else cargo.nothing
+    grams_added = @corrections.sum(row => if row.shipment == id { row.grams_added() } else { 0 })
+    liters_added = @corrections.sum(row => if row.shipment == id { row.liters_added() } else { 0 })
+    actual.weight_kg.units == booked.weight_kg.units + grams_added
+      and actual.volume_m3.units == booked.volume_m3.units + liters_added
   }
 }
 
