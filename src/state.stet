@@ -419,12 +419,26 @@ fn adds_correction(before: State, after: State, matches: fn(Correction) -> Bool)
 
 // Recounts each shipment whose row changed, or whose lot did in any container.
 fn cargo_is_accounted_for(before: State, after: State) -> Bool {
-  after.shipments.all_changes(before.shipments, (id, _, _) => after.adds_up(id))
-    and after.containers.all_changes(before.containers, (_, earlier, later) => {
-      (was, now) = (earlier?.lots else Map(), later?.lots else Map())
-      was.all((id, lot) => now.get(id) == lot or after.adds_up(id))
-        and now.all((id, lot) => was.get(id) == lot or after.adds_up(id))
-    })
+  var touched = Set<Text>()
+  _ = after.shipments.all_changes(before.shipments, (id, _, _) => {
+    touched.add(id)
+    true
+  })
+
+  _ = after.containers.all_changes(before.containers, (_, earlier, later) => {
+    (was, now) = (earlier?.lots else Map(), later?.lots else Map())
+    for id, lot in was {
+      if now.get(id) != lot { touched.add(id) }
+    }
+
+    for id, lot in now {
+      if was.get(id) != lot { touched.add(id) }
+    }
+
+    true
+  })
+
+  touched.all(id => after.adds_up(id))
 }
 
 fn State.adds_up(self, shipment_id: Str) -> Bool {
