@@ -1,6 +1,6 @@
 # Container Consolidation Desk
 
-An HTTP service for a freight consolidator. Customers book cargo and see their charges. Agents pack it into shared containers, split it, and move what missed its ship. Managers enter sailings, limits, costs and the segregation table. Each container's cost is divided by chargeable weight, to the cent.
+An HTTP service for a freight consolidator. Customers book cargo and see their charges. Agents pack it into shared containers, split it, move what missed its ship, and correct its weight, volume and class at the warehouse. Managers enter sailings, limits, costs and the segregation table. Each container's cost is divided by chargeable weight, to the cent.
 
 ## Running it
 
@@ -50,7 +50,8 @@ Each role may also do what those above it in this table may. A `cargo` or `limit
 | | `POST /password` | `old_password`, `new_password` | Returns a new `token` |
 | | `GET /sailings`, `GET /sailings/:id`, `GET /segregation` | | |
 | | `POST /shipments` | `sailing`, `description`, `class`, `cargo` | Books cargo |
-| | `GET /shipments`, `GET /shipments/:id` | | Shows what's `waiting`, and the `parts` in containers |
+| | `GET /shipments`, `GET /shipments/:id` | | Shows what was declared (`booked`, `booked_class`), how it stands now (`actual`, `class`), what's `waiting`, and the `parts` in containers |
+| | `GET /shipments/:id/corrections` | | Lists its corrections, oldest first |
 | | `POST /shipments/:id/cancel` | | Works while none of it is packed |
 | | `GET /charges` | | Lists charges and adjustments, oldest first |
 | agent | `GET /shipments?customer=ID`, `GET /charges?customer=ID` | | The same for any customer |
@@ -59,6 +60,8 @@ Each role may also do what those above it in this table may. A `cargo` or `limit
 | | `POST /containers/:id/load`, `POST /containers/:id/unload` | `shipment`, optional `cargo` | Giving `cargo` splits off that much |
 | | `POST /containers/:id/move` | `shipment`, `to`, optional `cargo` | Unloads and loads as one step |
 | | `POST /containers/:id/roll` | `sailing` | Puts the whole container on another sailing |
+| | `POST /shipments/:id/measure` | `was`, `cargo`, `note`, optional `container` | Replaces the figures of the part in that container, or of the waiting part. `was` has to be its present ones |
+| | `POST /shipments/:id/reclassify` | `class`, `note` | Changes the class of every part |
 | | `POST /containers/:id/issue` | | Issues its charges ahead of departure |
 | | `POST /sailings/:id/depart` | | Records the departure, and issues the remaining charges |
 | | `GET /containers/:id/charges` | | |
@@ -71,7 +74,17 @@ Each role may also do what those above it in this table may. A `cargo` or `limit
 | | `GET /members`, `PUT /members/:id/role` | `role` | `customer`, `agent`, `manager` or `admin` |
 | | `PUT /members/:id/booking_limit` | `booking_limit` | Sets anyone's, from 0 to 100,000. A low one stops new bookings and nothing else |
 
-A list is `{items, next}`. Pass `next` as `?from=` for the following page, and `?limit=` for up to 200 items. A garbled `from` gives the first page, and not an error. An error is `{error, message}`, such as a 409 with `over_weight`, `over_volume` or `incompatible`. Send an `idempotency-key` header with a booking, a load or a move, so that a retry within a day isn't done twice.
+A list is `{items, next}`. Pass `next` as `?from=` for the following page, and `?limit=` for up to 200 items. A garbled `from` gives the first page, and not an error. An error is `{error, message}`, such as a 409 with `over_weight`, `over_volume` or `incompatible`. Send an `idempotency-key` header with a booking, a load, a move or a correction, so that a retry within a day isn't done twice.
+
+## Corrections
+
+Measuring and reclassifying each return 201 with a correction: `{id, shipment, kind, container, was, now, unloaded, note, by, at}`. `was` and `now` are each `{class, cargo}`.
+
+A packed part that no longer fits, or now clashes, is unloaded to wait, and `unloaded` lists those containers. A measured part that stays in an issued container has the cost divided again, with the reason `cargo_remeasured`. Nothing is unloaded once a container's `departs_at` has come or its departure is recorded.
+
+An unknown shipment or container gets 404. Otherwise a refusal is a 409 with the first of these that applies: `canceled`, `nothing_waiting` or `not_loaded`, `stale`, `too_large`, `unknown_class`, `last_cargo`, and then, where it's too late to unload, `over_weight`, `over_volume` or `incompatible`. A clashing class is accepted once the departure is recorded.
+
+Other changes wait while a new class is saved. That takes nearly a second for each 100 full, issued containers that it unloads, and the server gives up after 60 s.
 
 ## What the spec left to the builder
 
@@ -85,8 +98,9 @@ NOTES.md has the open questions and the smaller rules.
 
 **Proved for every route,** including any that's added later (src/state.stet, src/validity.stet):
 - No container holds more than its weight or volume limit.
-- No container that's still to sail holds goods that the table keeps apart or doesn't list, going by the classes that were booked. Nothing is added to a ship whose departure is recorded.
-- What waits of a shipment and what the containers hold of it add up to what was booked.
+- No container that's still to sail holds goods that the table keeps apart or doesn't list, going by the shipments' present classes.
+- No container or shipment is added to a ship whose departure is recorded. A part that's aboard grows only to the size that a new correction records for it.
+- What waits of a shipment and what the containers hold of it add up to its `actual`, which is `booked` plus the differences in its corrections. Its class changes only with a correction that records the old and the new. No route edits or removes a correction.
 - The charges and adjustments for an issued container add up to its cost. Each shipment's come to its share, which isn't negative and is less than a cent from its exact proportion by chargeable weight. They come to nothing before the container is issued, or once the shipment has left it.
 - No route edits or removes an issued charge, or changes what's billed without adding a line for the difference. Each line goes to the shipment's customer.
 - No route removes a booking or a container, changes what was booked, or undoes a cancellation, a departure or the issuing of a container.
@@ -94,19 +108,21 @@ NOTES.md has the open questions and the smaller rules.
 - No booking takes an account past its booking limit. Which limit an account has is only tested.
 - No route gives a sailing a time outside the years 0000 to 9999 in UTC. Just where those years begin and end is only tested.
 
-**Proved of the functions that the routes call** (src/packing.stet, src/shipment_privacy.stet):
+**Proved of the functions that the routes call** (src/packing.stet, src/correcting.stet, src/shipment_privacy.stet):
 - A load, an unload or a move takes just the piece that was asked for from one place to the other, and leaves all other cargo where it was. A roll puts the container on the sailing that was asked for, and leaves the cargo and the charges alone.
 - Each of those four is refused if it breaks a rule about limits, sizes, segregation, splits, ports, times, labels, a canceled booking or the last cargo, or if an id is wrong, and for no other reason.
+- Measuring gives just that part its new figures, and unloads it just when it wouldn't fit. It's refused just when an id is wrong, the booking is canceled, there's no part with the figures in `was`, the shipment would be too large, or the part neither fits nor can be unloaded.
+- Reclassifying gives every part the new class. It unloads just the parts that would clash in containers that are still to sail, lists just those in `unloaded`, and leaves all other packed cargo where it was. It's refused just when the id is wrong, the booking is canceled, the class isn't listed, or it's too late to unload one of those parts.
 - Correcting a label changes nothing else. It's refused just when the id is wrong, or when it would change the label to one that matches another's on that sailing.
 - A departure issues each container on that sailing that holds cargo, and no other.
 - The containers that hold up a new table are just those that are still to sail and would break it.
 - Looking up a shipment gives a customer the same reply or refusal whatever the costs, the estimates and the other shipments are, apart from what that shipment has been billed. Someone else's is refused like one that doesn't exist.
-- Each item on a customer's page of shipments or charges is their own.
+- Each item on a customer's page of shipments, corrections or charges is their own.
 
 **Where the proofs stop.** They trust the library that stores the rows and runs one change at a time. They start from an empty store, so they don't cover rows that other code saved. They don't rule out a panic or running out of CPU time, either of which fails its request and saves nothing. That a handler passes on the right caller and inputs, and sends what it got back, is only tested.
 
 **Checked at every change,** which is not saved if the check fails:
-- The change is one that the caller's role may make, and a customer changes only their own shipments. This isn't proved.
+- The change is one that the caller's role may make, and a customer changes only their own shipments. A correction's `by` is its caller. This isn't proved.
 - A shipment gets one `charge` for a container, and after that only adjustments. This isn't proved.
 - After an issued container's cargo or price changes, each shipment's latest line for it shows its chargeable weight there now. This isn't proved.
 - No departure is recorded while cargo on that ship is unbilled. This is proved only of the function that today's route calls.
@@ -115,6 +131,7 @@ NOTES.md has the open questions and the smaller rules.
 **Only tested:**
 - Signing in, and which role may call which route.
 - That a customer's other replies, their pages' order and their cursors depend on nothing hidden. src/privacy.tests plays a scene with and without another customer's cargo or a different cost, and compares every byte. It doesn't compare how long a reply takes.
+- Which refusal a correction gets, that its part keeps its place in the loading order, the order of `unloaded`, and what the rest of its record says.
 - The booking cutoff, cancellations, new schedules, who gets the odd cent, a line's `reason`, `total` and `chargeable_kg`, that a shipment gets no line when its weight and amount both stay, and that a page leaves nothing out.
 
-The tests also compare the server with a plain model, have people act at the same time, crash it in the middle of a move, start it on data that an older build wrote, and run the largest sailing through the built program. slow/busy_desk.sh does that with a dozen such sailings, and is run by hand.
+The tests also compare the server with a plain model, have people act at the same time, crash it in the middle of a move or a correction, start it on data that an older build wrote, and run the largest sailing through the built program. slow/busy_desk.sh does that with a dozen such sailings, and is run by hand.
