@@ -1,7 +1,7 @@
 # Notes
 
 ## Open questions about the spec
-None.
+- **What should shipments pay when their minimums come to more than the container's cost?** Three shipments with a minimum of 50.00 can't each pay it out of a cost of 100.00, and SPEC.md says that the shares add up to the cost (rule 3). That rule is kept, so for now they pay less than the minimum: they divide the cost equally, and the odd cents go to the heaviest, or in a tie to the one loaded first. No load or price is refused for this. Charging the full minimums would bill more than the cost, and would need a change to SPEC.md.
 
 ## Rules that must always hold
 1. No container is over its weight or volume limit, even when two agents load it at once, or one loads it while another corrects its cargo.
@@ -18,13 +18,17 @@ None.
 12. A new sailing or schedule has its times in the years 0000 to 9999 in UTC.
 13. A shipment's `booked` and `booked_class` never change. Its `actual` and `class` change only by a correction, which is never edited or removed.
 14. Only measuring can raise what a container holds once its departure is recorded.
+15. A container whose `minimum` is 0 is divided by chargeable weight alone.
+16. In one container, a shipment never pays less than another that has less chargeable weight.
 
 ## Other rules
+- A shipment whose share, before rounding, is below its container's `minimum` pays exactly that. The others divide what's left by chargeable weight, and any that then fall below it pay it too. It counts for each shipment in each container, and `chargeable_kg` stays the cargo's own.
+- A price that leaves out `minimum` has one of 0, even if it replaces one that had more, and a null gets 400. Containers from before there were minimums have 0. It may be above the cost.
 - The last cargo can't leave an issued container while its cost is above zero. An agent can roll the whole container, or a manager can set the cost to 0 first. An empty container that was never issued is charged to nobody.
 - A split shipment is weighed part by part, so a dense part and a bulky part can come to more than the whole would have.
 - A limit or a segregation table that conflicts with packed cargo is refused until that's unloaded. A container that has sailed doesn't hold up a new table.
 - A table may drop the class of waiting cargo, which then can't be loaded until the class is listed again or the cargo is reclassified. It can still be measured, but confirming the dropped class gets `unknown_class`.
-- An adjustment may say that other cargo came, went or was measured, but never whose. A customer may be able to work out something of a container's cost and load from their own amounts.
+- An adjustment may say that other cargo came, went or was measured, but never whose. A customer may be able to work out something of a container's cost, minimum and load from their own amounts.
 - A sailing may be rescheduled to leave sooner than its cargo was booked to, and the cargo stays aboard.
 - Cargo can go on the sailing that was booked, or on any between the same ports that leaves no sooner. If the booked one is rescheduled, "no sooner" goes by the earlier of its time now and its time at booking.
 - Unloading or moving cargo from a container whose ship has left says that the cargo missed it. The agent's word is taken for that.
@@ -39,10 +43,10 @@ None.
 - A split has to leave both weight and volume behind, or neither. Parts of one shipment in the same container count as one.
 - Only a class in the segregation table can be booked or loaded, spelled exactly as it is there, so nothing can be booked until there's a table. A pair counts both ways, and a class that's paired with itself keeps two shipments of it apart.
 - A customer can't edit a booking. It's canceled and made again, and the canceled one stays on record. Its customer or any of the staff can cancel it, even after the cutoff, and that's final.
-- Customers see their own chargeable weight and amounts once those are issued. They aren't shown estimates, a container's cost or what else is in it, and no new id, cursor or refusal gives those away.
+- Customers see their own chargeable weight and amounts once those are issued. They aren't shown estimates, a container's cost or minimum, or what else is in it, and no new id, cursor or refusal gives those away.
 - A weight counts as changed if it isn't the one on the shipment's latest line. So an old bill with a stale weight is put right by the container's next change of cargo or price, with that change's reason. Issuing it again, the same price, a roll, new limits, a new label, a new class for cargo that stays or a measurement that only confirms add no line.
 - A customer's lines are listed in the order that they were issued. In a container's list, the lines of one change are grouped by customer.
 - There's one currency, and payments aren't recorded.
 - Accounts can't be deleted. Staff can change the role only of someone below them, and can't give one above their own.
 - A manager can set anyone's booking limit, even their own or an admin's. Staff have one too, and a change of role leaves it alone. An admin made from `ADMIN_NAME` hasn't joined, and so starts at 100,000.
-- Sizes: 200 shipments in a container, 100 containers on a sailing, and 100 classes. A shipment or a limit is at most 1,000,000 kg and 10,000 m³, a cost at most 1,000,000,000, and the factor 1 to 10,000.
+- Sizes: 200 shipments in a container, 100 containers on a sailing, and 100 classes. A shipment or a limit is at most 1,000,000 kg and 10,000 m³, a cost or a minimum at most 1,000,000,000, and the factor 1 to 10,000.
