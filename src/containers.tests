@@ -13,7 +13,7 @@ test "a manager enters a container's limits and price, and an agent sees them" {
 
     listed = desk.agent.get("/sailings/{desk.sailing}/containers")
     expect listed.json_at("items.0.limits") == amount("21000.000", "33.200")
-    expect listed.json_at("items.0.price") == `{"cost":99.90,"kg_per_m3":333}`
+    expect listed.json_at("items.0.price") == `{"cost":99.90,"kg_per_m3":333,"minimum":0.00}`
     expect desk.agent.get("/sailings/{desk.later_sailing}/containers").int_at("items.size") == 0
   })
 }

@@ -8,7 +8,8 @@ pub type Cost = Money where 0 <= it <= 1_000_000_000
 // What a cubic meter counts as, in kilograms. Ocean freight usually takes 1,000.
 pub type VolumeFactor = Int where 1 <= it <= 10_000
 
-pub data Price is Json { cost: Cost, kg_per_m3: VolumeFactor }
+// `minimum` is the least that each shipment pays, so long as the cost is enough for that.
+pub data Price is Json { cost: Cost, kg_per_m3: VolumeFactor, minimum: Cost = 0 }
 
 spec fn Price.chargeable_grams(self, load: Cargo) -> Int {
   by_volume = load.volume_m3.units * @kg_per_m3
