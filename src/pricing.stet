@@ -29,7 +29,8 @@ pub fn Price.chargeable_weight(self, load: Cargo) -> Kilograms {
   max(load.weight_kg, Kilograms.units(load.volume_m3.units * @kg_per_m3))
 }
 
-// Each share is rounded down to the cent. The cents that are left go to the shares that lost the
+// Those who would pay less than the minimum pay that, and the others divide what's left. Each of
+// their shares is rounded down to the cent. The cents that are left go to the shares that lost the
 // most by that, and to the earlier of two that lost the same.
 pub fn Price.divide(self, loads: [Cargo]) -> List<Money> {
   require loads.all(load => not load.is_empty())
@@ -42,7 +43,30 @@ pub fn Price.divide(self, loads: [Cargo]) -> List<Money> {
   claim every amount in result { amount >= 0 }
 
   if loads.is_empty() { return [] }
-  cost: Money = @cost
   weights = loads.map(load => @chargeable_weight(load).units)
-  cost.split_by_weights(weights) else panic("every load has some weight")
+  if i128(@minimum.units) * weights.size > @cost.units { return divide_equally(@cost, weights) }
+
+  // Those who pay the minimum have no weight in the rest of the cost.
+  sharing = weights.map(weight => if @pays_minimum(weight, weights) { 0 } else { weight })
+  left = Money.units(@cost.units - @minimum.units * sharing.count(weight => weight == 0))
+  shares = left.split_by_weights(sharing) else panic("the heaviest is never below the minimum")
+  List.filled_by(shares.size, at => if sharing[at] == 0 { @minimum } else { shares[at] })
+}
+
+// If this weight's share were just the minimum, each lighter one would pay the minimum too, and
+// each heavier one more in proportion. Where that comes to more than the cost, its share is below
+// the minimum. So this finds the same shipments as raising them round by round does.
+fn Price.pays_minimum(self, weight: Int, weights: [Int]) -> Bool {
+  @minimum > 0
+    and i128(@minimum.units) * weights.sum(other => max(other, weight)) > i128(@cost.units) * weight
+}
+
+// For a cost that's too low for everyone to pay the minimum. The odd cents go to the heaviest, so
+// that nobody pays less than someone lighter, and to the earlier of two that weigh the same.
+fn divide_equally(cost: Cost, weights: [Int]) -> List<Money> {
+  (each, odd) = (cost.units / weights.size, cost.units % weights.size)
+  heaviest_first = List.filled_by(weights.size, at => at).sorted_by(at => -weights[at])
+  var amounts = List.filled(weights.size, Money.units(each))
+  for at in heaviest_first[..odd] { amounts[at] = Money.units(each + 1) }
+  amounts
 }

@@ -23,3 +23,45 @@ test "the largest cost divides among the largest and smallest loads" {
   price = Price { cost: 1_000_000_000, kg_per_m3: 10_000 }
   expect price.divide([most, least]) == [999_999_900, 100]
 }
+
+// Divides among dense loads of so many kilograms.
+fn shares(cost: Cost, minimum: Cost, weights: [Weight]) -> List<Money> {
+  Price { cost, kg_per_m3: 1, minimum }.divide(weights.map(kg => load_of(kg, 0.001)))
+}
+
+test "a share that's below the minimum is raised, which may take others below it" {
+  expect shares(1_000, 50, [10, 3_000, 1_000]) == [50, 712.50, 237.50]
+  expect shares(1_000, 100, [100, 1_050, 8_850]) == [100, 100, 800]
+  expect shares(1_000, 100, [7_790, 1_100, 1_010, 100]) == [700, 100, 100, 100]
+  expect shares(1_000, 50, [10, 1_000, 1_000, 1_000]) == [50, 316.67, 316.67, 316.66]
+  expect shares(1_000, 50, [10]) == [1_000] and shares(1_000, 50, []) == []
+
+  // It goes by chargeable weight.
+  price = Price { ..ocean(1_000), minimum: 50 }
+  expect price.divide([load_of(10, 1), load_of(20, 0.01)]) == [950, 50]
+}
+
+test "a share is compared with the minimum before it's rounded" {
+  // The first share is 9.9 cents in both. With no minimum it rounds up to 10, but raising it to 10
+  // takes a little from the others, which changes who gets the odd cent.
+  expect shares(1, 0, [9_900, 20_545, 69_555]) == [0.10, 0.20, 0.70]
+  expect shares(1, 0.10, [9_900, 20_545, 69_555]) == [0.10, 0.21, 0.69]
+}
+
+test "a cost that's too low for the minimums is divided equally, with odd cents to the heaviest" {
+  weights: List<Weight> = [10, 3_000, 1_000]
+  expect shares(150.01, 50, weights) == [50, 50.01, 50]
+  expect shares(150, 50, weights) == [50, 50, 50]
+  expect shares(149.99, 50, weights) == [49.99, 50, 50]
+  expect shares(100, 50, weights) == [33.33, 33.34, 33.33]
+  expect shares(0, 50, weights) == [0, 0, 0]
+  expect shares(0.02, 50, [1, 2, 2, 2]) == [0, 0.01, 0.01, 0]
+  expect shares(10, 1_000_000_000, [1]) == [10]
+}
+
+test "the largest minimums work among the largest and smallest loads" {
+  (most, least) = (load_of(1_000_000, 10_000), load_of(0.001, 0.001))
+  loads = List.filled(199, most) + [least]
+  price = Price { cost: 1_000_000_000, kg_per_m3: 10_000, minimum: each(5_000_000, 1_000_000_000) }
+  expect price.divide(loads) == List.filled(200, Money(5_000_000))
+}
