@@ -1,4 +1,5 @@
 // A container's minimum charge, through the routes.
+import tasks
 import server/scenarios { Reply, TestClient }
 import ./scene { Desk, amount, bill, book, open_desk, sign_up, weighed_bill, with_server }
 
@@ -107,5 +108,120 @@ test "the minimum can take a second shipment, and counts for each one of a custo
     for _ in 0..2 { _ = ship(desk, c, ann, "10/0.01") }
     _ = ship(desk, c, bob, "3000/1")
     expect shares(desk, c) == ["50.00", "50.00", "900.00"]
+  })
+}
+
+fn pack_and_issue() -> Packed {
+  packed = pack()
+  expect packed.desk.issue(packed.box).status() == 200
+  packed
+}
+
+// The lines that Ann, Bob and Cy each got after their first.
+fn Packed.adjustments(self) -> List<List<Text>> {
+  [@ann, @bob, @cy].map(customer => copy bill(customer)[1..])
+}
+
+test "a new minimum on an issued container is a change of price" {
+  with_server(() => {
+    packed = pack_and_issue()
+    Packed { desk, box, .. } = packed
+    for _ in 0..2 { expect reprice(desk, box, price("80")).status() == 200 }
+    expect reprice(desk, box, `{"cost":1000,"kg_per_m3":1000}`).json_at("price.minimum") == "0.00"
+
+    // Nobody is below this one, so it changes no bill.
+    expect reprice(desk, box, price("2.49")).json_at("price.minimum") == "2.49"
+    expect packed.adjustments() == [
+      ["adjustment price_changed 30.00 = 80.00", "adjustment price_changed -77.51 = 2.49"],
+      ["adjustment price_changed -22.50 = 690.00", "adjustment price_changed 58.13 = 748.13"],
+      ["adjustment price_changed -7.50 = 230.00", "adjustment price_changed 19.38 = 249.38"],
+    ]
+  })
+}
+
+test "measuring a carton changes no amount until it's above the minimum" {
+  with_server(() => {
+    packed = pack_and_issue()
+    Packed { desk, box, carton, ann, .. } = packed
+    expect desk.measure(carton, "10/0.01", "20/0.01", box).status() == 201
+    expect weighed_bill(ann).last() == "adjustment cargo_remeasured 0.00 = 50.00 for 20.000 kg"
+    expect packed.adjustments().map(lines => lines.size) == [1, 0, 0]
+
+    expect desk.measure(carton, "20/0.01", "1000/1", box).status() == 201
+    expect packed.adjustments() == [
+      ["adjustment cargo_remeasured 0.00 = 50.00", "adjustment cargo_remeasured 150.00 = 200.00"],
+      ["adjustment cargo_remeasured -112.50 = 600.00"],
+      ["adjustment cargo_remeasured -37.50 = 200.00"],
+    ]
+  })
+}
+
+test "a split shipment pays the minimum in each container, and is credited it on leaving one" {
+  with_server(() => {
+    (desk, ann, bob) = (open_desk(), sign_up("ann"), sign_up("bob"))
+    (a, b) = (enter(desk, "A", "50").text_at("id"), enter(desk, "B", "50").text_at("id"))
+    anns = book(ann, desk.sailing, "20", "0.02")
+    for box in [a, b] {
+      expect desk.load(box, anns, amount("10", "0.01")).status() == 200
+      _ = ship(desk, box, bob, "3000/1")
+      expect desk.issue(box).status() == 200
+    }
+
+    expect desk.move(b, a, anns).status() == 200
+    expect weighed_bill(ann) == [
+      "charge issued 50.00 = 50.00 for 10.000 kg",
+      "charge issued 50.00 = 50.00 for 10.000 kg",
+      "adjustment cargo_removed -50.00 = 0.00 for 0.000 kg",
+      "adjustment cargo_added 0.00 = 50.00 for 20.000 kg",
+    ]
+    expect bill(bob) == [
+      "charge issued 950.00 = 950.00",
+      "charge issued 950.00 = 950.00",
+      "adjustment cargo_removed 50.00 = 1000.00",
+    ]
+    expect ann.get("/charges").text_at("items.3.container") == a
+    expect bob.get("/charges").text_at("items.2.container") == b
+  })
+}
+
+test "the bills add up to a cost that a new price or more cargo leaves too low for the minimums" {
+  with_server(() => {
+    packed = pack_and_issue()
+    Packed { desk, box, ann, .. } = packed
+    expect reprice(desk, box, price("50", cost: "160.02")).status() == 200
+    expect shares(desk, box) == ["50.00", "60.02", "50.00"]
+
+    extra = ship(desk, box, ann, "20/0.01")
+    expect shares(desk, box) == ["40.00", "40.01", "40.01", "40.00"]
+    expect desk.unload(box, extra).status() == 200
+    expect reprice(desk, box, price("50", cost: "0")).json_at("price.minimum") == "50.00"
+    expect packed.adjustments()[1] == [
+      "adjustment price_changed -652.48 = 60.02",
+      "adjustment cargo_added -20.01 = 40.01",
+      "adjustment cargo_removed 20.01 = 60.02",
+      "adjustment price_changed -60.02 = 0.00",
+    ]
+  })
+}
+
+test "a new minimum, a load and a measurement at once leave the same bills in any order" {
+  with_server(() => {
+    Packed { desk, box, carton, ann, bob, cy } = pack_and_issue()
+    dee = sign_up("dee")
+    dees = book(dee, desk.sailing, "20", "0.01")
+    statuses = simulate(only: [], () => tasks.map_index(3, i => {
+      reply = match i {
+        0 => reprice(desk, box, price("300"))
+        1 => desk.load(box, dees)
+        else => desk.measure(carton, "10/0.01", "2000/1", box)
+      }
+
+      reply.status()
+    }))
+
+    expect statuses == [200, 200, 201]
+    for customer in [ann, bob, cy, dee] {
+      expect bill(customer).last()?.ends_with(" = 250.00") == true
+    }
   })
 }

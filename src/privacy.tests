@@ -50,6 +50,24 @@ test "a customer learns nothing of a container's cost, or their estimate, before
   })
 }
 
+test "a customer isn't shown a minimum, even on an issued container" {
+  set_time_limit(5m)
+  two_worlds.run(with_server, worlds => {
+    (desk, ann, bo) = (open_desk(), sign_up("ann"), sign_up("bo"))
+    box = desk.add_container(desk.sailing, "100")
+    (anns, bos) = (book(ann, desk.sailing, "1000", "1"), book(bo, desk.sailing, "1000", "1"))
+    for id in [anns, bos] { _ = desk.load(box, id) }
+    _ = desk.issue(box)
+    _ = worlds.secretly(owner: desk.agent, outsiders: [bo], () => {
+      desk.manager.put("/containers/{box}/price", `{"cost":100,"kg_per_m3":1000,"minimum":37}`)
+    })
+
+    _ = bo.post("/containers/{box}/move", "\{\"shipment\":\"{bos}\",\"to\":\"{box}\"}")
+    try_correcting(bo, bos)
+    worlds.also_get(short_pages)
+  })
+}
+
 test "a customer's charges and adjustments tell nothing but their own amounts" {
   set_time_limit(5m)
   two_worlds.run(with_server, worlds => {
