@@ -29,6 +29,10 @@ type Limits = whole(Limit, Limit) | nearly_full(Slack, Slack)
 type Found = about(Wanted) | filling(Slack, Slack) | largest(Slack, Slack)
 type Price = low(FewCents, Small) | exact(AnyCents, Factor)
 
+// `fraction` is about a half, a third and so on of the cost, which so many shipments can only just
+// all pay, or not quite.
+type Minimum = left_out | low(FewCents) | fraction(Small, Slack) | exact(AnyCents)
+
 type Class = general | acid | base
 type Table = lax | acid_from_base | acid_from_acid | without_base
 
@@ -54,7 +58,7 @@ type Step =
   | issue(Box)
   | roll(Box, Voyage)
   | relabel(Box, Label)
-  | reprice(Box, Price)
+  | reprice(Box, Price, Minimum)
   | limit(Box, Limits)
   | segregate(Table)
   | book(Person, Voyage, Class, Grams, Liters)
@@ -114,6 +118,15 @@ fn Price.cents_and_factor(self) -> (Int, Int) {
   }
 }
 
+fn Minimum.cents(self, cost: Int) -> Int {
+  match self {
+    :left_out => 0
+    :low(cents) => cents
+    :fraction(parts, slack) => max(cost / (parts + 1) + slack, 0)
+    :exact(cents) => cents
+  }
+}
+
 fn Table.lists(self, class: Class) -> Bool { self != :without_base or class != :base }
 
 fn Table.allows(self, classes: [Class]) -> Bool {
@@ -146,6 +159,7 @@ data ModelBox {
   label: Label,
   cents: Int = 101,
   kg_per_m3: Int = 1_000,
+  minimum: Int = 0,
   limits: Load = whole(10, 30),
   is_issued: Bool = false,
   pieces: List<Piece> = [],
@@ -178,17 +192,47 @@ fn ModelBox.add(edit self, consignment: Int, load: Load) {
 
 // Hands out the cents one at a time, each to whoever is furthest below their exact share. To save
 // time on a large cost, each starts a few cents below that.
-fn ModelBox.shares(self) -> List<Int> {
-  weights = @pieces.map(piece => i128(max(piece.load.grams, piece.load.liters * @kg_per_m3)))
-  var shares = weights.map(weight => max(Int(weight * @cents / weights.sum()) - 3, 0))
-  while not shares.is_empty() and shares.sum() < @cents {
-    shortfalls =
-      List.filled_by(shares.size, at => weights[at] * @cents - weights.sum() * shares[at])
+fn by_weight(cents: Int, weights: [i128]) -> List<Int> {
+  var shares = weights.map(weight => max(Int(weight * cents / weights.sum()) - 3, 0))
+  while not shares.is_empty() and shares.sum() < cents {
+    shortfalls = List.filled_by(shares.size, at => weights[at] * cents - weights.sum() * shares[at])
     most = shortfalls.max() else panic("there's a piece")
     shares[shortfalls.find(most) else panic("it's there")] += 1
   }
 
   shares
+}
+
+// A share gets an odd cent if there are more of those than shares ahead of it.
+fn equally(cents: Int, weights: [i128]) -> List<Int> {
+  List.filled_by(weights.size, at => {
+    ahead = weights.count(other => other > weights[at])
+      + weights[..at].count(other => other == weights[at])
+    cents / weights.size + if ahead < cents % weights.size { 1 } else { 0 }
+  })
+}
+
+// Raises shares to the minimum round by round, until none of the others is below it.
+pub fn divide(cents: Int, minimum: Int, weights: [i128]) -> List<Int> {
+  var others = List.filled_by(weights.size, at => at)
+  while not others.is_empty() {
+    left = cents - minimum * (weights.size - others.size)
+    theirs = others.map(at => weights[at])
+    enough = others.filter(at => weights[at] * left >= theirs.sum() * minimum)
+    if enough == others {
+      var shares = List.filled(weights.size, minimum)
+      for place, share in by_weight(left, theirs) { shares[others[place]] = share }
+      return shares
+    }
+
+    others = enough
+  }
+
+  equally(cents, weights)
+}
+
+fn ModelBox.shares(self) -> List<Int> {
+  divide(@cents, @minimum, @pieces.map(piece => i128(@chargeable_grams(piece.consignment))))
 }
 
 // It's none unless the box is issued and holds some of that consignment.
@@ -326,9 +370,9 @@ fn Model.attempt(edit self, step: Step) -> Bool {
       return @is_loading(voyage)
         and @boxes[box].pieces.all(piece => @may_carry(voyage, piece.consignment))
     }
-    :reprice(box, price) => {
+    :reprice(box, price, minimum) => {
       (cents, kg_per_m3) = price.cents_and_factor()
-      @boxes[box] = ModelBox { ..@boxes[box], cents, kg_per_m3 }
+      @boxes[box] = ModelBox { ..@boxes[box], cents, kg_per_m3, minimum: minimum.cents(cents) }
     }
     :relabel(box, label) => @boxes[box].label = label
     :limit(box, limits) => @boxes[box].limits = limits.around(@boxes[box].loaded())
@@ -387,7 +431,7 @@ fn Model.reason(self, step: Step, box: Int, after: Model) -> Text {
     :measure(_, _, _) if after.boxes[box].pieces.size == @boxes[box].pieces.size =>
       "cargo_remeasured"
     :measure(_, _, _) | :reclassify(_, _) => "cargo_removed"
-    :reprice(_, _) => "price_changed"
+    :reprice(_, _, _) => "price_changed"
     else => "issued"
   }
 }
@@ -490,9 +534,13 @@ fn World.send(edit self, step: Step, model: Model) -> Int {
     :issue(box) => @desk.issue(@boxes[box])
     :roll(box, voyage) => @desk.roll(@boxes[box], @sailings[voyage])
     :relabel(box, label) => @desk.relabel(@boxes[box], label.typed)
-    :reprice(box, price) => {
+    :reprice(box, price, minimum) => {
       (cents, kg_per_m3) = price.cents_and_factor()
-      body = json.object().put("cost", Money.units(cents)).put("kg_per_m3", kg_per_m3)
+      var body = json.object().put("cost", Money.units(cents)).put("kg_per_m3", kg_per_m3)
+      if minimum != :left_out {
+        body = body.put("minimum", Money.units(minimum.cents(cents)))
+      }
+
       @desk.manager.put("/containers/{@boxes[box]}/price", body.finish())
     }
     :limit(box, limits) => {
@@ -714,7 +762,7 @@ test "the desk agrees with a plain model" (steps: Steps) {
 // Generated steps seldom line up like these.
 test "the desk and the model agree on a cancellation, a new schedule and the largest cost" {
   script: List<(Step, Int)> = [
-    (:reprice(2, :exact(100_000_000_000, 167)), 200),
+    (:reprice(2, :exact(100_000_000_000, 167), :left_out), 200),
     (:load(2, 0, :nearly(-1, 0)), 409),
     (:load(2, 0, :nearly(-1, -1)), 200),
     (:limit(2, :nearly_full(0, -1)), 409),
@@ -763,7 +811,9 @@ test "the desk and the model agree on cargo that leaves an issued container and 
     [:issue(1), :move(2, 1, 1, :all), :move(1, 2, 1, :all), :move(2, 1, 1, :all)],
   )
 
-  with_server(() => expect play([Step.reprice(2, price)] + trip).all(status => status == 200))
+  with_server(
+    () => expect play([Step.reprice(2, price, :left_out)] + trip).all(status => status == 200)
+  )
 }
 
 test "the desk and the model agree on which labels match" {
@@ -801,4 +851,22 @@ test "the desk and the model agree on corrections before and after a ship leaves
     :roll(0, 1),
     :move(0, 1, 0, :all),
   ]))
+}
+
+test "the desk and the model agree on a minimum as cargo comes, goes and is corrected" {
+  set_time_limit(5m)
+  minimum: Minimum = each(:low(100), :fraction(2, 0), :fraction(2, 1), :exact(100_000_000_000))
+  script: List<Step> = [
+    :reprice(2, :low(1_000, 1), minimum),
+    :load(2, 0, :exact(90_000, 1)),
+    :move(0, 2, 2, :exact(90_000, 1)),
+    :measure(2, 1, :about(:whole(1, 1))),
+    :crash,
+    :reclassify(0, :base),
+    :depart(1),
+    :unload(2, 4, :all),
+    :reprice(2, :low(1_000, 1), :left_out),
+  ]
+
+  with_server(() => expect play(script).all(status => status < 300))
 }

@@ -1,4 +1,5 @@
-import ./cargo { Volume, Weight }
+import ./cargo { PositiveWeight, Volume, Weight }
+import ./model
 
 fn load_of(weight_kg: Weight, volume_m3: Volume) -> Cargo { Cargo { weight_kg, volume_m3 } }
 fn ocean(cost: Cost) -> Price { Price { cost, kg_per_m3: 1_000 } }
@@ -64,4 +65,47 @@ test "the largest minimums work among the largest and smallest loads" {
   loads = List.filled(199, most) + [least]
   price = Price { cost: 1_000_000_000, kg_per_m3: 10_000, minimum: each(5_000_000, 1_000_000_000) }
   expect price.divide(loads) == List.filled(200, Money(5_000_000))
+}
+
+fn check_against_model(cost: Cost, minimum: Cost, weights: [Weight]) {
+  amounts = shares(cost, minimum, weights)
+  expect amounts.map(amount => amount.units)
+    == model.divide(cost.units, minimum.units, weights.map(kg => i128(kg.units)))
+
+  // Whatever the model says, nobody pays less than someone lighter.
+  by_weight = List.filled_by(weights.size, at => (weights[at], amounts[at])).sorted()
+  expect by_weight.map(((_, amount)) => amount).is_sorted()
+}
+
+test "every small division agrees with the model, and is in order of weight" {
+  set_time_limit(2m)
+  for number in 0..5 * 5 * 5 * 5 {
+    grams = [1, 5, 25, 125].map(place => [0, 1, 2, 3, 7][number / place % 5]).filter(g => g > 0)
+    for cost in 0..=30 {
+      for minimum in 0..=8 {
+        check_against_model(
+          Money.units(cost),
+          Money.units(minimum),
+          grams.map(g => Kilograms.units(g)),
+        )
+      }
+    }
+  }
+}
+
+type Percent = Int where 0 <= it <= 110
+
+// A minimum that's near an equal share takes the most rounds.
+test "any division agrees with the model, and is in order of weight" (
+  cost: Cost,
+  of_equal_share: Percent,
+  weights: List<PositiveWeight>,
+) {
+  minimum = min(cost.units * of_equal_share / 100 / max(weights.size, 1), cost.units)
+  check_against_model(cost, Money.units(minimum), weights.map(kg => kg))
+}
+
+test "a full container agrees with the model, and is in order of weight" {
+  weights: List<Weight> = List.filled_by(200, at => Kilograms.units(1 + (at * 37 % 150).pow(4)))
+  check_against_model(2_400.07, each(0, 0.01, 5, 11.99, 12, 12.01), weights)
 }
