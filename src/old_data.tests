@@ -1,4 +1,4 @@
-// These start the server on test/old_data, which the build of commit c3b0d5f wrote. It has:
+// Most of these start the server on test/old_data, which the build of commit c3b0d5f wrote. It has:
 // - the accounts "chief" and "ann"
 // - a sailing in the year 10000, and another in 2099
 // - on the second, two empty containers that are both MSKU1234565 and cost 100, and an issued one
@@ -7,7 +7,7 @@
 //   400 kg of the second were then unloaded, and got no line.
 import server/scenarios { kill, start }
 import ./main
-import ./scene { Desk, amount, log_in, refusal }
+import ./scene { Desk, amount, bill, log_in, refusal }
 
 with scenarios
 
@@ -15,11 +15,15 @@ const saved = embed "../test/old_data/"
 
 data OldDesk { desk: Desk, twins: List<Text>, free: Text, shipments: List<Text> }
 
-fn with_old_desk(steps: fn(OldDesk)) {
-  paths = saved.map(((name, _)) => "data/{name}")
-  files = List.filled_by(saved.size, at => (paths[at][..], saved[at].1))
+fn with_data(folder: [(Str, [u8])], steps: fn()) {
+  paths = folder.map(((name, _)) => "data/{name}")
+  files = List.filled_by(folder.size, at => (paths[at][..], folder[at].1))
   settings = ["ADMIN_NAME=boss", "ADMIN_PASSWORD=boss password"]
-  scenarios.run(main.main, settings: settings, files: files, () => {
+  scenarios.run(main.main, settings: settings, files: files, steps)
+}
+
+fn with_old_desk(steps: fn(OldDesk)) {
+  with_data(saved, () => {
     boss = log_in("boss")
     sailings = boss.get("/sailings")
     (later_sailing, sailing) = (sailings.text_at("items.0.id"), sailings.text_at("items.1.id"))
@@ -143,5 +147,35 @@ test "an old shipment in an issued container can be corrected, and stays so afte
     kill()
     start([])
     expect paths.map(path => desk.agent.get(path).body) == before
+  })
+}
+
+// The build of commit 2ba0a3e wrote this. It has one issued container that costs 1,000, with Ann's
+// 10 kg, Bob's 3,000 kg and Cy's 1,000 kg.
+const before_minimums = embed "../test/before_minimums/"
+
+test "an old container has a minimum of 0, and keeps a new one after a restart" {
+  with_data(before_minimums, () => {
+    boss = log_in("boss")
+    listed = boss.get("/sailings/{boss.get("/sailings").text_at("items.0.id")}/containers")
+    path = "/containers/{listed.text_at("items.0.id")}"
+    expect listed.json_at("items.0.price") == `{"cost":1000.00,"kg_per_m3":1000,"minimum":0.00}`
+
+    customers = ["ann", "bob", "cy"].map(name => scene.member_id(boss, name))
+    for at, share in ["2.49", "748.13", "249.38"] {
+      expect listed.json_at("items.0.lots.{at}.share") == share
+      expect bill(boss, of: customers[at]) == ["charge issued {share} = {share}"]
+    }
+
+    expect boss.put("{path}/price", `{"cost":1000,"kg_per_m3":1000,"minimum":50}`).status() == 200
+    for at, change in ["47.51 = 50.00", "-35.63 = 712.50", "-11.88 = 237.50"] {
+      expect bill(boss, of: customers[at])[1..] == ["adjustment price_changed {change}"]
+    }
+
+    (repriced, charges) = (boss.get(path), boss.get("{path}/charges"))
+    expect repriced.json_at("price.minimum") == "50.00"
+    kill()
+    start([])
+    expect boss.get(path).body == repriced.body and boss.get("{path}/charges").body == charges.body
   })
 }

@@ -96,9 +96,11 @@ pub fn Desk.issue(self, container: Str) -> Reply {
   @agent.post("/containers/{container}/issue", "")
 }
 
-// Returns a customer's charges, each as in "adjustment cargo_added -75.00 = 25.00".
-pub fn bill(customer: TestClient) -> List<Text> {
-  listed = customer.get("/charges")
+// Returns a customer's charges, each as in "adjustment cargo_added -75.00 = 25.00". Staff can name
+// the customer.
+pub fn bill(caller: TestClient, of: Str? = none) -> List<Text> {
+  listed =
+    caller.get(if of is some(customer) { "/charges?customer={customer}" } else { "/charges" })
   List.filled_by(listed.int_at("items.size"), at => {
     (kind, reason) = (listed.text_at("items.{at}.kind"), listed.text_at("items.{at}.reason"))
     "{kind} {reason} {listed.json_at("items.{at}.amount")} = {listed.json_at("items.{at}.total")}"
