@@ -15,6 +15,9 @@ type Money = Decimal(2)
 
 const cost: Money = 999_999_999.99
 
+// About a third of the shipments in a full container fall below this.
+const minimum: Money = 3_000_000
+
 data Login is Json { name: Text, password: Text }
 data Session is Json { token: Text }
 data Row is Json { id: Text }
@@ -76,7 +79,7 @@ fn amount(kg: Int, m3: Int) -> Text { "\{\"weight_kg\":{kg},\"volume_m3\":{m3}}"
 fn label(number: Int) -> Text { number.zero_pad(200) }
 
 fn container_body(sailing: Str, number: Int) -> Text {
-  price = "\{\"cost\":{cost},\"kg_per_m3\":10000}"
+  price = "\{\"cost\":{cost},\"kg_per_m3\":10000,\"minimum\":{minimum}}"
   "\{\"sailing\":\"{sailing}\",\"label\":\"{label(number)}\",\"limits\":{amount(1_000_000, 10_000)},\"price\":{price}}"
 }
 
@@ -139,9 +142,14 @@ fn fill(api: web.Client, sailing: Str) -> (List<Text>, List<Text>) {
 // The store gives a change about a second, and then refuses it. So each kind of change to cargo,
 // containers or sailings is tried on the full desk, here or in main.
 fn change_container(api: web.Client, box: Str, shipment: Str) {
-  price = "\{\"cost\":{cost},\"kg_per_m3\":167}"
   timed("issuing", () => _ = post(api, "/containers/{box}/issue", ""))
-  timed("a new price", () => put(api, "/containers/{box}/price", price))
+
+  // The cost is too low for the first of these.
+  for least in [cost, minimum, 0] {
+    price = "\{\"cost\":{cost},\"kg_per_m3\":167,\"minimum\":{least}}"
+    timed("a new price", () => put(api, "/containers/{box}/price", price))
+  }
+
   relabeling = json.object().put("label", label(containers_per_sailing)).finish()
   timed("a new label", () => put(api, "/containers/{box}/label", relabeling))
   timed("new limits", () => put(api, "/containers/{box}/limits", amount(999_999, 9_999)))
