@@ -73,6 +73,10 @@ pub fn Container.shares(self) -> List<Share> {
     @price.is_fair(share.amount, @loads()[at], @loads()) and share.amount >= 0
   }
 
+  claim if @price.covers_minimums(@lots.size) {
+    every share in result { share.amount >= @price.minimum }
+  }
+
   claim every at, share in result {
     share.chargeable_kg == @price.chargeable_weight(@loads()[at])
   }

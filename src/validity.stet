@@ -107,7 +107,7 @@ pub proof fn charges_are_right(state: State, id: Text, container: Container) {
       == container.price.cost.units
   }
 
-  // Each pays their own proportion of it, to within a cent, and nobody is paid to ship.
+  // Each pays their own share of it, to within a cent, and nobody is paid to ship.
   claim if container.is_issued {
     every shipment, lot in container.lots {
       state.billed.row((id, shipment)) is some(total)
@@ -118,6 +118,13 @@ pub proof fn charges_are_right(state: State, id: Text, container: Container) {
           lot.cargo,
           container.lots.values().map(each => each.cargo),
         )
+    }
+  }
+
+  // Nobody pays less than a minimum that the cost is enough for.
+  claim if container.is_issued and container.price.covers_minimums(container.lots.size) {
+    every shipment, _ in container.lots {
+      state.cents_charged(id, shipment) >= container.price.minimum.units
     }
   }
 
