@@ -86,9 +86,11 @@ fn Price.divide_by_weight(self, weights: [Int]) -> List<Money> {
   prove sharing == weights.map(weight => if @is_raised(weight, weights) { 0 } else { weight })
   prove sharing.count(weight => weight == 0) == @raised_count(weights)
   prove sharing.sum() == @shared_grams(weights)
+
   left = Money.units(@cost.units - @minimum.units * sharing.count(weight => weight == 0))
   prove left.units == @shared_cents(weights)
   proof heaviest_is_not_raised(self, weights)
+
   shares = left.split_by_weights(sharing) else panic("the heaviest is never below the minimum")
   prove every at in 0..weights.size {
     @is_raised(weights[at], weights) == @is_below_minimum(weights[at], weights)
@@ -144,9 +146,7 @@ fn divide_equally(cost: Cost, weights: [Int]) -> List<Money> {
   // This doesn't sort, since the store's rules can't be proved to return if they reach a sort.
   var waiting = copy weights  // It's 0 for those who have had their cent.
   for done in 0..odd {
-    invariant amounts.size == weights.size and waiting.size == weights.size
     invariant amounts.sum(amount => amount.units) == each * weights.size + done
-    invariant waiting.count(weight => weight == 0) == done
     invariant every at in 0..weights.size {
       if waiting[at] == 0 {
         amounts[at].units == each + 1
@@ -155,12 +155,12 @@ fn divide_equally(cost: Cost, weights: [Int]) -> List<Money> {
       }
     }
 
+    // Whoever has had a cent is no lighter than anyone who's still waiting.
     invariant every a in 0..weights.size, b in 0..weights.size {
       waiting[a] != 0 or waiting[b] <= weights[a]
     }
 
     heaviest = waiting.find_max_by(weight => weight) else panic("there's a weight")
-    prove waiting[heaviest] > 0
     amounts[heaviest] = Money.units(each + 1)
     waiting[heaviest] = 0
   }

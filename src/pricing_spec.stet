@@ -88,16 +88,10 @@ proof fn raises_just_those_below(price: Price, weight: Int, weights: [Int]) {
       each => if price.is_raised(each, weights) { heaviest } else { each },
       each => max(each, heaviest),
     )
-    prove sum_at_least(heaviest, weights) == heaviest * count + grams
     prove price.is_below_minimum(heaviest, weights)
     prove price.shared_cents(weights) >= 0
   } else {
     sum_replacing(weights, each => price.is_raised(each, weights), weight)
-    sum_le(
-      weights,
-      each => if price.is_raised(each, weights) { weight } else { each },
-      each => max(each, weight),
-    )
     prove sum_at_least(weight, weights) >= weight * count + grams
   }
 }
@@ -133,10 +127,7 @@ proof fn raises_lighter_too(price: Price, light: Int, heavy: Int, weights: [Int]
 
   claim price.is_raised(light, weights)
 
-  sum_scaled(weights, light, each => max(each, heavy), each => light * max(each, heavy))
-  sum_scaled(weights, heavy, each => max(each, light), each => heavy * max(each, light))
   sum_le(weights, each => light * max(each, heavy), each => heavy * max(each, light))
-  prove light * sum_at_least(heavy, weights) <= heavy * sum_at_least(light, weights)
 }
 
 proof fn raising_adds_up(amounts: [Money], shares: [Money], sharing: [Int], minimum: Int) {
