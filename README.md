@@ -1,6 +1,6 @@
 # Container Consolidation Desk
 
-An HTTP service for a freight consolidator. Customers book cargo and see their charges. Agents pack it into shared containers, split it, move what missed its ship, and correct its weight, volume and class at the warehouse. Managers enter sailings, limits, costs and the segregation table. Each container's cost is divided by chargeable weight, to the cent.
+An HTTP service for a freight consolidator. Customers book cargo and see their charges. Agents pack it into shared containers, split it, move what missed its ship, and correct its weight, volume and class at the warehouse. Managers enter sailings, limits, costs and the segregation table. Each container's cost is divided by chargeable weight, to the cent, with an optional minimum for each shipment.
 
 ## Running it
 
@@ -40,7 +40,7 @@ call $ann GET /charges
 
 ## Routes
 
-Each role may also do what those above it in this table may. A `cargo` or `limits` is `{weight_kg, volume_m3}`, with up to three decimals. A `price` is `{cost, kg_per_m3}`: a cost with up to two decimals, and the whole number of kilograms that a cubic meter counts as.
+Each role may also do what those above it in this table may. A `cargo` or `limits` is `{weight_kg, volume_m3}`, with up to three decimals. A `price` is `{cost, kg_per_m3, minimum}`: a cost with up to two decimals, the whole number of kilograms that a cubic meter counts as, and the least that a shipment pays, which has the form of a cost and is 0 if it's left out.
 
 | Who | Route | Body | What it does |
 |-|-|-|-|
@@ -76,6 +76,12 @@ Each role may also do what those above it in this table may. A `cargo` or `limit
 
 A list is `{items, next}`. Pass `next` as `?from=` for the following page, and `?limit=` for up to 200 items. A garbled `from` gives the first page, and not an error. An error is `{error, message}`, such as a 409 with `over_weight`, `over_volume` or `incompatible`. Send an `idempotency-key` header with a booking, a load, a move or a correction, so that a retry within a day isn't done twice.
 
+## The minimum charge
+
+A shipment whose share by chargeable weight, before rounding, is below the container's `minimum` pays exactly the minimum. The others divide what's left, and any that then fall below it pay it too. So a cost of 1,000.00 with a minimum of 50.00 is divided among 10, 3,000 and 1,000 kg as 50.00, 712.50 and 237.50. On an issued container, a new minimum is a change of price.
+
+The shares always add up to the cost. If that's too low for every shipment to pay the minimum, they divide it equally, and the odd cents go to the heaviest. NOTES.md has this as an open question.
+
 ## Corrections
 
 Measuring and reclassifying each return 201 with a correction: `{id, shipment, kind, container, was, now, unloaded, note, by, at}`. `was` and `now` are each `{class, cargo}`.
@@ -88,7 +94,7 @@ Other changes wait while a new class is saved. That takes nearly a second for ea
 
 ## What the spec left to the builder
 
-- **Rounding.** Each shipment's share is rounded down to the cent. The cents left over go to the shares that lost the most, and in a tie to the one loaded first.
+- **Rounding.** Each share by weight is rounded down to the cent. The cents left over go to the shares that lost the most, and in a tie to the one loaded first.
 - **Cutoffs.** Bookings close at the sailing's `cutoff_at`, and loading at its `departs_at`. A recorded departure closes both.
 - **Adjustments.** A shipment's first line for a container is a `charge`. Whenever its share or its chargeable weight changes after that, it gets an `adjustment`, with the `reason`, the signed `amount`, and the new `total` and `chargeable_kg`. The amount is 0.00 if only the weight changed. Cargo that leaves a container is credited in full, with a weight of 0, and gets another adjustment if it comes back.
 
@@ -101,14 +107,17 @@ NOTES.md has the open questions and the smaller rules.
 - No container that's still to sail holds goods that the table keeps apart or doesn't list, going by the shipments' present classes.
 - No container or shipment is added to a ship whose departure is recorded. A part that's aboard grows only to the size that a new correction records for it.
 - What waits of a shipment and what the containers hold of it add up to its `actual`, which is `booked` plus the differences in its corrections. Its class changes only with a correction that records the old and the new. No route edits or removes a correction.
-- The charges and adjustments for an issued container add up to its cost. Each shipment's come to its share, which isn't negative and is less than a cent from its exact proportion by chargeable weight. They come to nothing before the container is issued, or once the shipment has left it.
+- The charges and adjustments for an issued container add up to its cost. Each shipment's come to its share, which isn't negative. They come to nothing before the container is issued, or once the shipment has left it.
+- If the cost is enough for everyone to pay the minimum, nobody is billed less. A shipment that would fall below it at the others' rate pays exactly the minimum, and each other share is less than a cent from its exact proportion of what's left, by chargeable weight. If the cost isn't enough, each share is less than a cent from an equal one.
 - No route edits or removes an issued charge, or changes what's billed without adding a line for the difference. Each line goes to the shipment's customer.
 - No route removes a booking or a container, changes what was booked, or undoes a cancellation, a departure or the issuing of a container.
 - No route gives a container a label that matches another's on its sailing. Which spellings match is only tested.
 - No booking takes an account past its booking limit. Which limit an account has is only tested.
 - No route gives a sailing a time outside the years 0000 to 9999 in UTC. Just where those years begin and end is only tested.
 
-**Proved of the functions that the routes call** (src/packing.stet, src/correcting.stet, src/shipment_privacy.stet):
+**Proved of the functions that the routes call** (src/pricing.stet, src/packing.stet, src/correcting.stet, src/shipment_privacy.stet):
+- With a minimum of 0, a cost is divided by chargeable weight alone, with the same odd cents as before there were minimums.
+- A shipment never pays more than a cent less than one with less chargeable weight in its container. That it doesn't pay even a cent less is only tested.
 - A load, an unload or a move takes just the piece that was asked for from one place to the other, and leaves all other cargo where it was. A roll puts the container on the sailing that was asked for, and leaves the cargo and the charges alone.
 - Each of those four is refused if it breaks a rule about limits, sizes, segregation, splits, ports, times, labels, a canceled booking or the last cargo, or if an id is wrong, and for no other reason.
 - Measuring gives just that part its new figures, and unloads it just when it wouldn't fit. It's refused just when an id is wrong, the booking is canceled, there's no part with the figures in `was`, the shipment would be too large, or the part neither fits nor can be unloaded.
@@ -132,6 +141,6 @@ NOTES.md has the open questions and the smaller rules.
 - Signing in, and which role may call which route.
 - That a customer's other replies, their pages' order and their cursors depend on nothing hidden. src/privacy.tests plays a scene with and without another customer's cargo or a different cost, and compares every byte. It doesn't compare how long a reply takes.
 - Which refusal a correction gets, that its part keeps its place in the loading order, the order of `unloaded`, and what the rest of its record says.
-- The booking cutoff, cancellations, new schedules, who gets the odd cent, a line's `reason`, `total` and `chargeable_kg`, that a shipment gets no line when its weight and amount both stay, and that a page leaves nothing out.
+- The booking cutoff, cancellations, new schedules, who gets an odd cent, a line's `reason`, `total` and `chargeable_kg`, that a shipment gets no line when its weight and amount both stay, and that a page leaves nothing out.
 
-The tests also compare the server with a plain model, have people act at the same time, crash it in the middle of a move or a correction, start it on data that an older build wrote, and run the largest sailing through the built program. slow/busy_desk.sh does that with a dozen such sailings, and is run by hand.
+The tests also compare the server with a plain model, have people act at the same time, crash it in the middle of a move or a correction, start it on data that older builds wrote, and run the largest sailing through the built program. slow/busy_desk.sh does that with a dozen such sailings, and is run by hand.
