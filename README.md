@@ -102,13 +102,17 @@ NOTES.md has the open questions and the smaller rules.
 
 ## What's proved, checked and tested
 
+These rules go by the weights, volumes and classes on record, and a correction that's refused leaves the old ones there. A container is "still to sail" until its departure is recorded.
+
 **Proved for every route,** including any that's added later (src/state.stet, src/validity.stet):
 - No container holds more than its weight or volume limit.
 - No container that's still to sail holds goods that the table keeps apart or doesn't list, going by the shipments' present classes.
 - No container or shipment is added to a ship whose departure is recorded. A part that's aboard grows only to the size that a new correction records for it.
-- What waits of a shipment and what the containers hold of it add up to its `actual`, which is `booked` plus the differences in its corrections. Its class changes only with a correction that records the old and the new. No route edits or removes a correction.
-- The charges and adjustments for an issued container add up to its cost. Each shipment's come to its share, which isn't negative. They come to nothing before the container is issued, or once the shipment has left it.
-- If the cost is enough for everyone to pay the minimum, nobody is billed less. A shipment that would fall below it at the others' rate pays exactly the minimum, and each other share is less than a cent from its exact proportion of what's left, by chargeable weight. If the cost isn't enough, each share is less than a cent from an equal one.
+- A shipment's waiting and packed parts add up to its `actual`, which is `booked` plus the differences in its corrections.
+- A shipment's class changes only with a correction that records the old and the new. No route edits or removes a correction.
+- The charges and adjustments for an issued container add up to its cost. Each shipment is billed its share, which isn't negative. It owes nothing for a container that isn't issued, or that it has left.
+- If the cost is enough for everyone to pay the minimum, nobody is billed less. A shipment whose share would be below it pays exactly the minimum. The others divide what's left by chargeable weight, each to within a cent.
+- If the cost isn't enough for that, it's divided equally, to within a cent.
 - No route edits or removes an issued charge, or changes what's billed without adding a line for the difference. Each line goes to the shipment's customer.
 - No route removes a booking or a container, changes what was booked, or undoes a cancellation, a departure or the issuing of a container.
 - No route gives a container a label that matches another's on its sailing. Which spellings match is only tested.
@@ -116,31 +120,31 @@ NOTES.md has the open questions and the smaller rules.
 - No route gives a sailing a time outside the years 0000 to 9999 in UTC. Just where those years begin and end is only tested.
 
 **Proved of the functions that the routes call** (src/pricing.stet, src/packing.stet, src/correcting.stet, src/shipment_privacy.stet):
-- With a minimum of 0, a cost is divided by chargeable weight alone, with the same odd cents as before there were minimums.
-- A shipment never pays more than a cent less than one with less chargeable weight in its container. That it doesn't pay even a cent less is only tested.
+- With a minimum of 0, a cost is divided by chargeable weight alone, to within a cent.
+- In one container, a shipment never pays less than another that has less chargeable weight. The proof allows it to be one cent less, and only tests rule that out.
 - A load, an unload or a move takes just the piece that was asked for from one place to the other, and leaves all other cargo where it was. A roll puts the container on the sailing that was asked for, and leaves the cargo and the charges alone.
-- Each of those four is refused if it breaks a rule about limits, sizes, segregation, splits, ports, times, labels, a canceled booking or the last cargo, or if an id is wrong, and for no other reason.
+- A load, an unload, a move or a roll is refused just when an id is wrong, or it breaks a rule about limits, sizes, segregation, splits, ports, times, labels, a canceled booking or the last cargo.
 - Measuring gives just that part its new figures, and unloads it just when it wouldn't fit. It's refused just when an id is wrong, the booking is canceled, there's no part with the figures in `was`, the shipment would be too large, or the part neither fits nor can be unloaded.
 - Reclassifying gives every part the new class. It unloads just the parts that would clash in containers that are still to sail, lists just those in `unloaded`, and leaves all other packed cargo where it was. It's refused just when the id is wrong, the booking is canceled, the class isn't listed, or it's too late to unload one of those parts.
 - Correcting a label changes nothing else. It's refused just when the id is wrong, or when it would change the label to one that matches another's on that sailing.
 - A departure issues each container on that sailing that holds cargo, and no other.
 - The containers that hold up a new table are just those that are still to sail and would break it.
-- Looking up a shipment gives a customer the same reply or refusal whatever the costs, the estimates and the other shipments are, apart from what that shipment has been billed. Someone else's is refused like one that doesn't exist.
+- Looking up a shipment tells a customer only about its booking, where its parts are and what they've been billed. Someone else's is refused like one that doesn't exist.
 - Each item on a customer's page of shipments, corrections or charges is their own.
 
-**Where the proofs stop.** They trust the library that stores the rows and runs one change at a time. They start from an empty store, so they don't cover rows that other code saved. They don't rule out a panic or running out of CPU time, either of which fails its request and saves nothing. That a handler passes on the right caller and inputs, and sends what it got back, is only tested.
+**Where the proofs stop.** They trust the library that stores the rows and runs one change at a time. They start from an empty store, so they don't cover data that an older build or another program saved. They don't rule out a panic, running out of CPU time or space, or failing one of the unproved checks below. Any of those fails the request and saves nothing. Who gets an odd cent on a bill is only tested, even with a minimum of 0. That a handler passes on the right caller and inputs, and sends what it got back, is only tested.
 
 **Checked at every change,** which is not saved if the check fails:
 - The change is one that the caller's role may make, and a customer changes only their own shipments. A correction's `by` is its caller. This isn't proved.
 - A shipment gets one `charge` for a container, and after that only adjustments. This isn't proved.
 - After an issued container's cargo or price changes, each shipment's latest line for it shows its chargeable weight there now. This isn't proved.
 - No departure is recorded while cargo on that ship is unbilled. This is proved only of the function that today's route calls.
-- Apart from the limits on weight and volume, what's proved for every route is checked too, on the rows that changed.
+- Apart from the limits on weight and volume, what's proved for every route is checked too, on the rows that changed. That check compares the bills with the shares, and relies on the proofs for how the cost is divided.
 
 **Only tested:**
 - Signing in, and which role may call which route.
 - That a customer's other replies, their pages' order and their cursors depend on nothing hidden. src/privacy.tests plays a scene with and without another customer's cargo or a different cost, and compares every byte. It doesn't compare how long a reply takes.
 - Which refusal a correction gets, that its part keeps its place in the loading order, the order of `unloaded`, and what the rest of its record says.
-- The booking cutoff, cancellations, new schedules, who gets an odd cent, a line's `reason`, `total` and `chargeable_kg`, that a shipment gets no line when its weight and amount both stay, and that a page leaves nothing out.
+- The booking cutoff, cancellations, new schedules, a line's `reason`, `total` and `chargeable_kg`, that a shipment gets no line when its weight and amount both stay, and that a page leaves nothing out.
 
 The tests also compare the server with a plain model, have people act at the same time, crash it in the middle of a move or a correction, start it on data that older builds wrote, and run the largest sailing through the built program. slow/busy_desk.sh does that with a dozen such sailings, and is run by hand.
