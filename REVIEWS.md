@@ -25,3 +25,33 @@ README.md or NOTES.md allows each of these. Each was seen, and could hurt someon
 ### Noticed
 - README.md advises an `idempotency-key` on each load, and each such reply is kept for a day with the whole container in it. Filling the largest sailing took 350 MB of memory and 380 MB of disk with keys, and 29 MB and 3 MB without.
 - Filling a container after it's issued adjusts nearly every shipment at each load. For 198 shipments that made 19,680 lines, which are kept for good.
+
+## 2027-01-07, a second review, of commit 48d52f0
+
+**One bug found.** It loses no data, and doesn't touch cargo or money.
+
+### Bug: a few accounts can still stop everyone's bookings, even with a `booking_limit` of 0
+**Input.** Start the server with `STET_MEMORY=256M`. A stranger joins seven times, and makes one booking from each account, with a description of 200 `\u0001` characters. A manager sets all their limits to 0. The stranger then repeats `POST /shipments/:id/cancel` on that one booking, with a new `idempotency-key` each time. When an account is refused, they go on to the next, and they keep calling at the end. Meanwhile Ann, an ordinary customer, books once a second.
+
+**The right answer.** Ann gets 201. The owner asked for this harm to be mended in the ticket of commit 02a142f ("A stranger can stop everyone's bookings"), and README.md excepts only "someone who opens very many accounts".
+
+**What it did.** After 32 s and 77,874 cancellations that changed nothing, Ann got 507 `memory`, and so did all 60 of her bookings in the next minute. `POST /join` got 503, even after the stranger stopped and the server was restarted. Bookings worked again after the restart, and within 5 s in runs where the stranger stopped at the first refusal. Signing in and loading worked throughout.
+
+More memory takes more accounts to fill: 4 at 128 MB, and 28 at 1 GB, in about two minutes. With a description of 200 plain letters, 256 MB took 17. A much larger server would take the "very many" that README.md allows for.
+
+### What else was tried, on the built program
+- Data that four older builds wrote (fbb7b96, f57dad7, db4921e and 2ba0a3e), in 30 random histories that upgraded through some of them to this one, with kills between. Nothing changed in an upgrade, and about 4,400 later changes gave the right shares, lines and weights. The build of 2ba0a3e refuses today's data, and leaves it whole.
+- A sailing with 20,000 different shipments of 50 customers, under a table of 100 classes and 9,100 pairs. The departure took 0.7 s.
+- 500,600 lines on one container, with a customer paging as they were issued, a rewrite of the journal and then a kill. No line was skipped or lost, and a move still took 0.03 s.
+- A disk that refuses a change of price, and then has room again. It got 507, and the bills still added up.
+- A write that's half sent when its caller is demoted, logs out or changes their password. Each was refused.
+- Malformed pairs in a table, ids of up to 60,000 bytes, and pages of sailings with tied times from the years 0000 to 9999.
+
+### For the owner to decide
+The documents allow each of these, or don't say. Each was seen, and the worst come first.
+
+1. **A sailing that's entered twice gets past `duplicate_label`.** The same vessel, ports and times were accepted twice, and MSKU1234565 on each. One took 20,000 kg of acid and the other 20,000 kg of base, under limits of 26,000 kg, and both departed and were billed. No route removes the extra sailing. Should a repeated sailing be refused?
+2. **A table made from an old copy silently drops a newer pair.** One request added `gas` and kept it from `acid`. The next added `food` to a copy without that pair and got 200, and nothing then kept gas from acid. Should a new table have to say which one it replaces, as a measurement does with `was`?
+3. **Nobody can take away an admin's role.** An account that was made `admin` couldn't be demoted by the first admin, by itself, or by a new admin from `ADMIN_NAME`. Each got 403 `outranked`. No route disables an account or resets a password, so an admin who leaves keeps their access.
+4. **Cargo that missed a ship which left early can't take the next one.** A sailing due on 10 March had its departure recorded in January. Its waiting cargo got 409 `too_early` for a sailing on 8 March, and correcting the schedule got 409 `departed`. Should "no sooner" go by when the ship really left?
+5. **Two slips get 200 with no warning.** A cancellation that's sent with a `cargo`, as a partial unload is, cancels the whole booking for good. `GET /charges?customer=ann`, with a name in place of an id, gives an empty list, as if she owed nothing.
