@@ -59,6 +59,34 @@ test "a canceled shipment stays on record, and no longer waits to be packed" {
   })
 }
 
+test "canceling again gets the shipment and stores nothing, whatever its key" {
+  with_server(() => {
+    (desk, bob) = (open_desk(), sign_up("bob"))
+    id = book(bob, desk.sailing, "1", "1")
+    _ = limit_bookings(desk.manager, member_id(desk.manager, "bob"), "0")
+    canceled = bob.with_header("idempotency-key", "key 0").post("/shipments/{id}/cancel", "")
+    stored = scenarios.stored_rows()
+    for number in 0..3 {
+      again = bob.with_header("idempotency-key", "key {number}").post("/shipments/{id}/cancel", "")
+      expect again.status() == 200 and again.body == canceled.body
+    }
+
+    expect scenarios.stored_rows().filter(row => not stored.has(row)) == []
+  })
+}
+
+test "a booking that's repeated under one key is made once, even after a restart" {
+  with_server(() => {
+    (desk, ann) = (open_desk(), sign_up("ann").with_header("idempotency-key", "one booking"))
+    id = book(ann, desk.sailing, "1", "1")
+    expect book(ann, desk.sailing, "1", "1") == id
+    kill()
+    start([])
+    expect book(ann, desk.sailing, "1", "1") == id
+      and ann.get("/shipments").int_at("items.size") == 1
+  })
+}
+
 test "a new account gets 20 bookings, even if it sends more at once or cancels one" {
   set_time_limit(5m)
   with_server(() => {
