@@ -67,3 +67,40 @@ test "no sequence of requests breaks a rule" (seed: request_search.Seed) {
   set_time_limit(5m)
   request_search.run(with_server, seed, set_up_customer)
 }
+
+// What a customer sends to that route, if it takes a body.
+fn customer_body(route: Str, sailing: Str) -> Text {
+  match route {
+    "POST /join" => `{"name":"cy","password":"cy password"}`
+    "POST /login" => `{"name":"bob","password":"bob password"}`
+    "POST /password" => `{"old_password":"bob password","new_password":"bob password"}`
+    "POST /shipments" => scene.booking_body(sailing, "1", "1")
+    else => ""
+  }
+}
+
+// An account has room for 20 bookings and 20 sessions, so after that many a repeat changes nothing.
+test "no route lets a customer fill the store by repeating a request under new keys" {
+  set_time_limit(5m)
+  with_server(() => {
+    desk = open_desk()
+    shipment = book(sign_up("bob"), desk.sailing, "1", "1")
+    var growing = List<Text>()
+    for (method, pattern) in scenarios.served_routes() {
+      (route, path) = ("{method} {pattern}", pattern.replace(":id", shipment))
+      var row_counts = List<Size>()
+      for number in 0..24 {
+        bob = log_in("bob").with_header("idempotency-key", "{route} {number}")
+        status = bob.call(method, path, customer_body(route, desk.sailing)).status()
+
+        // A new write that customers may make needs a body that works.
+        if number == 0 and method != "GET" { expect status < 300 or status == 403 }
+        if number >= 20 { row_counts.push(scenarios.stored_rows().size) }
+      }
+
+      if row_counts.max() != row_counts.first() { growing.push(route) }
+    }
+
+    expect growing == []
+  })
+}
