@@ -20,6 +20,7 @@
 14. Only measuring can raise what a container holds once its departure is recorded.
 15. A container whose `minimum` is 0 is divided by chargeable weight alone.
 16. In one container, a shipment never pays less than another that has less chargeable weight.
+17. A customer can't use up the server's room with requests that change nothing.
 
 ## Other rules
 - A shipment whose share, before rounding, is below its container's `minimum` pays exactly that. The others divide what's left by chargeable weight, and any that then fall below it pay it too. It counts for each shipment in each container, and `chargeable_kg` stays the cargo's own.
@@ -42,7 +43,7 @@
 - Old data may repeat a label on a sailing, and those containers work like any others. Sending one of them exactly the label that it has changes nothing and gets 200, but another spelling of it is refused while the other container has it.
 - A split has to leave both weight and volume behind, or neither. Parts of one shipment in the same container count as one.
 - Only a class in the segregation table can be booked or loaded, spelled exactly as it is there, so nothing can be booked until there's a table. A pair counts both ways, and a class that's paired with itself keeps two shipments of it apart.
-- A customer can't edit a booking. It's canceled and made again, and the canceled one stays on record. Its customer or any of the staff can cancel it, even after the cutoff, and that's final.
+- A customer can't edit a booking. It's canceled and made again, and the canceled one stays on record. Its customer or any of the staff can cancel it, even after the cutoff, and that's final. Canceling again gets 200 with the shipment, and leaves its `idempotency-key` unused.
 - Customers see their own chargeable weight and amounts once those are issued. They aren't shown estimates, a container's cost or minimum, or what else is in it, and no new id, cursor or refusal gives those away.
 - A weight counts as changed if it isn't the one on the shipment's latest line. So an old bill with a stale weight is put right by the container's next change of cargo or price, with that change's reason. Issuing it again, the same price, a roll, new limits, a new label, a new class for cargo that stays or a measurement that only confirms add no line.
 - A customer's lines are listed in the order that they were issued. In a container's list, the lines of one change are grouped by customer.

@@ -169,6 +169,18 @@ test "whatever fails, a move is saved whole or not at all, and a retry doesn't r
   })
 }
 
+test "whatever fails, a cancellation that got 200 is saved, even if it was the second at once" {
+  set_time_limit(5m)
+  with_server(() => {
+    (desk, ann) = (open_desk(), sign_up("ann"))
+    path = "/shipments/{book(ann, desk.sailing, "1", "1")}"
+    replies = simulate(() => tasks.map_index(2, _ => ann.post("{path}/cancel", "")))
+    if replies.any(reply => reply.end is :status(200)) {
+      expect ann.get(path).json_at("is_canceled") == "true"
+    }
+  })
+}
+
 test "a measurement and a load at once can't overfill a container" {
   with_server(() => {
     (desk, ann, bob) = (open_desk(), sign_up("ann"), sign_up("bob"))

@@ -155,11 +155,15 @@ fn look_up(state: State, caller: SignedIn<Text>, id: Str) -> ShipmentView {
 }
 
 fn cancel(caller: SignedIn<Text>, request: Request, id: Str) -> Response {
-  database.write(request, caller, (state, _) => {
+  database.write(request, caller, (state, tx) => {
     var shipment = find(state, caller, id)
     if shipment.waiting != shipment.actual {
       fail error.conflict("some of this shipment is in a container", "already_packed")
     }
+
+    // Saving this again would keep its reply for a day under each new idempotency key, and nothing
+    // limits how often a customer cancels.
+    if shipment.is_canceled { tx.rollback() }
 
     shipment.is_canceled = true
     state.shipments.put(id, shipment)
