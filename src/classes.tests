@@ -1,5 +1,6 @@
-import server/scenarios
-import ./scene { log_in, refusal, segregation_body, sign_up, with_server }
+import tasks
+import server/scenarios { Reply }
+import ./scene { Desk, book, log_in, open_desk, refusal, segregation_body, sign_up, with_server }
 
 with scenarios
 
@@ -16,5 +17,98 @@ test "a pair has to name listed classes" {
   with_server(() => {
     misspelled = `{"classes":["acid","base"],"incompatible":[["acid","bass"]]}`
     expect refusal(log_in("boss").put("/segregation", misspelled)) == "400 unknown_class"
+  })
+}
+
+// The words in `classes` are separated by spaces, and each pair is written as in "acid/base".
+fn table_body(classes: Str, pairs: Str, drop: Str? = none) -> Text {
+  var body = json.object()
+    .put("classes", classes.words().map(word => Text(word)))
+    .put("incompatible", pairs_in(pairs))
+  if drop is some(named) { body = body.put("drop", pairs_in(named)) }
+  body.finish()
+}
+
+fn pairs_in(pairs: Str) -> List<List<Text>> {
+  pairs.words().map(pair => pair.split('/').map(class => Text(class)))
+}
+
+fn put_table(desk: Desk, classes: Str, pairs: Str, drop: Str? = none) -> Reply {
+  desk.manager.put("/segregation", table_body(classes, pairs, drop))
+}
+
+// Returns the pairs that a table was refused for.
+fn dropped(reply: Reply) -> Text {
+  expect refusal(reply) == "409 drops_pair"
+  reply.json_at("pairs")
+}
+
+const four = "general acid base gas"
+
+fn desk_with_gas() -> Desk {
+  desk = open_desk()
+  expect put_table(desk, four, "acid/base gas/acid").status() == 200
+  desk
+}
+
+test "a table from an older copy can't drop a pair until it names it" {
+  with_server(() => {
+    (desk, ann) = (desk_with_gas(), sign_up("ann"))
+    (box, gas) = (desk.add_container(desk.sailing, "1"), book(ann, desk.sailing, "1", "1", "gas"))
+    expect desk.load(box, book(ann, desk.sailing, "1", "1", "acid")).status() == 200
+
+    expect dropped(put_table(desk, "{four} food", "base/acid")) == `[["gas","acid"]]`
+    expect ann.get("/segregation").body == table_body(four, "acid/base gas/acid")
+    expect refusal(desk.load(box, gas)) == "409 incompatible"
+
+    expect put_table(desk, "{four} food", "base/acid", drop: "acid/gas").status() == 200
+    expect desk.load(box, gas).status() == 200
+    expect put_table(desk, "{four} food", "base/acid", drop: "acid/gas").body
+      == table_body("{four} food", "base/acid")
+  })
+}
+
+test "each dropped pair has to be named, unless its class goes too, and other names are ignored" {
+  with_server(() => {
+    desk = desk_with_gas()
+    expect dropped(put_table(desk, four, "")) == `[["acid","base"],["gas","acid"]]`
+    expect dropped(put_table(desk, four, "", drop: "acid/base")) == `[["gas","acid"]]`
+    expect put_table(desk, four, "acid/base gas/acid", drop: "acid/base food/gas /").body
+      == table_body(four, "acid/base gas/acid")
+    expect put_table(desk, "general acid base", "acid/base").body == segregation_body
+  })
+}
+
+test "a pair that's listed both ways, or is one class twice, is named once to drop it" {
+  with_server(() => {
+    desk = open_desk()
+    expect put_table(desk, four, "gas/gas base/acid acid/base").status() == 200
+    expect dropped(put_table(desk, four, "")) == `[["gas","gas"],["base","acid"],["acid","base"]]`
+    expect put_table(desk, four, "", drop: "gas/gas acid/base").status() == 200
+  })
+}
+
+test "a table gets drops_pair only if nothing else is wrong with it" {
+  with_server(() => {
+    (desk, ann) = (desk_with_gas(), sign_up("ann"))
+    _ = desk.load(desk.add_container(desk.sailing, "1"), book(ann, desk.sailing, "1", "1"))
+    expect refusal(put_table(desk, four, "acid/bass")) == "400 unknown_class"
+    expect refusal(put_table(desk, four, "", drop: "acid")) == "400 bad_request"
+    expect refusal(put_table(desk, "acid base gas", "")) == "409 already_packed"
+  })
+}
+
+test "of two managers who each add a pair at once, one is told of the other's" {
+  with_server(() => {
+    desk = open_desk()
+    desks = [desk, Desk { ..desk, manager: scene.appoint("other", "manager") }]
+    added = ["general/acid", "general/base"]
+    replies = simulate(only: [], () => tasks.map_index(2, i => {
+      put_table(desks[i], "general acid base", "acid/base {added[i]}")
+    }))
+
+    first = if replies[0].status() == 200 { 0 } else { 1 }
+    expect dropped(replies[1 - first]) == json.encode(pairs_in(added[first]))
+    expect desk.agent.get("/segregation").body == replies[first].body
   })
 }
