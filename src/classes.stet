@@ -49,7 +49,7 @@ fn replace_table(caller: Manager, request: Request, body: TableBody) -> Response
   database.write(request, caller, (state, _) => {
     containers = state.containers_against(segregation)
     if not containers.is_empty() { return http.json(409, json.encode(InTheWay { containers })) }
-    state.segregation = Frozen.of(segregation)
+    state.set_segregation(segregation, named: Set())
     http.json_of(200, view(state.segregation))
   })
 }

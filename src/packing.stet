@@ -303,6 +303,18 @@ pub fn State.containers_against(self, segregation: Segregation) -> List<Text> {
   ids
 }
 
+// This is the only way for a route to change the table.
+pub fn State.set_segregation(edit self, next: Segregation, named: NamedPairs) {
+  // Two listed classes stay apart until a manager names their pair.
+  proved require every a: GoodsClass, b: GoodsClass {
+    if @segregation.keeps_apart(a, b) and next.classes.has(a) and next.classes.has(b) {
+      next.keeps_apart(a, b) or named.has((a, b)) or named.has((b, a))
+    }
+  }
+
+  @segregation = Frozen.of(next)
+}
+
 pub fn check_listed(segregation: Segregation, class: GoodsClass) {
   if not segregation.classes.has(class) {
     fail error.conflict("the segregation table doesn't list this class", "unknown_class")

@@ -39,6 +39,10 @@ pub fn Segregation.keeps_apart(self, a: GoodsClass, b: GoodsClass) -> Bool {
   @incompatible.has((a, b)) or @incompatible.has((b, a))
 }
 
+// Pairs that a manager names in order to drop them. They count both ways, and needn't be in a
+// table.
+pub type NamedPairs = Set<(Text, Text)>
+
 // A table with its classes numbered, so that a pair is looked up without hashing their names. It
 // takes a while to make, and is for checking many containers.
 pub type Grid {

@@ -11,7 +11,7 @@ import ./container { Container, incompatible, label_key, Lot, not_loaded, Share 
 import ./correction { Correction, Goods }
 import ./pricing { Money, Price }
 import ./sailing { has_four_digit_year, Label, Sailing }
-import ./segregation { GoodsClass, Grid, Segregation }
+import ./segregation { GoodsClass, Grid, NamedPairs, Segregation }
 import ./shipment { BookingLimit, max_booking_limit, Shipment, starting_booking_limit }
 
 pub data SailingIndexes { departure: store.Index<Moment>, still_to_depart: store.Index<Moment> }
@@ -84,7 +84,7 @@ pub CorrectionIndexes is store.Indexes<Text, Correction> {
 }
 
 pub type State {
-  pub segregation: Frozen<Segregation> = Frozen.of(Segregation {}),
+  pub readonly segregation: Frozen<Segregation> = Frozen.of(Segregation {}),
   pub sailings: store.Table<Text, Sailing, store.InMemory, SailingIndexes> = store.Table(),
   pub shipments: store.Table<Text, Shipment, store.InMemory, ShipmentIndexes> = store.Table(),
   pub readonly containers: store.Table<Text, Container, store.InMemory, ContainerIndexes> =
