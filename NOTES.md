@@ -21,6 +21,7 @@
 15. A container whose `minimum` is 0 is divided by chargeable weight alone.
 16. In one container, a shipment never pays less than another that has less chargeable weight.
 17. A customer can't use up the server's room with requests that change nothing.
+18. Two listed classes stay apart until a manager names their pair to drop it, even when two act at once.
 
 ## Other rules
 - A shipment whose share, before rounding, is below its container's `minimum` pays exactly that. The others divide what's left by chargeable weight, and any that then fall below it pay it too. It counts for each shipment in each container, and `chargeable_kg` stays the cargo's own.
@@ -28,6 +29,7 @@
 - The last cargo can't leave an issued container while its cost is above zero. An agent can roll the whole container, or a manager can set the cost to 0 first. An empty container that was never issued is charged to nobody.
 - A split shipment is weighed part by part, so a dense part and a bulky part can come to more than the whole would have.
 - A limit or a segregation table that conflicts with packed cargo is refused until that's unloaded. A container that has sailed doesn't hold up a new table.
+- A table gets `drops_pair` only if nothing else is wrong with it. A pair that the present table lists both ways is shown twice in `pairs`, and naming it once drops it. A null `drop` gets 400.
 - A table may drop the class of waiting cargo, which then can't be loaded until the class is listed again or the cargo is reclassified. It can still be measured, but confirming the dropped class gets `unknown_class`.
 - An adjustment may say that other cargo came, went or was measured, but never whose. A customer may be able to work out something of a container's cost, minimum and load from their own amounts.
 - A sailing may be rescheduled to leave sooner than its cargo was booked to, and the cargo stays aboard.

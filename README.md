@@ -70,7 +70,7 @@ Each role may also do what those above it in this table may. A `cargo` or `limit
 | | `POST /containers` | `sailing`, `label`, `limits`, `price` | A label that's already on that sailing gets 409 `duplicate_label`, as it does in a roll or a correction |
 | | `PUT /containers/:id/label` | `label` | Corrects a label, even after departure |
 | | `PUT /containers/:id/limits`, `PUT /containers/:id/price` | the `limits`, or the `price` | |
-| | `PUT /segregation` | `classes`, `incompatible` (pairs) | Replaces the table |
+| | `PUT /segregation` | `classes`, `incompatible` (pairs), optional `drop` (pairs) | Replaces the table. Leaving out a present pair, while listing its classes, gets 409 `drops_pair` with those `pairs`, unless `drop` names it either way round. Others in `drop` are ignored. Dropping a class drops its pairs |
 | | `GET /members`, `PUT /members/:id/role` | `role` | `customer`, `agent`, `manager` or `admin` |
 | | `PUT /members/:id/booking_limit` | `booking_limit` | Sets anyone's, from 0 to 100,000. A low one stops new bookings and nothing else |
 

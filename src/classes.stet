@@ -20,7 +20,12 @@ pub fn add_routes(edit router: http.Router<Text>) {
 
 type Classes = List<GoodsClass> where it.size <= 100
 
-data TableBody is Json { classes: Classes, incompatible: List<(GoodsClass, GoodsClass)> }
+data TableBody is Json {
+  classes: Classes,
+  incompatible: List<(GoodsClass, GoodsClass)>,
+  drop: List<(Text, Text)> = [],
+}
+
 data TableView is Json { classes: List<GoodsClass>, incompatible: List<(GoodsClass, GoodsClass)> }
 
 fn view(segregation: Segregation) -> TableView {
@@ -38,6 +43,13 @@ data InTheWay is Json {
   containers: List<Text>,
 }
 
+// The same for a table that may have been made from an older copy.
+data DropsPair is Json {
+  error: Text = "drops_pair",
+  message: Text = "the new table leaves out these pairs, so add them to it or name them in drop",
+  pairs: List<(GoodsClass, GoodsClass)>,
+}
+
 fn replace_table(caller: Manager, request: Request, body: TableBody) -> Response {
   classes = Set.of(body.classes)
 
@@ -45,11 +57,16 @@ fn replace_table(caller: Manager, request: Request, body: TableBody) -> Response
   is_known = body.incompatible.all(((a, b)) => classes.has(a) and classes.has(b))
   error.check(is_known, "a pair names a class that isn't in the list of classes", "unknown_class")
   segregation = Segregation { classes, incompatible: Set.of(body.incompatible) }
+  named = Set.of(body.drop)
 
   database.write(request, caller, (state, _) => {
     containers = state.containers_against(segregation)
     if not containers.is_empty() { return http.json(409, json.encode(InTheWay { containers })) }
-    state.set_segregation(segregation, named: Set())
+
+    pairs = state.segregation.pairs_lost_in(segregation, named)
+    if not pairs.is_empty() { return http.json(409, json.encode(DropsPair { pairs })) }
+
+    state.set_segregation(segregation, named)
     http.json_of(200, view(state.segregation))
   })
 }

@@ -94,6 +94,8 @@ test "a table gets drops_pair only if nothing else is wrong with it" {
     _ = desk.load(desk.add_container(desk.sailing, "1"), book(ann, desk.sailing, "1", "1"))
     expect refusal(put_table(desk, four, "acid/bass")) == "400 unknown_class"
     expect refusal(put_table(desk, four, "", drop: "acid")) == "400 bad_request"
+    null_drop = table_body(four, "", drop: "").replace(`"drop":[]`, `"drop":null`)
+    expect refusal(desk.manager.put("/segregation", null_drop)) == "400 bad_request"
     expect refusal(put_table(desk, "acid base gas", "")) == "409 already_packed"
   })
 }

@@ -281,7 +281,10 @@ test "if one container refuses a class, none is unloaded" {
 test "a class that's paired with itself clashes only with another shipment" {
   with_server(() => {
     Shared { desk, box, anns, bobs, .. } = share_container()
-    table = scene.segregation_body.replace(`[["acid","base"]]`, `[["acid","acid"]]`)
+    table = scene.segregation_body.replace(
+      `[["acid","base"]]`,
+      `[["acid","acid"]],"drop":[["acid","base"]]`,
+    )
     expect desk.manager.put("/segregation", table).status() == 200
     for _ in 0..2 {
       expect desk.reclassify(anns, "acid").json_at("unloaded") == "[]"

@@ -22,6 +22,11 @@ fn set_up_customer(name: Str) -> Customer {
   change = json.object().put("old_password", password).put("new_password", password).finish()
   _ = sign_up(name).post("/password", change)
   (owner, spare) = (log_in(name), log_in(name))
+
+  // This drops the pair that an earlier customer's set-up added.
+  one_pair = scene.segregation_body.replace("]]", `]],"drop":[["acid","acid"],["base","base"]]`)
+  expect log_in("boss").put("/segregation", one_pair).status() == 200
+
   desk = open_desk("{name}-")
   (shipment, _) = (book(owner, desk.sailing, "1000", "2"), book(owner, desk.sailing, "500", "1"))
   container = desk.add_container(desk.sailing, "100")

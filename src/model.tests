@@ -35,6 +35,7 @@ type Minimum = left_out | low(FewCents) | fraction(Small, Slack) | exact(AnyCent
 
 type Class = general | acid | base
 type Table = lax | acid_from_base | acid_from_acid | without_base
+type Dropping = left_out | acid_and_base | acid_and_acid
 
 // The ways to type a label, and the real container that each one names.
 table Label | typed: Str | names: Int {
@@ -60,7 +61,7 @@ type Step =
   | relabel(Box, Label)
   | reprice(Box, Price, Minimum)
   | limit(Box, Limits)
-  | segregate(Table)
+  | segregate(Table, Dropping)
   | book(Person, Voyage, Class, Grams, Liters)
   | cancel(Person, Consignment)
   | limit_bookings(Person, Quota)
@@ -135,6 +136,14 @@ fn Table.allows(self, classes: [Class]) -> Bool {
     :acid_from_base => not (classes.has(:acid) and classes.has(:base))
     :acid_from_acid => classes.count(class => class == :acid) <= 1
     :without_base => not classes.has(:base)
+  }
+}
+
+fn Table.may_become(self, next: Table, dropping: Dropping) -> Bool {
+  match self {
+    :acid_from_base => next == self or not next.lists(:base) or dropping == :acid_and_base
+    :acid_from_acid => next == self or dropping == :acid_and_acid
+    :lax | :without_base => true
   }
 }
 
@@ -376,7 +385,7 @@ fn Model.attempt(edit self, step: Step) -> Bool {
     }
     :relabel(box, label) => @boxes[box].label = label
     :limit(box, limits) => @boxes[box].limits = limits.around(@boxes[box].loaded())
-    :segregate(table) => @table = table
+    :segregate(table, dropping) => return replace(edit @table, table).may_become(table, dropping)
     :book(person, voyage, class, grams, liters) => {
       (ship, load) = (@ships[voyage], Load { grams, liters })
       @bookings.push(Booking { person, voyage, departure_when_booked: ship.departs, class, load })
@@ -492,11 +501,17 @@ fn Wanted.json(self, there: Load) -> Text {
   if self is :all { "null" } else { json.encode(@of(there).cargo()) }
 }
 
-table table_body(table: Table) -> Str {
-  :lax            => `{"classes":["general","acid","base"],"incompatible":[]}`
-  :acid_from_base => `{"classes":["general","acid","base"],"incompatible":[["base","acid"]]}`
-  :acid_from_acid => `{"classes":["general","acid","base"],"incompatible":[["acid","acid"]]}`
-  :without_base   => `{"classes":["general","acid"],"incompatible":[]}`
+table table_fields(table: Table) -> Str {
+  :lax            => `"classes":["general","acid","base"],"incompatible":[]`
+  :acid_from_base => `"classes":["general","acid","base"],"incompatible":[["base","acid"]]`
+  :acid_from_acid => `"classes":["general","acid","base"],"incompatible":[["acid","acid"]]`
+  :without_base   => `"classes":["general","acid"],"incompatible":[]`
+}
+
+table drop_field(dropping: Dropping) -> Str {
+  :left_out      => ""
+  :acid_and_base => `,"drop":[["acid","base"]]`
+  :acid_and_acid => `,"drop":[["acid","acid"]]`
 }
 
 fn noon(day: Int) -> Text { "2027-03-{day.zero_pad(2)}T12:00:00Z" }
@@ -547,7 +562,8 @@ fn World.send(edit self, step: Step, model: Model) -> Int {
       body = json.encode(limits.around(model.boxes[box].loaded()).cargo())
       @desk.manager.put("/containers/{@boxes[box]}/limits", body)
     }
-    :segregate(table) => @desk.manager.put("/segregation", table_body(table))
+    :segregate(table, dropping) =>
+      @desk.manager.put("/segregation", "\{{table_fields(table)}{drop_field(dropping)}}")
     :book(person, voyage, class, grams, liters) => {
       (kg, m3) = (Measure.units(grams), Measure.units(liters))
       body = scene.booking_body(@sailings[voyage], "{kg}", "{m3}", class.name)
@@ -820,6 +836,20 @@ test "the desk and the model agree on which labels match" {
   set_time_limit(5m)
   label = each(Label.all)
   with_server(() => _ = play([:relabel(1, label), :roll(1, 1), :relabel(0, label), :roll(0, 1)]))
+}
+
+test "the desk and the model agree on which pairs a table may drop" {
+  set_time_limit(5m)
+  dropping = each(Dropping.all)
+  tables: List<Table> = [
+    :without_base,
+    :acid_from_base,
+    :acid_from_acid,
+    :lax,
+    :acid_from_acid,
+    :without_base,
+  ]
+  with_server(() => _ = play(tables.map(table => Step.segregate(table, dropping))))
 }
 
 test "the desk and the model agree that a booking limit is one customer's own" {

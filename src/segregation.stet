@@ -43,6 +43,18 @@ pub fn Segregation.keeps_apart(self, a: GoodsClass, b: GoodsClass) -> Bool {
 // table.
 pub type NamedPairs = Set<(Text, Text)>
 
+// The pairs of this table that the next one leaves out unnamed, though it lists their classes.
+pub fn Segregation.pairs_lost_in(
+  self,
+  next: Segregation,
+  named: NamedPairs,
+) -> List<(GoodsClass, GoodsClass)> {
+  @incompatible.keys().filter(((a, b)) => {
+    is_named = named.has((a, b)) or named.has((b, a))
+    next.classes.has(a) and next.classes.has(b) and not next.keeps_apart(a, b) and not is_named
+  })
+}
+
 // A table with its classes numbered, so that a pair is looked up without hashing their names. It
 // takes a while to make, and is for checking many containers.
 pub type Grid {

@@ -25,7 +25,12 @@ data Charge is Json { amount: Money }
 data Charges is Json { items: List<Charge>, next: Text? }
 data Correction is Json { unloaded: List<Text> }
 data Corrections is Json { items: List<Correction> }
-data Table is Json { classes: List<Text>, incompatible: List<(Text, Text)> }
+
+data Table is Json {
+  classes: List<Text>,
+  incompatible: List<(Text, Text)>,
+  drop: List<(Text, Text)>,
+}
 
 const admin = Login { name: "boss", password: "a long password" }
 
@@ -60,11 +65,12 @@ fn add(api: web.Client, path: Url, body: Str) -> Text { post(api, path, body).pa
 fn class_name(number: Int) -> Text { number.zero_pad(40) }
 
 // A table with the most classes, in which the first few can travel with nothing. No shipment is of
-// the very first.
-fn segregation(loners: Size) -> Text {
+// the very first. It names every other pair to drop it, unless it's from an older copy.
+fn segregation(loners: Size, is_old_copy: Bool = false) -> Text {
   classes = List.filled_by(class_count, number => class_name(number))
   pairs = classes[..loners].flat_map(a => classes.map(b => (a, b)))
-  json.encode(Table { classes, incompatible: pairs })
+  others = classes[loners..].flat_map(a => classes.map(b => (a, b)))
+  json.encode(Table { classes, incompatible: pairs, drop: if is_old_copy { [] } else { others } })
 }
 
 fn add_sailing(api: web.Client, year: Int) -> Text {
@@ -188,6 +194,16 @@ fn main() {
   api.auth = web.bearer_from_secret(api.post_json<Session>("/login", json.encode(admin)).token, url)
 
   put(api, "/segregation", segregation(loners: class_count))
+  timed("a table that drops every pair", () => {
+    check_refused(
+      api,
+      "PUT",
+      "/segregation",
+      segregation(loners: 0, is_old_copy: true),
+      "drops_pair",
+    )
+  })
+
   put(api, "/segregation", segregation(loners: 0))
   (sailing, later) = (add_sailing(api, 2200), add_sailing(api, 2201))
   for _ in 0..(settings.int("OTHER_SAILINGS", 0, 1_000) else 0) {
