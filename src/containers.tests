@@ -96,3 +96,42 @@ test "a label can be corrected after departure, and nothing else changes" {
     expect ann.get("/charges").body == charges
   })
 }
+
+// Returns how it ends to enter a container with that label, and to give it to the other one.
+fn try_label(desk: scene.Desk, other: Str, label: Str) -> List<Text> {
+  body = container_body(desk.sailing, "1", "typed").replace(`"typed"`, json.quote(label))
+  [refusal(desk.manager.post("/containers", body)), refusal(desk.relabel(other, label))]
+}
+
+test "a pasted label can't enter one container twice" {
+  with_server(() => {
+    desk = open_desk()
+    _ = desk.add_container(desk.sailing, "1", "MSKU1234565")
+    other = desk.add_container(desk.sailing, "1", "OTHER")
+    for label in [
+      "MSKU1234565\n",
+      "MSKU\u{a0}1234565",
+      "MSKU 123456/5",
+      "\u{41c}SKU1234565",
+      "---",
+      "",
+      "A".repeat(201),
+    ] {
+      expect try_label(desk, other, label) == ["400 bad_request", "400 bad_request"]
+    }
+
+    expect try_label(desk, other, "msku 123456-5") == ["409 duplicate_label", "409 duplicate_label"]
+    expect desk.relabel(other, "Box 9-a").text_at("label") == "Box 9-a"
+    entered = desk.manager.post("/containers", container_body(desk.later_sailing, "1", "Box 9-a"))
+    expect entered.status() == 201 and entered.text_at("label") == "Box 9-a"
+  })
+}
+
+test "a bad label is refused in the same words on both routes, whatever else is wrong" {
+  with_server(() => {
+    desk = open_desk()
+    entered = desk.manager.post("/containers", container_body("nowhere", "1", "A/1"))
+    expect entered.status() == 400 and entered.text_at("field") == "label"
+    expect desk.relabel("nowhere", "A/1").body == entered.body
+  })
+}
