@@ -41,6 +41,22 @@ expect label_key("-") == label_key("- -")
 expect label_key(each("A_1", "A.1", "A\t1", "1A", "A11")) != label_key("A1")
 expect label_key("é") != label_key("É")
 
+// It has a letter or a digit, and besides those only what `label_key` ignores. So no stray or
+// lookalike character can make one real container seem to be two.
+pub fn is_plain_label(label: Str) -> Bool {
+  label.bytes.all(byte => byte is 'A'..='Z' | 'a'..='z' | '0'..='9' | ' ' | '-')
+    and label.bytes.any(byte => byte != ' ' and byte != '-')
+}
+
+test "a plain label has only A to Z, digits, spaces and hyphens, and not just the last two" {
+  significant = "ABCDEFGHIJKLMNOPQRSTUVWXYZabcdefghijklmnopqrstuvwxyz0123456789"
+  for code in 0..=0xffff {
+    typed = "{Char.of(u32(code)) else continue}"
+    expect is_plain_label("A{typed}1") == "{significant} -".contains(typed)
+    expect is_plain_label(" {typed}-") == significant.contains(typed)
+  }
+}
+
 pub fn Container.weight(self) -> Kilograms { @lots.values().sum(lot => lot.cargo.weight_kg) }
 pub fn Container.volume(self) -> CubicMeters { @lots.values().sum(lot => lot.cargo.volume_m3) }
 

@@ -7,7 +7,7 @@ import server/store
 import ./access { Role }
 import ./cargo { Amount, Cargo, CubicMeters, Kilograms }
 import ./charge { Charge, Reason }
-import ./container { Container, incompatible, label_key, Lot, not_loaded, Share }
+import ./container { Container, incompatible, is_plain_label, label_key, Lot, not_loaded, Share }
 import ./correction { Correction, Goods }
 import ./pricing { Money, Price }
 import ./sailing { has_four_digit_year, Label, Sailing }
@@ -252,6 +252,12 @@ pub State is saved_state.Stored {
       "only staff pack containers",
       containers.all_changes(before.containers, (_, _, _) => is_staff),
     )
+
+    // A container that's older than this rule may keep its label.
+    labels_are_plain =
+      containers.all_new_values(before.containers, row => row.label, label => is_plain_label(label))
+    kept_labels_are_plain = tx.keeps_rule("a new label is plain", labels_are_plain)
+    proved require kept_labels_are_plain
 
     // Containers that are older than this rule may go on sharing a label.
     labels_differ = containers.all_changes(before.containers, (id, earlier, later) => {

@@ -189,6 +189,21 @@ test "no container is given the label of another on its sailing" {
   expect broken_rule(repeated, :agent, state => load(edit state, "x", tons(1))) is none
 }
 
+test "a new label is plain" {
+  for id in ["c", "new"] {
+    var before = State {}
+    before.containers.put("c", a_container())
+    expect broken_rule(before, :manager, state => state.containers.put(id, a_container("box/")))
+      == "a new label is plain"
+  }
+
+  // A container that's older than the rule can still be loaded.
+  var odd = packed(), container = packed().container("c")
+  container.set_label("box/")
+  odd.containers.put("c", container)
+  expect broken_rule(odd, :agent, state => load(edit state, "x", tons(1))) is none
+}
+
 test "no container holds incompatible goods" {
   (strict, rule) = (a_table([("acid", "base")]), "no container holds incompatible goods")
   var before = packed(), mixed = packed()
