@@ -22,6 +22,7 @@
 16. In one container, a shipment never pays less than another that has less chargeable weight.
 17. A customer can't use up the server's room with requests that change nothing.
 18. Two listed classes stay apart until a manager names their pair to drop it, even when two act at once.
+19. A new or corrected label has only A to Z in either case, 0 to 9, ASCII spaces and hyphens, with at least one letter or digit.
 
 ## Other rules
 - A shipment whose share, before rounding, is below its container's `minimum` pays exactly that. The others divide what's left by chargeable weight, and any that then fall below it pay it too. It counts for each shipment in each container, and `chargeable_kg` stays the cargo's own.
@@ -43,6 +44,7 @@
 - Rolling a container keeps its price and its charges.
 - A label is shown as it was typed, and different sailings may share one. Only the ASCII space and hyphen are ignored in matching. A request gets `duplicate_label` only if nothing else is wrong with it.
 - Old data may repeat a label on a sailing, and those containers work like any others. Sending one of them exactly the label that it has changes nothing and gets 200, but another spelling of it is refused while the other container has it.
+- An old label may have any characters, and its container works like any other. Sending it exactly the label that it has corrects nothing, and gets 200. It matches as it always did, so `MSKU 123456/5` doesn't stop `MSKU1234565` from being entered.
 - A split has to leave both weight and volume behind, or neither. Parts of one shipment in the same container count as one.
 - Only a class in the segregation table can be booked or loaded, spelled exactly as it is there, so nothing can be booked until there's a table. A pair counts both ways, and a class that's paired with itself keeps two shipments of it apart.
 - A customer can't edit a booking. It's canceled and made again, and the canceled one stays on record. Its customer or any of the staff can cancel it, even after the cutoff, and that's final. Canceling again gets 200 with the shipment, and leaves its `idempotency-key` unused.

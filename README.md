@@ -67,7 +67,7 @@ Each role may also do what those above it in this table may. A `cargo` or `limit
 | | `GET /containers/:id/charges` | | |
 | manager | `POST /sailings` | `vessel`, `origin`, `destination`, `cutoff_at`, `departs_at` | Ports are UN/LOCODEs. Times, here and in a schedule, are in the years 0000 to 9999 in UTC |
 | | `PUT /sailings/:id/schedule` | `cutoff_at`, `departs_at` | |
-| | `POST /containers` | `sailing`, `label`, `limits`, `price` | A label that's already on that sailing gets 409 `duplicate_label`, as it does in a roll or a correction |
+| | `POST /containers` | `sailing`, `label`, `limits`, `price` | A label has only A to Z in either case, 0 to 9, spaces and hyphens, with a letter or a digit. One that's already on that sailing gets 409 `duplicate_label`, as it does in a roll or a correction |
 | | `PUT /containers/:id/label` | `label` | Corrects a label, even after departure |
 | | `PUT /containers/:id/limits`, `PUT /containers/:id/price` | the `limits`, or the `price` | |
 | | `PUT /segregation` | `classes`, `incompatible` (pairs), optional `drop` (pairs) | Replaces the table. Leaving out a present pair, while listing its classes, gets 409 `drops_pair` with those `pairs`, unless `drop` names it either way round. Others in `drop` are ignored. Dropping a class drops its pairs |

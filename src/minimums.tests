@@ -37,7 +37,7 @@ test "a minimum has the form and range of a cost, and only a manager sets it" {
     expect desk.agent.get(list).body == before.body
 
     for good in ["0.00", "0.01", "1000000000.00"] {
-      expect enter(desk, good, good).json_at("price.minimum") == good
+      expect enter(desk, good.replace(".", "-"), good).json_at("price.minimum") == good
       expect reprice(desk, box, price(good)).json_at("price.minimum") == good
     }
 

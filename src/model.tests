@@ -47,7 +47,11 @@ table Label | typed: Str | names: Int {
   spaced_az | "a - -Z"   | 2
   za        | "ZA"       | 3
   dotted_az | "A.Z"      | 4
+  dashes    | "- -"      | 5
+  az9       | "AZ9"      | 6
 }
+
+fn Label.is_mistyped(self) -> Bool { self is :dotted_az | :dashes }
 
 type Step =
   | load(Box, Consignment, Wanted)
@@ -383,7 +387,10 @@ fn Model.attempt(edit self, step: Step) -> Bool {
       (cents, kg_per_m3) = price.cents_and_factor()
       @boxes[box] = ModelBox { ..@boxes[box], cents, kg_per_m3, minimum: minimum.cents(cents) }
     }
-    :relabel(box, label) => @boxes[box].label = label
+    :relabel(box, label) => {
+      @boxes[box].label = label
+      return not label.is_mistyped()
+    }
     :limit(box, limits) => @boxes[box].limits = limits.around(@boxes[box].loaded())
     :segregate(table, dropping) => return replace(edit @table, table).may_become(table, dropping)
     :book(person, voyage, class, grams, liters) => {
@@ -421,6 +428,7 @@ fn Model.status_of(self, step: Step, is_allowed: Bool) -> Int {
   match step {
     :book(_, _, _, _, _) | :measure(_, _, _) | :reclassify(_, _) if is_allowed => 201
     :move(from, to, _, _) if from == to => 400
+    :relabel(_, label) if label.is_mistyped() => 400
     :reschedule(_, cutoff, departs) if cutoff > departs => 400
     :cancel(person, number) if @bookings[@booked(number)].person != person => 404
     else => if is_allowed { 200 } else { 409 }

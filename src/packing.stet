@@ -44,6 +44,13 @@ fn State.check_label(self, id: Str, container: Container) {
   }
 }
 
+fn check_plain(label: Str) {
+  if is_plain_label(label) { return }
+  refusal =
+    error.bad_request("must have a letter or a digit, and only A to Z, 0 to 9, spaces and hyphens")
+  fail error.with_field(refusal, "label", logged_as: "label")
+}
+
 // Returns the new container's id.
 pub fn State.add_container(edit self, edit tx: Tx, take container: Container) -> Text {
   proved require container.lots.is_empty()
@@ -51,6 +58,7 @@ pub fn State.add_container(edit self, edit tx: Tx, take container: Container) ->
   claim if succeeds and (old self).is_valid() { @is_valid() }
   claim if succeeds { identical(@containers.row(result), some(old container)) }
 
+  check_plain(container.label)
   @check_berth(container.sailing, tx.now)
   id = tx.new_id()
   @check_label(id, container)
@@ -64,11 +72,13 @@ pub fn State.set_label(edit self, id: Str, label: Label) {
   claim if succeeds { @has_relabeled(old self, id, label) }
   claim succeeds
     == ((old @containers).row(id) is some(was)
-      and (was.label == label or (old self).can_label(id, was.sailing, label)))
+      and (was.label == label
+        or (is_plain_label(label) and (old self).can_label(id, was.sailing, label))))
 
+  if @containers.get(id)?.label == label { return }
+
+  check_plain(label)
   var container = @container(id)
-  if container.label == label { return }
-
   container.set_label(label)
   @check_label(id, container)
   @containers.put(id, container)
