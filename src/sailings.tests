@@ -48,8 +48,9 @@ test "a customer can look up one sailing, however far off it is" {
 // Returns the statuses of a new sailing and of a new schedule with these times.
 fn try_times(cutoff_at: Str, departs_at: Str) -> (Int, Int) {
   boss = log_in("boss")
-  id = boss.post("/sailings", sailing_body(10)).text_at("id")
-  sailing = sailing_body(10)
+  id = boss.post("/sailings", sailing_body(10, vessel: "Aurora {cutoff_at} {departs_at}"))
+    .text_at("id")
+  sailing = sailing_body(10, vessel: "Borealis {cutoff_at} {departs_at}")
     .replace("2027-03-09T12:00:00Z", cutoff_at)
     .replace("2027-03-10T12:00:00Z", departs_at)
   schedule = json.object().put("cutoff_at", cutoff_at).put("departs_at", departs_at).finish()

@@ -29,9 +29,9 @@ pub fn appoint(name: Str, role: Str) -> TestClient {
 pub fn refusal(reply: Reply) -> Text { "{reply.status()} {reply.text_at("error")}" }
 
 // A sailing from Shanghai at noon on that day of March, whose bookings close the day before.
-pub fn sailing_body(day: Int, destination: Str = "NLRTM") -> Text {
+pub fn sailing_body(day: Int, destination: Str = "NLRTM", vessel: Str = "Aurora") -> Text {
   json.object()
-    .put("vessel", "Aurora")
+    .put("vessel", vessel)
     .put("origin", "CNSHA")
     .put("destination", destination)
     .put("cutoff_at", "2027-03-{(day - 1).zero_pad(2)}T12:00:00Z")
@@ -42,14 +42,16 @@ pub fn sailing_body(day: Int, destination: Str = "NLRTM") -> Text {
 pub const segregation_body =
   `{"classes":["general","acid","base"],"incompatible":[["acid","base"]]}`
 
-// A desk with a segregation table, and two sailings to Rotterdam, on March 10 and 17.
+// A desk with a segregation table, and two sailings to Rotterdam: Aurora on March 10, and Borealis
+// on March 17.
 pub data Desk { manager: TestClient, agent: TestClient, sailing: Text, later_sailing: Text }
 
 pub fn open_desk(prefix: Str = "") -> Desk {
   (manager, agent) = (appoint("{prefix}manager", "manager"), appoint("{prefix}agent", "agent"))
   expect manager.put("/segregation", segregation_body).status() == 200
-  sailing = manager.post("/sailings", sailing_body(10)).text_at("id")
-  later_sailing = manager.post("/sailings", sailing_body(17)).text_at("id")
+  sailing = manager.post("/sailings", sailing_body(10, vessel: "{prefix}Aurora")).text_at("id")
+  later_sailing =
+    manager.post("/sailings", sailing_body(17, vessel: "{prefix}Borealis")).text_at("id")
   Desk { manager, agent, sailing, later_sailing }
 }
 

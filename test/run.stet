@@ -206,8 +206,8 @@ fn main() {
 
   put(api, "/segregation", segregation(loners: 0))
   (sailing, later) = (add_sailing(api, 2200), add_sailing(api, 2201))
-  for _ in 0..(settings.int("OTHER_SAILINGS", 0, 1_000) else 0) {
-    _ = fill(api, add_sailing(api, 2202))
+  for number in 0..(settings.int("OTHER_SAILINGS", 0, 1_000) else 0) {
+    _ = fill(api, add_sailing(api, 2202 + number))
   }
 
   (boxes, shipments) = fill(api, sailing)
