@@ -1,5 +1,6 @@
-import server/scenarios { anonymous }
-import ./scene { log_in, refusal, sailing_body, sign_up, with_server }
+import tasks
+import server/scenarios { TestClient, anonymous, move_clock }
+import ./scene { log_in, open_desk, refusal, sailing_body, sign_up, with_server }
 
 with scenarios
 
@@ -66,5 +67,100 @@ test "a sailing's times are in the years 0000 to 9999 in UTC" {
     expect try_times(first, "9999-12-31T23:59:60Z") == (400, 400)
     expect try_times("0000-01-01T00:00:00+23:59", last) == (400, 400)
     expect try_times("0000-01-01T00:00:59.999999+00:01", last) == (400, 400)
+  })
+}
+
+// Gives it the times of a `sailing_body` for that day.
+fn move_to_day(manager: TestClient, id: Str, day: Int) -> scenarios.Reply {
+  (cutoff_at, departs_at) =
+    ("2027-03-{(day - 1).zero_pad(2)}T12:00:00Z", "2027-03-{day.zero_pad(2)}T12:00:00Z")
+  manager.put(
+    "/sailings/{id}/schedule",
+    json.object().put("cutoff_at", cutoff_at).put("departs_at", departs_at).finish(),
+  )
+}
+
+test "a sailing can't be entered twice, however its vessel and its time are written" {
+  with_server(() => {
+    boss = open_desk().manager
+    listed = boss.get("/sailings").body
+    again = sailing_body(10, vessel: "au-rora").replace("03-10T12:00:00Z", "03-10T13:00:00+01:00")
+    for cutoff in ["03-09T12", "01-01T00", "03-10T12"] {
+      expect refusal(boss.post("/sailings", again.replace("03-09T12", cutoff)))
+        == "409 duplicate_sailing"
+    }
+
+    expect refusal(boss.post("/sailings", again.replace("03-09T12", "03-10T13")))
+      == "400 late_cutoff"
+    expect boss.get("/sailings").body == listed
+  })
+}
+
+test "another vessel, port or time makes another sailing" {
+  with_server(() => {
+    boss = open_desk().manager
+    for body in [
+      sailing_body(10, "DEHAM"),
+      sailing_body(10).replace("CNSHA", "CNNGB"),
+      sailing_body(17),
+      sailing_body(10).replace("03-10T12:00:00Z", "03-10T12:00:00.000001Z"),
+      sailing_body(10, vessel: "Aurora."),
+      sailing_body(10, vessel: "M/V Åland"),
+      sailing_body(10, vessel: "M/V åland"),
+      sailing_body(10, vessel: "---"),
+    ] {
+      expect boss.post("/sailings", body).status() == 201
+      expect refusal(boss.post("/sailings", body)) == "409 duplicate_sailing"
+    }
+  })
+}
+
+test "a sailing can't be rescheduled to repeat another, until that one's departure is recorded" {
+  with_server(() => {
+    desk = open_desk()
+    later = desk.manager.post("/sailings", sailing_body(17))
+    id = later.text_at("id")
+    expect refusal(move_to_day(desk.manager, id, 10)) == "409 duplicate_sailing"
+    move_clock(24h * 10)
+    expect refusal(move_to_day(desk.manager, id, 10)) == "409 duplicate_sailing"
+    expect desk.manager.get("/sailings/{id}").body == later.body
+
+    expect desk.depart(desk.sailing).status() == 200
+    expect refusal(move_to_day(desk.manager, desk.sailing, 17)) == "409 departed"
+    expect move_to_day(desk.manager, id, 10).status() == 200
+    expect move_to_day(desk.manager, id, 10).status() == 200
+
+    expect refusal(desk.manager.post("/sailings", sailing_body(10))) == "409 duplicate_sailing"
+    expect desk.depart(id).status() == 200
+    expect desk.manager.post("/sailings", sailing_body(10)).status() == 201
+  })
+}
+
+test "of 16 requests at once for one new sailing, just one succeeds" {
+  set_time_limit(5m)
+  with_server(() => {
+    boss = log_in("boss")
+    statuses = simulate(
+      only: [],
+      () => tasks.map_index(16, _ => boss.post("/sailings", sailing_body(10)).status()),
+    )
+    expect statuses.sorted() == [201] + List.filled(15, 409)
+    expect boss.get("/sailings").int_at("items.size") == 1
+  })
+}
+
+test "of a new sailing and two new schedules at once, just one gets the time" {
+  with_server(() => {
+    boss = log_in("boss")
+    ids = [11, 12].map(day => boss.post("/sailings", sailing_body(day)).text_at("id"))
+    statuses = simulate(only: [], () => tasks.map_index(3, i => {
+      (if i < 2 {
+        move_to_day(boss, ids[i], 10)
+      } else {
+        boss.post("/sailings", sailing_body(10))
+      }).status()
+    }))
+
+    expect statuses == [200, 409, 409] or statuses == [409, 200, 409] or statuses == [409, 409, 201]
   })
 }
