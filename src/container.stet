@@ -33,7 +33,7 @@ pub fn Container.new(label: Label, sailing: Str, limits: Amount, price: Price) -
   Container { label, sailing, limits, price }
 }
 
-// Two labels name the same real container if they have the same key.
+// Two labels name the same real container, or the same vessel, if they have the same key.
 pub fn label_key(label: Str) -> Text { label.replace(" ", "").replace("-", "").upper_ascii() }
 
 expect label_key(" msku 123456--5") == label_key("MSKU1234565")

@@ -14,6 +14,15 @@ pub fn State.shipment(self, id: Str) -> Shipment {
   @shipments.get(id) else fail error.not_found("there's no such shipment")
 }
 
+// Whether that sailing repeats none that's still to sail, apart from the one with that id.
+fn State.is_voyage_free(self, id: Str, sailing: Sailing) -> Bool {
+  // The routes and the rule that checks them both rely on this.
+  claim result == @can_schedule(id, sailing)
+
+  ids = @sailings.all_with_key(it => it.voyage, voyage_of(sailing)).keys()
+  ids.all(other => other == id)
+}
+
 // A departure issues the charges for all of a sailing's containers at once, so this bounds that
 // work.
 const max_containers_per_sailing = 100

@@ -131,6 +131,18 @@ spec fn State.can_take(
     and container.could_hold(shipment_id, shipment.class, @segregation)
 }
 
+// Every other sailing that's still to sail has another vessel, port or time.
+spec fn State.can_schedule(self, id: Str, sailing: Sailing) -> Bool {
+  every other_id: Text {
+    if other_id != id and @sailings.row(other_id) is some(other) and not other.has_departed {
+      label_key(other.vessel) != label_key(sailing.vessel)
+        or other.origin != sailing.origin
+        or other.destination != sailing.destination
+        or other.departs_at != sailing.departs_at
+    }
+  }
+}
+
 // No other container on that sailing has a label that matches.
 spec fn State.can_label(self, id: Str, sailing_id: Str, label: Str) -> Bool {
   every other_id: Text {

@@ -14,12 +14,26 @@ import ./sailing { has_four_digit_year, Label, Sailing }
 import ./segregation { GoodsClass, Grid, NamedPairs, Segregation }
 import ./shipment { BookingLimit, max_booking_limit, Shipment, starting_booking_limit }
 
-pub data SailingIndexes { departure: store.Index<Moment>, still_to_depart: store.Index<Moment> }
+// Two sailings are the same real one if they have the same vessel, ports and time.
+type Voyage = (Text, Text, Text, Moment)
+
+fn voyage_of(sailing: Sailing) -> Voyage {
+  (label_key(sailing.vessel), sailing.origin, sailing.destination, sailing.departs_at)
+}
+
+pub data SailingIndexes {
+  departure: store.Index<Moment>,
+  still_to_depart: store.Index<Moment>,
+  voyage: store.Index<Voyage>,  // of those still to depart, which old data may repeat
+}
 
 pub SailingIndexes is store.Indexes<Text, Sailing> {
   fn add_keys(edit self, _id: Text, sailing: Sailing) {
     @departure.add(sailing.departs_at)
-    if not sailing.has_departed { @still_to_depart.add(sailing.departs_at) }
+    if not sailing.has_departed {
+      @still_to_depart.add(sailing.departs_at)
+      @voyage.add(voyage_of(sailing))
+    }
   }
 }
 
@@ -150,6 +164,16 @@ pub State is saved_state.Stored {
     )
     kept_times_are_readable = tx.keeps_rule("a new time has a four-digit year", times_are_readable)
     proved require kept_times_are_readable
+
+    // Sailings that are older than this rule may go on repeating each other.
+    voyages_differ = sailings.all_changes(before.sailings, (id, earlier, later) => {
+      now = later else return true
+      (earlier is some(was) and voyage_of(was) == voyage_of(now)) or after.is_voyage_free(id, now)
+    })
+
+    kept_voyages_differ =
+      tx.keeps_rule("no sailing is made to repeat one that's still to sail", voyages_differ)
+    proved require kept_voyages_differ
 
     stays_departed = sailings.all_old_rows(before.sailings, was => not was.has_departed)
     kept_stays_departed = tx.keeps_rule("a departure is final", stays_departed)

@@ -35,6 +35,27 @@ test "a new time has a four-digit year" {
   }
 }
 
+test "no sailing is made to repeat one that's still to sail" {
+  (twin, rule) = (
+    Sailing { ..a_sailing(), vessel: "au-rora" },
+    "no sailing is made to repeat one that's still to sail",
+  )
+  var before = packed()
+  before.sailings.put("t", Sailing { ..twin, departs_at: twin.departs_at + 1s })
+  for id in ["t", "new"] {
+    expect broken_rule(before, :manager, state => state.sailings.put(id, twin)) == rule
+  }
+
+  // A pair that's older than the rule can still get a new cutoff.
+  var repeated = copy before
+  repeated.sailings.put("t", twin)
+  closed = Sailing { ..twin, cutoff_at: Moment.epoch() }
+  expect broken_rule(repeated, :manager, state => state.sailings.put("t", closed)) is none
+
+  before.depart(a_stamp(), "s")
+  expect broken_rule(before, :manager, state => state.sailings.put("t", twin)) is none
+}
+
 test "only a manager changes the segregation table" {
   new_table = Frozen.of(Segregation { classes: Set.of(["general"]) })
   expect broken_rule(State {}, :manager, state => state.segregation = new_table) is none
