@@ -23,6 +23,7 @@
 17. A customer can't use up the server's room with requests that change nothing.
 18. Two listed classes stay apart until a manager names their pair to drop it, even when two act at once.
 19. A new or corrected label has only A to Z in either case, 0 to 9, ASCII spaces and hyphens, with at least one letter or digit.
+20. No change makes one sailing repeat another that's still to sail, even when two people act at once. They repeat if they have the same vessel, ports and `departs_at`, and vessels match as labels do.
 
 ## Other rules
 - A shipment whose share, before rounding, is below its container's `minimum` pays exactly that. The others divide what's left by chargeable weight, and any that then fall below it pay it too. It counts for each shipment in each container, and `chargeable_kg` stays the cargo's own.
@@ -36,6 +37,7 @@
 - A sailing may be rescheduled to leave sooner than its cargo was booked to, and the cargo stays aboard.
 - Cargo can go on the sailing that was booked, or on any between the same ports that leaves no sooner. If the booked one is rescheduled, "no sooner" goes by the earlier of its time now and its time at booking.
 - Unloading or moving cargo from a container whose ship has left says that the cargo missed it. The agent's word is taken for that.
+- A request gets `duplicate_sailing` only if nothing else is wrong with it. Old data may repeat a sailing, and each of those works like any other, but one that's moved to another time can't be moved back.
 - A recorded departure is final, even if it's recorded ahead of schedule. Until then a manager can reschedule the sailing. Nothing is issued just because the time has passed.
 - An old sailing with a time outside the years 0000 to 9999 goes on showing it until it's rescheduled.
 - A corrected part keeps its place in the loading order. If it would break its container's limits or segregation, all of it is unloaded to wait, as corrected, and the bills get just the lines of an ordinary unload. No other shipment's cargo moves.

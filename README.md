@@ -65,8 +65,8 @@ Each role may also do what those above it in this table may. A `cargo` or `limit
 | | `POST /containers/:id/issue` | | Issues its charges ahead of departure |
 | | `POST /sailings/:id/depart` | | Records the departure, and issues the remaining charges |
 | | `GET /containers/:id/charges` | | |
-| manager | `POST /sailings` | `vessel`, `origin`, `destination`, `cutoff_at`, `departs_at` | Ports are UN/LOCODEs. Times, here and in a schedule, are in the years 0000 to 9999 in UTC |
-| | `PUT /sailings/:id/schedule` | `cutoff_at`, `departs_at` | |
+| manager | `POST /sailings` | `vessel`, `origin`, `destination`, `cutoff_at`, `departs_at` | Ports are UN/LOCODEs. Times, here and in a schedule, are in the years 0000 to 9999 in UTC. Repeating the vessel, ports and `departs_at` of a sailing that's still to sail gets 409 `duplicate_sailing`. Vessels match as labels do, ignoring spaces, hyphens and the case of A to Z |
+| | `PUT /sailings/:id/schedule` | `cutoff_at`, `departs_at` | A new `departs_at` can get `duplicate_sailing` too |
 | | `POST /containers` | `sailing`, `label`, `limits`, `price` | A label has only A to Z in either case, 0 to 9, spaces and hyphens, with a letter or a digit. One that's already on that sailing gets 409 `duplicate_label`, as it does in a roll or a correction |
 | | `PUT /containers/:id/label` | `label` | Corrects a label, even after departure |
 | | `PUT /containers/:id/limits`, `PUT /containers/:id/price` | the `limits`, or the `price` | |

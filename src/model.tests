@@ -8,7 +8,7 @@ import ./scene { Desk, open_desk, sailing_body, sign_up, with_server }
 with scenarios
 
 type Box = Int where 0 <= it <= 3
-type Voyage = Int where 0 <= it <= 2
+type Voyage = Int where 0 <= it <= 3
 type Consignment = Int where 0 <= it <= 6  // One that's past the last booking means the last.
 type Person = Int where 0 <= it <= 1
 type Day = Int where 1 <= it <= 20
@@ -151,7 +151,7 @@ fn Table.may_become(self, next: Table, dropping: Dropping) -> Bool {
   }
 }
 
-data Ship { port: Text, cutoff: Int, departs: Int, has_departed: Bool = false }
+data Ship { vessel: Text, port: Text, cutoff: Int, departs: Int, has_departed: Bool = false }
 
 data Finding { was: (Class, Load), now: (Class, Load), unloaded: List<Int> }
 
@@ -317,6 +317,10 @@ fn Model.is_lawful(self) -> Bool {
     if not booking.load.fits(largest_load) { return false }
     if booking.is_canceled and waiting != booking.load { return false }
   }
+
+  coming =
+    @ships.filter(ship => not ship.has_departed).map(ship => (ship.vessel, ship.port, ship.departs))
+  if Set.of(coming).size != coming.size { return false }
 
   for box in @boxes {
     if not (@is_segregated(box) or @ships[box.voyage].has_departed)
@@ -711,12 +715,14 @@ fn World.lines_due(
 fn play(steps: [Step]) -> List<Int> {
   desk = open_desk()
   to_hamburg = desk.manager.post("/sailings", sailing_body(12, "DEHAM")).text_at("id")
-  sailings = [desk.sailing, desk.later_sailing, to_hamburg].map(id => id)
+  respelled = desk.manager.post("/sailings", sailing_body(14, vessel: "au-rora")).text_at("id")
+  sailings = [desk.sailing, desk.later_sailing, to_hamburg, respelled].map(id => id)
   var model = Model {
     ships: [
-      Ship { port: "NLRTM", cutoff: 9, departs: 10 },
-      Ship { port: "NLRTM", cutoff: 16, departs: 17 },
-      Ship { port: "DEHAM", cutoff: 11, departs: 12 },
+      Ship { vessel: "Aurora", port: "NLRTM", cutoff: 9, departs: 10 },
+      Ship { vessel: "Borealis", port: "NLRTM", cutoff: 16, departs: 17 },
+      Ship { vessel: "Aurora", port: "DEHAM", cutoff: 11, departs: 12 },
+      Ship { vessel: "Aurora", port: "NLRTM", cutoff: 13, departs: 14 },
     ],
     boxes: [
       ModelBox { voyage: 0, label: :a },
@@ -858,6 +864,20 @@ test "the desk and the model agree on which pairs a table may drop" {
     :without_base,
   ]
   with_server(() => _ = play(tables.map(table => Step.segregate(table, dropping))))
+}
+
+test "the desk and the model agree on which sailings repeat" {
+  script: List<Step> = [
+    :reschedule(1, 9, 10),
+    :reschedule(2, 9, 10),
+    :reschedule(3, 8, 10),
+    :crash,
+    :reschedule(0, 9, 14),
+    :depart(0),
+    :reschedule(3, 8, 10),
+  ]
+
+  with_server(() => expect play(script) == [200, 200, 409, 200, 409, 200, 200])
 }
 
 test "the desk and the model agree that a booking limit is one customer's own" {

@@ -23,6 +23,15 @@ fn State.is_voyage_free(self, id: Str, sailing: Sailing) -> Bool {
   ids.all(other => other == id)
 }
 
+pub fn State.check_voyage(self, id: Str, sailing: Sailing) {
+  if not @is_voyage_free(id, sailing) {
+    fail error.conflict(
+      "another sailing has this vessel, these ports and this departure time",
+      "duplicate_sailing",
+    )
+  }
+}
+
 // A departure issues the charges for all of a sailing's containers at once, so this bounds that
 // work.
 const max_containers_per_sailing = 100

@@ -61,6 +61,7 @@ fn create(caller: Manager, request: Request, new: NewSailing) -> Response {
   database.write(request, caller, (state, tx) => {
     id = tx.new_id()
     sailing = Sailing { vessel, origin, destination, cutoff_at, departs_at }
+    state.check_voyage(id, sailing)
     state.sailings.insert(id, sailing)
     Created(view(id, sailing)).respond()
   })
@@ -75,7 +76,10 @@ fn reschedule(caller: Manager, request: Request, id: Str, schedule: Schedule) ->
   database.write(request, caller, (state, _) => {
     sailing = state.sailing(id)
     if sailing.has_departed { fail error.conflict("that sailing has left", "departed") }
-    state.sailings.put(id, Sailing { ..sailing, cutoff_at, departs_at })
+
+    rescheduled = Sailing { ..sailing, cutoff_at, departs_at }
+    if departs_at != sailing.departs_at { state.check_voyage(id, rescheduled) }
+    state.sailings.put(id, rescheduled)
     http.json_of(200, view(id, state.sailing(id)))
   })
 }
