@@ -179,3 +179,56 @@ test "an old container has a minimum of 0, and keeps a new one after a restart" 
     expect boss.get(path).body == repriced.body and boss.get("{path}/charges").body == charges.body
   })
 }
+
+// The build of commit a53cea6 wrote this. It has Aurora's sailing of 2099-03-10 twice, and on the
+// first, an empty container labeled "MSKU 123456/5".
+const repeated_sailing = embed "../test/repeated_sailing/"
+
+fn with_repeated_sailing(steps: fn(Desk, Str)) {
+  with_data(repeated_sailing, () => {
+    boss = log_in("boss")
+    listed = boss.get("/sailings")
+    (later_sailing, sailing) = (listed.text_at("items.0.id"), listed.text_at("items.1.id"))
+    containers = boss.get("/sailings/{sailing}/containers")
+    expect containers.text_at("items.0.label") == "MSKU 123456/5"
+    steps(
+      Desk { manager: boss, agent: boss, sailing, later_sailing },
+      containers.text_at("items.0.id"),
+    )
+  })
+}
+
+test "an old container with a slash in its label can be loaded, rolled, repriced and sent off" {
+  with_repeated_sailing((desk, box) => {
+    bob = scene.sign_up("bob")
+    expect desk.load(box, scene.book(bob, desk.sailing, "1", "1")).status() == 200
+    expect desk.roll(box, desk.later_sailing).status() == 200
+    expect desk.manager.put("/containers/{box}/price", `{"cost":7,"kg_per_m3":1}`).status() == 200
+    expect desk.relabel(box, "MSKU 123456/5").status() == 200
+    expect desk.relabel(box, "MSKU123456/5").status() == 400
+    if each(true, false) {
+      expect desk.relabel(box, "MSKU1234565").text_at("label") == "MSKU1234565"
+      expect desk.relabel(box, "MSKU 123456/5").status() == 400
+    }
+
+    expect desk.depart(desk.later_sailing).status() == 200
+    expect bill(bob) == ["charge issued 7.00 = 7.00"]
+  })
+}
+
+test "each of an old repeated sailing can get a new cutoff, take bookings and depart" {
+  with_repeated_sailing((desk, _) => {
+    (bob, twins) = (scene.sign_up("bob"), [desk.sailing, desk.later_sailing])
+    third = scene.sailing_body(10).replace("2027", "2099")
+    schedule = `{"cutoff_at":"2099-03-01T00:00:00Z","departs_at":"2099-03-10T13:00:00+01:00"}`
+    for id in twins {
+      expect desk.manager.put("/sailings/{id}/schedule", schedule).status() == 200
+      expect bob.post("/shipments", scene.booking_body(id, "1", "1")).status() == 201
+    }
+
+    for id in twins {
+      expect refusal(desk.manager.post("/sailings", third)) == "409 duplicate_sailing"
+      expect desk.depart(id).status() == 200
+    }
+  })
+}
