@@ -278,6 +278,56 @@ test "if one container refuses a class, none is unloaded" {
   })
 }
 
+test "a refused class names the container that's due out, and says how to go on" {
+  with_server(() => {
+    (desk, ann, bob) = (open_desk(), sign_up("ann"), sign_up("bob"))
+    (a, b) = (desk.add_container(desk.sailing, "1"), desk.add_container(desk.later_sailing, "1"))
+    (anns, bobs) = (book(ann, desk.sailing, "2", "2"), book(bob, desk.sailing, "2", "2", "base"))
+    for box in [a, b] {
+      for id in [anns, bobs] { expect desk.load(box, id, amount("1", "1")).status() == 200 }
+    }
+
+    move_clock(24h * 10)
+    shown = ann.get("/shipments/{anns}").body
+    expect refusal(desk.reclassify(anns, "Acid")) == "409 unknown_class"
+    refused = desk.reclassify(anns, "acid")
+    expect refusal(refused) == "409 incompatible"
+      and refused.json_at("containers") == json.encode([a])
+    expect refused.text_at("message")
+      .contains("record the departure or have the sailing rescheduled, and then try again")
+    expect ann.get("/shipments/{anns}").body == shown and correction_count(ann, anns) == 0
+
+    if each(true, false) {
+      expect desk.depart(desk.sailing).status() == 200
+      expect desk.reclassify(anns, "acid").json_at("unloaded") == json.encode([b])
+    } else {
+      tomorrow = `{"cutoff_at":"2027-03-09T12:00:00Z","departs_at":"2027-03-12T12:00:00Z"}`
+      expect desk.manager.put("/sailings/{desk.sailing}/schedule", tomorrow).status() == 200
+      expect desk.reclassify(anns, "acid").json_at("unloaded") == json.encode([a, b])
+    }
+  })
+}
+
+test "a refused class lists every container that clashes and is due out, in order, and no other" {
+  with_server(() => {
+    (desk, ann) = (open_desk(), sign_up("ann"))
+    gone = desk.manager.post("/sailings", scene.sailing_body(11)).text_at("id")
+    sailings = [desk.later_sailing, desk.sailing, gone, desk.sailing, desk.sailing]
+    boxes = List.filled_by(sailings.size, at => desk.add_container(sailings[at], "1", "box {at}"))
+    (anns, base) = (book(ann, desk.sailing, "5", "5"), book(ann, desk.sailing, "4", "4", "base"))
+    for box in reverse boxes {
+      expect desk.load(box, anns, amount("1", "1")).status() == 200
+      if box != boxes[3] {
+        expect desk.load(box, base, amount("1", "1")).status() == 200
+      }
+    }
+
+    _ = desk.depart(gone)
+    move_clock(24h * 11)
+    expect desk.reclassify(anns, "acid").json_at("containers") == json.encode([boxes[1], boxes[4]])
+  })
+}
+
 test "a class that's paired with itself clashes only with another shipment" {
   with_server(() => {
     Shared { desk, box, anns, bobs, .. } = share_container()
