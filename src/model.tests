@@ -298,6 +298,17 @@ fn Model.record(edit self, consignment: Int, was: (Class, Load), now: (Class, Lo
   @bookings[consignment].findings.push(Finding { was, now, unloaded })
 }
 
+// The boxes that a listed class would break, and that are neither loading nor known to have left.
+fn Model.in_the_way(self, consignment: Int, class: Class) -> List<Int> {
+  if not @table.lists(class) { return [] }
+  var next = copy self
+  next.bookings[consignment].class = class
+  List.filled_by(@boxes.size, at => at).filter(at => {
+    box = @boxes[at]
+    not (next.is_segregated(box) or @is_loading(box.voyage) or @ships[box.voyage].has_departed)
+  })
+}
+
 fn Model.is_loading(self, voyage: Int) -> Bool {
   @today <= @ships[voyage].departs and not @ships[voyage].has_departed
 }
@@ -489,6 +500,7 @@ data Shipments is Json { items: List<Shipment> }
 data Goods is Json { class: Text, cargo: Cargo }
 data Correction is Json { was: Goods, now: Goods, unloaded: List<Text> }
 data Corrections is Json { items: List<Correction> }
+data Blocked is Json { containers: List<Text> = [] }
 
 data Line is Json {
   id: Text,
@@ -533,7 +545,7 @@ fn World.measure(self, place: Box?, consignment: Int, was: Load, now: Load) -> s
   @desk.measure(@shipments[consignment], was.figures(), now.figures(), container)
 }
 
-// Returns the reply's status. The model is as it was before the step, and only gives the amounts.
+// Returns the reply's status. The model is as it was before the step.
 fn World.send(edit self, step: Step, model: Model) -> Int {
   reply = match step {
     :load(box, number, wanted) => {
@@ -557,7 +569,13 @@ fn World.send(edit self, step: Step, model: Model) -> Int {
       part = model.part(place, at).nudged(0, 0)
       @measure(place, at, part.nudged(0, if part.liters > 1 { -1 } else { 1 }), part)
     }
-    :reclassify(number, class) => @desk.reclassify(@shipments[model.booked(number)], class.name)
+    :reclassify(number, class) => {
+      at = model.booked(number)
+      answer = @desk.reclassify(@shipments[at], class.name)
+      expect json.decode<Blocked>(answer.body).containers
+        == model.in_the_way(at, class).map(box => @boxes[box])
+      answer
+    }
     :issue(box) => @desk.issue(@boxes[box])
     :roll(box, voyage) => @desk.roll(@boxes[box], @sailings[voyage])
     :relabel(box, label) => @desk.relabel(@boxes[box], label.typed)
