@@ -88,7 +88,7 @@ Measuring and reclassifying each return 201 with a correction: `{id, shipment, k
 
 A packed part that no longer fits, or now clashes, is unloaded to wait, and `unloaded` lists those containers. A measured part that stays in an issued container has the cost divided again, with the reason `cargo_remeasured`. Nothing is unloaded once a container's `departs_at` has come or its departure is recorded.
 
-An unknown shipment or container gets 404. Otherwise a refusal is a 409 with the first of these that applies: `canceled`, `nothing_waiting` or `not_loaded`, `stale`, `too_large`, `unknown_class`, `last_cargo`, and then, where it's too late to unload, `over_weight`, `over_volume` or `incompatible`. A clashing class is accepted once the departure is recorded.
+An unknown shipment or container gets 404. Otherwise a refusal is a 409 with the first of these that applies: `canceled`, `nothing_waiting` or `not_loaded`, `stale`, `too_large`, `unknown_class`, `last_cargo`, and then, where it's too late to unload, `over_weight`, `over_volume` or `incompatible`. That `incompatible` has `containers`: the ids, ascending, of all that clash and are too late to unload. Record their departure or have their sailing rescheduled, and then try again. Until then, no part of the shipment changes, even in a later container.
 
 Other changes wait while a new class is saved. That takes nearly a second for each 100 full, issued containers that it unloads, and the server gives up after 60 s.
 

@@ -331,6 +331,6 @@ fn nobody_to_charge() -> error.Error {
   error.conflict("the container is empty, so there's nobody to charge", "empty")
 }
 
-pub fn incompatible() -> error.Error {
+fn incompatible() -> error.Error {
   error.conflict("the segregation table doesn't allow these goods together", "incompatible")
 }

@@ -109,6 +109,9 @@ fn State.measure_packed(
   true
 }
 
+// A new class clashes in these containers, whose time has come but whose departure isn't recorded.
+pub data TooLateToUnload { containers: List<Text> }
+
 // Changes the class of every part of a shipment.
 pub fn State.reclassify(
   edit self,
@@ -130,6 +133,10 @@ pub fn State.reclassify(
 
   claim if (old self).is_valid() {
     succeeds == (old self).can_reclassify(shipment_id, class, tx.now)
+  }
+
+  claim if fails TooLateToUnload(refusal) {
+    identical(self, old self) and @are_overdue(refusal.containers, shipment_id, class, (old tx).now)
   }
 
   shipment = @shipment(shipment_id)
@@ -160,7 +167,7 @@ pub fn State.reclassify(
 }
 
 // The ids of the containers that couldn't sail with that shipment as that class, in order. Fails if
-// it's too late to unload one.
+// it's too late to unload any.
 fn State.clashes(self, shipment_id: Str, class: GoodsClass, now: Moment) -> List<Text> {
   proved require @segregation.classes.has(class)
 
@@ -173,26 +180,31 @@ fn State.clashes(self, shipment_id: Str, class: GoodsClass, now: Moment) -> List
   }
 
   claim if @is_segregated() { succeeds == @can_unload_clashes(shipment_id, class, now) }
+  claim if fails TooLateToUnload(refusal) {
+    @are_overdue(refusal.containers, shipment_id, class, now)
+  }
 
-  var clashing = List<Text>()
+  var clashing = List<Text>(), overdue = List<Text>()
   ids = @containers.all_with_key(it => it.shipment, shipment_id).keys()
   for done, id in ids {
     invariant every other: Text {
       clashing.has(other) == (ids[..done].has(other) and @would_clash(other, shipment_id, class))
     }
 
-    invariant every at, other in clashing {
-      @can_still_unload(other, now) and not clashing[..at].has(other)
+    invariant every at, other in clashing { not clashing[..at].has(other) }
+    invariant every other: Text {
+      overdue.has(other) == (clashing.has(other) and not @can_still_unload(other, now))
     }
 
     container = @container(id)
     sailing = @sailing(container.sailing)
     if not sailing.has_departed and container.clashes_with(shipment_id, class, @segregation) {
-      if not sailing.takes_cargo(now) { fail incompatible() }
+      if not sailing.takes_cargo(now) { overdue.push(id) }
       clashing.push(id)
     }
   }
 
+  if not overdue.is_empty() { fail TooLateToUnload { containers: overdue } }
   clashing
 }
 

@@ -74,6 +74,19 @@ spec fn State.can_unload_clashes(self, shipment: Str, class: GoodsClass, now: Mo
   }
 }
 
+// Those are just the containers where that class would clash and it's too late to unload.
+spec fn State.are_overdue(
+  self,
+  ids: [Text],
+  shipment: Str,
+  class: GoodsClass,
+  now: Moment,
+) -> Bool {
+  every id: Text {
+    ids.has(id) == (@would_clash(id, shipment, class) and not @can_still_unload(id, now))
+  }
+}
+
 // Each of those containers holds that shipment and another.
 spec fn State.is_never_alone(self, shipment: Str, ids: [Text]) -> Bool {
   every id in ids {

@@ -9,7 +9,7 @@ import ./paging { Page, Wanted }
 import ./sailing { Label }
 import ./segregation { GoodsClass }
 import ./shipments
-import ./state { database, State }
+import ./state { database, State, TooLateToUnload }
 
 pub fn add_routes(edit router: http.Router<Text>) {
   router.write("POST /shipments/:id/measure", measure)
@@ -58,9 +58,24 @@ fn measure(agent: Agent, request: Request, id: Str, body: Measurement) -> Respon
 
 data NewClass is Json { class: GoodsClass, note: Label }
 
+// An error like any other, which also says which containers are in the way.
+data Overdue is Json {
+  error: Text = "incompatible",
+  message: Text = "that class clashes with other goods in these containers, and it's too late to unload them, so record the departure or have the sailing rescheduled, and then try again",
+  containers: List<Text>,
+}
+
 fn reclassify(agent: Agent, request: Request, id: Str, body: NewClass) -> Response {
   database.write(request, agent.caller, (state, tx) => {
-    recorded = state.reclassify(edit tx, id, body.class, body.note)
+    recorded = state.reclassify(
+      edit tx,
+      id,
+      body.class,
+      body.note,
+    ) catch TooLateToUnload { containers } {
+      return http.json(409, json.encode(Overdue { containers }))
+    }
+
     reply_with(state, recorded)
   })
 }

@@ -7,7 +7,7 @@ import server/store
 import ./access { Role }
 import ./cargo { Amount, Cargo, CubicMeters, Kilograms }
 import ./charge { Charge, Reason }
-import ./container { Container, incompatible, is_plain_label, label_key, Lot, not_loaded, Share }
+import ./container { Container, is_plain_label, label_key, Lot, not_loaded, Share }
 import ./correction { Correction, Goods }
 import ./pricing { Money, Price }
 import ./sailing { has_four_digit_year, Label, Sailing }
