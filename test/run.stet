@@ -75,8 +75,17 @@ fn segregation(loners: Size, is_old_copy: Bool = false) -> Text {
 
 fn add_sailing(api: web.Client, year: Int) -> Text {
   at = "{year}-01-01T00:00:00Z"
-  body = json.object().put("vessel", "Aurora").put("origin", "CNSHA").put("destination", "NLRTM")
+  body = json.object().put("vessel", label(0)).put("origin", "CNSHA").put("destination", "NLRTM")
   add(api, "/sailings", body.put("cutoff_at", at).put("departs_at", at).finish())
+}
+
+fn reschedule(api: web.Client, sailing: Str, year: Int) {
+  at = "{year}-01-01T00:00:00Z"
+  put(
+    api,
+    "/sailings/{sailing}/schedule",
+    json.object().put("cutoff_at", at).put("departs_at", at).finish(),
+  )
 }
 
 fn amount(kg: Int, m3: Int) -> Text { "\{\"weight_kg\":{kg},\"volume_m3\":{m3}}" }
@@ -188,13 +197,24 @@ fn correct(api: web.Client, box: Str, shipment: Str) {
   }
 }
 
+// The shipment is in every container of that sailing, which is put past its time for a while.
+fn correct_too_late(api: web.Client, sailing: Str, shipment: Str) {
+  reschedule(api, sailing, 2000)
+  body = json.object().put("class", class_name(0)).put("note", "late").finish()
+  timed("a refused class", () => {
+    check_refused(api, "POST", "/shipments/{shipment}/reclassify", body, `"containers"`)
+  })
+
+  reschedule(api, sailing, 2201)
+}
+
 fn main() {
   url = settings.url("URL") else panic("URL isn't set")
   var api = web.Client { site: web.site(url) }, server = start()
   api.auth = web.bearer_from_secret(api.post_json<Session>("/login", json.encode(admin)).token, url)
 
   put(api, "/segregation", segregation(loners: class_count))
-  timed("a table that drops every pair", () => {
+  timed("refusing to drop every pair", () => {
     check_refused(
       api,
       "PUT",
@@ -259,6 +279,7 @@ fn main() {
     _ = post(api, "/containers/{box}/roll", json.object().put("sailing", later).finish())
   }
 
+  correct_too_late(api, later, shipments[0])
   correct(api, boxes[2], shipments[0])
 
   // The charges are really on the disk, and add up to the containers' costs.
