@@ -1,7 +1,7 @@
 # Notes
 
 ## Open questions about the spec
-- **What should shipments pay when their minimums come to more than the container's cost?** Three shipments with a minimum of 50.00 can't each pay it out of a cost of 100.00, and SPEC.md says that the shares add up to the cost (rule 3). That rule is kept, so for now they pay less than the minimum: they divide the cost equally, and the odd cents go to the heaviest, or in a tie to the one loaded first. No load or price is refused for this. Charging the full minimums would bill more than the cost, and would need a change to SPEC.md.
+None.
 
 ## Rules that must always hold
 1. No container is over its weight or volume limit, even when two agents load it at once, or one loads it while another corrects its cargo.
@@ -24,6 +24,7 @@
 18. Two listed classes stay apart until a manager names their pair to drop it, even when two act at once.
 19. A new or corrected label has only A to Z in either case, 0 to 9, ASCII spaces and hyphens, with at least one letter or digit.
 20. No change makes one sailing repeat another that's still to sail, even when two people act at once. They repeat if they have the same vessel, ports and `departs_at`, and vessels match as labels do.
+21. Minimums that come to more than a container's cost divide it equally. The odd cents go to the heaviest, or in a tie to the one loaded first, and no load or price is refused for it.
 
 ## Other rules
 - A shipment whose share, before rounding, is below its container's `minimum` pays exactly that. The others divide what's left by chargeable weight, and any that then fall below it pay it too. It counts for each shipment in each container, and `chargeable_kg` stays the cargo's own.
@@ -35,7 +36,7 @@
 - A table may drop the class of waiting cargo, which then can't be loaded until the class is listed again or the cargo is reclassified. It can still be measured, but confirming the dropped class gets `unknown_class`.
 - An adjustment may say that other cargo came, went or was measured, but never whose. A customer may be able to work out something of a container's cost, minimum and load from their own amounts.
 - A sailing may be rescheduled to leave sooner than its cargo was booked to, and the cargo stays aboard.
-- Cargo can go on the sailing that was booked, or on any between the same ports that leaves no sooner. If the booked one is rescheduled, "no sooner" goes by the earlier of its time now and its time at booking.
+- Cargo can go on the sailing that was booked, or on any between the same ports that leaves no sooner. If the booked one is rescheduled, "no sooner" goes by the earlier of its time now and its time at booking. A departure that's recorded early doesn't change either of those.
 - Unloading or moving cargo from a container whose ship has left says that the cargo missed it. The agent's word is taken for that.
 - A request gets `duplicate_sailing` only if nothing else is wrong with it. Old data may repeat a sailing, and each of those works like any other, but one that's moved to another time can't be moved back.
 - A recorded departure is final, even if it's recorded ahead of schedule. Until then a manager can reschedule the sailing. Nothing is issued just because the time has passed.
@@ -53,6 +54,7 @@
 - Customers see their own chargeable weight and amounts once those are issued. They aren't shown estimates, a container's cost or minimum, or what else is in it, and no new id, cursor or refusal gives those away.
 - A weight counts as changed if it isn't the one on the shipment's latest line. So an old bill with a stale weight is put right by the container's next change of cargo or price, with that change's reason. Issuing it again, the same price, a roll, new limits, a new label, a new class for cargo that stays or a measurement that only confirms add no line.
 - A customer's lines are listed in the order that they were issued. In a container's list, the lines of one change are grouped by customer.
+- `?customer=` takes a member's id. Staff who give anything else, such as a name, get an empty list.
 - There's one currency, and payments aren't recorded.
 - Accounts can't be deleted. Staff can change the role only of someone below them, and can't give one above their own.
 - A manager can set anyone's booking limit, even their own or an admin's. Staff have one too, and a change of role leaves it alone. An admin made from `ADMIN_NAME` hasn't joined, and so starts at 100,000.

@@ -52,7 +52,7 @@ Each role may also do what those above it in this table may. A `cargo` or `limit
 | | `POST /shipments` | `sailing`, `description`, `class`, `cargo` | Books cargo |
 | | `GET /shipments`, `GET /shipments/:id` | | Shows what was declared (`booked`, `booked_class`), how it stands now (`actual`, `class`), what's `waiting`, and the `parts` in containers |
 | | `GET /shipments/:id/corrections` | | Lists its corrections, oldest first |
-| | `POST /shipments/:id/cancel` | | Works while none of it is packed |
+| | `POST /shipments/:id/cancel` | | Cancels all of it, while none is packed. Canceling again gets 200 and stores nothing |
 | | `GET /charges` | | Lists charges and adjustments, oldest first |
 | agent | `GET /shipments?customer=ID`, `GET /charges?customer=ID` | | The same for any customer |
 | | `GET /sailings/:id/waiting` | | Lists its bookings that still have cargo to pack |
@@ -80,7 +80,7 @@ A list is `{items, next}`. Pass `next` as `?from=` for the following page, and `
 
 A shipment whose share by chargeable weight, before rounding, is below the container's `minimum` pays exactly the minimum. The others divide what's left, and any that then fall below it pay it too. So a cost of 1,000.00 with a minimum of 50.00 is divided among 10, 3,000 and 1,000 kg as 50.00, 712.50 and 237.50. On an issued container, a new minimum is a change of price.
 
-The shares always add up to the cost. If that's too low for every shipment to pay the minimum, they divide it equally, and the odd cents go to the heaviest. NOTES.md has this as an open question.
+The shares always add up to the cost. If that's too low for every shipment to pay the minimum, they divide it equally, and the odd cents go to the heaviest.
 
 ## Corrections
 
@@ -98,7 +98,15 @@ Other changes wait while a new class is saved. That takes nearly a second for ea
 - **Cutoffs.** Bookings close at the sailing's `cutoff_at`, and loading at its `departs_at`. A recorded departure closes both.
 - **Adjustments.** A shipment's first line for a container is a `charge`. Whenever its share or its chargeable weight changes after that, it gets an `adjustment`, with the `reason`, the signed `amount`, and the new `total` and `chargeable_kg`. The amount is 0.00 if only the weight changed. Cargo that leaves a container is credited in full, with a weight of 0, and gets another adjustment if it comes back.
 
-NOTES.md has the open questions and the smaller rules.
+NOTES.md has the smaller rules.
+
+## Take care
+
+- An admin's role can't be taken away.
+- A recorded departure can't be undone, nor an unload or a roll that follows it.
+- An issued container's only shipment can be measured as too large only once the cost is 0. Until then it gets `last_cargo`, and keeps its old figures.
+- A cancellation takes the whole booking, even if it's sent with a `cargo`.
+- A sailing that's entered again with a different time, or another spelling of its vessel, isn't caught as a repeat. Labels are compared only within a sailing, so one real container could then be entered on both.
 
 ## What's proved, checked and tested
 

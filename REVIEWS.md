@@ -1,5 +1,7 @@
 # Reviews
 
+Nothing below is still open. The ticket of commit e252393 had the bug and four of the cases mended, and settled the rest as built. README.md and NOTES.md say what holds today.
+
 ## 2027-01-07, of commit 5407839
 
 **No bug found.**
