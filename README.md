@@ -112,7 +112,7 @@ NOTES.md has the smaller rules.
 
 These rules go by the weights, volumes and classes on record, and a correction that's refused leaves the old ones there. A container is "still to sail" until its departure is recorded.
 
-**Proved for every route,** including any that's added later (src/state.stet, src/validity.stet):
+**Proved for every route,** including any that's added later (src/state.stet, src/validity.stet, and `set_segregation` in src/packing.stet):
 - No container holds more than its weight or volume limit.
 - No container that's still to sail holds goods that the table keeps apart or doesn't list, going by the shipments' present classes.
 - No container or shipment is added to a ship whose departure is recorded. A part that's aboard grows only to the size that a new correction records for it.
@@ -124,6 +124,9 @@ These rules go by the weights, volumes and classes on record, and a correction t
 - No route edits or removes an issued charge, or changes what's billed without adding a line for the difference. Each line goes to the shipment's customer.
 - No route removes a booking or a container, changes what was booked, or undoes a cancellation, a departure or the issuing of a container.
 - No route gives a container a label that matches another's on its sailing. Which spellings match is only tested.
+- No route gives a container a new label that isn't plain. That plain means letters, digits, spaces and hyphens is only tested.
+- No route makes a sailing repeat another that's still to sail. Which spellings of a vessel match is only tested.
+- No route lets two classes that were kept apart travel together, unless it names their pair to drop it. A class that leaves the table loses its pairs. That the names are the request's `drop` is only tested.
 - No booking takes an account past its booking limit. Which limit an account has is only tested.
 - No route gives a sailing a time outside the years 0000 to 9999 in UTC. Just where those years begin and end is only tested.
 
@@ -133,8 +136,8 @@ These rules go by the weights, volumes and classes on record, and a correction t
 - A load, an unload or a move takes just the piece that was asked for from one place to the other, and leaves all other cargo where it was. A roll puts the container on the sailing that was asked for, and leaves the cargo and the charges alone.
 - A load, an unload, a move or a roll is refused just when an id is wrong, or it breaks a rule about limits, sizes, segregation, splits, ports, times, labels, a canceled booking or the last cargo.
 - Measuring gives just that part its new figures, and unloads it just when it wouldn't fit. It's refused just when an id is wrong, the booking is canceled, there's no part with the figures in `was`, the shipment would be too large, or the part neither fits nor can be unloaded.
-- Reclassifying gives every part the new class. It unloads just the parts that would clash in containers that are still to sail, lists just those in `unloaded`, and leaves all other packed cargo where it was. It's refused just when the id is wrong, the booking is canceled, the class isn't listed, or it's too late to unload one of those parts.
-- Correcting a label changes nothing else. It's refused just when the id is wrong, or when it would change the label to one that matches another's on that sailing.
+- Reclassifying gives every part the new class. It unloads just the parts that would clash in containers that are still to sail, lists just those in `unloaded`, and leaves all other packed cargo where it was. It's refused just when the id is wrong, the booking is canceled, the class isn't listed, or it's too late to unload one of those parts. A refusal's `containers` are just the ones where it's too late.
+- Correcting a label changes nothing else. It's refused just when the id is wrong, or when it would change the label to one that isn't plain or that matches another's on that sailing.
 - A departure issues each container on that sailing that holds cargo, and no other.
 - The containers that hold up a new table are just those that are still to sail and would break it.
 - Looking up a shipment tells a customer only about its booking, where its parts are and what they've been billed. Someone else's is refused like one that doesn't exist.
@@ -147,12 +150,14 @@ These rules go by the weights, volumes and classes on record, and a correction t
 - A shipment gets one `charge` for a container, and after that only adjustments. This isn't proved.
 - After an issued container's cargo or price changes, each shipment's latest line for it shows its chargeable weight there now. This isn't proved.
 - No departure is recorded while cargo on that ship is unbilled. This is proved only of the function that today's route calls.
-- Apart from the limits on weight and volume, what's proved for every route is checked too, on the rows that changed. That check compares the bills with the shares, and relies on the proofs for how the cost is divided.
+- Apart from the limits on weight and volume and the dropping of pairs, what's proved for every route is checked too, on the rows that changed. That check compares the bills with the shares, and relies on the proofs for how the cost is divided.
 
 **Only tested:**
 - Signing in, and which role may call which route.
 - That a customer's other replies, their pages' order and their cursors depend on nothing hidden. src/privacy.tests plays a scene with and without another customer's cargo or a different cost, and compares every byte. It doesn't compare how long a reply takes.
-- Which refusal a correction gets, that its part keeps its place in the loading order, the order of `unloaded`, and what the rest of its record says.
+- Which refusal a correction gets, that its part keeps its place in the loading order, the order of `unloaded` and `containers`, and what the rest of its record says.
+- That a customer's repeated requests don't fill the store, on any route.
+- Which `pairs` a refused table lists, and that a lawful table or sailing is accepted.
 - The booking cutoff, cancellations, new schedules, a line's `reason`, `total` and `chargeable_kg`, that a shipment gets no line when its weight and amount both stay, and that a page leaves nothing out.
 
-The tests also compare the server with a plain model, have people act at the same time, crash it in the middle of a move or a correction, start it on data that older builds wrote, and run the largest sailing through the built program. slow/busy_desk.sh does that with a dozen such sailings, and is run by hand.
+The tests also compare the server with a plain model, have people act at the same time, crash it in the middle of a move or a correction, start it on data that older builds wrote, and run the largest sailing through the built program. slow/busy_desk.sh does that with a dozen such sailings, and slow/flood.sh repeats cancellations for 90 seconds on a server with 256 MB. Those two are run by hand.
