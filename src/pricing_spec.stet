@@ -89,7 +89,6 @@ proof fn raises_just_those_below(price: Price, weight: Int, weights: [Int]) {
       each => max(each, heaviest),
     )
     prove price.is_below_minimum(heaviest, weights)
-    prove price.shared_cents(weights) >= 0
   } else {
     sum_replacing(weights, each => price.is_raised(each, weights), weight)
     prove sum_at_least(weight, weights) >= weight * count + grams
