@@ -41,8 +41,8 @@ expect label_key("-") == label_key("- -")
 expect label_key(each("A_1", "A.1", "A\t1", "1A", "A11")) != label_key("A1")
 expect label_key("é") != label_key("É")
 
-// It has a letter or a digit, and besides those only what `label_key` ignores. So no stray or
-// lookalike character can make one real container seem to be two.
+// It has a letter or a digit, and besides those only what `label_key` ignores. So no invisible
+// or foreign character can make one real container seem to be two.
 pub fn is_plain_label(label: Str) -> Bool {
   label.bytes.all(byte => byte is 'A'..='Z' | 'a'..='z' | '0'..='9' | ' ' | '-')
     and label.bytes.any(byte => byte != ' ' and byte != '-')
