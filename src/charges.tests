@@ -1,4 +1,3 @@
-import json
 import server/scenarios
 import ./scene { amount, bill, book, open_desk, refusal, sign_up, weighed_bill, with_server }
 
@@ -31,7 +30,7 @@ test "an issued charge stays as it was, and each later change adds an adjustment
     _ = desk.load(box, anns)
     _ = desk.issue(box)
     _ = desk.load(box, bos)
-    _ = desk.manager.put("/containers/{box}/price", `{"cost":120,"kg_per_m3":1000}`)
+    _ = desk.set_price(box, "120")
     _ = desk.unload(box, bos, amount("2000", "2"))
     expect ann.get("/shipments/{anns}").json_at("parts.0.charged") == "60.00"
     _ = desk.unload(box, bos)
@@ -60,10 +59,9 @@ test "an issued container can't be left with a cost and nobody to share it" {
     _ = desk.issue(box)
     expect refusal(desk.unload(box, id)) == "409 last_cargo"
 
-    price = "/containers/{box}/price"
-    expect desk.manager.put(price, `{"cost":0,"kg_per_m3":1000}`).status() == 200
+    expect desk.set_price(box, "0").status() == 200
     expect desk.unload(box, id).status() == 200
-    expect refusal(desk.manager.put(price, `{"cost":1,"kg_per_m3":1000}`)) == "409 empty"
+    expect refusal(desk.set_price(box, "1")) == "409 empty"
     expect bill(ann) == [
       "charge issued 100.00 = 100.00",
       "adjustment price_changed -100.00 = 0.00",
@@ -96,9 +94,8 @@ test "a bill shows a new weight, even if its amount is the same" {
     _ = desk.load(a, id)
     _ = desk.issue(a)
     _ = desk.move(a, desk.add_container(desk.sailing, "1", "B"), id, amount("400", "0.4"))
-    for cost in [1_000, 1_000, 0] {
-      price = json.object().put("cost", cost).put("kg_per_m3", 2_000).finish()
-      expect desk.manager.put("/containers/{a}/price", price).status() == 200
+    for cost in ["1000", "1000", "0"] {
+      expect desk.set_price(a, cost, kg_per_m3: "2000").status() == 200
     }
 
     _ = desk.unload(a, id)

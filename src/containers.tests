@@ -8,8 +8,7 @@ test "a manager enters a container's limits and price, and an agent sees them" {
     desk = open_desk()
     id = desk.add_container(desk.sailing, "1800")
     expect desk.manager.put("/containers/{id}/limits", amount("21000", "33.2")).status() == 200
-    expect desk.manager.put("/containers/{id}/price", `{"cost":99.9,"kg_per_m3":333}`).status()
-      == 200
+    expect desk.set_price(id, "99.9", kg_per_m3: "333").status() == 200
 
     listed = desk.agent.get("/sailings/{desk.sailing}/containers")
     expect listed.json_at("items.0.limits") == amount("21000.000", "33.200")
@@ -99,7 +98,7 @@ test "a label can be corrected after departure, and nothing else changes" {
 
 // Returns how it ends to enter a container with that label, and to give it to the other one.
 fn try_label(desk: scene.Desk, other: Str, label: Str) -> List<Text> {
-  body = container_body(desk.sailing, "1", "typed").replace(`"typed"`, json.quote(label))
+  body = container_body(desk.sailing, "1", label)
   [refusal(desk.manager.post("/containers", body)), refusal(desk.relabel(other, label))]
 }
 

@@ -134,7 +134,7 @@ test "a measured part keeps its place and is billed again, until it no longer fi
     ]
 
     // Once there's no cost to share, the last cargo can leave.
-    _ = desk.manager.put("/containers/{box}/price", `{"cost":0,"kg_per_m3":1000}`)
+    _ = desk.set_price(box, "0")
     expect desk.measure(bobs, "3000/1", "3000/30.001", box).text_at("unloaded.0") == box
   })
 }

@@ -36,7 +36,7 @@ test "the charges add up after moves, a new price and a departure at the same ti
     statuses = simulate(only: [], () => tasks.map_index(4, i => {
       reply = match i {
         0 | 1 => desk.move(first, second, shipments[i])
-        2 => desk.manager.put("/containers/{first}/price", `{"cost":33.33,"kg_per_m3":1000}`)
+        2 => desk.set_price(first, "33.33")
         else => desk.depart(desk.sailing)
       }
 

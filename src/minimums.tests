@@ -5,20 +5,8 @@ import ./scene { Desk, amount, bill, book, open_desk, sign_up, weighed_bill, wit
 
 with scenarios
 
-fn price(minimum: Str, cost: Str = "1000") -> Text {
-  "\{\"cost\":{cost},\"kg_per_m3\":1000,\"minimum\":{minimum}}"
-}
-
 fn enter(desk: Desk, label: Str, minimum: Str) -> Reply {
-  terms = "\"limits\":{amount("26000", "67")},\"price\":{price(minimum)}"
-  desk.manager.post(
-    "/containers",
-    "\{\"sailing\":\"{desk.sailing}\",\"label\":\"{label}\",{terms}}",
-  )
-}
-
-fn reprice(desk: Desk, box: Str, body: Str) -> Reply {
-  desk.manager.put("/containers/{box}/price", body)
+  desk.manager.post("/containers", scene.container_body(desk.sailing, "1000", label, minimum))
 }
 
 test "a minimum has the form and range of a cost, and only a manager sets it" {
@@ -29,19 +17,20 @@ test "a minimum has the form and range of a cost, and only a manager sets it" {
     expect before.json_at("items.0.price.minimum") == "50.00"
     for bad in ["-1", "0.001", "1000000000.01", "null", "true", `"fifty"`] {
       expect enter(desk, "B", bad).status() == 400
-      expect reprice(desk, box, price(bad)).status() == 400
+      expect desk.set_price(box, "1000", minimum: bad).status() == 400
     }
 
-    expect desk.agent.put("/containers/{box}/price", price("80")).status() == 403
-    expect enter(Desk { ..desk, manager: desk.agent }, "B", "80").status() == 403
+    by_agent = Desk { ..desk, manager: desk.agent }
+    expect by_agent.set_price(box, "1000", minimum: "80").status() == 403
+    expect enter(by_agent, "B", "80").status() == 403
     expect desk.agent.get(list).body == before.body
 
     for good in ["0.00", "0.01", "1000000000.00"] {
       expect enter(desk, good.replace(".", "-"), good).json_at("price.minimum") == good
-      expect reprice(desk, box, price(good)).json_at("price.minimum") == good
+      expect desk.set_price(box, "1000", minimum: good).json_at("price.minimum") == good
     }
 
-    expect reprice(desk, box, `{"cost":1000,"kg_per_m3":1000}`).json_at("price.minimum") == "0.00"
+    expect desk.set_price(box, "1000").json_at("price.minimum") == "0.00"
   })
 }
 
@@ -126,11 +115,14 @@ test "a new minimum on an issued container is a change of price" {
   with_server(() => {
     packed = pack_and_issue()
     Packed { desk, box, .. } = packed
-    for _ in 0..2 { expect reprice(desk, box, price("80")).status() == 200 }
-    expect reprice(desk, box, `{"cost":1000,"kg_per_m3":1000}`).json_at("price.minimum") == "0.00"
+    for _ in 0..2 {
+      expect desk.set_price(box, "1000", minimum: "80").status() == 200
+    }
+
+    expect desk.set_price(box, "1000").json_at("price.minimum") == "0.00"
 
     // Nobody is below this one, so it changes no bill.
-    expect reprice(desk, box, price("2.49")).json_at("price.minimum") == "2.49"
+    expect desk.set_price(box, "1000", minimum: "2.49").json_at("price.minimum") == "2.49"
     expect packed.adjustments() == [
       ["adjustment price_changed 30.00 = 80.00", "adjustment price_changed -77.51 = 2.49"],
       ["adjustment price_changed -22.50 = 690.00", "adjustment price_changed 58.13 = 748.13"],
@@ -188,13 +180,13 @@ test "the bills add up to a cost that a new price or more cargo leaves too low f
   with_server(() => {
     packed = pack_and_issue()
     Packed { desk, box, ann, .. } = packed
-    expect reprice(desk, box, price("50", cost: "160.02")).status() == 200
+    expect desk.set_price(box, "160.02", minimum: "50").status() == 200
     expect shares(desk, box) == ["50.00", "60.02", "50.00"]
 
     extra = ship(desk, box, ann, "20/0.01")
     expect shares(desk, box) == ["40.00", "40.01", "40.01", "40.00"]
     expect desk.unload(box, extra).status() == 200
-    expect reprice(desk, box, price("50", cost: "0")).json_at("price.minimum") == "50.00"
+    expect desk.set_price(box, "0", minimum: "50").json_at("price.minimum") == "50.00"
     expect packed.adjustments()[1] == [
       "adjustment price_changed -652.48 = 60.02",
       "adjustment cargo_added -20.01 = 40.01",
@@ -211,7 +203,7 @@ test "a new minimum, a load and a measurement at once leave the same bills in an
     dees = book(dee, desk.sailing, "20", "0.01")
     statuses = simulate(only: [], () => tasks.map_index(3, i => {
       reply = match i {
-        0 => reprice(desk, box, price("300"))
+        0 => desk.set_price(box, "1000", minimum: "300")
         1 => desk.load(box, dees)
         else => desk.measure(carton, "10/0.01", "2000/1", box)
       }

@@ -581,12 +581,8 @@ fn World.send(edit self, step: Step, model: Model) -> Int {
     :relabel(box, label) => @desk.relabel(@boxes[box], label.typed)
     :reprice(box, price, minimum) => {
       (cents, kg_per_m3) = price.cents_and_factor()
-      var body = json.object().put("cost", Money.units(cents)).put("kg_per_m3", kg_per_m3)
-      if minimum != :left_out {
-        body = body.put("minimum", Money.units(minimum.cents(cents)))
-      }
-
-      @desk.manager.put("/containers/{@boxes[box]}/price", body.finish())
+      least: Text? = if minimum == :left_out { none } else { "{Money.units(minimum.cents(cents))}" }
+      @desk.set_price(@boxes[box], "{Money.units(cents)}", "{kg_per_m3}", least)
     }
     :limit(box, limits) => {
       body = json.encode(limits.around(model.boxes[box].loaded()).cargo())

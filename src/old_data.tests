@@ -59,7 +59,7 @@ test "old containers with one label can be loaded, repriced, sent off and relabe
   with_old_desk((OldDesk { desk, twins, shipments, .. }) => {
     for box in twins {
       expect desk.load(box, shipments[0], amount("500", "0.5")).status() == 200
-      expect desk.manager.put("/containers/{box}/price", `{"cost":7,"kg_per_m3":1}`).status() == 200
+      expect desk.set_price(box, "7", kg_per_m3: "1").status() == 200
       expect desk.roll(box, desk.sailing).status() == 200
       expect desk.relabel(box, "MSKU1234565").status() == 200
       expect refusal(desk.relabel(box, "msku1234565")) == "409 duplicate_label"
@@ -77,17 +77,17 @@ test "old containers with one label can be loaded, repriced, sent off and relabe
 
 test "an old bill's stale weights are put right by the next change of cargo or price" {
   with_old_desk((OldDesk { desk, free, shipments, .. }) => {
-    (charges, price) = ("/containers/{free}/charges", "/containers/{free}/price")
+    charges = "/containers/{free}/charges"
     before = desk.agent.get(charges)
     expect desk.issue(free).status() == 200 and desk.relabel(free, "OTHER").status() == 200
-    expect desk.manager.put(price, `{"cost":0,"kg_per_m3":1000}`).status() == 200
+    expect desk.set_price(free, "0").status() == 200
     expect desk.manager.put("/containers/{free}/limits", amount("9000", "9")).status() == 200
     expect desk.roll(free, desk.later_sailing).status() == 200
     expect desk.agent.get(charges).body == before.body
 
     // Neither of these factors changes a weight.
-    expect desk.manager.put(price, `{"cost":0,"kg_per_m3":999}`).status() == 200
-    expect desk.manager.put(price, `{"cost":0,"kg_per_m3":998}`).status() == 200
+    expect desk.set_price(free, "0", kg_per_m3: "999").status() == 200
+    expect desk.set_price(free, "0", kg_per_m3: "998").status() == 200
     after = desk.agent.get(charges)
     expect after.int_at("items.size") == 5
     for at in 0..3 {
@@ -167,7 +167,7 @@ test "an old container has a minimum of 0, and keeps a new one after a restart" 
       expect bill(boss, of: customers[at]) == ["charge issued {share} = {share}"]
     }
 
-    expect boss.put("{path}/price", `{"cost":1000,"kg_per_m3":1000,"minimum":50}`).status() == 200
+    expect boss.put("{path}/price", scene.price("1000", minimum: "50")).status() == 200
     for at, change in ["47.51 = 50.00", "-35.63 = 712.50", "-11.88 = 237.50"] {
       expect bill(boss, of: customers[at])[1..] == ["adjustment price_changed {change}"]
     }
@@ -203,7 +203,7 @@ test "an old container with a slash in its label can be loaded, rolled, repriced
     bob = scene.sign_up("bob")
     expect desk.load(box, scene.book(bob, desk.sailing, "1", "1")).status() == 200
     expect desk.roll(box, desk.later_sailing).status() == 200
-    expect desk.manager.put("/containers/{box}/price", `{"cost":7,"kg_per_m3":1}`).status() == 200
+    expect desk.set_price(box, "7", kg_per_m3: "1").status() == 200
     expect desk.relabel(box, "MSKU 123456/5").status() == 200
     expect desk.relabel(box, "MSKU123456/5").status() == 400
     if each(true, false) {

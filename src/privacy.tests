@@ -1,16 +1,12 @@
 // Each of these plays a scene twice, with one thing different that Bo mustn't learn, and has him
 // try every route in both. It fails if a reply, a refusal or a page's cursor differs by a byte.
-import server/scenarios { Reply, TestClient, anonymous }
+import server/scenarios { TestClient, anonymous }
 import server/two_worlds
-import ./scene { Desk, amount, book, booking_body, open_desk, sign_up, with_server }
+import ./scene { amount, book, booking_body, open_desk, sign_up, with_server }
 
 with scenarios
 
 const short_pages: List<Text> = ["/shipments?limit=1", "/charges?limit=1"]
-
-fn set_cost(desk: Desk, container: Str, cost: Int) -> Reply {
-  desk.manager.put("/containers/{container}/price", "\{\"cost\":{cost},\"kg_per_m3\":1000}")
-}
 
 fn try_correcting(customer: TestClient, shipment: Str) {
   _ = customer.post("/shipments/{shipment}/measure", scene.measurement("1000/1", "1/1"))
@@ -40,7 +36,7 @@ test "a customer learns nothing of a container's cost, or their estimate, before
     anns = book(ann, desk.sailing, "1000", "1", "acid")
     for _ in 0..2 { _ = desk.load(box, book(bo, desk.sailing, "1000", "1")) }
     _ = worlds.secretly(owner: desk.agent, outsiders: [bo], () => {
-      _ = set_cost(desk, box, 7)
+      _ = desk.set_price(box, "7")
       desk.load(box, anns)
     })
 
@@ -59,7 +55,7 @@ test "a customer isn't shown a minimum, even on an issued container" {
     for id in [anns, bos] { _ = desk.load(box, id) }
     _ = desk.issue(box)
     _ = worlds.secretly(owner: desk.agent, outsiders: [bo], () => {
-      desk.manager.put("/containers/{box}/price", `{"cost":100,"kg_per_m3":1000,"minimum":37}`)
+      desk.set_price(box, "100", minimum: "37")
     })
 
     _ = bo.post("/containers/{box}/move", "\{\"shipment\":\"{bos}\",\"to\":\"{box}\"}")
@@ -81,14 +77,14 @@ test "a customer's charges and adjustments tell nothing but their own amounts" {
     // Bo owes 25 for each shipment, whether or not Ann's cargo is between them and in another
     // container.
     _ = worlds.secretly(owner: desk.agent, outsiders: [bo], () => {
-      _ = set_cost(desk, box, 100)
+      _ = desk.set_price(box, "100")
       _ = desk.load(other_box, anns, amount("1", "1"))
       desk.load(box, anns)
     })
 
     _ = desk.load(box, second)
     _ = desk.depart(desk.sailing)
-    _ = set_cost(desk, box, 0)
+    _ = desk.set_price(box, "0")
     expect scene.bill(bo) == [
       "charge issued 25.00 = 25.00",
       "charge issued 25.00 = 25.00",

@@ -68,17 +68,41 @@ pub fn book(customer: TestClient, sailing: Str, kg: Str, m3: Str, class: Str = "
   customer.post("/shipments", booking_body(sailing, kg, m3, class)).text_at("id")
 }
 
-// A container that takes 10,000 kg and 30 m³, where a cubic meter counts as 1,000 kg.
-pub fn container_body(sailing: Str, cost: Str, label: Str = "box") -> Text {
-  price = "\{\"cost\":{cost},\"kg_per_m3\":1000}"
-  """
-    \{"sailing":"{sailing}","label":"{label}","limits":{amount("10000", "30")},"price":{price}}
-    """
+// A cubic meter counts as 1,000 kg unless that's given, and the minimum is left out.
+pub fn price(cost: Str, kg_per_m3: Str = "1000", minimum: Str? = none) -> Text {
+  last: Text = if minimum is some(least) { ",\"minimum\":{least}" } else { "" }
+  "\{\"cost\":{cost},\"kg_per_m3\":{kg_per_m3}{last}}"
+}
+
+pub fn Desk.set_price(
+  self,
+  container: Str,
+  cost: Str,
+  kg_per_m3: Str = "1000",
+  minimum: Str? = none,
+) -> Reply {
+  @manager.put("/containers/{container}/price", price(cost, kg_per_m3, minimum))
+}
+
+// A container that takes 10,000 kg and 30 m³.
+pub fn container_body(sailing: Str, cost: Str, label: Str = "box", minimum: Str? = none) -> Text {
+  json.object()
+    .put("sailing", sailing)
+    .put("label", label)
+    .raw("limits", amount("10000", "30"))
+    .raw("price", price(cost, minimum: minimum))
+    .finish()
 }
 
 // Returns the new container's id.
-pub fn Desk.add_container(self, sailing: Str, cost: Str, label: Str = "box") -> Text {
-  @manager.post("/containers", container_body(sailing, cost, label)).text_at("id")
+pub fn Desk.add_container(
+  self,
+  sailing: Str,
+  cost: Str,
+  label: Str = "box",
+  minimum: Str? = none,
+) -> Text {
+  @manager.post("/containers", container_body(sailing, cost, label, minimum)).text_at("id")
 }
 
 // The body of a load or an unload. `cargo` is an `amount`, or null for all that's there.
