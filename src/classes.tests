@@ -1,6 +1,9 @@
 import tasks
 import server/scenarios { Reply }
-import ./scene { Desk, book, log_in, open_desk, refusal, segregation_body, sign_up, with_server }
+import ./scene {
+  Desk, book, log_in, open_desk, pairs_in, put_table, refusal, sign_up, table_body, usual_classes,
+  with_server,
+}
 
 with scenarios
 
@@ -8,33 +11,16 @@ test "a manager supplies the table, and customers can read it" {
   with_server(() => {
     ann = sign_up("ann")
     expect ann.get("/segregation").body == `{"classes":[],"incompatible":[]}`
-    expect log_in("boss").put("/segregation", segregation_body).status() == 200
-    expect ann.get("/segregation").body == segregation_body
+    supplied = `{"classes":["general","acid","base"],"incompatible":[["acid","base"]]}`
+    expect log_in("boss").put("/segregation", supplied).status() == 200
+    expect ann.get("/segregation").body == supplied
   })
 }
 
 test "a pair has to name listed classes" {
   with_server(() => {
-    misspelled = `{"classes":["acid","base"],"incompatible":[["acid","bass"]]}`
-    expect refusal(log_in("boss").put("/segregation", misspelled)) == "400 unknown_class"
+    expect refusal(put_table(log_in("boss"), "acid base", "acid/bass")) == "400 unknown_class"
   })
-}
-
-// The words in `classes` are separated by spaces, and each pair is written as in "acid/base".
-fn table_body(classes: Str, pairs: Str, drop: Str? = none) -> Text {
-  var body = json.object()
-    .put("classes", classes.words().map(word => Text(word)))
-    .put("incompatible", pairs_in(pairs))
-  if drop is some(named) { body = body.put("drop", pairs_in(named)) }
-  body.finish()
-}
-
-fn pairs_in(pairs: Str) -> List<List<Text>> {
-  pairs.words().map(pair => pair.split('/').map(class => Text(class)))
-}
-
-fn put_table(desk: Desk, classes: Str, pairs: Str, drop: Str? = none) -> Reply {
-  desk.manager.put("/segregation", table_body(classes, pairs, drop))
 }
 
 // Returns the pairs that a table was refused for.
@@ -47,7 +33,7 @@ const four = "general acid base gas"
 
 fn desk_with_gas() -> Desk {
   desk = open_desk()
-  expect put_table(desk, four, "acid/base gas/acid").status() == 200
+  expect put_table(desk.manager, four, "acid/base gas/acid").status() == 200
   desk
 }
 
@@ -57,13 +43,13 @@ test "a table from an older copy can't drop a pair until it names it" {
     (box, gas) = (desk.add_container(desk.sailing, "1"), book(ann, desk.sailing, "1", "1", "gas"))
     expect desk.load(box, book(ann, desk.sailing, "1", "1", "acid")).status() == 200
 
-    expect dropped(put_table(desk, "{four} food", "base/acid")) == `[["gas","acid"]]`
+    expect dropped(put_table(desk.manager, "{four} food", "base/acid")) == `[["gas","acid"]]`
     expect ann.get("/segregation").body == table_body(four, "acid/base gas/acid")
     expect refusal(desk.load(box, gas)) == "409 incompatible"
 
-    expect put_table(desk, "{four} food", "base/acid", drop: "acid/gas").status() == 200
+    expect put_table(desk.manager, "{four} food", "base/acid", drop: "acid/gas").status() == 200
     expect desk.load(box, gas).status() == 200
-    expect put_table(desk, "{four} food", "base/acid", drop: "acid/gas").body
+    expect put_table(desk.manager, "{four} food", "base/acid", drop: "acid/gas").body
       == table_body("{four} food", "base/acid")
   })
 }
@@ -71,20 +57,22 @@ test "a table from an older copy can't drop a pair until it names it" {
 test "each dropped pair has to be named, unless its class goes too, and other names are ignored" {
   with_server(() => {
     desk = desk_with_gas()
-    expect dropped(put_table(desk, four, "")) == `[["acid","base"],["gas","acid"]]`
-    expect dropped(put_table(desk, four, "", drop: "acid/base")) == `[["gas","acid"]]`
-    expect put_table(desk, four, "acid/base gas/acid", drop: "acid/base food/gas /").body
+    expect dropped(put_table(desk.manager, four, "")) == `[["acid","base"],["gas","acid"]]`
+    expect dropped(put_table(desk.manager, four, "", drop: "acid/base")) == `[["gas","acid"]]`
+    expect put_table(desk.manager, four, "acid/base gas/acid", drop: "acid/base food/gas /").body
       == table_body(four, "acid/base gas/acid")
-    expect put_table(desk, "general acid base", "acid/base").body == segregation_body
+    expect put_table(desk.manager, usual_classes, "acid/base").body
+      == table_body(usual_classes, "acid/base")
   })
 }
 
 test "a pair that's listed both ways, or is one class twice, is named once to drop it" {
   with_server(() => {
     desk = open_desk()
-    expect put_table(desk, four, "gas/gas base/acid acid/base").status() == 200
-    expect dropped(put_table(desk, four, "")) == `[["gas","gas"],["base","acid"],["acid","base"]]`
-    expect put_table(desk, four, "", drop: "gas/gas acid/base").status() == 200
+    expect put_table(desk.manager, four, "gas/gas base/acid acid/base").status() == 200
+    expect dropped(put_table(desk.manager, four, ""))
+      == `[["gas","gas"],["base","acid"],["acid","base"]]`
+    expect put_table(desk.manager, four, "", drop: "gas/gas acid/base").status() == 200
   })
 }
 
@@ -92,21 +80,21 @@ test "a table gets drops_pair only if nothing else is wrong with it" {
   with_server(() => {
     (desk, ann) = (desk_with_gas(), sign_up("ann"))
     _ = desk.load(desk.add_container(desk.sailing, "1"), book(ann, desk.sailing, "1", "1"))
-    expect refusal(put_table(desk, four, "acid/bass")) == "400 unknown_class"
-    expect refusal(put_table(desk, four, "", drop: "acid")) == "400 bad_request"
-    null_drop = table_body(four, "", drop: "").replace(`"drop":[]`, `"drop":null`)
+    expect refusal(put_table(desk.manager, four, "acid/bass")) == "400 unknown_class"
+    expect refusal(put_table(desk.manager, four, "", drop: "acid")) == "400 bad_request"
+    null_drop = `{"classes":["general","acid","base","gas"],"incompatible":[],"drop":null}`
     expect refusal(desk.manager.put("/segregation", null_drop)) == "400 bad_request"
-    expect refusal(put_table(desk, "acid base gas", "")) == "409 already_packed"
+    expect refusal(put_table(desk.manager, "acid base gas", "")) == "409 already_packed"
   })
 }
 
 test "of two managers who each add a pair at once, one is told of the other's" {
   with_server(() => {
     desk = open_desk()
-    desks = [desk, Desk { ..desk, manager: scene.appoint("other", "manager") }]
+    managers = [desk.manager, scene.appoint("other", "manager")]
     added = ["general/acid", "general/base"]
     replies = simulate(only: [], () => tasks.map_index(2, i => {
-      put_table(desks[i], "general acid base", "acid/base {added[i]}")
+      put_table(managers[i], usual_classes, "acid/base {added[i]}")
     }))
 
     first = if replies[0].status() == 200 { 0 } else { 1 }

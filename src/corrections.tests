@@ -1,7 +1,8 @@
 import json
 import server/scenarios { TestClient, anonymous, move_clock }
 import ./scene {
-  Desk, amount, book, measurement, open_desk, refusal, sign_up, weighed_bill, with_server,
+  Desk, amount, book, measurement, noon, open_desk, put_table, refusal, set_schedule, sign_up,
+  usual_classes, weighed_bill, with_server,
 }
 
 with scenarios
@@ -272,8 +273,7 @@ test "if one container refuses a class, none is unloaded" {
     expect paths.map(path => ann.get(path).body) == before
 
     // The ship turns out to be delayed.
-    delayed = `{"cutoff_at":"2027-03-20T12:00:00Z","departs_at":"2027-03-20T12:00:00Z"}`
-    _ = desk.manager.put("/sailings/{desk.sailing}/schedule", delayed)
+    _ = set_schedule(desk.manager, desk.sailing, noon(20), noon(20))
     expect desk.reclassify(anns, "acid").json_at("unloaded") == json.encode(boxes)
   })
 }
@@ -301,8 +301,7 @@ test "a refused class names the container that's due out, and says how to go on"
       expect desk.depart(desk.sailing).status() == 200
       expect desk.reclassify(anns, "acid").json_at("unloaded") == json.encode([b])
     } else {
-      tomorrow = `{"cutoff_at":"2027-03-09T12:00:00Z","departs_at":"2027-03-12T12:00:00Z"}`
-      expect desk.manager.put("/sailings/{desk.sailing}/schedule", tomorrow).status() == 200
+      expect set_schedule(desk.manager, desk.sailing, noon(9), noon(12)).status() == 200
       expect desk.reclassify(anns, "acid").json_at("unloaded") == json.encode([a, b])
     }
   })
@@ -331,11 +330,7 @@ test "a refused class lists every container that clashes and is due out, in orde
 test "a class that's paired with itself clashes only with another shipment" {
   with_server(() => {
     Shared { desk, box, anns, bobs, .. } = share_container()
-    table = scene.segregation_body.replace(
-      `[["acid","base"]]`,
-      `[["acid","acid"]],"drop":[["acid","base"]]`,
-    )
-    expect desk.manager.put("/segregation", table).status() == 200
+    expect put_table(desk.manager, usual_classes, "acid/acid", drop: "acid/base").status() == 200
     for _ in 0..2 {
       expect desk.reclassify(anns, "acid").json_at("unloaded") == "[]"
     }
@@ -348,7 +343,7 @@ test "cargo whose class was dropped can be measured, and given a listed class" {
   with_server(() => {
     (desk, ann) = (open_desk(), sign_up("ann"))
     anns = book(ann, desk.sailing, "1000", "1", "base")
-    _ = desk.manager.put("/segregation", `{"classes":["general"],"incompatible":[]}`)
+    _ = put_table(desk.manager, "general", "")
     expect desk.measure(anns, "1000/1", "5/5").status() == 201
     expect refusal(desk.reclassify(anns, "base")) == "409 unknown_class"
     expect figures(desk.reclassify(anns, "general"), "was.cargo") == "5/5"

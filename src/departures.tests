@@ -1,6 +1,9 @@
 // What happens when a ship leaves, with or without its cargo.
 import server/scenarios { move_clock }
-import ./scene { amount, bill, book, booking_body, open_desk, refusal, sign_up, with_server }
+import ./scene {
+  amount, bill, book, booking_body, noon, open_desk, put_table, refusal, set_schedule, sign_up,
+  with_server,
+}
 
 with scenarios
 
@@ -45,8 +48,7 @@ test "a container that has sailed doesn't hold up a new segregation table" {
     for id in ids { _ = desk.load(box, id) }
     _ = desk.depart(desk.sailing)
 
-    stricter = `{"classes":["general","acid"],"incompatible":[["general","acid"]]}`
-    expect desk.manager.put("/segregation", stricter).status() == 200
+    expect put_table(desk.manager, "general acid", "general/acid").status() == 200
     expect desk.unload(box, ids[2]).status() == 200
     expect bill(ann).has("adjustment cargo_missed_ship -30.00 = 0.00")
     expect refusal(desk.roll(box, desk.later_sailing)) == "409 incompatible"
@@ -115,16 +117,15 @@ test "a delayed ship takes cargo for longer, and so may one that overtakes it" {
   with_server(() => {
     (desk, ann) = (open_desk(), sign_up("ann"))
     (box, id) = (desk.add_container(desk.sailing, "1"), book(ann, desk.sailing, "2", "2"))
-    path = "/sailings/{desk.sailing}/schedule"
-    delayed = `{"cutoff_at":"2027-03-09T12:00:00Z","departs_at":"2027-03-20T12:00:00Z"}`
     move_clock(24h * 10)
     expect refusal(desk.load(box, id)) == "409 departed"
-    expect refusal(desk.manager.put(path, delayed.replace("03-09", "03-21"))) == "400 late_cutoff"
-    expect desk.manager.put(path, delayed).status() == 200
+    expect refusal(set_schedule(desk.manager, desk.sailing, noon(21), noon(20)))
+      == "400 late_cutoff"
+    expect set_schedule(desk.manager, desk.sailing, noon(9), noon(20)).status() == 200
 
     expect desk.load(box, id, amount("1", "1")).status() == 200
     expect desk.load(desk.add_container(desk.later_sailing, "1"), id).status() == 200
     _ = desk.depart(desk.sailing)
-    expect refusal(desk.manager.put(path, delayed)) == "409 departed"
+    expect refusal(set_schedule(desk.manager, desk.sailing, noon(9), noon(20))) == "409 departed"
   })
 }

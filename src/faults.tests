@@ -2,7 +2,7 @@
 import json { Json }
 import tasks
 import server/scenarios { TestClient }
-import ./scene { Desk, amount, book, open_desk, sign_up, with_server }
+import ./scene { Desk, amount, book, open_desk, put_table, sign_up, with_server }
 
 with scenarios
 
@@ -53,12 +53,11 @@ test "a load and a table that forbids it can't both succeed" {
   with_server(() => {
     Packed { desk, ann, first, .. } = pack()
     acid = book(ann, desk.sailing, "1", "1", "acid")
-    stricter = `{"classes":["general","acid"],"incompatible":[["general","acid"]]}`
     statuses = simulate(only: [], () => tasks.map_index(2, i => {
       (if i == 0 {
         desk.load(first, acid)
       } else {
-        desk.manager.put("/segregation", stricter)
+        put_table(desk.manager, "general acid", "general/acid")
       }).status()
     }))
 

@@ -3,7 +3,8 @@ import json
 import tasks
 import server/scenarios { move_clock }
 import ./scene {
-  amount, appoint, book, handling, open_desk, refusal, sailing_body, sign_up, with_server,
+  amount, appoint, book, handling, open_desk, put_table, refusal, sailing_body, sign_up,
+  with_server,
 }
 
 with scenarios
@@ -57,11 +58,10 @@ test "incompatible goods stay apart, even when the table changes" {
     expect refusal(desk.load(box, base)) == "409 incompatible"
     expect desk.load(box, book(ann, desk.sailing, "1", "1")).status() == 200
 
-    stricter = `{"classes":["general","acid"],"incompatible":[["general","acid"]]}`
-    refused = desk.manager.put("/segregation", stricter)
+    refused = put_table(desk.manager, "general acid", "general/acid")
     expect refusal(refused) == "409 already_packed" and refused.text_at("containers.0") == box
     expect desk.unload(box, acid).status() == 200
-    expect desk.manager.put("/segregation", stricter).status() == 200
+    expect put_table(desk.manager, "general acid", "general/acid").status() == 200
     expect refusal(desk.load(box, acid)) == "409 incompatible"
     expect refusal(desk.load(box, base)) == "409 unknown_class"
   })
@@ -81,7 +81,7 @@ test "a refused table names each container in the way, on every sailing that's s
 
     // Their time has passed too, but no departure is recorded.
     move_clock(24h * 20)
-    refused = desk.manager.put("/segregation", `{"classes":["general"],"incompatible":[]}`)
+    refused = put_table(desk.manager, "general", "")
     expect refused.json_at("containers") == json.encode(boxes[1..4])
   })
 }

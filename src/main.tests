@@ -3,7 +3,7 @@ import json
 import server/access_test { Customer }
 import server/request_search
 import server/scenarios
-import ./scene { book, log_in, open_desk, sign_up, with_server }
+import ./scene { book, log_in, open_desk, put_table, sign_up, usual_classes, with_server }
 
 with scenarios
 
@@ -24,8 +24,8 @@ fn set_up_customer(name: Str) -> Customer {
   (owner, spare) = (log_in(name), log_in(name))
 
   // This drops the pair that an earlier customer's set-up added.
-  one_pair = scene.segregation_body.replace("]]", `]],"drop":[["acid","acid"],["base","base"]]`)
-  expect log_in("boss").put("/segregation", one_pair).status() == 200
+  dropped = "acid/acid base/base"
+  expect put_table(log_in("boss"), usual_classes, "acid/base", drop: dropped).status() == 200
 
   desk = open_desk("{name}-")
   (shipment, _) = (book(owner, desk.sailing, "1000", "2"), book(owner, desk.sailing, "500", "1"))
@@ -41,8 +41,7 @@ fn set_up_customer(name: Str) -> Customer {
   expect desk.relabel(later, "later box").status() == 200
   owner_id = owner.get("/shipments/{shipment}").text_at("customer")
   expect scene.limit_bookings(desk.manager, owner_id, "100000").status() == 200
-  two_pairs = scene.segregation_body.replace(`["acid","base"]`, `["acid","base"],["acid","acid"]`)
-  expect desk.manager.put("/segregation", two_pairs).status() == 200
+  expect put_table(desk.manager, usual_classes, "acid/base acid/acid").status() == 200
 
   // This comes last, so that the test can have the others try it first.
   _ = scene.appoint("{name}-admin", "admin")

@@ -3,7 +3,7 @@
 // March. Its clock is always in the morning, and every cutoff and departure is at noon.
 import json { Json }
 import server/scenarios { TestClient, kill, move_clock, start }
-import ./scene { Desk, open_desk, sailing_body, sign_up, with_server }
+import ./scene { Desk, noon, open_desk, sailing_body, sign_up, with_server }
 
 with scenarios
 
@@ -525,20 +525,18 @@ fn Wanted.json(self, there: Load) -> Text {
   if self is :all { "null" } else { json.encode(@of(there).cargo()) }
 }
 
-table table_fields(table: Table) -> Str {
-  :lax            => `"classes":["general","acid","base"],"incompatible":[]`
-  :acid_from_base => `"classes":["general","acid","base"],"incompatible":[["base","acid"]]`
-  :acid_from_acid => `"classes":["general","acid","base"],"incompatible":[["acid","acid"]]`
-  :without_base   => `"classes":["general","acid"],"incompatible":[]`
+table classes_and_pairs(table: Table) -> (Str, Str) {
+  :lax            => ("general acid base", "")
+  :acid_from_base => ("general acid base", "base/acid")
+  :acid_from_acid => ("general acid base", "acid/acid")
+  :without_base   => ("general acid", "")
 }
 
-table drop_field(dropping: Dropping) -> Str {
-  :left_out      => ""
-  :acid_and_base => `,"drop":[["acid","base"]]`
-  :acid_and_acid => `,"drop":[["acid","acid"]]`
+table named_pair(dropping: Dropping) -> Str? {
+  :left_out      => none
+  :acid_and_base => "acid/base"
+  :acid_and_acid => "acid/acid"
 }
-
-fn noon(day: Int) -> Text { "2027-03-{day.zero_pad(2)}T12:00:00Z" }
 
 fn World.measure(self, place: Box?, consignment: Int, was: Load, now: Load) -> scenarios.Reply {
   container: Str? = if place is some(box) { @boxes[box] } else { none }
@@ -588,8 +586,10 @@ fn World.send(edit self, step: Step, model: Model) -> Int {
       body = json.encode(limits.around(model.boxes[box].loaded()).cargo())
       @desk.manager.put("/containers/{@boxes[box]}/limits", body)
     }
-    :segregate(table, dropping) =>
-      @desk.manager.put("/segregation", "\{{table_fields(table)}{drop_field(dropping)}}")
+    :segregate(table, dropping) => {
+      (classes, pairs) = classes_and_pairs(table)
+      scene.put_table(@desk.manager, classes, pairs, drop: named_pair(dropping))
+    }
     :book(person, voyage, class, grams, liters) => {
       (kg, m3) = (Measure.units(grams), Measure.units(liters))
       body = scene.booking_body(@sailings[voyage], "{kg}", "{m3}", class.name)
@@ -603,10 +603,8 @@ fn World.send(edit self, step: Step, model: Model) -> Int {
       member = scene.member_id(@desk.manager, customer_names[person])
       scene.limit_bookings(@desk.manager, member, "{limit}")
     }
-    :reschedule(voyage, cutoff, departs) => {
-      body = json.object().put("cutoff_at", noon(cutoff)).put("departs_at", noon(departs))
-      @desk.manager.put("/sailings/{@sailings[voyage]}/schedule", body.finish())
-    }
+    :reschedule(voyage, cutoff, departs) =>
+      scene.set_schedule(@desk.manager, @sailings[voyage], noon(cutoff), noon(departs))
     :depart(voyage) => @desk.depart(@sailings[voyage])
     :wait(days) => {
       move_clock(24h * (min(model.today + days, 25) - model.today))

@@ -7,7 +7,7 @@
 //   400 kg of the second were then unloaded, and got no line.
 import server/scenarios { kill, start }
 import ./main
-import ./scene { Desk, amount, bill, log_in, refusal }
+import ./scene { Desk, amount, bill, log_in, refusal, set_schedule }
 
 with scenarios
 
@@ -103,9 +103,9 @@ test "an old bill's stale weights are put right by the next change of cargo or p
 
 test "an old sailing in the year 10000 can be rescheduled or sent off" {
   with_old_desk((OldDesk { desk, .. }) => {
-    schedule = `{"cutoff_at":"2099-01-01T00:00:00Z","departs_at":"2099-01-02T00:00:00Z"}`
+    (cutoff_at, departs_at) = ("2099-01-01T00:00:00Z", "2099-01-02T00:00:00Z")
     if each(true, false) {
-      expect desk.manager.put("/sailings/{desk.later_sailing}/schedule", schedule).status() == 200
+      expect set_schedule(desk.manager, desk.later_sailing, cutoff_at, departs_at).status() == 200
     }
 
     expect desk.depart(desk.later_sailing).status() == 200
@@ -128,7 +128,7 @@ test "an old shipment stands as it was booked" {
 test "an old shipment in an issued container can be corrected, and stays so after a restart" {
   with_old_desk((OldDesk { desk, free, shipments, .. }) => {
     (id, charges) = (shipments[2], "/containers/{free}/charges")
-    expect desk.manager.put("/segregation", scene.segregation_body).status() == 200
+    expect scene.put_table(desk.manager, scene.usual_classes, "acid/base").status() == 200
 
     // These two change no weight, so they leave the stale ones too.
     expect desk.reclassify(id, "acid").status() == 201
@@ -220,9 +220,9 @@ test "each of an old repeated sailing can get a new cutoff, take bookings and de
   with_repeated_sailing((desk, _) => {
     (bob, twins) = (scene.sign_up("bob"), [desk.sailing, desk.later_sailing])
     third = scene.sailing_body(10).replace("2027", "2099")
-    schedule = `{"cutoff_at":"2099-03-01T00:00:00Z","departs_at":"2099-03-10T13:00:00+01:00"}`
+    (cutoff_at, departs_at) = ("2099-03-01T00:00:00Z", "2099-03-10T13:00:00+01:00")
     for id in twins {
-      expect desk.manager.put("/sailings/{id}/schedule", schedule).status() == 200
+      expect set_schedule(desk.manager, id, cutoff_at, departs_at).status() == 200
       expect bob.post("/shipments", scene.booking_body(id, "1", "1")).status() == 201
     }
 

@@ -1,6 +1,8 @@
 import tasks
-import server/scenarios { TestClient, anonymous, move_clock }
-import ./scene { log_in, open_desk, refusal, sailing_body, sign_up, with_server }
+import server/scenarios { anonymous, move_clock }
+import ./scene {
+  log_in, noon, open_desk, refusal, sailing_body, set_schedule, sign_up, with_server,
+}
 
 with scenarios
 
@@ -52,10 +54,9 @@ fn try_times(cutoff_at: Str, departs_at: Str) -> (Int, Int) {
   id = boss.post("/sailings", sailing_body(10, vessel: "Aurora {cutoff_at} {departs_at}"))
     .text_at("id")
   sailing = sailing_body(10, vessel: "Borealis {cutoff_at} {departs_at}")
-    .replace("2027-03-09T12:00:00Z", cutoff_at)
-    .replace("2027-03-10T12:00:00Z", departs_at)
-  schedule = json.object().put("cutoff_at", cutoff_at).put("departs_at", departs_at).finish()
-  (boss.post("/sailings", sailing).status(), boss.put("/sailings/{id}/schedule", schedule).status())
+    .replace(noon(9), cutoff_at)
+    .replace(noon(10), departs_at)
+  (boss.post("/sailings", sailing).status(), set_schedule(boss, id, cutoff_at, departs_at).status())
 }
 
 test "a sailing's times are in the years 0000 to 9999 in UTC" {
@@ -68,16 +69,6 @@ test "a sailing's times are in the years 0000 to 9999 in UTC" {
     expect try_times("0000-01-01T00:00:00+23:59", last) == (400, 400)
     expect try_times("0000-01-01T00:00:59.999999+00:01", last) == (400, 400)
   })
-}
-
-// Gives it the times of a `sailing_body` for that day.
-fn move_to_day(manager: TestClient, id: Str, day: Int) -> scenarios.Reply {
-  (cutoff_at, departs_at) =
-    ("2027-03-{(day - 1).zero_pad(2)}T12:00:00Z", "2027-03-{day.zero_pad(2)}T12:00:00Z")
-  manager.put(
-    "/sailings/{id}/schedule",
-    json.object().put("cutoff_at", cutoff_at).put("departs_at", departs_at).finish(),
-  )
 }
 
 test "a sailing can't be entered twice, however its vessel and its time are written" {
@@ -120,15 +111,15 @@ test "a sailing can't be rescheduled to repeat another, until that one's departu
     desk = open_desk()
     later = desk.manager.post("/sailings", sailing_body(17))
     id = later.text_at("id")
-    expect refusal(move_to_day(desk.manager, id, 10)) == "409 duplicate_sailing"
+    expect refusal(set_schedule(desk.manager, id, noon(9), noon(10))) == "409 duplicate_sailing"
     move_clock(24h * 10)
-    expect refusal(move_to_day(desk.manager, id, 10)) == "409 duplicate_sailing"
+    expect refusal(set_schedule(desk.manager, id, noon(9), noon(10))) == "409 duplicate_sailing"
     expect desk.manager.get("/sailings/{id}").body == later.body
 
     expect desk.depart(desk.sailing).status() == 200
-    expect refusal(move_to_day(desk.manager, desk.sailing, 17)) == "409 departed"
-    expect move_to_day(desk.manager, id, 10).status() == 200
-    expect move_to_day(desk.manager, id, 10).status() == 200
+    expect refusal(set_schedule(desk.manager, desk.sailing, noon(16), noon(17))) == "409 departed"
+    expect set_schedule(desk.manager, id, noon(9), noon(10)).status() == 200
+    expect set_schedule(desk.manager, id, noon(9), noon(10)).status() == 200
 
     expect refusal(desk.manager.post("/sailings", sailing_body(10))) == "409 duplicate_sailing"
     expect desk.depart(id).status() == 200
@@ -155,7 +146,7 @@ test "of a new sailing and two new schedules at once, just one gets the time" {
     ids = [11, 12].map(day => boss.post("/sailings", sailing_body(day)).text_at("id"))
     statuses = simulate(only: [], () => tasks.map_index(3, i => {
       (if i < 2 {
-        move_to_day(boss, ids[i], 10)
+        set_schedule(boss, ids[i], noon(9), noon(10))
       } else {
         boss.post("/sailings", sailing_body(10))
       }).status()

@@ -28,19 +28,43 @@ pub fn appoint(name: Str, role: Str) -> TestClient {
 // Returns the status and the error's code, as in "409 over_weight".
 pub fn refusal(reply: Reply) -> Text { "{reply.status()} {reply.text_at("error")}" }
 
+// Noon on that day of March.
+pub fn noon(day: Int) -> Text { "2027-03-{day.zero_pad(2)}T12:00:00Z" }
+
 // A sailing from Shanghai at noon on that day of March, whose bookings close the day before.
 pub fn sailing_body(day: Int, destination: Str = "NLRTM", vessel: Str = "Aurora") -> Text {
   json.object()
     .put("vessel", vessel)
     .put("origin", "CNSHA")
     .put("destination", destination)
-    .put("cutoff_at", "2027-03-{(day - 1).zero_pad(2)}T12:00:00Z")
-    .put("departs_at", "2027-03-{day.zero_pad(2)}T12:00:00Z")
+    .put("cutoff_at", noon(day - 1))
+    .put("departs_at", noon(day))
     .finish()
 }
 
-pub const segregation_body =
-  `{"classes":["general","acid","base"],"incompatible":[["acid","base"]]}`
+pub fn set_schedule(manager: TestClient, sailing: Str, cutoff_at: Str, departs_at: Str) -> Reply {
+  body = json.object().put("cutoff_at", cutoff_at).put("departs_at", departs_at).finish()
+  manager.put("/sailings/{sailing}/schedule", body)
+}
+
+// The words in `classes` are separated by spaces, and each pair is written as in "acid/base".
+pub fn table_body(classes: Str, pairs: Str, drop: Str? = none) -> Text {
+  var body = json.object()
+    .put("classes", classes.words().map(word => Text(word)))
+    .put("incompatible", pairs_in(pairs))
+  if drop is some(named) { body = body.put("drop", pairs_in(named)) }
+  body.finish()
+}
+
+pub fn pairs_in(pairs: Str) -> List<List<Text>> {
+  pairs.words().map(pair => pair.split('/').map(class => Text(class)))
+}
+
+pub fn put_table(manager: TestClient, classes: Str, pairs: Str, drop: Str? = none) -> Reply {
+  manager.put("/segregation", table_body(classes, pairs, drop))
+}
+
+pub const usual_classes = "general acid base"
 
 // A desk with a segregation table, and two sailings to Rotterdam: Aurora on March 10, and Borealis
 // on March 17.
@@ -48,7 +72,7 @@ pub data Desk { manager: TestClient, agent: TestClient, sailing: Text, later_sai
 
 pub fn open_desk(prefix: Str = "") -> Desk {
   (manager, agent) = (appoint("{prefix}manager", "manager"), appoint("{prefix}agent", "agent"))
-  expect manager.put("/segregation", segregation_body).status() == 200
+  expect put_table(manager, usual_classes, "acid/base").status() == 200
   sailing = manager.post("/sailings", sailing_body(10, vessel: "{prefix}Aurora")).text_at("id")
   later_sailing =
     manager.post("/sailings", sailing_body(17, vessel: "{prefix}Borealis")).text_at("id")
