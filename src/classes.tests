@@ -1,8 +1,7 @@
-import tasks
 import server/scenarios { Reply }
 import ./scene {
-  Desk, book, log_in, open_desk, pairs_in, put_table, refusal, sign_up, table_body, usual_classes,
-  with_server,
+  Desk, at_once, book, log_in, open_desk, pairs_in, put_table, refusal, sign_up, table_body,
+  usual_classes, with_server,
 }
 
 with scenarios
@@ -93,9 +92,9 @@ test "of two managers who each add a pair at once, one is told of the other's" {
     desk = open_desk()
     managers = [desk.manager, scene.appoint("other", "manager")]
     added = ["general/acid", "general/base"]
-    replies = simulate(only: [], () => tasks.map_index(2, i => {
+    replies = at_once(2, i => {
       put_table(managers[i], usual_classes, "acid/base {added[i]}")
-    }))
+    })
 
     first = if replies[0].status() == 200 { 0 } else { 1 }
     expect dropped(replies[1 - first]) == json.encode(pairs_in(added[first]))

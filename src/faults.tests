@@ -2,7 +2,9 @@
 import json { Json }
 import tasks
 import server/scenarios { TestClient }
-import ./scene { Desk, amount, book, open_desk, put_table, sign_up, with_server }
+import ./scene {
+  Desk, amount, at_once, book, open_desk, put_table, sign_up, statuses_at_once, with_server,
+}
 
 with scenarios
 
@@ -33,15 +35,11 @@ test "the charges add up after moves, a new price and a departure at the same ti
   with_server(() => {
     packed = pack()
     Packed { desk, first, second, shipments, .. } = packed
-    statuses = simulate(only: [], () => tasks.map_index(4, i => {
-      reply = match i {
-        0 | 1 => desk.move(first, second, shipments[i])
-        2 => desk.set_price(first, "33.33")
-        else => desk.depart(desk.sailing)
-      }
-
-      reply.status()
-    }))
+    statuses = statuses_at_once(4, i => match i {
+      0 | 1 => desk.move(first, second, shipments[i])
+      2 => desk.set_price(first, "33.33")
+      else => desk.depart(desk.sailing)
+    })
 
     // The second move would empty the first container.
     expect statuses.sorted() == [200, 200, 200, 409] and desk.issue(second).status() == 200
@@ -53,13 +51,13 @@ test "a load and a table that forbids it can't both succeed" {
   with_server(() => {
     Packed { desk, ann, first, .. } = pack()
     acid = book(ann, desk.sailing, "1", "1", "acid")
-    statuses = simulate(only: [], () => tasks.map_index(2, i => {
-      (if i == 0 {
+    statuses = statuses_at_once(2, i => {
+      if i == 0 {
         desk.load(first, acid)
       } else {
         put_table(desk.manager, "general acid", "general/acid")
-      }).status()
-    }))
+      }
+    })
 
     expect statuses.sorted() == [200, 409]
   })
@@ -69,15 +67,11 @@ test "a load and a cancellation, or a load and a lower limit, can't both succeed
   with_server(() => {
     Packed { desk, ann, first, .. } = pack()
     (late, is_canceling) = (book(ann, desk.sailing, "1", "1"), each(true, false))
-    statuses = simulate(only: [], () => tasks.map_index(2, i => {
-      reply = match i {
-        0 => desk.load(first, late)
-        _ if is_canceling => ann.post("/shipments/{late}/cancel", "")
-        else => desk.manager.put("/containers/{first}/limits", amount("6000", "30"))
-      }
-
-      reply.status()
-    }))
+    statuses = statuses_at_once(2, i => match i {
+      0 => desk.load(first, late)
+      _ if is_canceling => ann.post("/shipments/{late}/cancel", "")
+      else => desk.manager.put("/containers/{first}/limits", amount("6000", "30"))
+    })
 
     expect statuses.sorted() == [200, 409]
     expect ann.get("/shipments/{late}").int_at("parts.size")
@@ -90,9 +84,9 @@ test "cargo that's loaded as its ship leaves is either billed or left waiting" {
     packed = pack()
     Packed { desk, ann, second, .. } = packed
     late = book(ann, desk.sailing, "1", "1")
-    statuses = simulate(only: [], () => tasks.map_index(2, i => {
-      (if i == 0 { desk.load(second, late) } else { desk.depart(desk.later_sailing) }).status()
-    }))
+    statuses = statuses_at_once(2, i => {
+      if i == 0 { desk.load(second, late) } else { desk.depart(desk.later_sailing) }
+    })
 
     outcome =
       (statuses, ann.get("/shipments/{late}").int_at("parts.size"), packed.charged_for(second))
@@ -105,9 +99,7 @@ test "of 16 requests at once to enter one label, just one succeeds" {
   with_server(() => {
     desk = open_desk()
     body = scene.container_body(desk.later_sailing, "1", "BOX 9")
-    statuses = simulate(only: [], () => tasks.map_index(16, _ => {
-      desk.manager.post("/containers", body).status()
-    }))
+    statuses = statuses_at_once(16, _ => desk.manager.post("/containers", body))
 
     expect statuses.sorted() == [201] + List.filled(15, 409)
     expect desk.agent.get("/sailings/{desk.later_sailing}/containers").int_at("items.size") == 1
@@ -119,16 +111,12 @@ test "of an entry, a roll and a correction at once, just one gets the label" {
     desk = open_desk()
     rolling = desk.add_container(desk.sailing, "1", "BOX 9")
     mistyped = desk.add_container(desk.later_sailing, "1", "BOX 8")
-    statuses = simulate(only: [], () => tasks.map_index(3, i => {
-      reply = match i {
-        0 => desk.roll(rolling, desk.later_sailing)
-        1 => desk.relabel(mistyped, "box-9")
-        else =>
-          desk.manager.post("/containers", scene.container_body(desk.later_sailing, "1", "Box9"))
-      }
-
-      reply.status()
-    }))
+    statuses = statuses_at_once(3, i => match i {
+      0 => desk.roll(rolling, desk.later_sailing)
+      1 => desk.relabel(mistyped, "box-9")
+      else =>
+        desk.manager.post("/containers", scene.container_body(desk.later_sailing, "1", "Box9"))
+    })
 
     expect statuses == [200, 409, 409] or statuses == [409, 200, 409] or statuses == [409, 409, 201]
   })
@@ -139,8 +127,7 @@ test "two bookings at once can't both be an account's last" {
     (desk, bob) = (open_desk(), sign_up("bob"))
     _ = scene.limit_bookings(desk.manager, scene.member_id(desk.manager, "bob"), "1")
     body = scene.booking_body(desk.sailing, "1", "1")
-    statuses =
-      simulate(only: [], () => tasks.map_index(2, _ => { bob.post("/shipments", body).status() }))
+    statuses = statuses_at_once(2, _ => bob.post("/shipments", body))
 
     expect statuses.sorted() == [201, 409]
   })
@@ -187,9 +174,9 @@ test "a measurement and a load at once can't overfill a container" {
     (anns, bobs) = (book(ann, desk.sailing, "4000", "1"), book(bob, desk.sailing, "5000", "1"))
     _ = desk.load(box, anns)
     other = Desk { ..desk, agent: scene.appoint("other", "agent") }
-    replies = simulate(only: [], () => tasks.map_index(2, i => {
+    replies = at_once(2, i => {
       if i == 0 { desk.measure(anns, "4000/1", "7000/1", box) } else { other.load(box, bobs) }
-    }))
+    })
 
     loaded_kg = desk.agent.get("/containers/{box}").json_at("loaded.weight_kg")
     waiting_kg = ann.get("/shipments/{anns}").json_at("waiting.weight_kg")
@@ -207,9 +194,9 @@ test "a new class and a load at once can't put acid with base" {
   with_server(() => {
     Packed { desk, ann, first, shipments, .. } = pack()
     base = book(ann, desk.sailing, "1", "1", "base")
-    replies = simulate(only: [], () => tasks.map_index(2, i => {
+    replies = at_once(2, i => {
       if i == 0 { desk.reclassify(shipments[0], "acid") } else { desk.load(first, base) }
-    }))
+    })
 
     outcome = (replies[0].int_at("unloaded.size"), replies[1].status())
     expect outcome == (0, 409) or outcome == (1, 200)
@@ -221,12 +208,11 @@ test "a new class and a load at once can't put acid with base" {
 fn measure_at_once(count: Size) -> List<Text> {
   (desk, ann) = (open_desk(), sign_up("ann"))
   anns = book(ann, desk.sailing, "1000", "1")
-  replies =
-    simulate(only: [], () => tasks.map_index(count, _ => desk.measure(anns, "1000/1", "1200/1")))
+  replies = at_once(count, _ => desk.measure(anns, "1000/1", "1200/1"))
 
   expect ann.get("/shipments/{anns}/corrections").int_at("items.size") == 1
   expect ann.get("/shipments/{anns}").json_at("actual.weight_kg") == "1200.000"
-  replies.map(reply => if reply.status() != 201 { scene.refusal(reply) } else { "201" }).sorted()
+  replies.map(reply => scene.outcome(reply)).sorted()
 }
 
 test "two agents can't both measure the same figures" {

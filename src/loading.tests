@@ -1,10 +1,9 @@
 // Packing containers, through the routes. Each takes 10,000 kg and 30 m³.
 import json
-import tasks
 import server/scenarios { move_clock }
 import ./scene {
   amount, appoint, book, handling, open_desk, put_table, refusal, sailing_body, sign_up,
-  with_server,
+  statuses_at_once, with_server,
 }
 
 with scenarios
@@ -99,10 +98,10 @@ test "cargo goes only between its own ports, and no sooner than was booked" {
 // Two agents each send a load at the same moment, in many orders, and exactly one has to succeed.
 fn race(desk: scene.Desk, loads: [(Text, Text)]) {
   agents = [desk.agent, appoint("second", "agent")]
-  statuses = simulate(only: [], () => tasks.map_index(2, i => {
+  statuses = statuses_at_once(2, i => {
     (container, shipment) = loads[i]
-    agents[i].post("/containers/{container}/load", handling(shipment)).status()
-  }))
+    agents[i].post("/containers/{container}/load", handling(shipment))
+  })
 
   expect statuses.sorted() == [200, 409]
 }

@@ -1,7 +1,8 @@
 // A container's minimum charge, through the routes.
-import tasks
 import server/scenarios { Reply, TestClient }
-import ./scene { Desk, amount, bill, book, open_desk, sign_up, weighed_bill, with_server }
+import ./scene {
+  Desk, amount, bill, book, open_desk, sign_up, statuses_at_once, weighed_bill, with_server,
+}
 
 with scenarios
 
@@ -201,15 +202,11 @@ test "a new minimum, a load and a measurement at once leave the same bills in an
     Packed { desk, box, carton, ann, bob, cy } = pack_and_issue()
     dee = sign_up("dee")
     dees = book(dee, desk.sailing, "20", "0.01")
-    statuses = simulate(only: [], () => tasks.map_index(3, i => {
-      reply = match i {
-        0 => desk.set_price(box, "1000", minimum: "300")
-        1 => desk.load(box, dees)
-        else => desk.measure(carton, "10/0.01", "2000/1", box)
-      }
-
-      reply.status()
-    }))
+    statuses = statuses_at_once(3, i => match i {
+      0 => desk.set_price(box, "1000", minimum: "300")
+      1 => desk.load(box, dees)
+      else => desk.measure(carton, "10/0.01", "2000/1", box)
+    })
 
     expect statuses == [200, 200, 201]
     for customer in [ann, bob, cy, dee] {

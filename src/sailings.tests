@@ -1,7 +1,7 @@
-import tasks
 import server/scenarios { anonymous, move_clock }
 import ./scene {
-  log_in, noon, open_desk, refusal, sailing_body, set_schedule, sign_up, with_server,
+  log_in, noon, open_desk, refusal, sailing_body, set_schedule, sign_up, statuses_at_once,
+  with_server,
 }
 
 with scenarios
@@ -131,10 +131,7 @@ test "of 16 requests at once for one new sailing, just one succeeds" {
   set_time_limit(5m)
   with_server(() => {
     boss = log_in("boss")
-    statuses = simulate(
-      only: [],
-      () => tasks.map_index(16, _ => boss.post("/sailings", sailing_body(10)).status()),
-    )
+    statuses = statuses_at_once(16, _ => boss.post("/sailings", sailing_body(10)))
     expect statuses.sorted() == [201] + List.filled(15, 409)
     expect boss.get("/sailings").int_at("items.size") == 1
   })
@@ -144,13 +141,13 @@ test "of a new sailing and two new schedules at once, just one gets the time" {
   with_server(() => {
     boss = log_in("boss")
     ids = [11, 12].map(day => boss.post("/sailings", sailing_body(day)).text_at("id"))
-    statuses = simulate(only: [], () => tasks.map_index(3, i => {
-      (if i < 2 {
+    statuses = statuses_at_once(3, i => {
+      if i < 2 {
         set_schedule(boss, ids[i], noon(9), noon(10))
       } else {
         boss.post("/sailings", sailing_body(10))
-      }).status()
-    }))
+      }
+    })
 
     expect statuses == [200, 409, 409] or statuses == [409, 200, 409] or statuses == [409, 409, 201]
   })

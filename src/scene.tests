@@ -1,6 +1,7 @@
 // Steps that the tests of the routes share. They run the real server on a simulated network, disk
 // and clock, which starts on 2027-03-01 just after 09:00 UTC.
 import json
+import tasks
 import server/scenarios { Reply, TestClient, anonymous, as_user }
 import ./main
 
@@ -27,6 +28,21 @@ pub fn appoint(name: Str, role: Str) -> TestClient {
 
 // Returns the status and the error's code, as in "409 over_weight".
 pub fn refusal(reply: Reply) -> Text { "{reply.status()} {reply.text_at("error")}" }
+
+// The same for any reply, which is just its status if it succeeded.
+pub fn outcome(reply: Reply) -> Text {
+  if reply.status() < 300 { "{reply.status()}" } else { refusal(reply) }
+}
+
+// Sends that many requests at the same moment, with no faults. The test is run again for each of
+// many orders in which they could arrive.
+pub fn at_once(count: Size, send: concurrent fn(Int) -> Reply) -> List<Reply> {
+  simulate(only: [], () => tasks.map_index(count, send))
+}
+
+pub fn statuses_at_once(count: Size, send: concurrent fn(Int) -> Reply) -> List<Int> {
+  at_once(count, send).map(reply => reply.status())
+}
 
 // Noon on that day of March.
 pub fn noon(day: Int) -> Text { "2027-03-{day.zero_pad(2)}T12:00:00Z" }

@@ -1,7 +1,6 @@
-import tasks
 import server/scenarios { kill, move_clock, start }
 import ./scene {
-  book, booking_body, member_id, open_desk, refusal, limit_bookings, sign_up, with_server,
+  at_once, book, booking_body, limit_bookings, member_id, open_desk, refusal, sign_up, with_server,
 }
 
 with scenarios
@@ -92,11 +91,7 @@ test "a new account gets 20 bookings, even if it sends more at once or cancels o
   with_server(() => {
     (desk, bob) = (open_desk(), sign_up("bob"))
     body = booking_body(desk.sailing, "1", "1")
-    outcomes = simulate(only: [], () => tasks.map_index(25, _ => {
-      reply = bob.post("/shipments", body)
-      if reply.status() == 201 { "201" } else { refusal(reply) }
-    }))
-
+    outcomes = at_once(25, _ => bob.post("/shipments", body)).map(reply => scene.outcome(reply))
     expect outcomes.count(outcome => outcome == "201") == 20
     expect outcomes.count(outcome => outcome == "409 too_many_shipments") == 5
 
