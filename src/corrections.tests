@@ -1,8 +1,8 @@
 import json
 import server/scenarios { TestClient, anonymous, move_clock }
 import ./scene {
-  Desk, amount, book, measurement, noon, open_desk, put_table, refusal, set_schedule, sign_up,
-  usual_classes, weighed_bill, with_server,
+  Packed, amount, book, measurement, noon, open_desk, pack, put_table, refusal, set_schedule,
+  sign_up, usual_classes, weighed_bill, with_server,
 }
 
 with scenarios
@@ -91,21 +91,13 @@ test "a shipment's corrections are paged, oldest first" {
   })
 }
 
-// A container that costs 1,000, and holds Ann's 1,000/1 and then Bob's 3,000/1.
-data Shared { desk: Desk, ann: TestClient, bob: TestClient, box: Text, anns: Text, bobs: Text }
-
-fn share_container(bobs_class: Str = "general") -> Shared {
-  (desk, ann, bob) = (open_desk(), sign_up("ann"), sign_up("bob"))
-  box = desk.add_container(desk.sailing, "1000")
-  anns = book(ann, desk.sailing, "1000", "1")
-  bobs = book(bob, desk.sailing, "3000", "1", bobs_class)
-  for id in [anns, bobs] { expect desk.load(box, id).status() == 200 }
-  Shared { desk, ann, bob, box, anns, bobs }
+fn ann_and_bob(bobs_class: Str = "general") -> Packed<2> {
+  pack("1000", [("ann", "1000/1", "general"), ("bob", "3000/1", bobs_class)])
 }
 
 test "a measured part keeps its place and is billed again, until it no longer fits" {
   with_server(() => {
-    Shared { desk, ann, bob, box, anns, bobs } = share_container()
+    Packed { desk, box, customers: [ann, bob], shipments: [anns, bobs] } = ann_and_bob()
     expect desk.issue(box).status() == 200
     measured = desk.measure(anns, "1000/1", "1000/6", box)
     expect measured.text_at("container") == box and measured.json_at("unloaded") == "[]"
@@ -193,7 +185,7 @@ test "a measurement gets the first refusal that applies" {
 
 test "measuring never unloads a ship that has left, or is past its time" {
   with_server(() => {
-    Shared { desk, ann, box, anns, .. } = share_container()
+    Packed { desk, box, customers: [ann, _], shipments: [anns, _] } = ann_and_bob()
     is_recorded = each(true, false)
     if is_recorded { _ = desk.depart(desk.sailing) } else { move_clock(24h * 10) }
     expect refusal(desk.measure(anns, "1000/1", "7000.001/30", box)) == "409 over_weight"
@@ -239,7 +231,7 @@ test "a new class unloads just the parts that clash" {
 
 test "a clashing class is refused once its ship is due out, until the departure is recorded" {
   with_server(() => {
-    Shared { desk, ann, bob, box, anns, .. } = share_container("base")
+    Packed { desk, box, customers: [ann, bob], shipments: [anns, _] } = ann_and_bob("base")
     other = book(ann, desk.sailing, "1", "1")
     move_clock(24h * 10)
     expect refusal(desk.reclassify(anns, "acid")) == "409 incompatible"
@@ -329,7 +321,7 @@ test "a refused class lists every container that clashes and is due out, in orde
 
 test "a class that's paired with itself clashes only with another shipment" {
   with_server(() => {
-    Shared { desk, box, anns, bobs, .. } = share_container()
+    Packed { desk, box, shipments: [anns, bobs], .. } = ann_and_bob()
     expect put_table(desk.manager, usual_classes, "acid/acid", drop: "acid/base").status() == 200
     for _ in 0..2 {
       expect desk.reclassify(anns, "acid").json_at("unloaded") == "[]"

@@ -3,7 +3,8 @@ import json { Json }
 import tasks
 import server/scenarios { TestClient }
 import ./scene {
-  Desk, amount, at_once, book, open_desk, put_table, sign_up, statuses_at_once, with_server,
+  Desk, Packed, amount, at_once, book, open_desk, pack, put_table, sign_up, statuses_at_once,
+  with_server,
 }
 
 with scenarios
@@ -13,47 +14,37 @@ type Money = Decimal(2)
 data Line is Json { container: Text, amount: Money }
 data Lines is Json { items: List<Line> }
 
-// Ann has two shipments of 3,000 kg in the first container, which is issued. The second is empty.
-data Packed { desk: Desk, ann: TestClient, first: Text, second: Text, shipments: List<Text> }
+// Both shipments are Ann's, and the container is issued.
+fn issued_pair() -> Packed<2> { pack("100", [("ann", "3000/3", "general"); 2]).issued() }
 
-fn pack() -> Packed {
-  (desk, ann) = (open_desk(), sign_up("ann"))
-  first = desk.add_container(desk.sailing, "100")
-  second = desk.add_container(desk.later_sailing, "70.01")
-  shipments = List.filled_by(2, _ => book(ann, desk.sailing, "3000", "3"))
-  for id in shipments { expect desk.load(first, id).status() == 200 }
-  expect desk.issue(first).status() == 200
-  Packed { desk, ann, first, second, shipments }
-}
-
-fn Packed.charged_for(self, container: Str) -> Money {
-  lines = json.decode<Lines>(@ann.get("/charges").body).items
+fn charged_for(customer: TestClient, container: Str) -> Money {
+  lines = json.decode<Lines>(customer.get("/charges").body).items
   lines.filter(line => line.container == container).sum(line => line.amount)
 }
 
 test "the charges add up after moves, a new price and a departure at the same time" {
   with_server(() => {
-    packed = pack()
-    Packed { desk, first, second, shipments, .. } = packed
+    Packed { desk, box, customers: [ann, _], shipments } = issued_pair()
+    later = desk.add_container(desk.later_sailing, "70.01")
     statuses = statuses_at_once(4, i => match i {
-      0 | 1 => desk.move(first, second, shipments[i])
-      2 => desk.set_price(first, "33.33")
+      0 | 1 => desk.move(box, later, shipments[i])
+      2 => desk.set_price(box, "33.33")
       else => desk.depart(desk.sailing)
     })
 
     // The second move would empty the first container.
-    expect statuses.sorted() == [200, 200, 200, 409] and desk.issue(second).status() == 200
-    expect packed.charged_for(first) == 33.33 and packed.charged_for(second) == 70.01
+    expect statuses.sorted() == [200, 200, 200, 409] and desk.issue(later).status() == 200
+    expect charged_for(ann, box) == 33.33 and charged_for(ann, later) == 70.01
   })
 }
 
 test "a load and a table that forbids it can't both succeed" {
   with_server(() => {
-    Packed { desk, ann, first, .. } = pack()
+    Packed { desk, box, customers: [ann, _], .. } = issued_pair()
     acid = book(ann, desk.sailing, "1", "1", "acid")
     statuses = statuses_at_once(2, i => {
       if i == 0 {
-        desk.load(first, acid)
+        desk.load(box, acid)
       } else {
         put_table(desk.manager, "general acid", "general/acid")
       }
@@ -65,12 +56,12 @@ test "a load and a table that forbids it can't both succeed" {
 
 test "a load and a cancellation, or a load and a lower limit, can't both succeed" {
   with_server(() => {
-    Packed { desk, ann, first, .. } = pack()
+    Packed { desk, box, customers: [ann, _], .. } = issued_pair()
     (late, is_canceling) = (book(ann, desk.sailing, "1", "1"), each(true, false))
     statuses = statuses_at_once(2, i => match i {
-      0 => desk.load(first, late)
+      0 => desk.load(box, late)
       _ if is_canceling => ann.post("/shipments/{late}/cancel", "")
-      else => desk.manager.put("/containers/{first}/limits", amount("6000", "30"))
+      else => desk.manager.put("/containers/{box}/limits", amount("6000", "30"))
     })
 
     expect statuses.sorted() == [200, 409]
@@ -81,15 +72,14 @@ test "a load and a cancellation, or a load and a lower limit, can't both succeed
 
 test "cargo that's loaded as its ship leaves is either billed or left waiting" {
   with_server(() => {
-    packed = pack()
-    Packed { desk, ann, second, .. } = packed
+    Packed { desk, customers: [ann, _], .. } = issued_pair()
+    later = desk.add_container(desk.later_sailing, "70.01")
     late = book(ann, desk.sailing, "1", "1")
     statuses = statuses_at_once(2, i => {
-      if i == 0 { desk.load(second, late) } else { desk.depart(desk.later_sailing) }
+      if i == 0 { desk.load(later, late) } else { desk.depart(desk.later_sailing) }
     })
 
-    outcome =
-      (statuses, ann.get("/shipments/{late}").int_at("parts.size"), packed.charged_for(second))
+    outcome = (statuses, ann.get("/shipments/{late}").int_at("parts.size"), charged_for(ann, later))
     expect outcome == ([200, 200], 1, 70.01) or outcome == ([409, 200], 0, 0)
   })
 }
@@ -137,16 +127,16 @@ test "two bookings at once can't both be an account's last" {
 test "whatever fails, a move is saved whole or not at all, and a retry doesn't repeat it" {
   set_time_limit(5m)
   with_server(() => {
-    packed = pack()
-    Packed { desk, ann, first, second, shipments } = packed
+    Packed { desk, box, customers: [ann, _], shipments } = issued_pair()
+    later = desk.add_container(desk.later_sailing, "70.01")
     keyed = Desk { ..desk, agent: desk.agent.with_header("idempotency-key", "one move") }
-    reply = simulate(() => keyed.move(first, second, shipments[0], amount("1000", "1")))
+    reply = simulate(() => keyed.move(box, later, shipments[0], amount("1000", "1")))
 
     part_count = ann.get("/shipments/{shipments[0]}").int_at("parts.size")
     if reply.end is :status(200) { expect part_count == 2 }
-    expect scene.bill(ann).size == 2 * part_count and packed.charged_for(first) == 100
+    expect scene.bill(ann).size == 2 * part_count and charged_for(ann, box) == 100
 
-    expect keyed.move(first, second, shipments[0], amount("1000", "1")).status() == 200
+    expect keyed.move(box, later, shipments[0], amount("1000", "1")).status() == 200
     shown = ann.get("/shipments/{shipments[0]}")
     expect shown.json_at("waiting") == amount("0.000", "0.000")
     expect shown.json_at("parts.0.cargo") == amount("2000.000", "2.000")
@@ -192,15 +182,15 @@ test "a measurement and a load at once can't overfill a container" {
 
 test "a new class and a load at once can't put acid with base" {
   with_server(() => {
-    Packed { desk, ann, first, shipments, .. } = pack()
+    Packed { desk, box, customers: [ann, _], shipments } = issued_pair()
     base = book(ann, desk.sailing, "1", "1", "base")
     replies = at_once(2, i => {
-      if i == 0 { desk.reclassify(shipments[0], "acid") } else { desk.load(first, base) }
+      if i == 0 { desk.reclassify(shipments[0], "acid") } else { desk.load(box, base) }
     })
 
     outcome = (replies[0].int_at("unloaded.size"), replies[1].status())
     expect outcome == (0, 409) or outcome == (1, 200)
-    expect desk.agent.get("/containers/{first}").int_at("lots.size") == 2
+    expect desk.agent.get("/containers/{box}").int_at("lots.size") == 2
   })
 }
 
@@ -230,18 +220,17 @@ test "of 16 requests at once to measure one part, just one succeeds" {
 test "whatever fails, a correction is saved whole or not at all, and a retry doesn't repeat it" {
   set_time_limit(5m)
   with_server(() => {
-    packed = pack()
-    Packed { desk, ann, first, shipments, .. } = packed
+    Packed { desk, box, customers: [ann, _], shipments } = issued_pair()
     keyed = Desk { ..desk, agent: desk.agent.with_header("idempotency-key", "one correction") }
-    reply = simulate(() => keyed.measure(shipments[0], "3000/3", "8000/3", first))
+    reply = simulate(() => keyed.measure(shipments[0], "3000/3", "8000/3", box))
 
     path = "/shipments/{shipments[0]}"
     count = ann.get("{path}/corrections").int_at("items.size")
     if reply.end is :status(201) { expect count == 1 }
     expect ann.get(path).int_at("parts.size") == 1 - count
-    expect scene.bill(ann).size == 2 + 2 * count and packed.charged_for(first) == 100
+    expect scene.bill(ann).size == 2 + 2 * count and charged_for(ann, box) == 100
 
-    expect keyed.measure(shipments[0], "3000/3", "8000/3", first).status() == 201
+    expect keyed.measure(shipments[0], "3000/3", "8000/3", box).status() == 201
     expect ann.get(path).json_at("waiting") == amount("8000.000", "3.000")
     expect ann.get("{path}/corrections").int_at("items.size") == 1 and scene.bill(ann).size == 4
   })

@@ -1,7 +1,8 @@
 // A container's minimum charge, through the routes.
-import server/scenarios { Reply, TestClient }
+import server/scenarios { Reply }
 import ./scene {
-  Desk, amount, bill, book, open_desk, sign_up, statuses_at_once, weighed_bill, with_server,
+  Desk, Packed, amount, bill, book, open_desk, pack, sign_up, statuses_at_once, weighed_bill,
+  with_server,
 }
 
 with scenarios
@@ -40,37 +41,15 @@ fn shares(desk: Desk, box: Str) -> List<Text> {
   List.filled_by(shown.int_at("lots.size"), at => shown.json_at("lots.{at}.share"))
 }
 
-// Books cargo such as "10/0.01", for 10 kg and 0.01 m³, and loads it. Returns the shipment's id.
-fn ship(desk: Desk, box: Str, customer: TestClient, figures: Str) -> Text {
-  (kg, m3) = figures.cut('/')
-  id = book(customer, desk.sailing, kg, m3 else panic("figures have a slash"))
-  expect desk.load(box, id).status() == 200
-  id
-}
-
-// Ann's carton, Bob's 3,000 kg and Cy's 1,000 kg share a container that costs 1,000.00, with a
-// minimum of 50.00.
-data Packed {
-  desk: Desk,
-  box: Text,
-  carton: Text,
-  ann: TestClient,
-  bob: TestClient,
-  cy: TestClient,
-}
-
-fn pack() -> Packed {
-  (desk, ann, bob, cy) = (open_desk(), sign_up("ann"), sign_up("bob"), sign_up("cy"))
-  box = enter(desk, "A", "50").text_at("id")
-  carton = ship(desk, box, ann, "10/0.01")
-  _ = ship(desk, box, bob, "3000/1")
-  _ = ship(desk, box, cy, "1000/1")
-  Packed { desk, box, carton, ann, bob, cy }
+// The first shipment is so small that it pays the minimum.
+fn carton_and_two_others() -> Packed<3> {
+  lots = [("ann", "10/0.01", "general"), ("bob", "3000/1", "general"), ("cy", "1000/1", "general")]
+  pack("1000", lots, minimum: "50")
 }
 
 test "a carton pays the minimum, in the estimate and on the bill" {
   with_server(() => {
-    Packed { desk, box, ann, bob, cy, .. } = pack()
+    Packed { desk, box, customers: [ann, bob, cy], .. } = carton_and_two_others()
     shown = desk.agent.get("/containers/{box}")
     expect shown.json_at("price.minimum") == "50.00"
     expect shown.json_at("lots.0.chargeable_kg") == "10.000"
@@ -87,34 +66,28 @@ test "the minimum can take a second shipment, and counts for each one of a custo
   with_server(() => {
     (desk, ann, bob) = (open_desk(), sign_up("ann"), sign_up("bob"))
     a = enter(desk, "A", "100").text_at("id")
-    for figures in ["100/0.1", "1050/1", "8850/1"] { _ = ship(desk, a, ann, figures) }
+    for figures in ["100/0.1", "1050/1", "8850/1"] { _ = desk.ship(a, ann, figures) }
     expect shares(desk, a) == ["100.00", "100.00", "800.00"]
 
     b = enter(desk, "B", "50").text_at("id")
-    for figures in ["10/0.01", "1000/1", "1000/1", "1000/1"] { _ = ship(desk, b, ann, figures) }
+    for figures in ["10/0.01", "1000/1", "1000/1", "1000/1"] { _ = desk.ship(b, ann, figures) }
     expect shares(desk, b) == ["50.00", "316.67", "316.67", "316.66"]
 
     c = enter(desk, "C", "50").text_at("id")
-    for _ in 0..2 { _ = ship(desk, c, ann, "10/0.01") }
-    _ = ship(desk, c, bob, "3000/1")
+    for _ in 0..2 { _ = desk.ship(c, ann, "10/0.01") }
+    _ = desk.ship(c, bob, "3000/1")
     expect shares(desk, c) == ["50.00", "50.00", "900.00"]
   })
 }
 
-fn pack_and_issue() -> Packed {
-  packed = pack()
-  expect packed.desk.issue(packed.box).status() == 200
-  packed
-}
-
-// The lines that Ann, Bob and Cy each got after their first.
-fn Packed.adjustments(self) -> List<List<Text>> {
-  [@ann, @bob, @cy].map(customer => copy bill(customer)[1..])
+// The lines that each customer got after their first.
+fn adjustments(packed: Packed<3>) -> List<List<Text>> {
+  packed.customers.map(customer => copy bill(customer)[1..])
 }
 
 test "a new minimum on an issued container is a change of price" {
   with_server(() => {
-    packed = pack_and_issue()
+    packed = carton_and_two_others().issued()
     Packed { desk, box, .. } = packed
     for _ in 0..2 {
       expect desk.set_price(box, "1000", minimum: "80").status() == 200
@@ -124,7 +97,7 @@ test "a new minimum on an issued container is a change of price" {
 
     // Nobody is below this one, so it changes no bill.
     expect desk.set_price(box, "1000", minimum: "2.49").json_at("price.minimum") == "2.49"
-    expect packed.adjustments() == [
+    expect adjustments(packed) == [
       ["adjustment price_changed 30.00 = 80.00", "adjustment price_changed -77.51 = 2.49"],
       ["adjustment price_changed -22.50 = 690.00", "adjustment price_changed 58.13 = 748.13"],
       ["adjustment price_changed -7.50 = 230.00", "adjustment price_changed 19.38 = 249.38"],
@@ -134,14 +107,14 @@ test "a new minimum on an issued container is a change of price" {
 
 test "measuring a carton changes no amount until it's above the minimum" {
   with_server(() => {
-    packed = pack_and_issue()
-    Packed { desk, box, carton, ann, .. } = packed
+    packed = carton_and_two_others().issued()
+    Packed { desk, box, customers: [ann, _, _], shipments: [carton, _, _] } = packed
     expect desk.measure(carton, "10/0.01", "20/0.01", box).status() == 201
     expect weighed_bill(ann).last() == "adjustment cargo_remeasured 0.00 = 50.00 for 20.000 kg"
-    expect packed.adjustments().map(lines => lines.size) == [1, 0, 0]
+    expect adjustments(packed).map(lines => lines.size) == [1, 0, 0]
 
     expect desk.measure(carton, "20/0.01", "1000/1", box).status() == 201
-    expect packed.adjustments() == [
+    expect adjustments(packed) == [
       ["adjustment cargo_remeasured 0.00 = 50.00", "adjustment cargo_remeasured 150.00 = 200.00"],
       ["adjustment cargo_remeasured -112.50 = 600.00"],
       ["adjustment cargo_remeasured -37.50 = 200.00"],
@@ -156,7 +129,7 @@ test "a split shipment pays the minimum in each container, and is credited it on
     anns = book(ann, desk.sailing, "20", "0.02")
     for box in [a, b] {
       expect desk.load(box, anns, amount("10", "0.01")).status() == 200
-      _ = ship(desk, box, bob, "3000/1")
+      _ = desk.ship(box, bob, "3000/1")
       expect desk.issue(box).status() == 200
     }
 
@@ -179,16 +152,16 @@ test "a split shipment pays the minimum in each container, and is credited it on
 
 test "the bills add up to a cost that a new price or more cargo leaves too low for the minimums" {
   with_server(() => {
-    packed = pack_and_issue()
-    Packed { desk, box, ann, .. } = packed
+    packed = carton_and_two_others().issued()
+    Packed { desk, box, customers: [ann, _, _], .. } = packed
     expect desk.set_price(box, "160.02", minimum: "50").status() == 200
     expect shares(desk, box) == ["50.00", "60.02", "50.00"]
 
-    extra = ship(desk, box, ann, "20/0.01")
+    extra = desk.ship(box, ann, "20/0.01")
     expect shares(desk, box) == ["40.00", "40.01", "40.01", "40.00"]
     expect desk.unload(box, extra).status() == 200
     expect desk.set_price(box, "0", minimum: "50").json_at("price.minimum") == "50.00"
-    expect packed.adjustments()[1] == [
+    expect adjustments(packed)[1] == [
       "adjustment price_changed -652.48 = 60.02",
       "adjustment cargo_added -20.01 = 40.01",
       "adjustment cargo_removed 20.01 = 60.02",
@@ -199,7 +172,8 @@ test "the bills add up to a cost that a new price or more cargo leaves too low f
 
 test "a new minimum, a load and a measurement at once leave the same bills in any order" {
   with_server(() => {
-    Packed { desk, box, carton, ann, bob, cy } = pack_and_issue()
+    Packed { desk, box, customers: [ann, bob, cy], shipments: [carton, _, _] } =
+      carton_and_two_others().issued()
     dee = sign_up("dee")
     dees = book(dee, desk.sailing, "20", "0.01")
     statuses = statuses_at_once(3, i => match i {

@@ -1,5 +1,6 @@
 // Steps that the tests of the routes share. They run the real server on a simulated network, disk
 // and clock, which starts on 2027-03-01 just after 09:00 UTC.
+import arrays
 import json
 import tasks
 import server/scenarios { Reply, TestClient, anonymous, as_user }
@@ -97,6 +98,17 @@ pub fn open_desk(prefix: Str = "") -> Desk {
 
 pub fn amount(kg: Str, m3: Str) -> Text { "\{\"weight_kg\":{kg},\"volume_m3\":{m3}}" }
 
+// The same from figures such as "1000/1", for 1,000 kg and 1 m³.
+fn amount_of(figures: Str) -> Text {
+  (kg, m3) = kg_and_m3(figures)
+  amount(kg, m3)
+}
+
+fn kg_and_m3(figures: Str) -> (Str, Str) {
+  (kg, m3) = figures.cut('/')
+  (kg, m3 else panic("figures have a slash"))
+}
+
 pub fn booking_body(sailing: Str, kg: Str, m3: Str, class: Str = "general") -> Text {
   """
     \{"sailing":"{sailing}","description":"tea","class":"{class}","cargo":{amount(kg, m3)}}
@@ -152,6 +164,44 @@ pub fn handling(shipment: Str, cargo: Str = "null") -> Text {
 
 pub fn Desk.load(self, container: Str, shipment: Str, cargo: Str = "null") -> Reply {
   @agent.post("/containers/{container}/load", handling(shipment, cargo))
+}
+
+// Books cargo such as "1000/1" on the first sailing, and loads it. Returns the shipment's id.
+pub fn Desk.ship(
+  self,
+  container: Str,
+  customer: TestClient,
+  figures: Str,
+  class: Str = "general",
+) -> Text {
+  (kg, m3) = kg_and_m3(figures)
+  id = book(customer, @sailing, kg, m3, class)
+  expect @load(container, id).status() == 200
+  id
+}
+
+// A new desk with one container, on its first sailing. The shipments are in the order that they
+// were loaded, and `customers` has the owner of each.
+pub data Packed<n> { desk: Desk, box: Text, customers: [TestClient; n], shipments: [Text; n] }
+
+// Each lot is a customer's name, the figures and the class, as in ("ann", "1000/1", "general").
+pub fn pack<n>(cost: Str, lots: [(Str, Str, Str); n], minimum: Str? = none) -> Packed<n> {
+  desk = open_desk()
+  box = desk.add_container(desk.sailing, cost, minimum: minimum)
+  var joined = Map<Text, TestClient>()
+  for (name, _, _) in lots {
+    if not joined.has(name) { joined[name] = sign_up(name) }
+  }
+
+  customers = arrays.map(lots, ((name, _, _)) => joined[name])
+  shipments =
+    arrays.map(lots, ((name, figures, class)) => desk.ship(box, joined[name], figures, class))
+  Packed { desk, box, customers, shipments }
+}
+
+pub fn Packed.issued<n>(take self) -> Packed<n> {
+  expect @desk.issue(@box).status() == 200
+  self
 }
 
 pub fn Desk.unload(self, container: Str, shipment: Str, cargo: Str = "null") -> Reply {
@@ -214,11 +264,6 @@ pub fn limit_bookings(caller: TestClient, member: Str, limit: Str) -> Reply {
 pub fn measurement(was: Str, now: Str, container: Str? = none) -> Text {
   place: Text = if container is some(id) { "\"container\":\"{id}\"," } else { "" }
   "\{{place}\"was\":{amount_of(was)},\"cargo\":{amount_of(now)},\"note\":\"on the scale\"}"
-}
-
-fn amount_of(figures: Str) -> Text {
-  (kg, m3) = figures.cut('/')
-  amount(kg, m3 else panic("figures have a slash"))
 }
 
 pub fn Desk.measure(self, shipment: Str, was: Str, now: Str, container: Str? = none) -> Reply {
