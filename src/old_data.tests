@@ -1,19 +1,9 @@
-// Most of these start the server on test/old_data, which the build of commit c3b0d5f wrote. It has:
-// - the accounts "chief" and "ann"
-// - a sailing in the year 10000, and another in 2099
-// - on the second, two empty containers that are both MSKU1234565 and cost 100, and an issued one
-//   that costs nothing
-// - three shipments of Ann's, each billed for 1,000 kg in the free container. All of the first and
-//   400 kg of the second were then unloaded, and got no line.
+// Each of these starts the server on a folder of test/old_data, which an older build wrote.
 import server/scenarios { kill, start }
 import ./main
 import ./scene { Desk, amount, bill, log_in, refusal, set_schedule }
 
 with scenarios
-
-const saved = embed "../test/old_data/"
-
-data OldDesk { desk: Desk, twins: List<Text>, free: Text, shipments: List<Text> }
 
 fn with_data(folder: [(Str, [u8])], steps: fn()) {
   paths = folder.map(((name, _)) => "data/{name}")
@@ -22,8 +12,19 @@ fn with_data(folder: [(Str, [u8])], steps: fn()) {
   scenarios.run(main.main, settings: settings, files: files, steps)
 }
 
+// The build of commit c3b0d5f wrote this. It has:
+// - the accounts "chief" and "ann"
+// - a sailing in the year 10000, and another in 2099
+// - on the second, two empty containers that are both MSKU1234565 and cost 100, and an issued one
+//   that costs nothing
+// - three shipments of Ann's, each billed for 1,000 kg in the free container. All of the first and
+//   400 kg of the second were then unloaded, and got no line.
+const stale_bill = embed "../test/old_data/stale_bill/"
+
+data OldDesk { desk: Desk, twins: List<Text>, free: Text, shipments: List<Text> }
+
 fn with_old_desk(steps: fn(OldDesk)) {
-  with_data(saved, () => {
+  with_data(stale_bill, () => {
     boss = log_in("boss")
     sailings = boss.get("/sailings")
     (later_sailing, sailing) = (sailings.text_at("items.0.id"), sailings.text_at("items.1.id"))
@@ -152,7 +153,7 @@ test "an old shipment in an issued container can be corrected, and stays so afte
 
 // The build of commit 2ba0a3e wrote this. It has one issued container that costs 1,000, with Ann's
 // 10 kg, Bob's 3,000 kg and Cy's 1,000 kg.
-const before_minimums = embed "../test/before_minimums/"
+const before_minimums = embed "../test/old_data/before_minimums/"
 
 test "an old container has a minimum of 0, and keeps a new one after a restart" {
   with_data(before_minimums, () => {
@@ -182,7 +183,7 @@ test "an old container has a minimum of 0, and keeps a new one after a restart" 
 
 // The build of commit a53cea6 wrote this. It has Aurora's sailing of 2099-03-10 twice, and on the
 // first, an empty container labeled "MSKU 123456/5".
-const repeated_sailing = embed "../test/repeated_sailing/"
+const repeated_sailing = embed "../test/old_data/repeated_sailing/"
 
 fn with_repeated_sailing(steps: fn(Desk, Str)) {
   with_data(repeated_sailing, () => {
