@@ -160,4 +160,4 @@ These rules go by the weights, volumes and classes on record, and a correction t
 - Which `pairs` a refused table lists, and that a lawful table or sailing is accepted.
 - The booking cutoff, cancellations, new schedules, a line's `reason`, `total` and `chargeable_kg`, that a shipment gets no line when its weight and amount both stay, and that a page leaves nothing out.
 
-The tests also compare the server with a plain model, have people act at the same time, crash it in the middle of a move or a correction, start it on data that older builds wrote, and run the largest sailing through the built program. slow/busy_desk.sh does that with a dozen such sailings, and slow/flood.sh repeats cancellations for 90 seconds on a server with 256 MB. Those two are run by hand.
+The tests also compare the server with a plain model, have people act at the same time, crash it in the middle of a move or a correction, start it on data that older builds wrote, and run the largest sailing through the built program. `slow/run.sh busy_desk` does that with a dozen such sailings, and `slow/run.sh flood` repeats cancellations for 90 seconds on a server with 256 MB. Those two are run by hand.

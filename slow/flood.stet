@@ -1,34 +1,21 @@
 // Seven accounts repeat a cancellation under new idempotency keys as fast as they can, while Ann
-// books once a second. slow/flood.sh runs this, with the settings that test/run.stet gets.
+// books once a second. slow/run.sh runs this, with the settings that test/run.stet gets.
 import exec
 import json { Json }
 import settings
 import tasks
 import web
+import ../test/support/built_server { admin_name, admin_password }
 
 const stranger_count = 7
 const seconds = 90
 
-data Login is Json { name: Text, password: Text = "a long password" }
+data Login is Json { name: Text, password: Text = admin_password }
 data Session is Json { id: Text, token: Text }
 data Row is Json { id: Text }
 
 fn start() -> exec.Child {
-  program = settings.program("PROGRAM") else panic("PROGRAM isn't set")
-  options = exec.Start {
-    output: :pipe,
-    error: :discard,
-    overrides: exec.any_environment(),
-    settings: [
-      exec.EnvVar { name: "ADMIN_NAME", value: "boss" },
-      exec.EnvVar { name: "ADMIN_PASSWORD", value: "a long password" },
-      exec.EnvVar { name: "STET_MEMORY", value: "256M" },
-    ],
-  }
-
-  :started(server) = exec.start(program, options) else panic("the server didn't start")
-  if Exec.stream(server, :output)?.next() is none { panic("the server didn't start") }
-  server
+  built_server.start([exec.EnvVar { name: "STET_MEMORY", value: "256M" }])
 }
 
 data Member { id: Text, api: web.Client }
@@ -99,7 +86,7 @@ fn flood(boss: Member, sailing: Str, name: Str) -> Int {
 
 fn main() {
   var server = start()
-  (boss, ann) = (enter("/login", "boss"), enter("/join", "ann"))
+  (boss, ann) = (enter("/login", admin_name), enter("/join", "ann"))
   sailing = open_desk(boss)
   boss.limit_bookings(ann, seconds + 1)
 

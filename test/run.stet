@@ -1,11 +1,12 @@
 // Tries the built server, on real sockets and files, with the largest sailing that it allows. It
 // runs in an empty folder, with the program's path in PROGRAM, a free port in PORT, and its address
-// in URL. OTHER_SAILINGS says how many more it fills first, as in slow/busy_desk.sh.
+// in URL. OTHER_SAILINGS says how many more it fills first, as in slow/run.sh.
 import exec
 import json { Json }
 import settings
 import tasks
 import web
+import ./support/built_server { admin_name, admin_password, start }
 
 const containers_per_sailing = 100
 const shipments_per_container = 200
@@ -32,25 +33,7 @@ data Table is Json {
   drop: List<(Text, Text)>,
 }
 
-const admin = Login { name: "boss", password: "a long password" }
-
-// Starts the server, and waits until it says that it's ready.
-fn start() -> exec.Child {
-  program = settings.program("PROGRAM") else panic("PROGRAM isn't set")
-  options = exec.Start {
-    output: :pipe,
-    error: :discard,
-    overrides: exec.any_environment(),
-    settings: [
-      exec.EnvVar { name: "ADMIN_NAME", value: "boss" },
-      exec.EnvVar { name: "ADMIN_PASSWORD", value: "a long password" },
-    ],
-  }
-
-  :started(server) = exec.start(program, options) else panic("the server didn't start")
-  if Exec.stream(server, :output)?.next() is none { panic("the server didn't start") }
-  server
-}
+const admin = Login { name: admin_name, password: admin_password }
 
 fn put(api: web.Client, path: Url, body: Str) {
   _ = api.request(path, web.Request { method: "PUT", body: :bytes("application/json", body.bytes) })
@@ -225,7 +208,7 @@ fn main() {
   })
 
   put(api, "/segregation", segregation(loners: 0))
-  (sailing, later) = (add_sailing(api, 2200), add_sailing(api, 2201))
+  (sailing, later) = (add_sailing(api, 2199), add_sailing(api, 2201))
   for number in 0..(settings.int("OTHER_SAILINGS", 0, 1_000) else 0) {
     _ = fill(api, add_sailing(api, 2202 + number))
   }
@@ -245,8 +228,7 @@ fn main() {
   change_container(api, boxes[2], shipments[0])
   spare = book(api, sailing, 0)
   timed("canceling", () => _ = post(api, "/shipments/{spare}/cancel", ""))
-  delayed = `{"cutoff_at":"2200-02-01T00:00:00Z","departs_at":"2200-02-01T00:00:00Z"}`
-  timed("a new schedule", () => put(api, "/sailings/{sailing}/schedule", delayed))
+  timed("a new schedule", () => reschedule(api, sailing, 2200))
   timed(
     "a refused table",
     () => check_refused(
