@@ -1,5 +1,7 @@
 import server/scenarios
-import ./scene { amount, bill, book, open_desk, refusal, sign_up, weighed_bill, with_server }
+import ./scene {
+  Packed, amount, bill, book, column, open_desk, pack, refusal, sign_up, weighed_bill, with_server,
+}
 
 with scenarios
 
@@ -106,5 +108,32 @@ test "a bill shows a new weight, even if its amount is the same" {
       "adjustment price_changed -1000.00 = 0.00 for 1200.000 kg",
       "adjustment cargo_removed 0.00 = 0.00 for 0.000 kg",
     ]
+  })
+}
+
+test "a split shipment is weighed part by part" {
+  with_server(() => {
+    (desk, ann) = (open_desk(), sign_up("ann"))
+    id = book(ann, desk.sailing, "2000", "2")
+    _ = desk.load(desk.add_container(desk.sailing, "1000", "A"), id, amount("1900", "0.1"))
+    _ = desk.load(desk.add_container(desk.sailing, "1000", "B"), id)
+    _ = desk.depart(desk.sailing)
+    expect weighed_bill(ann)
+      == List.filled(2, Text("charge issued 1000.00 = 1000.00 for 1900.000 kg"))
+  })
+}
+
+test "a container's list has each customer's lines of one change together" {
+  with_server(() => {
+    lots = [
+      ("ann", "1000/1", "general"),
+      ("bob", "1000/1", "general"),
+      ("ann", "1000/1", "general"),
+    ]
+    Packed { desk, box, shipments: [first, bobs, last], .. } = pack("90", lots).issued()
+    listed = desk.agent.get("/containers/{box}/charges")
+    order = column(listed, "shipment")
+    expect order == [first, last, bobs] or order == [bobs, first, last]
+    for at in 0..3 { expect listed.json_at("items.{at}.amount") == "30.00" }
   })
 }

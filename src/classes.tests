@@ -101,3 +101,30 @@ test "of two managers who each add a pair at once, one is told of the other's" {
     expect desk.agent.get("/segregation").body == replies[first].body
   })
 }
+
+test "a table has at most 100 classes, of at most 40 bytes each" {
+  with_server(() => {
+    (boss, names) = (log_in("boss"), List.filled_by(101, at => "class{at}"))
+    expect put_table(boss, names[..100].join(" "), "").status() == 200
+    expect put_table(boss, names.join(" "), "").status() == 400
+    for longest in ["a".repeat(40), "é".repeat(20)] {
+      expect put_table(boss, longest, "").status() == 200
+      expect put_table(boss, "{longest}a", "").status() == 400
+    }
+  })
+}
+
+test "a class or a pair that's listed twice is shown once" {
+  with_server(() => {
+    supplied = put_table(log_in("boss"), "acid base acid", "acid/base acid/base")
+    expect supplied.status() == 200 and supplied.body == table_body("acid base", "acid/base")
+  })
+}
+
+test "a table that's refused leaves its idempotency key unused" {
+  with_server(() => {
+    manager = open_desk().manager.with_header("idempotency-key", "one table")
+    expect refusal(put_table(manager, usual_classes, "")) == "409 drops_pair"
+    expect put_table(manager, usual_classes, "", drop: "acid/base").status() == 200
+  })
+}

@@ -134,3 +134,17 @@ test "a bad label is refused in the same words on both routes, whatever else is 
     expect desk.relabel("nowhere", "A/1").body == entered.body
   })
 }
+
+test "a cubic meter counts as a whole number of kilograms, from 1 to 10,000" {
+  with_server(() => {
+    desk = open_desk()
+    box = desk.add_container(desk.sailing, "1")
+    for good in ["1", "10000"] {
+      expect desk.set_price(box, "1", kg_per_m3: good).status() == 200
+    }
+
+    for bad in ["0", "1.5", "10001"] {
+      expect desk.set_price(box, "1", kg_per_m3: bad).status() == 400
+    }
+  })
+}

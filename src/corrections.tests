@@ -1,7 +1,7 @@
 import json
 import server/scenarios { TestClient, anonymous, move_clock }
 import ./scene {
-  Packed, amount, book, measurement, noon, open_desk, pack, put_table, refusal, set_schedule,
+  Desk, Packed, amount, book, measurement, noon, open_desk, pack, put_table, refusal, set_schedule,
   sign_up, usual_classes, weighed_bill, with_server,
 }
 
@@ -245,6 +245,17 @@ test "a clashing class is refused once its ship is due out, until the departure 
     expect refusal(desk.measure(anns, "2000/1", "2000/29.001", box)) == "409 over_volume"
     expect refusal(desk.load(box, other)) == "409 departed"
     expect refusal(desk.roll(box, desk.later_sailing)) == "409 incompatible"
+  })
+}
+
+test "a class that's refused leaves its idempotency key unused" {
+  with_server(() => {
+    Packed { desk, shipments: [anns, _], .. } = ann_and_bob("base")
+    keyed = Desk { ..desk, agent: desk.agent.with_header("idempotency-key", "one class") }
+    move_clock(24h * 10)
+    expect refusal(keyed.reclassify(anns, "acid")) == "409 incompatible"
+    expect desk.depart(desk.sailing).status() == 200
+    expect keyed.reclassify(anns, "acid").status() == 201
   })
 }
 

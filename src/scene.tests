@@ -35,6 +35,11 @@ pub fn outcome(reply: Reply) -> Text {
   if reply.status() < 300 { "{reply.status()}" } else { refusal(reply) }
 }
 
+// Returns that field of each item on a page.
+pub fn column(page: Reply, field: Str) -> List<Text> {
+  List.filled_by(page.int_at("items.size"), at => page.text_at("items.{at}.{field}"))
+}
+
 // Sends that many requests at the same moment, with no faults. The test is run again for each of
 // many orders in which they could arrive.
 pub fn at_once(count: Size, send: concurrent fn(Int) -> Reply) -> List<Reply> {

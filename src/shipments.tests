@@ -1,6 +1,7 @@
 import server/scenarios { kill, move_clock, start }
 import ./scene {
-  at_once, book, booking_body, limit_bookings, member_id, open_desk, refusal, sign_up, with_server,
+  at_once, book, booking_body, column, limit_bookings, member_id, open_desk, refusal, sign_up,
+  with_server,
 }
 
 with scenarios
@@ -123,5 +124,37 @@ test "a limit of 0 stops new bookings and nothing else, and outlasts a restart" 
     expect desk.load(desk.add_container(desk.sailing, "100"), kept).status() == 200
     _ = desk.depart(desk.sailing)
     expect scene.bill(bob) == ["charge issued 100.00 = 100.00"]
+  })
+}
+
+test "a waiting list has 50 bookings to a page, in the order that they were made" {
+  with_server(() => {
+    (desk, ann) = (open_desk(), sign_up("ann"))
+    _ = limit_bookings(desk.manager, member_id(desk.manager, "ann"), "51")
+    ids = List.filled_by(51, _ => book(ann, desk.sailing, "1", "1"))
+    path = "/sailings/{desk.sailing}/waiting"
+    first = desk.agent.get(path)
+    expect column(first, "id") == ids[..50]
+    last = desk.agent.get("{path}?from={first.text_at("next")}")
+    expect column(last, "id") == ids[50..] and last.json_at("next") == "null"
+    expect column(desk.agent.get("{path}?limit=200"), "id") == ids
+  })
+}
+
+test "an agent can cancel a customer's booking, and a cancellation takes all of it" {
+  with_server(() => {
+    (desk, bob) = (open_desk(), sign_up("bob"))
+    (first, second) = (book(bob, desk.sailing, "1", "1"), book(bob, desk.sailing, "1", "1"))
+    expect desk.agent.post("/shipments/{first}/cancel", "").status() == 200
+    half = json.object().raw("cargo", scene.amount("0.5", "0.5")).finish()
+    expect bob.post("/shipments/{second}/cancel", half).status() == 200
+
+    for id in [first, second] {
+      shown = bob.get("/shipments/{id}")
+      expect shown.json_at("is_canceled") == "true"
+      expect shown.json_at("actual") == scene.amount("1.000", "1.000")
+    }
+
+    expect desk.agent.get("/sailings/{desk.sailing}/waiting").int_at("items.size") == 0
   })
 }
