@@ -4,6 +4,7 @@ import json { Json }
 import server/http { Request, Response, SignedIn }
 import server/verbs { Verbs }
 import ./access { Manager }
+import ./refusal { conflict_listing }
 import ./segregation { GoodsClass, Segregation }
 import ./state { database }
 
@@ -36,18 +37,15 @@ fn show(_: SignedIn<Text>, request: Request) -> TableView {
   database.read(request, state => view(state.segregation))
 }
 
-// An error like any other, which also says where to unload.
-data InTheWay is Json {
-  error: Text = "already_packed",
-  message: Text = "these containers hold goods that the new table doesn't allow",
-  containers: List<Text>,
+fn already_packed(containers: List<Text>) -> Response {
+  message: Literal = "these containers hold goods that the new table doesn't allow"
+  conflict_listing(message, "already_packed", "containers", containers)
 }
 
-// The same for a table that may have been made from an older copy.
-data DropsPair is Json {
-  error: Text = "drops_pair",
-  message: Text = "the new table leaves out these pairs, so add them to it or name them in drop",
-  pairs: List<(GoodsClass, GoodsClass)>,
+// The new table may have been made from an older copy.
+fn drops_pair(pairs: List<(GoodsClass, GoodsClass)>) -> Response {
+  message: Literal = "the new table leaves out these pairs, so add them to it or name them in drop"
+  conflict_listing(message, "drops_pair", "pairs", pairs)
 }
 
 fn replace_table(caller: Manager, request: Request, body: TableBody) -> Response {
@@ -61,10 +59,10 @@ fn replace_table(caller: Manager, request: Request, body: TableBody) -> Response
 
   database.write(request, caller, (state, _) => {
     containers = state.containers_against(segregation)
-    if not containers.is_empty() { return http.json(409, json.encode(InTheWay { containers })) }
+    if not containers.is_empty() { return already_packed(containers) }
 
     pairs = state.segregation.pairs_lost_in(segregation, named)
-    if not pairs.is_empty() { return http.json(409, json.encode(DropsPair { pairs })) }
+    if not pairs.is_empty() { return drops_pair(pairs) }
 
     state.set_segregation(segregation, named)
     http.json_of(200, view(state.segregation))

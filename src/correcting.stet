@@ -136,15 +136,18 @@ pub fn State.reclassify(
   }
 
   claim if fails TooLateToUnload(refusal) {
-    identical(self, old self) and @are_overdue(refusal.containers, shipment_id, class, (old tx).now)
+    identical(self, old self)
+      and @are_too_late_to_unload(refusal.containers, shipment_id, class, (old tx).now)
   }
 
   shipment = @shipment(shipment_id)
   check_not_canceled(shipment)
   check_listed(@segregation, class)
 
+  Clashes { containers: unloaded, too_late } = @find_clashes(shipment_id, class, tx.now)
+  if not too_late.is_empty() { fail TooLateToUnload { containers: too_late } }
+
   // A clash takes another shipment, so this never unloads a container's last cargo.
-  unloaded = @clashes(shipment_id, class, tx.now)
   @unload_from(Stamp(edit tx), unloaded, shipment_id)
   @reclassify_packed(shipment_id, class)
   @shipments.put(shipment_id, Shipment { ..@shipment(shipment_id), class })
@@ -166,25 +169,33 @@ pub fn State.reclassify(
   id
 }
 
-// The ids of the containers that couldn't sail with that shipment as that class, in order. Fails if
-// it's too late to unload any.
-fn State.clashes(self, shipment_id: Str, class: GoodsClass, now: Moment) -> List<Text> {
+// The ids of the containers that couldn't sail with a shipment in its new class, in order.
+// `too_late` has those of them that can no longer be unloaded.
+data Clashes { containers: List<Text>, too_late: List<Text> }
+
+fn State.find_clashes(self, shipment_id: Str, class: GoodsClass, now: Moment) -> Clashes {
   proved require @segregation.classes.has(class)
 
+  claim if @is_segregated() { succeeds }
   claim if succeeds {
-    every id: Text { result.has(id) == @would_clash(id, shipment_id, class) }
+    every id: Text {
+      result.containers.has(id) == @would_clash(id, shipment_id, class)
+    }
   }
 
   claim if succeeds {
-    every at, id in result { not result[..at].has(id) }
+    every at, id in result.containers { not result.containers[..at].has(id) }
   }
 
-  claim if @is_segregated() { succeeds == @can_unload_clashes(shipment_id, class, now) }
-  claim if fails TooLateToUnload(refusal) {
-    @are_overdue(refusal.containers, shipment_id, class, now)
+  claim if succeeds {
+    @are_too_late_to_unload(result.too_late, shipment_id, class, now)
   }
 
-  var clashing = List<Text>(), overdue = List<Text>()
+  claim if succeeds {
+    result.too_late.is_empty() == @can_unload_clashes(shipment_id, class, now)
+  }
+
+  var clashing = List<Text>(), too_late = List<Text>()
   ids = @containers.all_with_key(it => it.shipment, shipment_id).keys()
   for done, id in ids {
     invariant every other: Text {
@@ -193,19 +204,18 @@ fn State.clashes(self, shipment_id: Str, class: GoodsClass, now: Moment) -> List
 
     invariant every at, other in clashing { not clashing[..at].has(other) }
     invariant every other: Text {
-      overdue.has(other) == (clashing.has(other) and not @can_still_unload(other, now))
+      too_late.has(other) == (clashing.has(other) and not @can_still_unload(other, now))
     }
 
     container = @container(id)
     sailing = @sailing(container.sailing)
     if not sailing.has_departed and container.clashes_with(shipment_id, class, @segregation) {
-      if not sailing.takes_cargo(now) { overdue.push(id) }
+      if not sailing.takes_cargo(now) { too_late.push(id) }
       clashing.push(id)
     }
   }
 
-  if not overdue.is_empty() { fail TooLateToUnload { containers: overdue } }
-  clashing
+  Clashes { containers: clashing, too_late }
 }
 
 // Takes all of a shipment out of each of those containers.

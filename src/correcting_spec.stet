@@ -75,7 +75,7 @@ spec fn State.can_unload_clashes(self, shipment: Str, class: GoodsClass, now: Mo
 }
 
 // Those are just the containers where that class would clash and it's too late to unload.
-spec fn State.are_overdue(
+spec fn State.are_too_late_to_unload(
   self,
   ids: [Text],
   shipment: Str,

@@ -6,6 +6,7 @@ import ./access { Agent }
 import ./cargo { Amount }
 import ./correction { Correction, Goods, Kind }
 import ./paging { Page, Wanted }
+import ./refusal { conflict_listing }
 import ./sailing { Label }
 import ./segregation { GoodsClass }
 import ./shipments
@@ -58,11 +59,9 @@ fn measure(agent: Agent, request: Request, id: Str, body: Measurement) -> Respon
 
 data NewClass is Json { class: GoodsClass, note: Label }
 
-// An error like any other, which also says which containers are in the way.
-data Overdue is Json {
-  error: Text = "incompatible",
-  message: Text = "that class clashes with other goods in these containers, and it's too late to unload them, so record the departure or have the sailing rescheduled, and then try again",
-  containers: List<Text>,
+fn too_late_to_unload(containers: List<Text>) -> Response {
+  message: Literal = "that class clashes with other goods in these containers, and it's too late to unload them, so record the departure or have the sailing rescheduled, and then try again"
+  conflict_listing(message, "incompatible", "containers", containers)
 }
 
 fn reclassify(agent: Agent, request: Request, id: Str, body: NewClass) -> Response {
@@ -73,7 +72,7 @@ fn reclassify(agent: Agent, request: Request, id: Str, body: NewClass) -> Respon
       body.class,
       body.note,
     ) catch TooLateToUnload { containers } {
-      return http.json(409, json.encode(Overdue { containers }))
+      return too_late_to_unload(containers)
     }
 
     reply_with(state, recorded)

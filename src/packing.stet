@@ -374,5 +374,5 @@ fn State.check_may_carry(self, sailing_id: Str, shipment: Shipment, now: Moment)
 }
 
 fn check_open(sailing: Sailing, now: Moment) {
-  if not sailing.takes_cargo(now) { fail error.conflict("that sailing has left", "departed") }
+  if not sailing.takes_cargo(now) { fail departed() }
 }

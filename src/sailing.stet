@@ -1,4 +1,5 @@
 // A ship's scheduled voyage from one port to another.
+import error
 import time
 
 // A UN/LOCODE, such as NLRTM. It has one spelling, so routes can be compared exactly.
@@ -31,6 +32,8 @@ pub fn Sailing.takes_bookings(self, now: Moment) -> Bool { now < @cutoff_at and 
 
 // Agents go on packing after the cutoff.
 pub fn Sailing.takes_cargo(self, now: Moment) -> Bool { now < @departs_at and not @has_departed }
+
+pub fn departed() -> error.Error { error.conflict("that sailing has left", "departed") }
 
 pub fn Sailing.has_route_of(self, other: Sailing) -> Bool {
   @origin == other.origin and @destination == other.destination

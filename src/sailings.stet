@@ -5,7 +5,7 @@ import server/http { Created, Reply, Request, Response, SignedIn }
 import server/verbs { Verbs }
 import ./access { Agent, Manager }
 import ./paging { Page, Wanted }
-import ./sailing { Label, PortCode, Sailing, Time }
+import ./sailing { departed, Label, PortCode, Sailing, Time }
 import ./state { database, Stamp }
 
 pub fn add_routes(edit router: http.Router<Text>) {
@@ -75,7 +75,9 @@ fn reschedule(caller: Manager, request: Request, id: Str, schedule: Schedule) ->
 
   database.write(request, caller, (state, _) => {
     sailing = state.sailing(id)
-    if sailing.has_departed { fail error.conflict("that sailing has left", "departed") }
+
+    // Unlike a load, this works once `departs_at` has passed, since the ship may be delayed.
+    if sailing.has_departed { fail departed() }
 
     rescheduled = Sailing { ..sailing, cutoff_at, departs_at }
     if departs_at != sailing.departs_at { state.check_voyage(id, rescheduled) }

@@ -10,7 +10,7 @@ import ./charge { Charge, Reason }
 import ./container { Container, is_plain_label, label_key, Lot, not_loaded, Share }
 import ./correction { Correction, Goods }
 import ./pricing { Money, Price }
-import ./sailing { has_four_digit_year, Label, Sailing }
+import ./sailing { departed, has_four_digit_year, Label, Sailing }
 import ./segregation { GoodsClass, Grid, NamedPairs, Segregation }
 import ./shipment { BookingLimit, max_booking_limit, Shipment, starting_booking_limit }
 

@@ -375,9 +375,9 @@ test "an old bill's latest line may be a second charge" {
 }
 
 test "no cargo sails unbilled" {
-  departed = Sailing { ..a_sailing(), has_departed: true }
-  expect broken_rule(issued(), :agent, state => state.sailings.put("s", departed)) is none
-  expect broken_rule(packed(), :agent, state => state.sailings.put("s", departed))
+  sailed = Sailing { ..a_sailing(), has_departed: true }
+  expect broken_rule(issued(), :agent, state => state.sailings.put("s", sailed)) is none
+  expect broken_rule(packed(), :agent, state => state.sailings.put("s", sailed))
     == "no cargo sails unbilled"
 }
 
