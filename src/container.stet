@@ -3,8 +3,8 @@ import error
 import server/store
 import ./cargo { Amount, Cargo, CubicMeters, Kilograms }
 import ./pricing { Money, Price }
-import ./sailing { Label }
 import ./segregation { GoodsClass, Grid, Segregation }
+import ./short_text { ShortText }
 
 // All that a container holds of one shipment.
 pub data Lot { class: GoodsClass, cargo: Cargo } where not cargo.is_empty()
@@ -13,7 +13,7 @@ pub data Lot { class: GoodsClass, cargo: Cargo } where not cargo.is_empty()
 const max_lots = 200
 
 pub type Container {
-  pub readonly label: Label,
+  pub readonly label: ShortText,
   pub readonly sailing: Text,
   pub readonly limits: Amount,
   pub readonly price: Price,
@@ -29,32 +29,8 @@ pub type Container {
 pub Container is store.Row
 pub Container is Equal
 
-pub fn Container.new(label: Label, sailing: Str, limits: Amount, price: Price) -> Container {
+pub fn Container.new(label: ShortText, sailing: Str, limits: Amount, price: Price) -> Container {
   Container { label, sailing, limits, price }
-}
-
-// Two labels name the same real container, or the same vessel, if they have the same key.
-pub fn label_key(label: Str) -> Text { label.replace(" ", "").replace("-", "").upper_ascii() }
-
-expect label_key(" msku 123456--5") == label_key("MSKU1234565")
-expect label_key("-") == label_key("- -")
-expect label_key(each("A_1", "A.1", "A\t1", "1A", "A11")) != label_key("A1")
-expect label_key("é") != label_key("É")
-
-// It has a letter or a digit, and besides those only what `label_key` ignores. So no invisible
-// or foreign character can make one real container seem to be two.
-pub fn is_plain_label(label: Str) -> Bool {
-  label.bytes.all(byte => byte is 'A'..='Z' | 'a'..='z' | '0'..='9' | ' ' | '-')
-    and label.bytes.any(byte => byte != ' ' and byte != '-')
-}
-
-test "a plain label has only A to Z, digits, spaces and hyphens, and not just the last two" {
-  significant = "ABCDEFGHIJKLMNOPQRSTUVWXYZabcdefghijklmnopqrstuvwxyz0123456789"
-  for code in 0..=0xffff {
-    typed = "{Char.of(u32(code)) else continue}"
-    expect is_plain_label("A{typed}1") == "{significant} -".contains(typed)
-    expect is_plain_label(" {typed}-") == significant.contains(typed)
-  }
 }
 
 pub fn Container.weight(self) -> Kilograms { @lots.values().sum(lot => lot.cargo.weight_kg) }
@@ -303,7 +279,7 @@ pub fn Container.roll_to(edit self, sailing: Str, segregation: Segregation) {
   @sailing = sailing
 }
 
-pub fn Container.set_label(edit self, label: Label) { @label = label }
+pub fn Container.set_label(edit self, label: ShortText) { @label = label }
 
 pub fn Container.set_limits(edit self, limits: Amount) {
   if @weight() > limits.weight_kg or @volume() > limits.volume_m3 {

@@ -8,7 +8,7 @@ import ./cargo { Amount, Cargo, CubicMeters, Kilograms }
 import ./container { Container, Lot }
 import ./paging { Page, Wanted }
 import ./pricing { Money, Price }
-import ./sailing { Label }
+import ./short_text { ShortText }
 import ./state { database, Stamp, State }
 
 pub fn add_routes(edit router: http.Router<Text>) {
@@ -86,7 +86,7 @@ fn list(_: Agent, request: Request, id: Str, wanted: Wanted) -> Page<ContainerVi
   })
 }
 
-data NewContainer is Json { sailing: Text, label: Label, limits: Amount, price: Price }
+data NewContainer is Json { sailing: Text, label: ShortText, limits: Amount, price: Price }
 
 fn create(caller: Manager, request: Request, new: NewContainer) -> Response {
   database.write(request, caller, (state, tx) => {
@@ -95,7 +95,7 @@ fn create(caller: Manager, request: Request, new: NewContainer) -> Response {
   })
 }
 
-data NewLabel is Json { label: Label }
+data NewLabel is Json { label: ShortText }
 
 fn set_label(caller: Manager, request: Request, id: Str, new: NewLabel) -> Response {
   database.write(request, caller, (state, _) => {

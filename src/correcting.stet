@@ -11,7 +11,7 @@ pub fn State.measure(
   container_id: Str?,
   was: Amount,
   now: Amount,
-  note: Label,
+  note: ShortText,
 ) -> Text {
   claim if succeeds and (old self).is_valid() { @is_valid() }
   claim if succeeds { changes_are_itemized(old self, self) }
@@ -118,7 +118,7 @@ pub fn State.reclassify(
   edit tx: Tx,
   shipment_id: Str,
   class: GoodsClass,
-  note: Label,
+  note: ShortText,
 ) -> Text {
   claim if succeeds and (old self).is_valid() { @is_valid() }
   claim if succeeds { changes_are_itemized(old self, self) }

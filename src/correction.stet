@@ -1,8 +1,8 @@
 // What an agent found a shipment to be at the warehouse. Once it's recorded, it never changes.
 import json { Json }
 import ./cargo { Cargo }
-import ./sailing { Label }
 import ./segregation { GoodsClass }
+import ./short_text { ShortText }
 
 pub type Kind = measured | reclassified
 
@@ -18,7 +18,7 @@ pub data Correction {
   was: Goods,
   now: Goods,
   unloaded: List<Text>,  // the containers that the shipment had to leave
-  note: Label,
+  note: ShortText,
   by: Text,
   at: Moment,
 }

@@ -7,9 +7,9 @@ import ./cargo { Amount }
 import ./correction { Correction, Goods, Kind }
 import ./paging { Page, Wanted }
 import ./refusal { conflict_listing }
-import ./sailing { Label }
 import ./segregation { GoodsClass }
 import ./shipments
+import ./short_text { ShortText }
 import ./state { database, State, TooLateToUnload }
 
 pub fn add_routes(edit router: http.Router<Text>) {
@@ -48,7 +48,7 @@ fn reply_with(state: State, id: Str) -> Response {
   Created(view(id, state.corrections.get(id) else panic("it has just been recorded"))).respond()
 }
 
-data Measurement is Json { container: Text?, was: Amount, cargo: Amount, note: Label }
+data Measurement is Json { container: Text?, was: Amount, cargo: Amount, note: ShortText }
 
 fn measure(agent: Agent, request: Request, id: Str, body: Measurement) -> Response {
   database.write(request, agent.caller, (state, tx) => {
@@ -57,7 +57,7 @@ fn measure(agent: Agent, request: Request, id: Str, body: Measurement) -> Respon
   })
 }
 
-data NewClass is Json { class: GoodsClass, note: Label }
+data NewClass is Json { class: GoodsClass, note: ShortText }
 
 fn too_late_to_unload(containers: List<Text>) -> Response {
   message: Literal = "that class clashes with other goods in these containers, and it's too late to unload them, so record the departure or have the sailing rescheduled, and then try again"

@@ -19,7 +19,7 @@ fn State.is_voyage_free(self, id: Str, sailing: Sailing) -> Bool {
   // The routes and the rule that checks them both rely on this.
   claim result == @can_schedule(id, sailing)
 
-  ids = @sailings.all_with_key(it => it.voyage, voyage_of(sailing)).keys()
+  ids = @sailings.all_with_key(it => it.voyage, sailing.voyage()).keys()
   ids.all(other => other == id)
 }
 
@@ -52,7 +52,7 @@ fn State.is_label_free(self, id: Str, sailing_id: Str, label: Str) -> Bool {
   // The routes and the rule that checks them both rely on this.
   claim result == @can_label(id, sailing_id, label)
 
-  ids = @containers.all_with_key(it => it.label, (sailing_id, label_key(label))).keys()
+  ids = @containers.all_with_key(it => it.label, (sailing_id, spelling_key(label))).keys()
   ids.all(other => other == id)
 }
 
@@ -62,13 +62,6 @@ fn State.check_label(self, id: Str, container: Container) {
   }
 }
 
-fn check_plain(label: Str) {
-  if is_plain_label(label) { return }
-  refusal =
-    error.bad_request("must have a letter or a digit, and only A to Z, 0 to 9, spaces and hyphens")
-  fail error.with_field(refusal, "label", logged_as: "label")
-}
-
 // Returns the new container's id.
 pub fn State.add_container(edit self, edit tx: Tx, take container: Container) -> Text {
   proved require container.lots.is_empty()
@@ -76,7 +69,7 @@ pub fn State.add_container(edit self, edit tx: Tx, take container: Container) ->
   claim if succeeds and (old self).is_valid() { @is_valid() }
   claim if succeeds { identical(@containers.row(result), some(old container)) }
 
-  check_plain(container.label)
+  check_plain_label(container.label)
   @check_berth(container.sailing, tx.now)
   id = tx.new_id()
   @check_label(id, container)
@@ -85,7 +78,7 @@ pub fn State.add_container(edit self, edit tx: Tx, take container: Container) ->
 }
 
 // This corrects a typo, so it works after the ship has left.
-pub fn State.set_label(edit self, id: Str, label: Label) {
+pub fn State.set_label(edit self, id: Str, label: ShortText) {
   claim if succeeds and (old self).is_valid() { @is_valid() }
   claim if succeeds { @has_relabeled(old self, id, label) }
   claim succeeds
@@ -93,9 +86,11 @@ pub fn State.set_label(edit self, id: Str, label: Label) {
       and (was.label == label
         or (is_plain_label(label) and (old self).can_label(id, was.sailing, label))))
 
+  // An old container may keep a label that isn't plain. Any other such label gets 400 even if the
+  // id is wrong, so this first look at the row mustn't fail with 404 as the second does.
   if @containers.get(id)?.label == label { return }
 
-  check_plain(label)
+  check_plain_label(label)
   var container = @container(id)
   container.set_label(label)
   @check_label(id, container)

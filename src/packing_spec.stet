@@ -135,7 +135,7 @@ spec fn State.can_take(
 spec fn State.can_schedule(self, id: Str, sailing: Sailing) -> Bool {
   every other_id: Text {
     if other_id != id and @sailings.row(other_id) is some(other) and not other.has_departed {
-      label_key(other.vessel) != label_key(sailing.vessel)
+      spelling_key(other.vessel) != spelling_key(sailing.vessel)
         or other.origin != sailing.origin
         or other.destination != sailing.destination
         or other.departs_at != sailing.departs_at
@@ -147,7 +147,7 @@ spec fn State.can_schedule(self, id: Str, sailing: Sailing) -> Bool {
 spec fn State.can_label(self, id: Str, sailing_id: Str, label: Str) -> Bool {
   every other_id: Text {
     if other_id != id and @containers.row(other_id) is some(other) {
-      other.sailing != sailing_id or label_key(other.label) != label_key(label)
+      other.sailing != sailing_id or spelling_key(other.label) != spelling_key(label)
     }
   }
 }

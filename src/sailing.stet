@@ -1,6 +1,7 @@
 // A ship's scheduled voyage from one port to another.
 import error
 import time
+import ./short_text { ShortText, spelling_key }
 
 // A UN/LOCODE, such as NLRTM. It has one spelling, so routes can be compared exactly.
 pub type PortCode = Text where is_port_code(it), "must be a five-character UN/LOCODE, such as NLRTM"
@@ -8,8 +9,6 @@ pub type PortCode = Text where is_port_code(it), "must be a five-character UN/LO
 fn is_port_code(text: Str) -> Bool {
   text.size == 5 and text.bytes.all(byte => byte is 'A'..='Z' | '2'..='9')
 }
-
-pub type Label = Text where not it.is_blank() and it.size <= 200, "must be 1 to 200 bytes of text"
 
 // Replies give times in UTC, and RFC 3339 can't write any other year.
 pub fn has_four_digit_year(at: Moment) -> Bool {
@@ -20,7 +19,7 @@ pub fn has_four_digit_year(at: Moment) -> Bool {
 pub type Time = Moment where has_four_digit_year(it), "must be in the years 0000 to 9999 in UTC"
 
 pub data Sailing {
-  vessel: Label,
+  vessel: ShortText,
   origin: PortCode,
   destination: PortCode,
   cutoff_at: Moment,
@@ -37,4 +36,11 @@ pub fn departed() -> error.Error { error.conflict("that sailing has left", "depa
 
 pub fn Sailing.has_route_of(self, other: Sailing) -> Bool {
   @origin == other.origin and @destination == other.destination
+}
+
+// Two sailings are the same real one if they have the same vessel, ports and time.
+pub type Voyage = (Text, Text, Text, Moment)
+
+pub fn Sailing.voyage(self) -> Voyage {
+  (spelling_key(@vessel), @origin, @destination, @departs_at)
 }

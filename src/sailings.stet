@@ -5,7 +5,8 @@ import server/http { Created, Reply, Request, Response, SignedIn }
 import server/verbs { Verbs }
 import ./access { Agent, Manager }
 import ./paging { Page, Wanted }
-import ./sailing { departed, Label, PortCode, Sailing, Time }
+import ./sailing { departed, PortCode, Sailing, Time }
+import ./short_text { ShortText }
 import ./state { database, Stamp }
 
 pub fn add_routes(edit router: http.Router<Text>) {
@@ -46,7 +47,7 @@ fn show(_: SignedIn<Text>, request: Request, id: Str) -> SailingView {
 }
 
 data NewSailing is Json {
-  vessel: Label,
+  vessel: ShortText,
   origin: PortCode,
   destination: PortCode,
   cutoff_at: Time,

@@ -1,8 +1,8 @@
 // A customer's booking.
 import server/store
 import ./cargo { Cargo }
-import ./sailing { Label }
 import ./segregation { GoodsClass }
+import ./short_text { ShortText }
 
 // `sailing` is the one that was booked, and `booked_departure` is when that was then due to leave.
 // `booked_class` and `booked` are what the customer declared, and packing goes by `class` and
@@ -11,7 +11,7 @@ pub data Shipment {
   customer: Text,
   sailing: Text,
   booked_departure: Moment,
-  description: Label,
+  description: ShortText,
   booked_class: GoodsClass,
   class: GoodsClass,
   booked: Cargo,
@@ -46,7 +46,7 @@ data ShipmentV1 {
   customer: Text,
   sailing: Text,
   booked_departure: Moment,
-  description: Label,
+  description: ShortText,
   class: GoodsClass,
   booked: Cargo,
   waiting: Cargo,

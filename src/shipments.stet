@@ -9,9 +9,9 @@ import ./access { Agent }
 import ./cargo { Amount, Cargo }
 import ./paging { Page, Wanted }
 import ./pricing { Money }
-import ./sailing { Label }
 import ./segregation { GoodsClass }
 import ./shipment { Shipment }
+import ./short_text { ShortText }
 import ./state { check_listed, database, State }
 
 pub fn add_routes(edit router: http.Router<Text>) {
@@ -91,7 +91,7 @@ pub fn find(state: State, caller: SignedIn<Text>, id: Str) -> Shipment {
   shipment
 }
 
-data Booking is Json { sailing: Text, description: Label, class: GoodsClass, cargo: Amount }
+data Booking is Json { sailing: Text, description: ShortText, class: GoodsClass, cargo: Amount }
 
 fn create(caller: SignedIn<Text>, request: Request, booking: Booking) -> Response {
   database.write(request, caller, (state, tx) => {

@@ -7,19 +7,14 @@ import server/store
 import ./access { Role }
 import ./cargo { Amount, Cargo, CubicMeters, Kilograms }
 import ./charge { Charge, Reason }
-import ./container { Container, is_plain_label, label_key, Lot, not_loaded, Share }
+import ./container { Container, Lot, not_loaded, Share }
+import ./container_label { check_plain_label, is_plain_label }
 import ./correction { Correction, Goods }
 import ./pricing { Money, Price }
-import ./sailing { departed, has_four_digit_year, Label, Sailing }
+import ./sailing { departed, has_four_digit_year, Sailing, Voyage }
 import ./segregation { GoodsClass, Grid, NamedPairs, Segregation }
 import ./shipment { BookingLimit, max_booking_limit, Shipment, starting_booking_limit }
-
-// Two sailings are the same real one if they have the same vessel, ports and time.
-type Voyage = (Text, Text, Text, Moment)
-
-fn voyage_of(sailing: Sailing) -> Voyage {
-  (label_key(sailing.vessel), sailing.origin, sailing.destination, sailing.departs_at)
-}
+import ./short_text { ShortText, spelling_key }
 
 pub data SailingIndexes {
   departure: store.Index<Moment>,
@@ -32,7 +27,7 @@ pub SailingIndexes is store.Indexes<Text, Sailing> {
     @departure.add(sailing.departs_at)
     if not sailing.has_departed {
       @still_to_depart.add(sailing.departs_at)
-      @voyage.add(voyage_of(sailing))
+      @voyage.add(sailing.voyage())
     }
   }
 }
@@ -49,7 +44,7 @@ pub ShipmentIndexes is store.Indexes<Text, Shipment> {
 pub data ContainerIndexes {
   sailing: store.Index<Text>,
   shipment: store.Index<Text>,
-  label: store.Index<(Text, Text)>,  // by sailing and `label_key`, which old data may repeat
+  label: store.Index<(Text, Text)>,  // by sailing and `spelling_key`, which old data may repeat
 }
 
 pub ContainerIndexes is store.Indexes<Text, Container> {
@@ -64,11 +59,11 @@ pub ContainerIndexes is store.Indexes<Text, Container> {
 
     claim every key: (Text, Text) {
       @label.has(key)
-        == ((old @label).has(key) or key == (container.sailing, label_key(container.label)))
+        == ((old @label).has(key) or key == (container.sailing, spelling_key(container.label)))
     }
 
     @sailing.add(container.sailing)
-    @label.add((container.sailing, label_key(container.label)))
+    @label.add((container.sailing, spelling_key(container.label)))
     for shipment, _ in container.lots { @shipment.add(shipment) }
   }
 }
@@ -168,7 +163,7 @@ pub State is saved_state.Stored {
     // Sailings that are older than this rule may go on repeating each other.
     voyages_differ = sailings.all_changes(before.sailings, (id, earlier, later) => {
       now = later else return true
-      (earlier is some(was) and voyage_of(was) == voyage_of(now)) or after.is_voyage_free(id, now)
+      (earlier is some(was) and was.voyage() == now.voyage()) or after.is_voyage_free(id, now)
     })
 
     kept_voyages_differ =
