@@ -112,7 +112,7 @@ NOTES.md has the smaller rules.
 
 These rules go by the weights, volumes and classes on record, and a correction that's refused leaves the old ones there. A container is "still to sail" until its departure is recorded.
 
-**Proved for every route,** including any that's added later (src/state.stet, src/validity.stet, and `set_segregation` in src/packing.stet):
+**Proved for every route,** including any that's added later (src/state.stet, src/validity.stet, and `set_segregation` in src/segregating.stet):
 - No container holds more than its weight or volume limit.
 - No container that's still to sail holds goods that the table keeps apart or doesn't list, going by the shipments' present classes.
 - No container or shipment is added to a ship whose departure is recorded. A part that's aboard grows only to the size that a new correction records for it.

@@ -2,36 +2,6 @@
 // same rows, and one that fails saves nothing.
 part of state
 
-pub fn State.sailing(self, id: Str) -> Sailing {
-  @sailings.get(id) else fail error.not_found("there's no such sailing")
-}
-
-pub fn State.container(self, id: Str) -> Container {
-  @containers.get(id) else fail error.not_found("there's no such container")
-}
-
-pub fn State.shipment(self, id: Str) -> Shipment {
-  @shipments.get(id) else fail error.not_found("there's no such shipment")
-}
-
-// Whether that sailing repeats none that's still to sail, apart from the one with that id.
-fn State.is_voyage_free(self, id: Str, sailing: Sailing) -> Bool {
-  // The routes and the rule that checks them both rely on this.
-  claim result == @can_schedule(id, sailing)
-
-  ids = @sailings.all_with_key(it => it.voyage, sailing.voyage()).keys()
-  ids.all(other => other == id)
-}
-
-pub fn State.check_voyage(self, id: Str, sailing: Sailing) {
-  if not @is_voyage_free(id, sailing) {
-    fail error.conflict(
-      "another sailing has this vessel, these ports and this departure time",
-      "duplicate_sailing",
-    )
-  }
-}
-
 // A departure issues the charges for all of a sailing's containers at once, so this bounds that
 // work.
 const max_containers_per_sailing = 100
@@ -245,103 +215,6 @@ pub fn State.roll(edit self, tx: Tx, id: Str, sailing_id: Str) {
   container.roll_to(sailing_id, @segregation)
   @check_label(id, container)
   @containers.put(id, container)
-}
-
-// Records that a ship has left, and issues the charges for the cargo on it.
-pub fn State.depart(edit self, stamp: Stamp, sailing_id: Str) {
-  claim if succeeds and (old self).is_valid() { @is_valid() }
-  claim succeeds == ((old @sailings).row(sailing_id) is not none)
-  claim if succeeds { @sailings.row(sailing_id)?.has_departed == true }
-  claim if succeeds { changes_are_itemized(old self, self) }
-  claim if succeeds { @adds_nothing_to_departed(old self) }
-
-  // No cargo sails unbilled, and no other sailing's is billed early.
-  claim if (old @sailings).row(sailing_id)?.has_departed == false {
-    every id: Text {
-      if (old @containers).row(id) is some(was) {
-        sails = was.sailing == sailing_id and was.lots.size > 0
-        @containers.row(id)?.is_issued == (was.is_issued or sails)
-      }
-    }
-  }
-
-  sailing = @sailing(sailing_id)
-  if sailing.has_departed { return }
-
-  @sailings.put(sailing_id, Sailing { ..sailing, has_departed: true })
-  ids = @containers.all_with_key(it => it.sailing, sailing_id).keys()
-  for done, id in ids {
-    invariant @itemizes_changes_since(old self)
-    invariant @adds_nothing_to_departed(old self)
-    invariant every other: Text {
-      if (old @containers).row(other) is some(was) {
-        @containers.row(other) is some(now)
-          and now.lots.size == was.lots.size
-          and now.is_issued == (was.is_issued or (ids[..done].has(other) and was.lots.size > 0))
-      }
-    }
-
-    container = @container(id)
-    if not container.is_issued and not container.lots.is_empty() { @issue(stamp, id) }
-  }
-
-  proof itemizing_meets_rule(old self, self)
-}
-
-// The ids of the containers that are still to sail, and whose goods this table doesn't allow.
-pub fn State.containers_against(self, segregation: Segregation) -> List<Text> {
-  // The route for a new table and the rule that checks it both rely on this.
-  claim every id: Text { result.has(id) == @is_against(id, segregation) }
-
-  grid = Grid(segregation)
-  var ids = List<Text>()
-  sailing_ids = @sailings.all_by(it => it.still_to_depart).keys()
-  prove every id: Text {
-    sailing_ids.has(id) == (@sailings.row(id)?.has_departed == false)
-  }
-
-  for done, sailing_id in sailing_ids {
-    invariant every id: Text {
-      ids.has(id)
-        == (@containers.row(id) is some(container)
-          and sailing_ids[..done].has(container.sailing)
-          and not container.is_safe_under(segregation))
-    }
-
-    spec earlier = ids
-    for row in @containers.all_with_key(it => it.sailing, sailing_id) {
-      invariant every id: Text {
-        ids.has(id)
-          == (earlier.has(id)
-            or (@containers.row(id) is some(container)
-              and container.sailing == sailing_id
-              and not _rest.rows_left().has(id)
-              and not container.is_safe_under(segregation)))
-      }
-
-      if not row.value().obeys_grid(grid) { ids.push(row.key()) }
-    }
-  }
-
-  ids
-}
-
-// This is the only way for a route to change the table.
-pub fn State.set_segregation(edit self, next: Segregation, named: NamedPairs) {
-  // Two listed classes stay apart until a manager names their pair.
-  proved require every a: GoodsClass, b: GoodsClass {
-    if @segregation.keeps_apart(a, b) and next.classes.has(a) and next.classes.has(b) {
-      next.keeps_apart(a, b) or named.has((a, b)) or named.has((b, a))
-    }
-  }
-
-  @segregation = Frozen.of(next)
-}
-
-pub fn check_listed(segregation: Segregation, class: GoodsClass) {
-  if not segregation.classes.has(class) {
-    fail error.conflict("the segregation table doesn't list this class", "unknown_class")
-  }
 }
 
 fn check_not_canceled(shipment: Shipment) {

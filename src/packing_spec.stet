@@ -82,13 +82,6 @@ spec fn State.adds_nothing_to_departed(self, before: State) -> Bool {
   }
 }
 
-// That container is still to sail, and holds goods that this table doesn't allow.
-spec fn State.is_against(self, id: Str, segregation: Segregation) -> Bool {
-  @containers.row(id) is some(container)
-    and @sailings.row(container.sailing)?.has_departed == false
-    and not container.is_safe_under(segregation)
-}
-
 // That sailing hasn't left, goes between the ports that were booked, and leaves no sooner than the
 // booked one was or is now due to.
 spec fn State.can_carry(self, sailing_id: Str, shipment_id: Str, now: Moment) -> Bool {
@@ -129,18 +122,6 @@ spec fn State.can_take(
     and @can_carry(container.sailing, shipment_id, now)
     and container.has_room_for(shipment_id, piece)
     and container.could_hold(shipment_id, shipment.class, @segregation)
-}
-
-// Every other sailing that's still to sail has another vessel, port or time.
-spec fn State.can_schedule(self, id: Str, sailing: Sailing) -> Bool {
-  every other_id: Text {
-    if other_id != id and @sailings.row(other_id) is some(other) and not other.has_departed {
-      spelling_key(other.vessel) != spelling_key(sailing.vessel)
-        or other.origin != sailing.origin
-        or other.destination != sailing.destination
-        or other.departs_at != sailing.departs_at
-    }
-  }
 }
 
 // No other container on that sailing has a label that matches.

@@ -1,5 +1,6 @@
 // The stored data, and the rules that every change has to follow.
-part packing, packing_spec, correcting, correcting_spec, billing, validity
+part scheduling, scheduling_spec, segregating, segregating_spec, packing, packing_spec
+part correcting, correcting_spec, billing, validity
 
 import error
 import server/saved_state { Tx }
@@ -111,6 +112,18 @@ pub type State {
 }
 
 pub State is store.Tables
+
+pub fn State.sailing(self, id: Str) -> Sailing {
+  @sailings.get(id) else fail error.not_found("there's no such sailing")
+}
+
+pub fn State.container(self, id: Str) -> Container {
+  @containers.get(id) else fail error.not_found("there's no such container")
+}
+
+pub fn State.shipment(self, id: Str) -> Shipment {
+  @shipments.get(id) else fail error.not_found("there's no such shipment")
+}
 
 pub fn State.booking_limit(self, member: Str) -> BookingLimit {
   @booking_limits.get(member) else max_booking_limit
