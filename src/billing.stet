@@ -47,8 +47,8 @@ fn State.save_container(edit self, stamp: Stamp, id: Str, container: Container, 
   claim identical(@containers.row(id), some(container))
   claim @containers.differs_only_at(old @containers, id)
   claim @only_adds_lines_to(old self)
-  claim @itemizes_changes_since(old self)
-  claim if (old self).is_itemized() { @is_itemized() }
+  claim @billed_moved_by_new_lines(old self)
+  claim if (old self).billed_is_sum_of_lines() { @billed_is_sum_of_lines() }
   claim if (old self).bills_shares()
       and (container.is_issued or (old @containers).row(id)?.is_issued != true) {
     @bills_shares()
@@ -60,8 +60,8 @@ fn State.save_container(edit self, stamp: Stamp, id: Str, container: Container, 
   keys = @billed.all().under(id).keys() + @left_without_a_line(id)
   for done, (_, shipment) in keys {
     invariant @only_adds_lines_to(old self)
-    invariant @itemizes_changes_since(old self)
-    invariant if (old self).is_itemized() { @is_itemized() }
+    invariant @billed_moved_by_new_lines(old self)
+    invariant if (old self).billed_is_sum_of_lines() { @billed_is_sum_of_lines() }
     invariant every key: (Text, Text) {
       is_removed = keys[..done].has(key) and not container.lots.has(key.1)
       @billed.row(key) == if is_removed { none } else { (old @billed).row(key) }
@@ -75,8 +75,8 @@ fn State.save_container(edit self, stamp: Stamp, id: Str, container: Container, 
   shares = container.shares()
   for done, share in shares {
     invariant @only_adds_lines_to(old self)
-    invariant @itemizes_changes_since(old self)
-    invariant if (old self).is_itemized() { @is_itemized() }
+    invariant @billed_moved_by_new_lines(old self)
+    invariant if (old self).billed_is_sum_of_lines() { @billed_is_sum_of_lines() }
     invariant every at in 0..done { @billed.row((id, shares[at].shipment)) == shares[at].amount }
     invariant every key: (Text, Text) {
       if key.0 != id {
@@ -97,8 +97,8 @@ fn State.bill(edit self, stamp: Stamp, container: Str, share: Share, reason: Rea
   }
 
   claim @only_adds_lines_to(old self)
-  claim @itemizes_changes_since(old self)
-  claim if (old self).is_itemized() { @is_itemized() }
+  claim @billed_moved_by_new_lines(old self)
+  claim if (old self).billed_is_sum_of_lines() { @billed_is_sum_of_lines() }
 
   // The claims about the store only add up amounts, and the customer reads the rest of a line too.
   claim every id: Text {

@@ -91,6 +91,12 @@ pub spec fn Container.is_safe_under(self, segregation: Segregation) -> Bool {
   }
 }
 
+// The table states that rule for a list of classes, and the two say the same.
+pub proof fn safety_is_the_tables_rule(container: Container, segregation: Segregation) {
+  claim container.is_safe_under(segregation)
+    == segregation.is_safe(container.lots.values().map(lot => lot.class))
+}
+
 // The table lists that class, and doesn't keep it apart from any other shipment inside.
 pub spec fn Container.could_hold(
   self,
@@ -131,7 +137,6 @@ pub spec fn Container.can_give(self, shipment: Str, piece: Cargo) -> Bool {
 }
 
 pub fn Container.obeys(self, segregation: Segregation) -> Bool {
-  claim result == segregation.is_safe(@lots.values().map(lot => lot.class))
   claim result == @is_safe_under(segregation)
 
   segregation.allows(@lots.values().map(lot => lot.class))
@@ -154,7 +159,6 @@ pub spec fn Container.has_terms_of(self, other: Container) -> Bool {
 
 // Adds to whatever the container already holds of that shipment.
 pub fn Container.load(edit self, shipment: Str, lot: Lot, segregation: Segregation) {
-  claim if succeeds { segregation.is_safe(@lots.values().map(each => each.class)) }
   claim if succeeds { @is_safe_under(segregation) }
   claim if (old self).is_safe_under(segregation) {
     succeeds
@@ -273,7 +277,7 @@ pub fn Container.reclassify(edit self, shipment: Str, class: GoodsClass) {
 
 // It may have been packed under an older segregation table.
 pub fn Container.roll_to(edit self, sailing: Str, segregation: Segregation) {
-  claim if succeeds { segregation.is_safe(@lots.values().map(lot => lot.class)) }
+  claim if succeeds { @is_safe_under(segregation) }
 
   if not @obeys(segregation) { fail incompatible() }
   @sailing = sailing

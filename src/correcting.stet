@@ -14,7 +14,7 @@ pub fn State.measure(
   note: ShortText,
 ) -> Text {
   claim if succeeds and (old self).is_valid() { @is_valid() }
-  claim if succeeds { changes_are_itemized(old self, self) }
+  claim if succeeds { passes_totals_check(old self, self) }
   claim if succeeds {
     @has_measured(old self, shipment_id, container_id, now.cargo())
   }
@@ -67,7 +67,7 @@ pub fn State.measure(
     at: tx.now,
   })
 
-  proof itemizing_meets_rule(old self, self)
+  proof new_lines_pass_totals_check(old self, self)
   id
 }
 
@@ -82,9 +82,9 @@ fn State.measure_packed(
   claim if succeeds and (old self).is_segregated() { @is_segregated() }
   claim if succeeds and (old self).has_right_classes() { @has_right_classes() }
   claim if succeeds and (old self).bills_shares() { @bills_shares() }
-  claim if succeeds and (old self).is_itemized() { @is_itemized() }
+  claim if succeeds and (old self).billed_is_sum_of_lines() { @billed_is_sum_of_lines() }
   claim if succeeds { @only_adds_lines_to(old self) }
-  claim if succeeds { @itemizes_changes_since(old self) }
+  claim if succeeds { @billed_moved_by_new_lines(old self) }
   claim if succeeds { @containers.differs_only_at(old @containers, id) }
   claim if succeeds { result == (old self).would_fit(id, shipment_id, measured) }
   claim if succeeds {
@@ -121,7 +121,7 @@ pub fn State.reclassify(
   note: ShortText,
 ) -> Text {
   claim if succeeds and (old self).is_valid() { @is_valid() }
-  claim if succeeds { changes_are_itemized(old self, self) }
+  claim if succeeds { passes_totals_check(old self, self) }
   claim if succeeds { @shipments.row(shipment_id)?.class == class }
   claim if succeeds {
     @corrections.row(result) is some(recorded)
@@ -165,7 +165,7 @@ pub fn State.reclassify(
     at: tx.now,
   })
 
-  proof itemizing_meets_rule(old self, self)
+  proof new_lines_pass_totals_check(old self, self)
   id
 }
 
@@ -224,7 +224,7 @@ fn State.unload_from(edit self, stamp: Stamp, ids: [Text], shipment_id: Str) {
 
   claim if succeeds and (old self).is_valid() { @is_valid() }
   claim if succeeds { @only_adds_lines_to(old self) }
-  claim if succeeds { @itemizes_changes_since(old self) }
+  claim if succeeds { @billed_moved_by_new_lines(old self) }
   claim if succeeds { @keeps_bookings_of(old self) }
   claim if succeeds { @has_unloaded(old self, shipment_id, ids) }
   claim if (old self).is_valid() and (old self).is_never_alone(shipment_id, ids) { succeeds }
@@ -232,7 +232,7 @@ fn State.unload_from(edit self, stamp: Stamp, ids: [Text], shipment_id: Str) {
   for done, id in ids {
     invariant if (old self).is_valid() { @is_valid() }
     invariant @only_adds_lines_to(old self)
-    invariant @itemizes_changes_since(old self)
+    invariant @billed_moved_by_new_lines(old self)
     invariant @keeps_bookings_of(old self)
     invariant @has_unloaded(old self, shipment_id, ids[..done])
 

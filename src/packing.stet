@@ -91,8 +91,8 @@ pub fn State.set_price(edit self, stamp: Stamp, id: Str, price: Price) {
 pub fn State.load(edit self, stamp: Stamp, container_id: Str, shipment_id: Str, wanted: Cargo?) {
   claim if succeeds and (old self).is_valid() { @is_valid() }
   claim if succeeds { @only_adds_lines_to(old self) }
-  claim if succeeds { @itemizes_changes_since(old self) }
-  claim if succeeds { changes_are_itemized(old self, self) }
+  claim if succeeds { @billed_moved_by_new_lines(old self) }
+  claim if succeeds { passes_totals_check(old self, self) }
   claim if succeeds { @keeps_cargo_of(old self) }
   claim if succeeds {
     piece = wanted else (old self).cargo_at(none, shipment_id)
@@ -118,7 +118,7 @@ pub fn State.load(edit self, stamp: Stamp, container_id: Str, shipment_id: Str, 
   container.load(shipment_id, Lot { class: shipment.class, cargo: piece }, @segregation)
   @shipments.put(shipment_id, shipment)
   @save_container(stamp, container_id, container, :cargo_added)
-  proof itemizing_meets_rule(old self, self)
+  proof new_lines_pass_totals_check(old self, self)
 }
 
 // Takes a part of a shipment out of a container to wait again, or all of it if no part is given.
@@ -132,8 +132,8 @@ pub fn State.unload(
 ) -> Cargo {
   claim if succeeds and (old self).is_valid() { @is_valid() }
   claim if succeeds { @only_adds_lines_to(old self) }
-  claim if succeeds { @itemizes_changes_since(old self) }
-  claim if succeeds { changes_are_itemized(old self, self) }
+  claim if succeeds { @billed_moved_by_new_lines(old self) }
+  claim if succeeds { passes_totals_check(old self, self) }
   claim if succeeds { @keeps_cargo_of(old self) }
   claim if succeeds {
     result == (wanted else (old self).cargo_at(container_id, shipment_id))
@@ -153,7 +153,7 @@ pub fn State.unload(
   has_left = not @sailing(container.sailing).takes_cargo(stamp.now)
   reason: Reason = if has_left { :cargo_missed_ship } else { :cargo_removed }
   @save_container(stamp, container_id, container, reason)
-  proof itemizing_meets_rule(old self, self)
+  proof new_lines_pass_totals_check(old self, self)
   piece
 }
 
@@ -170,7 +170,7 @@ pub fn State.move(
 
   claim if succeeds and (old self).is_valid() { @is_valid() }
   claim if succeeds { @only_adds_lines_to(old self) }
-  claim if succeeds { changes_are_itemized(old self, self) }
+  claim if succeeds { passes_totals_check(old self, self) }
   claim if succeeds { @keeps_cargo_of(old self) }
   claim if succeeds { @adds_nothing_to_departed(old self) }
   claim if succeeds {
@@ -193,7 +193,7 @@ pub fn State.move(
   prove @can_take(to_id, shipment_id, piece, stamp.now)
     == (old self).can_take(to_id, shipment_id, piece, stamp.now)
   @load(stamp, to_id, shipment_id, piece)
-  proof itemizing_meets_rule(old self, self)
+  proof new_lines_pass_totals_check(old self, self)
 }
 
 // Puts a whole container on another sailing. Its cargo and price are the same, so its charges are

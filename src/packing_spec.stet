@@ -2,6 +2,8 @@
 part of state
 
 // Every shipment has the same weight and volume as it had, counting what waits and what's packed.
+// This is the harm to rule out, stated as a total. `has_moved` and `has_rolled` say where the cargo
+// went, and it's claimed beside them so that a slip in one of those can't hide a loss.
 spec fn State.keeps_cargo_of(self, before: State) -> Bool {
   every id: Text {
     (was, now) = (before.waiting(id), @waiting(id))
@@ -47,23 +49,28 @@ spec fn State.has_moved(
     }
 }
 
-// That container is on that sailing, with the same cargo, limits and price. Nothing else has
-// changed, not even a charge.
+// That container is on that sailing, and nothing else has changed, not even a charge.
 spec fn State.has_rolled(self, before: State, id: Str, sailing: Str) -> Bool {
-  before.containers.row(id) is some(was)
-    and @containers.row(id) is some(now)
-    and now.sailing == sailing
-    and identical(now.lots, was.lots)
-    and (now.limits, now.price, now.is_issued) == (was.limits, was.price, was.is_issued)
-    and @containers.differs_only_at(before.containers, id)
-    and identical(self, State { ..before, containers: @containers })
+  @differs_only_in_label_or_sailing(before, id)
+    and @containers.row(id)?.sailing == sailing
+    and @containers.row(id)?.label == before.containers.row(id)?.label
 }
 
 // That container has that label, and nothing else has changed.
 spec fn State.has_relabeled(self, before: State, id: Str, label: Str) -> Bool {
-  before.containers.row(id) is some(was)
+  @differs_only_in_label_or_sailing(before, id)
     and @containers.row(id)?.label == label
-    and @has_rolled(before, id, was.sailing)
+    and @containers.row(id)?.sailing == before.containers.row(id)?.sailing
+}
+
+// That container has the same cargo, limits and price, and the rest of the store is as it was.
+spec fn State.differs_only_in_label_or_sailing(self, before: State, id: Str) -> Bool {
+  before.containers.row(id) is some(was)
+    and @containers.row(id) is some(now)
+    and identical(now.lots, was.lots)
+    and (now.limits, now.price, now.is_issued) == (was.limits, was.price, was.is_issued)
+    and @containers.differs_only_at(before.containers, id)
+    and identical(self, State { ..before, containers: @containers })
 }
 
 // Each container whose departure is recorded was already on that ship, and holds no more than it
@@ -142,35 +149,4 @@ spec fn State.can_roll(self, id: Str, sailing_id: Str, now: Moment) -> Bool {
       and container.is_safe_under(@segregation)
       and @can_label(id, sailing_id, container.label)
       and every shipment_id, _ in container.lots { @can_carry(sailing_id, shipment_id, now) })
-}
-
-// Each total that's billed has moved by just what its new lines add up to.
-spec fn State.itemizes_changes_since(self, before: State) -> Bool {
-  @billed.has_same_origin(before.billed) and every key: (Text, Text) {
-    added = @charges.sum_change(before.charges, line => if (line.container, line.shipment) == key {
-      line.amount.units
-    } else {
-      0
-    })
-
-    added == (@billed.row(key)?.units else 0) - (before.billed.row(key)?.units else 0)
-  }
-}
-
-// A proof can carry that from a move's unload through its load, which it can't do with the rule.
-proof fn itemizing_meets_rule(before: State, after: State) {
-  require after.itemizes_changes_since(before)
-
-  claim changes_are_itemized(before, after)
-}
-
-// The lines that were issued still stand, and each new one goes to its shipment's customer.
-spec fn State.only_adds_lines_to(self, before: State) -> Bool {
-  every id: Text {
-    if before.charges.row(id) is some(line) {
-      @charges.row(id) == line
-    } else if @charges.row(id) is some(added) {
-      before.shipments.row(added.shipment)?.customer == added.customer
-    }
-  }
 }

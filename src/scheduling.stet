@@ -24,7 +24,7 @@ pub fn State.depart(edit self, stamp: Stamp, sailing_id: Str) {
   claim if succeeds and (old self).is_valid() { @is_valid() }
   claim succeeds == ((old @sailings).row(sailing_id) is not none)
   claim if succeeds { @sailings.row(sailing_id)?.has_departed == true }
-  claim if succeeds { changes_are_itemized(old self, self) }
+  claim if succeeds { passes_totals_check(old self, self) }
   claim if succeeds { @adds_nothing_to_departed(old self) }
 
   // No cargo sails unbilled, and no other sailing's is billed early.
@@ -43,7 +43,7 @@ pub fn State.depart(edit self, stamp: Stamp, sailing_id: Str) {
   @sailings.put(sailing_id, Sailing { ..sailing, has_departed: true })
   ids = @containers.all_with_key(it => it.sailing, sailing_id).keys()
   for done, id in ids {
-    invariant @itemizes_changes_since(old self)
+    invariant @billed_moved_by_new_lines(old self)
     invariant @adds_nothing_to_departed(old self)
     invariant every other: Text {
       if (old @containers).row(other) is some(was) {
@@ -57,5 +57,5 @@ pub fn State.depart(edit self, stamp: Stamp, sailing_id: Str) {
     if not container.is_issued and not container.lots.is_empty() { @issue(stamp, id) }
   }
 
-  proof itemizing_meets_rule(old self, self)
+  proof new_lines_pass_totals_check(old self, self)
 }

@@ -1,6 +1,6 @@
 // The stored data, and the rules that every change has to follow.
 part scheduling, scheduling_spec, segregating, segregating_spec, packing, packing_spec
-part correcting, correcting_spec, billing, validity
+part correcting, correcting_spec, billing, billing_spec, validity
 
 import error
 import server/saved_state { Tx }
@@ -327,7 +327,7 @@ pub State is saved_state.Stored {
       charges_only_once(before, after),
     )
 
-    is_itemized = changes_are_itemized(before, after)
+    is_itemized = passes_totals_check(before, after)
     kept_is_itemized =
       tx.keeps_rule("what's billed changes only by a charge or an adjustment", is_itemized)
     proved require kept_is_itemized
@@ -408,7 +408,7 @@ fn has_same_cargo(one: Container, other: Container) -> Bool {
   one.lots.size == other.lots.size and one.lots.all((id, lot) => lot.cargo == other.cargo_of(id))
 }
 
-fn changes_are_itemized(before: State, after: State) -> Bool {
+fn passes_totals_check(before: State, after: State) -> Bool {
   after.charges.totals_match(
     before.charges,
     key: line => (line.container, line.shipment),

@@ -8,7 +8,7 @@ spec fn State.is_valid(self) -> Bool {
     and @has_all_cargo()
     and @has_all_corrections()
     and @bills_shares()
-    and @is_itemized()
+    and @billed_is_sum_of_lines()
 }
 
 pub proof fn new_store_is_valid() { claim State {}.is_valid() }
@@ -76,7 +76,7 @@ spec fn State.bills_shares_of(self, id: Str) -> Bool {
 }
 
 // What a shipment is billed for a container is what its lines add up to.
-spec fn State.is_itemized(self) -> Bool {
+spec fn State.billed_is_sum_of_lines(self) -> Bool {
   opaque
   every container: Text, shipment: Text {
     @cents_charged(container, shipment) == (@billed.row((container, shipment))?.units else 0)
