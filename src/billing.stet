@@ -6,40 +6,16 @@ pub type Stamp { id: Text, now: Moment }
 
 pub fn Stamp.new(edit tx: Tx) -> Stamp { Stamp { id: tx.new_id(), now: tx.now } }
 
-// A customer's lines sort in the order that they were issued. This doesn't take a new id for each,
-// since those count up, and the gaps would tell a customer how many other shipments were billed.
-fn State.next_charge_id(self, stamp: Stamp, customer: Str) -> Text {
-  number = @charges.count_by(it => it.customer, customer) + 1
-  "{stamp.id}-{customer}-{number.zero_pad(10)}"
-}
+// Issues a container's charges, if that hasn't been done.
+pub fn State.issue(edit self, stamp: Stamp, id: Str) {
+  claim if succeeds and (old self).is_valid() { @is_valid() }
+  claim succeeds == ((old @containers).row(id) is some(was) and was.lots.size > 0)
+  claim if succeeds { @containers.row(id)?.is_issued == true }
 
-// The shipments that have lines for that container, including those that have left it.
-fn State.shipments_charged_for(self, container: Str) -> Set<Text> {
-  Set.of(@charges.all_by(it => it.charge_for).under(container).map(row => row.value().shipment))
-}
-
-// The chargeable weight on a shipment's latest line for that container.
-fn State.shown_weight(self, container: Str, shipment: Str) -> Kilograms? {
-  // On an old bill, a second charge may come after an adjustment.
-  ids = @charges.all_with_key(it => it.charge_for, (container, shipment)).keys()
-    + @charges
-      .all_with_key(it => it.adjustment_for, (container, shipment))
-      .reversed()
-      .limit(1)
-      .keys()
-  @charges.read(try ids.max(), line => line.chargeable_kg)
-}
-
-// An old bill may still show weight for a shipment that has left that container. Returns the keys
-// that those shipments had in `billed`.
-fn State.left_without_a_line(self, container: Str) -> List<(Text, Text)> {
-  claim every key in result { key.0 == container }
-
-  left = @shipments_charged_for(container).keys().filter(shipment => {
-    not @billed.has((container, shipment)) and @shown_weight(container, shipment) != 0
-  })
-
-  left.map(shipment => (container, shipment))
+  var container = @container(id)
+  was_issued = container.is_issued
+  container.issue()
+  if not was_issued { @save_container(stamp, id, container, :issued) }
 }
 
 // Saves a container whose cargo or price has changed, and brings its charges up to date.
@@ -57,7 +33,28 @@ fn State.save_container(edit self, stamp: Stamp, id: Str, container: Container, 
   @containers.put(id, container)
   if not container.is_issued { return }
 
-  keys = @billed.all().under(id).keys() + @left_without_a_line(id)
+  @credit_those_who_left(stamp, id, container, reason)
+  @repair_old_bill(stamp, id, container, reason)
+  @bill_shares(stamp, id, container, reason)
+}
+
+// Credits each shipment that's billed for that container and is no longer in it.
+fn State.credit_those_who_left(
+  edit self,
+  stamp: Stamp,
+  id: Str,
+  container: Container,
+  reason: Reason,
+) {
+  claim @only_adds_lines_to(old self)
+  claim @billed_moved_by_new_lines(old self)
+  claim if (old self).billed_is_sum_of_lines() { @billed_is_sum_of_lines() }
+  claim every key: (Text, Text) {
+    has_left = key.0 == id and not container.lots.has(key.1)
+    @billed.row(key) == if has_left { none } else { (old @billed).row(key) }
+  }
+
+  keys = @billed.all().under(id).keys()
   for done, (_, shipment) in keys {
     invariant @only_adds_lines_to(old self)
     invariant @billed_moved_by_new_lines(old self)
@@ -67,9 +64,17 @@ fn State.save_container(edit self, stamp: Stamp, id: Str, container: Container, 
       @billed.row(key) == if is_removed { none } else { (old @billed).row(key) }
     }
 
-    if container.lots.has(shipment) { continue }
-    @bill(stamp, id, Share { shipment, chargeable_kg: 0, amount: 0 }, reason)
-    @billed.remove((id, shipment))
+    if not container.lots.has(shipment) { @credit_in_full(stamp, id, shipment, reason) }
+  }
+}
+
+fn State.bill_shares(edit self, stamp: Stamp, id: Str, container: Container, reason: Reason) {
+  claim @only_adds_lines_to(old self)
+  claim @billed_moved_by_new_lines(old self)
+  claim if (old self).billed_is_sum_of_lines() { @billed_is_sum_of_lines() }
+  claim every share in container.shares() { @billed.row((id, share.shipment)) == share.amount }
+  claim every key: (Text, Text) {
+    (key.0 == id and container.lots.has(key.1)) or @billed.row(key) == (old @billed).row(key)
   }
 
   shares = container.shares()
@@ -79,17 +84,20 @@ fn State.save_container(edit self, stamp: Stamp, id: Str, container: Container, 
     invariant if (old self).billed_is_sum_of_lines() { @billed_is_sum_of_lines() }
     invariant every at in 0..done { @billed.row((id, shares[at].shipment)) == shares[at].amount }
     invariant every key: (Text, Text) {
-      if key.0 != id {
-        @billed.row(key) == (old @billed).row(key)
-      } else {
-        container.lots.has(key.1) or @billed.row(key) is none
-      }
+      (key.0 == id and container.lots.has(key.1)) or @billed.row(key) == (old @billed).row(key)
     }
 
     @bill(stamp, id, share, reason)
   }
 }
 
+// Brings a shipment's bill for that container to nothing, with a weight of 0.
+fn State.credit_in_full(edit self, stamp: Stamp, container: Str, shipment: Str, reason: Reason) {
+  @bill(stamp, container, Share { shipment, chargeable_kg: 0, amount: 0 }, reason)
+  @billed.remove((container, shipment))
+}
+
+// Adds a line, unless that shipment's bill already shows this amount and weight.
 fn State.bill(edit self, stamp: Stamp, container: Str, share: Share, reason: Reason) {
   claim @billed.row((container, share.shipment)) == share.amount
   claim every key: (Text, Text) {
@@ -130,14 +138,31 @@ fn State.bill(edit self, stamp: Stamp, container: Str, share: Share, reason: Rea
   @billed.put((container, shipment), total)
 }
 
-// Issues a container's charges, if that hasn't been done.
-pub fn State.issue(edit self, stamp: Stamp, id: Str) {
-  claim if succeeds and (old self).is_valid() { @is_valid() }
-  claim succeeds == ((old @containers).row(id) is some(was) and was.lots.size > 0)
-  claim if succeeds { @containers.row(id)?.is_issued == true }
+// A customer's lines sort in the order that they were issued. This doesn't take a new id for each,
+// since those count up, and the gaps would tell a customer how many other shipments were billed.
+fn State.next_charge_id(self, stamp: Stamp, customer: Str) -> Text {
+  number = @charges.count_by(it => it.customer, customer) + 1
+  "{stamp.id}-{customer}-{number.zero_pad(10)}"
+}
 
-  var container = @container(id)
-  was_issued = container.is_issued
-  container.issue()
-  if not was_issued { @save_container(stamp, id, container, :issued) }
+// The chargeable weight on a shipment's latest line for that container.
+fn State.shown_weight(self, container: Str, shipment: Str) -> Kilograms? {
+  @charges.read(try @latest_line_id(container, shipment), line => line.chargeable_kg)
+}
+
+// A shipment's charge comes first, and its adjustments follow.
+fn State.latest_line_id(self, container: Str, shipment: Str) -> Text? {
+  adjustments = @charges.all_with_key(it => it.adjustment_for, (container, shipment))
+  adjustment =
+    adjustments.reversed().limit(1).keys().max() else return @latest_charge_id(container, shipment)
+  @repeated_charge_after(adjustment, container, shipment) else adjustment
+}
+
+fn State.latest_charge_id(self, container: Str, shipment: Str) -> Text? {
+  @charges.all_with_key(it => it.charge_for, (container, shipment)).keys().max()
+}
+
+// The shipments that have lines for that container, including those that have left it.
+fn State.shipments_charged_for(self, container: Str) -> Set<Text> {
+  Set.of(@charges.all_by(it => it.charge_for).under(container).map(row => row.value().shipment))
 }

@@ -1,6 +1,6 @@
 // The stored data, and the rules that every change has to follow.
 part scheduling, scheduling_spec, segregating, segregating_spec, packing, packing_spec
-part correcting, correcting_spec, billing, billing_spec, validity
+part correcting, correcting_spec, billing, billing_spec, old_bills, validity
 
 import error
 import server/saved_state { Tx }
