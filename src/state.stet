@@ -5,7 +5,7 @@ part correcting, correcting_spec, billing, billing_spec, old_bills, validity
 import error
 import server/saved_state { Tx }
 import server/store
-import ./access { Role }
+import ./access
 import ./cargo { Amount, Cargo, CubicMeters, Kilograms }
 import ./charge { Charge, Reason }
 import ./container { Container, Lot, not_loaded, Share }
@@ -14,7 +14,7 @@ import ./correction { Correction, Goods }
 import ./pricing { Money, Price }
 import ./sailing { departed, has_four_digit_year, Sailing, Voyage }
 import ./segregation { GoodsClass, Grid, NamedPairs, Segregation }
-import ./shipment { BookingLimit, max_booking_limit, Shipment, starting_booking_limit }
+import ./shipment { BookingLimit, max_booking_limit, Shipment }
 import ./short_text { ShortText, spelling_key }
 
 pub data SailingIndexes {
@@ -138,30 +138,17 @@ pub State is saved_state.Stored {
   fn rules(before: State, after: State, edit tx: Tx) {
     // A new table won't compile until it's listed here.
     State {
-      segregation,
+      segregation: _,
       sailings,
       shipments,
       containers,
       charges,
       billed: _,
-      booking_limits,
+      booking_limits: _,
       corrections,
     } = after
 
-    is_staff = tx.role >= Role.agent.rank
-    is_manager = tx.role >= Role.manager.rank
-
-    tx.guard_rule(
-      "only a manager changes the segregation table",
-      is_manager or segregation == before.segregation,
-    )
-
-    scheduled_by_managers = sailings.all_changes(before.sailings, (_, earlier, later) => {
-      is_manager
-        or (is_staff and earlier is some(was) and later == Sailing { ..was, has_departed: true })
-    })
-
-    tx.guard_rule("only a manager schedules sailings", scheduled_by_managers)
+    access.guard_changes(before, after, edit tx)
 
     // A sailing that's older than this rule may keep its times.
     times_are_readable = sailings.all_new_values(
@@ -187,12 +174,6 @@ pub State is saved_state.Stored {
     kept_stays_departed = tx.keeps_rule("a departure is final", stays_departed)
     proved require kept_stays_departed
 
-    only_own = shipments.all_changes(before.shipments, (_, _, now) => {
-      is_staff or now?.customer == tx.user_id
-    })
-
-    tx.guard_rule("a customer changes only their own shipments", only_own)
-
     within_limit = shipments.all_new_values(
       before.shipments,
       row => row.customer,
@@ -203,13 +184,6 @@ pub State is saved_state.Stored {
 
     kept_within_limit = tx.keeps_rule("no booking takes an account past its limit", within_limit)
     proved require kept_within_limit
-
-    limits_by_managers = booking_limits.all_changes(before.booking_limits, (id, earlier, later) => {
-      is_joining = id == tx.user_id and earlier is none and later == starting_booking_limit
-      is_manager or is_joining
-    })
-
-    tx.guard_rule("only a manager changes a booking limit", limits_by_managers)
 
     booking_stands = shipments.all_changes(before.shipments, (_, earlier, later) => {
       was = earlier else return true
@@ -244,15 +218,6 @@ pub State is saved_state.Stored {
     kept_corrections_stand = tx.keeps_rule("a correction never changes", corrections_stand)
     proved require kept_corrections_stand
 
-    tx.guard_rule(
-      "only staff correct a shipment, and in their own name",
-      corrections.all_new_values(
-        before.corrections,
-        row => row.by,
-        by => is_staff and by == tx.user_id,
-      ),
-    )
-
     stays_canceled = shipments.all_changes(before.shipments, (_, earlier, later) => {
       earlier?.is_canceled != true or later?.is_canceled == true
     })
@@ -267,23 +232,6 @@ pub State is saved_state.Stored {
     kept_container_stands =
       tx.keeps_rule("a container is never removed or unissued", container_stands)
     proved require kept_container_stands
-
-    terms_by_managers = containers.all_changes(before.containers, (_, earlier, later) => {
-      is_manager or (earlier?.limits == later?.limits and earlier?.price == later?.price)
-    })
-
-    tx.guard_rule("only a manager sets limits and prices", terms_by_managers)
-
-    labeled_by_managers = containers.all_changes(before.containers, (_, earlier, later) => {
-      is_manager or earlier?.label == later?.label
-    })
-
-    tx.guard_rule("only a manager labels containers", labeled_by_managers)
-
-    tx.guard_rule(
-      "only staff pack containers",
-      containers.all_changes(before.containers, (_, _, _) => is_staff),
-    )
 
     // A container that's older than this rule may keep its label.
     labels_are_plain =

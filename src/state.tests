@@ -4,7 +4,7 @@
 import tasks
 
 // Returns the name of the rule that refuses this edit by someone in that role, if any does.
-fn broken_rule<E>(before: State, role: Role, make_edit: fn(edit State) fails E) -> Text? {
+fn broken_rule<E>(before: State, role: access.Role, make_edit: fn(edit State) fails E) -> Text? {
   var after = copy before, tx = saved_state.fake_tx("someone", Moment.epoch(), role.rank)
   make_edit(edit after)
   saved_state.run_rules(before, after, edit tx)
