@@ -11,11 +11,13 @@ pub fn State.issue(edit self, stamp: Stamp, id: Str) {
   claim if succeeds and (old self).is_valid() { @is_valid() }
   claim succeeds == ((old @containers).row(id) is some(was) and was.lots.size > 0)
   claim if succeeds { @containers.row(id)?.is_issued == true }
+  claim if succeeds { passes_totals_check(old self, self) }
 
   var container = @container(id)
   was_issued = container.is_issued
   container.issue()
   if not was_issued { @save_container(stamp, id, container, :issued) }
+  proof new_lines_pass_totals_check(old self, self)
 }
 
 // Saves a container whose cargo or price has changed, and brings its charges up to date.

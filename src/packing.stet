@@ -79,12 +79,14 @@ pub fn State.set_limits(edit self, id: Str, limits: Amount) {
 pub fn State.set_price(edit self, stamp: Stamp, id: Str, price: Price) {
   claim if succeeds and (old self).is_valid() { @is_valid() }
   claim if succeeds { @containers.row(id)?.price == price }
+  claim if succeeds { passes_totals_check(old self, self) }
 
   var container = @container(id)
   if container.price == price { return }
 
   container.set_price(price)
   @save_container(stamp, id, container, :price_changed)
+  proof new_lines_pass_totals_check(old self, self)
 }
 
 // Puts a part of a shipment's waiting cargo in a container, or all of it if no part is given.

@@ -26,6 +26,7 @@ pub fn State.depart(edit self, stamp: Stamp, sailing_id: Str) {
   claim if succeeds { @sailings.row(sailing_id)?.has_departed == true }
   claim if succeeds { passes_totals_check(old self, self) }
   claim if succeeds { @adds_nothing_to_departed(old self) }
+  claim if succeeds { @keeps_labels_of(old self) }
 
   // No cargo sails unbilled, and no other sailing's is billed early.
   claim if (old @sailings).row(sailing_id)?.has_departed == false {
@@ -45,6 +46,7 @@ pub fn State.depart(edit self, stamp: Stamp, sailing_id: Str) {
   for done, id in ids {
     invariant @billed_moved_by_new_lines(old self)
     invariant @adds_nothing_to_departed(old self)
+    invariant @keeps_labels_of(old self)
     invariant every other: Text {
       if (old @containers).row(other) is some(was) {
         @containers.row(other) is some(now)

@@ -12,3 +12,11 @@ spec fn State.can_schedule(self, id: Str, sailing: Sailing) -> Bool {
     }
   }
 }
+
+// Every container has the label that it had, and is on the same sailing.
+spec fn State.keeps_labels_of(self, before: State) -> Bool {
+  every id: Text {
+    (was, now) = (before.containers.row(id), @containers.row(id))
+    now?.label == was?.label and now?.sailing == was?.sailing
+  }
+}

@@ -289,6 +289,13 @@ test "no cargo is lost or counted twice" {
     == rule
 }
 
+test "a packed part has its shipment's class" {
+  var mislabeled = packed().container("c")
+  mislabeled.reclassify("x", "base")
+  expect broken_rule(packed(), :agent, state => state.containers.put("c", mislabeled))
+    == "no cargo is lost or counted twice"
+}
+
 // The same with a ton of each shipment in the container, and each charged 50.
 fn issued() -> State {
   var state = packed()
