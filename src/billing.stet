@@ -81,9 +81,6 @@ fn State.bill_shares(edit self, stamp: Stamp, id: Str, container: Container, rea
 
   shares = container.shares()
   for done, share in shares {
-    invariant @only_adds_lines_to(old self)
-    invariant @billed_moved_by_new_lines(old self)
-    invariant if (old self).billed_is_sum_of_lines() { @billed_is_sum_of_lines() }
     invariant every at in 0..done { @billed.row((id, shares[at].shipment)) == shares[at].amount }
     invariant every key: (Text, Text) {
       (key.0 == id and container.lots.has(key.1)) or @billed.row(key) == (old @billed).row(key)

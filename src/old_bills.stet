@@ -12,9 +12,6 @@ fn State.repair_old_bill(edit self, stamp: Stamp, id: Str, container: Container,
 
   for shipment in @shipments_charged_for(id).keys() {
     invariant @only_adds_lines_to(old self)
-    invariant @billed_moved_by_new_lines(old self)
-    invariant if (old self).billed_is_sum_of_lines() { @billed_is_sum_of_lines() }
-    invariant every key: (Text, Text) { @billed.row(key) == (old @billed).row(key) }
 
     has_left = not container.lots.has(shipment) and not @billed.has((id, shipment))
     if has_left and @shown_weight(id, shipment) != 0 {

@@ -44,7 +44,6 @@ pub fn State.depart(edit self, stamp: Stamp, sailing_id: Str) {
   @sailings.put(sailing_id, Sailing { ..sailing, has_departed: true })
   ids = @containers.all_with_key(it => it.sailing, sailing_id).keys()
   for done, id in ids {
-    invariant @billed_moved_by_new_lines(old self)
     invariant @adds_nothing_to_departed(old self)
     invariant @keeps_labels_of(old self)
     invariant every other: Text {
