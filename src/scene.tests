@@ -1,6 +1,5 @@
 // Steps that the tests of the routes share. They run the real server on a simulated network, disk
 // and clock, which starts on 2027-03-01 just after 09:00 UTC.
-import arrays
 import json
 import tasks
 import server/scenarios { Reply, TestClient, anonymous, as_user }
@@ -193,14 +192,13 @@ pub data Packed<n> { desk: Desk, box: Text, customers: [TestClient; n], shipment
 pub fn pack<n>(cost: Str, lots: [(Str, Str, Str); n], minimum: Str? = none) -> Packed<n> {
   desk = open_desk()
   box = desk.add_container(desk.sailing, cost, minimum: minimum)
-  var joined = Map<Text, TestClient>()
-  for (name, _, _) in lots {
-    if not joined.has(name) { joined[name] = sign_up(name) }
+  var customers = [anonymous(); n], shipments = [Text(); n]
+  for at, (name, figures, class) in lots {
+    earlier = lots[..at].find_where(lot => lot.0 == name)
+    customers[at] = if earlier is some(first) { customers[first] } else { sign_up(name) }
+    shipments[at] = desk.ship(box, customers[at], figures, class)
   }
 
-  customers = arrays.map(lots, ((name, _, _)) => joined[name])
-  shipments =
-    arrays.map(lots, ((name, figures, class)) => desk.ship(box, joined[name], figures, class))
   Packed { desk, box, customers, shipments }
 }
 
